@@ -1,0 +1,32 @@
+import ./helpers { reading }
+
+test "a pair measures the drift between its readings, going up or down" {
+  pairs = usable_pairs([reading(0, 100, 0, 0), reading(60, 400, 120, -60), reading(70, 300, 90, 0)])
+  expect pairs.map(pair => pair.wind())
+    == [Wind { east: 2000, north: -1000 }, Wind { east: -3000, north: 6000 }]
+  expect pairs.map(pair => pair.middle()) == [250_000, 350_000]
+}
+
+test "each flaw is told apart" {
+  start = reading(10, 100, 0, 0)
+  expect flaw_between(start, reading(10, 150, 5, 5)) == Flaw.no_time
+  expect flaw_between(start, reading(20, 150, 2000, 0)) == Flaw.jump
+  expect flaw_between(start, reading(20, 2101, 0, 0)) == Flaw.jump
+  expect flaw_between(start, reading(20, 102, 1, 1)) == Flaw.resting
+  expect flaw_between(start, reading(20, 100, 50, 0)) == Flaw.level
+}
+
+test "the slowest and the fastest speeds are still usable" {
+  expect flaw_between(reading(10, 100, 0, 0), reading(20, each(103, 2100), 0, 0)) is none
+}
+
+test "a bad fix spoils only the two pairs that it's in" {
+  heights = [0, 300, 99_999, 900, 1200]
+  pairs = usable_pairs(List.filled_by(5, at => reading(at * 60, heights[at], 0, 0)))
+  expect pairs.map(pair => pair.middle()) == [150_000, 1_050_000]
+}
+
+test "fewer than two readings make no pair" {
+  expect usable_pairs([]).is_empty()
+  expect usable_pairs([reading(0, 0, 0, 0)]).is_empty()
+}
