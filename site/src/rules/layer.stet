@@ -1,6 +1,6 @@
-// A band of heights with one wind, and how such bands are cut.
+// A band of heights with one wind, and how such bands are cut and merged.
 import ./track { Millimeters, Pair }
-import ./wind { Wind }
+import ./wind { Tolerance, Wind }
 
 // A layer reaches from `bottom` up to just below `top`. It keeps its pairs' totals, so that a merge
 // needn't add them up again.
@@ -37,12 +37,31 @@ pub fn Layer.wind(self) -> Wind { Wind.of_drift(@east, @north, @duration) }
 pub fn Layer.holds(self, height: Int) -> Bool { @bottom <= height < @top }
 pub fn Layer.middle(self) -> Millimeters { @bottom + (@top - @bottom) / 2 }
 
+pub fn Layer.is_like(self, other: Layer, tolerance: Tolerance) -> Bool {
+  @wind().is_within(tolerance, other.wind())
+}
+
+// This is the only way that a layer grows, so what it requires is true of every merge.
+fn Layer.absorb(edit self, upper: Layer, tolerance: Tolerance) {
+  proved require @top == upper.bottom and @is_like(upper, tolerance)
+
+  @top = upper.top
+  @pairs.extend(upper.pairs)
+  @duration += upper.duration
+  @east += upper.east
+  @north += upper.north
+}
+
 // Whether the layers run from `floor` to `ceiling`, each starting just where the last one ends.
 pub spec fn are_stacked(layers: [Layer], floor: Int, ceiling: Int) -> Bool {
   if layers.is_empty() { return floor == ceiling }
   layers[0].bottom == floor
     and layers[layers.size - 1].top == ceiling
     and every at in 1..layers.size { layers[at - 1].top == layers[at].bottom }
+}
+
+pub spec fn are_distinct(layers: [Layer], tolerance: Tolerance) -> Bool {
+  every at in 1..layers.size { not layers[at - 1].is_like(layers[at], tolerance) }
 }
 
 pub spec fn pairs_in(layers: [Layer]) -> [Pair] { layers.flat_map(layer => layer.pairs) }
@@ -79,4 +98,52 @@ fn boundary(lower: Pair, upper: Pair) -> Millimeters {
   claim lower.middle() < result <= upper.middle()
 
   ((lower.high() + upper.low()) / 2).clamp(lower.middle() + 1, upper.middle())
+}
+
+// Merges neighbors, from the ground up, until no two are within the tolerance.
+pub fn merged(take layers: List<Layer>, tolerance: Tolerance) -> List<Layer> {
+  proved require layers.size > 0
+  proved require are_stacked(layers, layers[0].bottom, layers[layers.size - 1].top)
+  spec given = old layers
+  claim result.size > 0 and are_stacked(result, given[0].bottom, given[given.size - 1].top)
+  claim are_distinct(result, tolerance)
+  claim pairs_in(result) == pairs_in(given)
+
+  var stack = List<Layer>()
+  for at, next in take layers {
+    invariant are_stacked(
+      stack,
+      given[0].bottom,
+      if at == 0 { given[0].bottom } else { given[at - 1].top },
+    )
+    invariant are_distinct(stack, tolerance) and (stack.size > 0) == (at > 0)
+    invariant pairs_in(stack) == pairs_in(given[..at])
+
+    lay_on(edit stack, next, tolerance)
+  }
+
+  stack
+}
+
+// A merge changes a layer's wind, which can bring it within reach of the next one down.
+fn lay_on(edit stack: List<Layer>, take next: Layer, tolerance: Tolerance) {
+  spec floor = (old stack).first()?.bottom else (old next).bottom
+  proved require are_stacked(stack, stack.first()?.bottom else next.bottom, next.bottom)
+  proved require are_distinct(stack, tolerance)
+  claim stack.size > 0 and are_stacked(stack, floor, (old next).top)
+  claim are_distinct(stack, tolerance)
+  claim pairs_in(stack) == pairs_in(old stack) + (old next).pairs
+
+  var upper = next
+  while stack.size > 0 and stack[stack.size - 1].is_like(upper, tolerance) {
+    invariant are_stacked(stack, floor, upper.bottom) and upper.top == (old next).top
+    invariant are_distinct(stack, tolerance)
+    invariant pairs_in(stack) + upper.pairs == pairs_in(old stack) + (old next).pairs
+
+    var lower = stack.remove(stack.size - 1)
+    lower.absorb(upper, tolerance)
+    upper = lower
+  }
+
+  stack.push(upper)
 }

@@ -1,15 +1,18 @@
 // The sky that a log measured, as a stack of layers.
-import ./layer { Layer, are_stacked, pairs_in }
+import ./layer { Layer, are_distinct, are_stacked, pairs_in }
 import ./track { Millimeters, Pair }
+import ./wind { Tolerance }
 
 pub type Sky {
   pub readonly floor: Millimeters,
   pub readonly ceiling: Millimeters,
+  pub readonly tolerance: Tolerance,
   pub readonly layers: List<Layer>,
 }
   claim @layers.size > 0 and are_stacked(@layers, @floor, @ceiling)
+  claim are_distinct(@layers, @tolerance)
 
-pub fn Sky.new(pairs: [Pair]) -> Sky {
+pub fn Sky.new(pairs: [Pair], tolerance: Tolerance) -> Sky {
   require pairs.size > 0
 
   // The layers reach from the lowest reading to the highest, and no further.
@@ -19,9 +22,34 @@ pub fn Sky.new(pairs: [Pair]) -> Sky {
 
   // No pair is lost, made up or counted twice.
   claim is_permutation(pairs_in(result.layers), pairs)
+  claim result.tolerance == tolerance
 
   floor = pairs.map(pair => pair.low()).min() else panic("there's a pair")
   ceiling = pairs.map(pair => pair.high()).max() else panic("there's a pair")
-  layers = layer.thinnest(pairs.sorted_by(pair => pair.middle()), floor, ceiling)
-  Sky { floor, ceiling, layers }
+  var layers = layer.thinnest(pairs.sorted_by(pair => pair.middle()), floor, ceiling)
+
+  // The tolerance is raised a step at a time, so that the winds that are most alike merge first.
+  // It follows that a wider tolerance only ever removes boundaries, and never moves one.
+  for step in 0..=tolerance { layers = layer.merged(layers, step) }
+  Sky { floor, ceiling, tolerance, layers }
+}
+
+// The position of the layer at this height. The ceiling itself was measured, so it counts as part
+// of the top layer.
+pub fn Sky.layer_at(self, height: Int) -> Size? {
+  claim (result is none) == (height < @floor or height > @ceiling)
+  claim if result is some(at) {
+    at < @layers.size and (@layers[at].holds(height) or height == @ceiling == @layers[at].top)
+  }
+
+  if height < @floor or height > @ceiling { return none }
+  @layers.find_last_where(each => each.bottom <= height)
+}
+
+// Every measured height is in one layer, and no other height is in any.
+pub proof fn no_gaps_or_overlaps(sky: Sky, height: Int) {
+  claim sky.layers.any(each => each.holds(height)) == (sky.floor <= height < sky.ceiling)
+  claim every upper in 0..sky.layers.size {
+    every lower in 0..upper { sky.layers[lower].top <= sky.layers[upper].bottom }
+  }
 }

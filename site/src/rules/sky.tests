@@ -1,8 +1,8 @@
-import ./helpers { reading }
+import ./helpers { climb_through, reading }
 import ./track { Reading, usable_pairs }
 
-fn bands(readings: [Reading]) -> List<(Int, Int)> {
-  Sky(usable_pairs(readings)).layers.map(each => (each.bottom / 1000, each.top / 1000))
+fn bands(readings: [Reading], tolerance: Tolerance = 0) -> List<(Int, Int)> {
+  Sky(usable_pairs(readings), tolerance).layers.map(each => (each.bottom / 1000, each.top / 1000))
 }
 
 test "on a steady climb, layers meet at the readings" {
@@ -27,6 +27,53 @@ test "the way down can reach below the launch" {
 }
 
 test "pairs at the same height share a layer, and the longer one counts for more" {
-  sky = Sky(usable_pairs([reading(0, 0, 0, 0), reading(90, 400, 90, 0), reading(120, 0, 360, 0)]))
+  readings = [reading(0, 0, 0, 0), reading(90, 400, 90, 0), reading(120, 0, 360, 0)]
+  sky = Sky(usable_pairs(readings), 0)
   expect sky.layers.map(each => (each.pairs.size, each.wind().east)) == [(2, 3000)]
+}
+
+test "neighbors merge once the tolerance reaches their difference" {
+  readings = climb_through([2, 5, 20])
+  expect bands(readings, tolerance: 29) == [(0, 500), (500, 1000), (1000, 1500)]
+  expect bands(readings, tolerance: 30) == [(0, 1000), (1000, 1500)]
+  expect bands(readings, tolerance: 164) == [(0, 1000), (1000, 1500)]
+  expect bands(readings, tolerance: 165) == [(0, 1500)]
+}
+
+test "equal winds merge at no tolerance, but only if they're neighbors" {
+  expect bands(climb_through([4, 4, 9, 4])) == [(0, 1000), (1000, 1500), (1500, 2000)]
+}
+
+test "a layer that could join either neighbor joins the closer one" {
+  expect bands(climb_through([0, 3, 4]), tolerance: 30) == [(0, 500), (500, 1500)]
+}
+
+test "there's no layer above the highest reading or below the lowest" {
+  sky = Sky(usable_pairs(climb_through([2, 9])), 0)
+  heights = [-1, 0, 499_999, 500_000, 1_000_000, 1_000_001]
+  expect heights.map(height => sky.layer_at(height)) == [none, 0, 0, 1, 1, none]
+}
+
+data Move { seconds: u8, up: i8, east: i8, north: i8 }
+
+fn wander(moves: [Move]) -> List<Reading> {
+  List.filled_by(moves.size + 1, at => {
+    made = moves[..at]
+    (east, north) = (made.sum(move => Int(move.east)), made.sum(move => Int(move.north)))
+    reading(made.sum(move => Int(move.seconds)), made.sum(move => Int(move.up)), east, north)
+  })
+}
+
+test "a wider tolerance only removes boundaries" (moves: [Move], one: Tolerance, other: Tolerance) {
+  readings = wander(moves)
+  if usable_pairs(readings).is_empty() { return }
+  tops = bands(readings, tolerance: min(one, other)).map(band => band.1)
+  expect bands(readings, tolerance: max(one, other)).all(band => tops.has(band.1))
+}
+
+test "any track's pairs are each in exactly one layer" (moves: [Move], tolerance: Tolerance) {
+  pairs = usable_pairs(wander(moves))
+  if pairs.is_empty() { return }
+  sky = Sky(pairs, tolerance)
+  for pair in pairs { expect sky.layers.count(each => each.pairs.has(pair)) == 1 }
 }
