@@ -1,0 +1,163 @@
+// Reads a balloon's log from CSV, or from rows that were copied out of a spreadsheet.
+import csv
+import time
+import ./columns { Column, Quantity }
+import ./track { Millimeters, Milliseconds, Pair, Reading, usable_pairs }
+
+const day = 86_400_000
+
+// A line that isn't a reading. It's left out, and the rest of the log is still used.
+pub data SkippedLine { key line: Size, reason: Text }
+
+// The readings are in order of time.
+pub type FlightLog {
+  pub readonly readings: List<Reading>,
+  pub readonly pairs: List<Pair>,
+  pub readonly skipped: List<SkippedLine>,
+}
+  claim @pairs.size > 0
+
+// Why none of a log can be used.
+pub type Problem =
+  | empty
+  | not_csv(line: Size)
+  | missing_column(Quantity)
+  | repeated_column(Quantity)
+  | unknown_unit(Quantity)
+  | no_pairs(skipped: List<SkippedLine>)
+
+pub fn Problem.message(self) -> Text {
+  match self {
+    :empty => "The log is empty."
+    :not_csv(line) => "Line {line} can't be split into cells. Check its quotation marks."
+    :missing_column(quantity) => "No column is headed “{quantity.name}”."
+    :repeated_column(quantity) => "Several columns could be “{quantity.name}”. Rename all but one."
+    :unknown_unit(:time) => "The unit of “time” isn't known. Use ms, s, min or h."
+    :unknown_unit(quantity) => "The unit of “{quantity.name}” isn't known. Use m, km, ft or mi."
+    :no_pairs([first, ..]) => "No wind can be measured. On line {first.line}, {first.reason}."
+    :no_pairs(_) =>
+      "No wind can be measured. That takes two readings of a balloon going up or down."
+  }
+}
+
+data Row { line: Size, cells: List<Text> }
+data Layout { width: Size, time: Column, height: Column, east: Column, north: Column }
+
+pub fn parse(text: Str) -> FlightLog fails Problem {
+  rows = rows_of(text)
+  first = rows.first() else fail Problem.empty
+  has_headings = Quantity.all.any(each => not columns.named(each, first.cells).is_empty())
+  layout = layout_of(first.cells, has_headings)
+
+  var readings = List<Reading>(), skipped = List<SkippedLine>()
+  for row in rows[if has_headings { 1 } else { 0 }..] {
+    reading = layout.reading_in(row, readings.last()?.time) catch SkippedLine(line) {
+      skipped.push(line)
+      continue
+    }
+
+    readings.push(reading)
+  }
+
+  readings.sort_by(reading => reading.time)
+  pairs = usable_pairs(readings)
+  if pairs.is_empty() { fail Problem.no_pairs(skipped) }
+  FlightLog { readings, pairs, skipped }
+}
+
+// Leaves out blank rows, and comments, which start with #.
+fn rows_of(text: Str) -> List<Row> {
+  separator = csv.guess_separator(text)
+  repaired = csv.repair(text, separator, csv.Leniency { quotes: :allow_bare })
+  var reader = csv.reader(repaired, separator), rows = List<Row>()
+  loop {
+    has_row = reader.next() catch error { fail Problem.not_csv(error.line) }
+    if not has_row { return rows }
+
+    // Spreadsheets use semicolons in the countries that write a decimal comma.
+    cells = reader.row.map(
+      cell => "{(if separator == ';' { cell.replace(",", ".") } else { cell }).trim()}"
+    )
+    if cells.all(cell => cell.is_empty()) or cells[0].starts_with("#") { continue }
+    rows.push(Row { line: reader.line, cells })
+  }
+}
+
+fn layout_of(first_row: [Text], has_headings: Bool) -> Layout {
+  found = Quantity.all.map(quantity => {
+    if has_headings {
+      only_column(quantity, first_row)
+    } else {
+      Column { quantity, at: Int(quantity) }
+    }
+  })
+
+  Layout {
+    width: max(first_row.size, 4),
+    time: found[0],
+    height: found[1],
+    east: found[2],
+    north: found[3],
+  }
+}
+
+fn only_column(quantity: Quantity, headings: [Text]) -> Column {
+  match columns.named(quantity, headings) {
+    [] => fail Problem.missing_column(quantity)
+    [column] => column
+    else => fail Problem.repeated_column(quantity)
+  }
+}
+
+fn Layout.reading_in(self, row: Row, previous_time: Milliseconds?) -> Reading {
+  // A number such as 1,200 pushes the rest of its row into the wrong columns.
+  if row.cells.size > @width and row.cells[@width..].any(cell => not cell.is_empty()) {
+    fail SkippedLine { line: row.line, reason: "there are too many cells" }
+  }
+
+  Reading {
+    line: row.line,
+    time: row.time(@time, previous_time) else fail row.fault(@time),
+    height: row.length(@height) else fail row.fault(@height),
+    east: row.length(@east) else fail row.fault(@east),
+    north: row.length(@north) else fail row.fault(@north),
+  }
+}
+
+fn Row.fault(self, column: Column) -> SkippedLine {
+  cell = @cells.get(column.at) else ""
+  wanted = if column.quantity == :time { "a time such as 90 or 10:01:30" } else { "a distance" }
+  reason = if cell.is_empty() {
+    "“{column.quantity.name}” is missing"
+  } else {
+    "“{cell.first_bytes(30)}” isn't {wanted}"
+  }
+
+  SkippedLine { line: @line, reason }
+}
+
+fn Row.amount(self, column: Column) -> Int? {
+  number = try (try @cells.get(column.at)).to_float()
+  scale = column.scale else fail Problem.unknown_unit(column.quantity)
+  (number * scale).round().to_int()
+}
+
+fn Row.length(self, column: Column) -> Millimeters? { Millimeters.of(try @amount(column)) }
+
+fn Row.time(self, column: Column, previous: Milliseconds?) -> Milliseconds? {
+  cell = try @cells.get(column.at)
+  if time.parse(cell) is some(moment) { return Milliseconds.of(moment.ms()) }
+  on_clock = clock_time(cell) else return Milliseconds.of(try @amount(column))
+
+  // A flight can pass midnight, so take the day that puts this nearest to the line before.
+  days = ((previous else on_clock) - on_clock + day / 2).floor_div(day)
+  Milliseconds.of(on_clock + days * day)
+}
+
+// Reads h:mm:ss. A time with only two parts is refused, since it could be hours or minutes.
+fn clock_time(cell: Str) -> Int? {
+  [hour, minute, second] = cell.split(':').list() else return none
+  (hours, minutes, seconds) = (try hour.to_int(), try minute.to_int(), try second.to_float())
+  if not (0 <= hours < 10_000 and 0 <= minutes < 60 and 0.0 <= seconds < 60.0) { return none }
+  (hours * 60 + minutes) * 60_000 + try (seconds * 1000.0).round().to_int()
+}
