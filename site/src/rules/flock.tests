@@ -1,0 +1,72 @@
+import ./helpers { climb_through, reading }
+import ./track { usable_pairs }
+import ./wind { Tolerance }
+
+const calm_plan = Plan { climb_rate: 50, has_gusts: false }
+
+fn flock_through(winds: [Int], plan: Plan, tolerance: Tolerance = 0) -> Flock {
+  readings = climb_through(winds)
+  release(Sky(usable_pairs(readings), tolerance), readings[0], plan)
+}
+
+test "at the real climb rate, a steady balloon retraces the log" {
+  readings = [reading(0, 100, 0, 0), reading(100, 600, 300, -400), reading(300, 1600, -100, 800)]
+  flock = release(Sky(usable_pairs(readings), 0), readings[0], calm_plan)
+  expect flock.steady.path == readings.map(point_of)
+}
+
+test "half the climb rate drifts twice as far, however the layers are merged" {
+  flock = flock_through([2, 5, 20], Plan { climb_rate: 25 }, tolerance: each(0, 30, 200))
+  expect flock.steady.end() == Point { east: 5400.0, height: 1500.0 }
+  expect flock.climb_time(flock.steady) == 600_000
+}
+
+test "a launch partway up a layer meets only the wind above it" {
+  sky = Sky(usable_pairs(climb_through([30, 2, 10])), 0)
+  flock = release(sky, reading(0, 750, 40, 7), calm_plan)
+  expect flock.steady.end() == Point { east: 40.0 + 100.0 + 1000.0, north: 7.0, height: 1500.0 }
+}
+
+test "a balloon waits for its turn, climbs, and drifts no further once it's at the ceiling" {
+  flock = flock_through([2, 10], calm_plan)
+  late = Balloon { ..flock.steady, delay: 50_000 }
+  expect flock.position_of(late, 20_000) == Point {}
+  expect flock.position_of(late, 200_000) == Point { east: 700.0, height: 750.0 }
+  expect flock.position_of(late, each(250_000, 9_000_000)) == Point { east: 1200.0, height: 1000.0 }
+}
+
+test "the flight is over just as the last balloon arrives" {
+  flock = flock_through([2, 10], Plan { climb_rate: each(10, 37, 100) })
+  expect flock.arrived_by(0) == 0
+  expect flock.arrived_by(flock.duration() - 1) < 1000
+  expect flock.arrived_by(flock.duration()) == 1000
+}
+
+test "each balloon climbs within a fifth of the planned rate, and drifts to match" {
+  flock = flock_through([2, 10], calm_plan)
+  expect flock.balloons.all(balloon => 4000 <= balloon.rate <= 6000)
+  expect flock.balloons.all(balloon => balloon.end().east.is_near(6e6 / F64(balloon.rate), 0.001))
+  (near, far) = flock.usual_range()
+  expect near < 1100.0 and far > 1350.0
+}
+
+test "nine in ten end within the usual range" {
+  flock = flock_through([2, 3, 10, 12, 20, 23], Plan { climb_rate: 50 }, tolerance: 30)
+  (near, far) = flock.usual_range()
+  expect flock.balloons.count(balloon => balloon.end().distance() < near) == 50
+  expect flock.balloons.count(balloon => balloon.end().distance() > far) == 50
+}
+
+test "every gust is a wind that was measured, and a longer pair's comes up more often" {
+  readings = [reading(0, 0, 0, 0), reading(300, 1500, 600, 0), reading(400, 2000, 1000, 0)]
+  flock = release(Sky(usable_pairs(readings), 30), readings[0], Plan { climb_rate: 50 })
+  winds = flock.balloons.map(balloon => (balloon.end().east * F64(balloon.rate) / 2e6).round_to(6))
+  expect winds.all(speed => speed == 2.0 or speed == 4.0)
+  expect 700 < winds.count(speed => speed == 2.0) < 800
+}
+
+test "a path through hundreds of layers has few corners, but loses no drift" {
+  flock = flock_through(List.filled_by(300, at => at % 2 * 10), calm_plan)
+  expect flock.steady.path.size < 100
+  expect flock.steady.end() == Point { east: 150_000.0, height: 150_000.0 }
+}
