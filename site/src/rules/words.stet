@@ -1,0 +1,45 @@
+// How the page writes its measurements.
+import ./path { meters }
+import ./wind { Wind }
+
+const compass_points = [
+  "north", "northeast", "east", "southeast", "south", "southwest", "west", "northwest",
+]
+
+// A wind that's slower than this many meters a second has no direction worth showing.
+pub const calm_speed = 0.05
+
+pub fn whole_meters(millimeters: Int) -> Text {
+  meters(millimeters).round().to_int_clamped().with_commas()
+}
+
+pub fn height(millimeters: Int) -> Text { "{whole_meters(millimeters)} m" }
+pub fn heights(from: Int, to: Int) -> Text { "{whole_meters(from)} to {height(to)}" }
+
+pub fn distance(length: F64) -> Text {
+  if length < 999.5 { "{length.to_fixed(0)} m" } else { "{(length / 1000.0).to_fixed(1)} km" }
+}
+
+// A round number of meters, for a scale.
+pub fn tick(length: F64) -> Text {
+  (number, unit) = if length.abs() < 1000.0 { (length, "m") } else { (length / 1000.0, "km") }
+  "{number.to_fixed(6).trim_end_chars("0").trim_end_chars(".")} {unit}"
+}
+
+pub fn tenths(speed: Int) -> Text { "{speed / 10}.{speed % 10} m/s" }
+pub fn speed(wind: Wind) -> Text { "{wind.speed().to_fixed(1)} m/s" }
+
+pub fn direction(bearing: F64) -> Str {
+  compass_points[(bearing / 45.0).round().to_int_clamped(0, 8) % 8]
+}
+
+pub fn heading(wind: Wind) -> Text {
+  if wind.speed() < calm_speed { return "nowhere (calm)" }
+  "{direction(wind.bearing())} ({wind.bearing().round().to_int_clamped() % 360}°)"
+}
+
+pub fn duration(milliseconds: Int) -> Text {
+  (seconds, minutes) = ((milliseconds + 500) / 1000, (milliseconds + 30_000) / 60_000)
+  if seconds < 60 { return "{seconds} s" }
+  if minutes < 60 { "{minutes} min" } else { "{minutes / 60} h {(minutes % 60).zero_pad(2)} min" }
+}
