@@ -1,0 +1,41 @@
+// The picture of the sky. It's a stack of canvases, so that each is repainted only when it changes.
+import browser
+import ./picture/brush { Pen }
+import ./picture/camera { Pixel }
+import ./picture/ground
+import ./picture/real_flight
+import ./survey
+import ./viewpoint
+
+pub view Scene() {
+  task paint_ground {
+    restart on viewpoint.eye, survey.log
+
+    await next_draw()
+    pen = pen_for(document.element("canvas#ground")) else return
+    ground.paint(pen, viewpoint.eye)
+    real_flight.paint_shadow(pen, viewpoint.eye, survey.log.pairs)
+  }
+
+  task paint_flight {
+    restart on viewpoint.eye, survey.log
+
+    await next_draw()
+    pen = pen_for(document.element("canvas#flight")) else return
+    real_flight.paint(pen, viewpoint.eye, survey.log.pairs)
+    ground.paint_mast(pen, viewpoint.eye)
+  }
+
+  <div class="scene" role="img" aria-label="The sky" on.mount={watch_size(element)}>
+    <canvas id="ground"></canvas>
+    <canvas id="flight"></canvas>
+  </div>
+}
+
+fn pen_for(canvas: HTMLCanvasElement) -> Pen? { brush.fresh_pen(canvas, viewpoint.eye.size) }
+
+fn watch_size(element: HTMLElement) {
+  ResizeObserver(_ => {
+    viewpoint.resize(Pixel { x: F64(element.client_width), y: F64(element.client_height) })
+  }).observe(element)
+}
