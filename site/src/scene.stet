@@ -4,8 +4,25 @@ import ./picture/brush { Pen }
 import ./picture/camera { Pixel }
 import ./picture/ground
 import ./picture/real_flight
+import ./picture/sheets { sheets_of }
+import ./picture/winds
 import ./survey
 import ./viewpoint
+
+var seconds = 0.0
+
+live stack = sheets_of(survey.measured)
+
+task keep_time {
+  var last_frame = await Window.next_frame()
+  loop {
+    now = await Window.next_frame()
+
+    // A hidden tab gets no frames, so a long gap counts as a short one.
+    @seconds += min(now - last_frame, 250.0) / 1000.0
+    last_frame = now
+  }
+}
 
 pub view Scene() {
   task paint_ground {
@@ -15,6 +32,14 @@ pub view Scene() {
     pen = pen_for(document.element("canvas#ground")) else return
     ground.paint(pen, viewpoint.eye)
     real_flight.paint_shadow(pen, viewpoint.eye, survey.log.pairs)
+  }
+
+  task paint_winds {
+    restart on viewpoint.eye, @stack, @seconds
+
+    await next_draw()
+    pen = pen_for(document.element("canvas#winds")) else return
+    winds.paint(pen, viewpoint.eye, @stack, @seconds)
   }
 
   task paint_flight {
@@ -28,6 +53,7 @@ pub view Scene() {
 
   <div class="scene" role="img" aria-label="The sky" on.mount={watch_size(element)}>
     <canvas id="ground"></canvas>
+    <canvas id="winds"></canvas>
     <canvas id="flight"></canvas>
   </div>
 }

@@ -4,7 +4,7 @@ import ./rules/path { Point, meters, point_of }
 import ./survey
 
 var size = Pixel {}
-var orbit = Orbit { facing: 12.0, tilt: 19.0 }
+var orbit = Orbit { facing: -8.0, tilt: 15.0 }
 
 live frame = frame_for_flights()
 pub live eye = Camera(@frame, @orbit, @size)

@@ -4,8 +4,8 @@ import ../rules/path { Point }
 // The scene is a drum whose ground has a radius of 1. The flights are fitted inside
 // `flight_radius`, and heights are stretched or squeezed to fill the drum, so the two have
 // different scales.
-const flight_radius = 0.72
-const drum_height = 1.5
+const flight_radius = 0.66
+const drum_height = 1.85
 
 pub data Pixel { x: F64 = 0.0, y: F64 = 0.0 }
 pub Pixel is vector
@@ -51,12 +51,12 @@ pub type Camera {
 
 pub fn Camera.new(frame: Frame, orbit: Orbit, size: Pixel) -> Camera {
   (facing, tilt) = (orbit.facing.to_radians(), orbit.tilt.to_radians())
-  zoom = min(size.x / 2.25, size.y / (drum_height * tilt.cos() + 2.0 * tilt.sin() + 0.3))
+  zoom = min(size.x / 2.3, size.y / (drum_height * tilt.cos() + 2.0 * tilt.sin() + 0.2))
   (across, tall) = (zoom / frame.radius, zoom * drum_height * tilt.cos())
   Camera {
     frame,
     size,
-    center: Pixel { x: size.x / 2.0, y: (size.y + tall) / 2.0 },
+    center: Pixel { x: size.x / 2.0, y: (size.y + tall) / 2.0 - zoom * 0.03 },
     eastward: Pixel { x: facing.cos(), y: -facing.sin() * tilt.sin() } * across,
     northward: Pixel { x: -facing.sin(), y: -facing.cos() * tilt.sin() } * across,
     upward: Pixel { y: -tall / (frame.ceiling - frame.floor) },

@@ -44,6 +44,7 @@ pub data Pair { from: Reading, to: Reading } where from.time < to.time and from.
 
 pub fn Pair.low(self) -> Millimeters { min(@from.height, @to.height) }
 pub fn Pair.high(self) -> Millimeters { max(@from.height, @to.height) }
+pub fn Pair.is_climbing(self) -> Bool { @from.height < @to.height }
 pub fn Pair.duration(self) -> Int { @to.time - @from.time }
 pub fn Pair.east(self) -> Int { @to.east - @from.east }
 pub fn Pair.north(self) -> Int { @to.north - @from.north }

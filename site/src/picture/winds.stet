@@ -1,0 +1,43 @@
+// Paints the sheets of wind.
+import browser
+import math { pi }
+import ./brush { Pen }
+import ./camera { Camera, Pixel }
+import ./sheets { Sheet, color_of }
+
+// As a part of the ground's radius.
+const sheet_radius = 0.48
+
+// The camera is never below a sheet, so painting from the ground up puts the nearest on top.
+pub fn paint(pen: Pen, eye: Camera, stack: [Sheet], seconds: F64) {
+  for sheet in stack { paint_sheet(pen, eye, sheet, seconds) }
+}
+
+fn paint_sheet(pen: Pen, eye: Camera, sheet: Sheet, seconds: F64) {
+  oval = sheet.oval(eye.frame.radius * sheet_radius)
+  rim = brush.circle.map(step => eye.see(oval.at(step)))
+  solidity = min(sheet.share * 10.0, 1.0)
+  brush.shape(pen, rim, color_of(sheet.wind, opacity: 0.5 * solidity, lightness: 0.95))
+  brush.line(pen, rim, color_of(sheet.wind, opacity: 0.06 + 0.3 * solidity))
+
+  shades =
+    [0.56, 0.66, 0.76].map(lightness => color_of(sheet.wind, opacity: 0.85, lightness: lightness))
+  for number in 0..sheet.ribbon_count() {
+    spine = sheet.ribbon(oval, number, seconds).map(point => eye.see(point))
+    brush.shape(pen, tapered(spine), shades[number % 3])
+  }
+}
+
+// A ribbon's outline. It's widest near its head, so that even a still picture shows its direction.
+fn tapered(spine: [Pixel]) -> List<Pixel> {
+  span = spine[spine.size - 1] - spine[0]
+  sideways = Pixel { x: -span.y, y: span.x } * (1.5 / max(span.x.hypot(span.y), 30.0))
+  var left = List<Pixel>(), right = List<Pixel>()
+  for joint, middle in spine {
+    part = F64(joint) / F64(spine.size - 1)
+    left.push(middle + sideways * (part * part * pi).sin())
+    right.push(middle - sideways * (part * part * pi).sin())
+  }
+
+  left + right.reversed()
+}
