@@ -28,6 +28,33 @@ body { background: var(--paper) }
 
   section { display: grid; gap: 0.6rem; padding: 1rem 0; border-top: 1px solid var(--border) }
   p { margin: 0 }
+  label { font-weight: 600 }
+  small { color: var(--muted-foreground) }
+}
+
+.slider {
+  display: grid;
+  grid-template-columns: 1fr auto;
+  align-items: baseline;
+  gap: 0.25rem;
+
+  b { font: 1.5rem / 1.2 var(--font-heading) }
+  input, small { grid-column: 1 / -1 }
+  input { width: 100%; accent-color: var(--ink) }
+}
+
+.outcome {
+  display: grid;
+  grid-template-columns: auto auto;
+  gap: 0.25rem 0.5rem;
+  margin: 0;
+  padding: 0.65rem 0.75rem;
+  border-radius: var(--radius);
+  background: #f2eee2;
+  font-size: 0.8125rem;
+
+  dt { color: #55534d }
+  dd { margin: 0; font-weight: 600; text-align: end }
 }
 
 .stage {

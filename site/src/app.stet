@@ -1,7 +1,6 @@
 // Layers of the Sky: a balloon's log as sheets of wind, and a flock to release through them.
-import ./rules/samples { Sample }
+import ./controls { Controls }
 import ./scene { Scene }
-import ./survey
 
 view Page() {
   <main class="light">
@@ -13,16 +12,7 @@ view Page() {
       <div class="stage">
         <Scene/>
       </div>
-      <div class="controls">
-        <section>
-          <label>
-            "Flight log"
-            <select value={survey.sample} on.change={survey.open_sample(value)}>
-              for sample in Sample.all { <option value={sample.name}>{sample.title}</option> }
-            </select>
-          </label>
-        </section>
-      </div>
+      <Controls/>
     </div>
   </main>
 }

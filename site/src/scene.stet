@@ -1,28 +1,17 @@
 // The picture of the sky. It's a stack of canvases, so that each is repainted only when it changes.
 import browser
+import ./picture/balloons
 import ./picture/brush { Pen }
 import ./picture/camera { Pixel }
 import ./picture/ground
 import ./picture/real_flight
 import ./picture/sheets { sheets_of }
 import ./picture/winds
+import ./release
 import ./survey
 import ./viewpoint
 
-var seconds = 0.0
-
-live stack = sheets_of(survey.measured)
-
-task keep_time {
-  var last_frame = await Window.next_frame()
-  loop {
-    now = await Window.next_frame()
-
-    // A hidden tab gets no frames, so a long gap counts as a short one.
-    @seconds += min(now - last_frame, 250.0) / 1000.0
-    last_frame = now
-  }
-}
+live stack = sheets_of(survey.measured).map(sheet => sheet.reaching(release.flying.steady.path))
 
 pub view Scene() {
   task paint_ground {
@@ -35,11 +24,19 @@ pub view Scene() {
   }
 
   task paint_winds {
-    restart on viewpoint.eye, @stack, @seconds
+    restart on viewpoint.eye, @stack, release.seconds
 
     await next_draw()
     pen = pen_for(document.element("canvas#winds")) else return
-    winds.paint(pen, viewpoint.eye, @stack, @seconds)
+    winds.paint(pen, viewpoint.eye, @stack, release.seconds)
+  }
+
+  task paint_flock {
+    restart on viewpoint.eye, release.flying, release.time
+
+    await next_draw()
+    pen = pen_for(document.element("canvas#flock")) else return
+    balloons.paint(pen, viewpoint.eye, release.flying, release.time)
   }
 
   task paint_flight {
@@ -54,6 +51,7 @@ pub view Scene() {
   <div class="scene" role="img" aria-label="The sky" on.mount={watch_size(element)}>
     <canvas id="ground"></canvas>
     <canvas id="winds"></canvas>
+    <canvas id="flock"></canvas>
     <canvas id="flight"></canvas>
   </div>
 }

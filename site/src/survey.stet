@@ -14,3 +14,4 @@ pub live log: FlightLog = flight_log.parse(@sample.text()) catch _ {
 pub live measured = Sky(@log.pairs, @tolerance)
 
 pub fn open_sample(chosen: Sample) { @sample = chosen }
+pub fn set_tolerance(chosen: Tolerance) { @tolerance = chosen }

@@ -1,16 +1,44 @@
 // Where the scene is seen from, and how much of the sky is in view.
 import ./picture/camera { Camera, Frame, Orbit, Pixel }
+import ./release
 import ./rules/path { Point, meters, point_of }
 import ./survey
 
 var size = Pixel {}
 var orbit = Orbit { facing: -8.0, tilt: 15.0 }
 
-live frame = frame_for_flights()
+var frame = frame_for_flights()
+
+live wanted_frame = frame_for_flights()
 pub live eye = Camera(@frame, @orbit, @size)
 
+// The view glides to fit a new flock. A sky of another height has nothing in common with the last
+// one, so then it cuts.
+task follow_flights {
+  restart on @wanted_frame
+
+  (from, to) = (@frame, @wanted_frame)
+  if from != to and (from.floor, from.ceiling) == (to.floor, to.ceiling) {
+    await glide(part => @frame = from + (to - from) * part)
+  }
+
+  @frame = to
+}
+
+// Calls `show` at each frame with a number that eases up toward 1. Even the first is above 0, so
+// that a glide that keeps being restarted, as by a slider, still gets somewhere.
+fn glide(show: fn(F64)) {
+  start = await Window.next_frame()
+  var left = 0.96
+  while left > 0.0 {
+    show(1.0 - left * left * left)
+    left = 0.96 - (await Window.next_frame() - start) / 600.0
+  }
+}
+
 fn frame_for_flights() -> Frame {
-  points = survey.log.pairs.flat_map(pair => [pair.from, pair.to]).map(point_of) + [Point {}]
+  logged = survey.log.pairs.flat_map(pair => [pair.from, pair.to]).map(point_of)
+  points = logged + release.flying.steady.path + release.flying.ends() + [Point {}]
   Frame.around(points, meters(survey.measured.floor), meters(survey.measured.ceiling))
 }
 

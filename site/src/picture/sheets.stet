@@ -11,8 +11,16 @@ const ribbons_in_all = 360.0
 const ribbon_joints = 10
 
 // `spot` is where the real balloon crossed the middle of the layer. `share` is the layer's part of
-// the sky's depth, and `pace` is its speed as a part of the fastest layer's.
-pub data Sheet { layer: Size, wind: Wind, spot: Point, share: F64, pace: F64 }
+// the sky's depth, and `pace` is its speed as a part of the fastest layer's. `reach` is the step
+// from `spot` to where the flock crosses.
+pub data Sheet {
+  layer: Size,
+  wind: Wind,
+  spot: Point,
+  share: F64,
+  pace: F64,
+  reach: Point = Point {},
+}
 
 pub fn sheets_of(sky: Sky) -> List<Sheet> {
   depth = sky.ceiling - sky.floor
@@ -36,6 +44,11 @@ fn crossing(band: Layer) -> Point {
   Point { ..path.at_height(ends, meters(band.middle())), height: meters(band.middle()) }
 }
 
+// Stretches a sheet, so that this path goes through it as well as the real one.
+pub fn Sheet.reaching(self, route: [Point]) -> Sheet {
+  Sheet { ..self, reach: Point { ..path.at_height(route, @spot.height) - @spot, height: 0.0 } }
+}
+
 // The hue says which way a wind blows, so winds that are alike look alike. A light one is grayer.
 pub fn color_of(wind: Wind, opacity: F64 = 1.0, lightness: F64 = 0.64) -> Text {
   chroma = min(0.14, 0.55 * (1.0 - lightness)) * min(wind.speed() / 6.0, 1.0).sqrt()
@@ -49,7 +62,13 @@ pub data Oval { center: Point, along: Point, across: Point }
 pub fn Oval.at(self, step: Point) -> Point { @center + @along * step.east + @across * step.north }
 
 pub fn Sheet.oval(self, radius: F64) -> Oval {
-  Oval { center: @spot, along: Point { east: radius }, across: Point { north: radius } }
+  gap = @reach.distance()
+  way = if gap > 0.0 { @reach / gap } else { Point { east: 1.0 } }
+  Oval {
+    center: @spot + @reach / 2.0,
+    along: way * (radius + gap / 3.0),
+    across: left_of(way) * radius,
+  }
 }
 
 pub fn Sheet.ribbon_count(self) -> Int {

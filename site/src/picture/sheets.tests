@@ -42,3 +42,9 @@ test "a sky of very many layers is thinned out evenly" {
   sky = Sky(usable_pairs(climb_through(List.filled_by(360, at => at % 2))), 0)
   expect sheets_of(sky).map(sheet => Int(sheet.layer)) == List.filled_by(120, at => at * 3)
 }
+
+test "a sheet stretches to lie under both the flight and the flock" {
+  sheet = sheets_of(Sky(usable_pairs(climb_through([2])), 0))[0]
+  oval = sheet.reaching([Point {}, Point { east: 800.0, height: 500.0 }]).oval(100.0)
+  expect oval.at(Point { east: -1.0 }).east < 100.0 and oval.at(Point { east: 1.0 }).east > 400.0
+}

@@ -17,6 +17,21 @@ pub type FlightLog {
 }
   claim @pairs.size > 0
 
+// Where the balloon was first seen to climb. If it only fell, this is the launch site, at the
+// lowest height that was measured.
+pub fn FlightLog.launch(self) -> Reading {
+  if @pairs.first_where(pair => pair.is_climbing()) is some(pair) { return pair.from }
+  lowest = @pairs.map(pair => pair.low()).min() else panic("there's a pair")
+  Reading { time: 0, height: lowest, east: 0, north: 0 }
+}
+
+// The average while it was going up, in meters a second.
+pub fn FlightLog.climb_rate(self) -> F64? {
+  climbs = @pairs.filter(pair => pair.is_climbing())
+  if climbs.is_empty() { return none }
+  F64(climbs.sum(pair => pair.high() - pair.low())) / F64(climbs.sum(pair => pair.duration()))
+}
+
 // Why none of a log can be used.
 pub type Problem =
   | empty

@@ -65,3 +65,13 @@ test "no cell can make it panic" (cell: Text, number: F64) {
     return
   }
 }
+
+test "the launch and the climb rate leave out the wait on the ground, and the fall" {
+  log = parse("0,50,0,0\n600,50,3,0\n700,450,90,0\n750,0,200,0")
+  expect (log.launch().line, log.climb_rate()) == (2, 4.0)
+}
+
+test "a log of a fall has no climb rate, and its flock leaves from the launch site" {
+  log = parse("0,900,500,0\n100,200,800,0")
+  expect (log.launch(), log.climb_rate()) == (reading(0, 200, 0, 0), none)
+}

@@ -118,6 +118,12 @@ pub fn Flock.position_of(self, balloon: Balloon, time: Int) -> Point {
   path.at_height(balloon.path, meters(@height_of(balloon, time)))
 }
 
+// The part of a balloon's path that it has flown, which ends where it is now.
+pub fn Flock.trail_of(self, balloon: Balloon, time: Int) -> List<Point> {
+  head = @position_of(balloon, time)
+  balloon.path.filter(corner => corner.height < head.height) + [head]
+}
+
 pub fn Flock.arrived_by(self, time: Int) -> Int {
   @balloons.count(balloon => @height_of(balloon, time) == @ceiling)
 }
@@ -132,8 +138,10 @@ pub fn Flock.duration(self) -> Int {
   @balloons.map(balloon => balloon.delay + @climb_time(balloon)).max() else panic("it has balloons")
 }
 
+pub fn Flock.ends(self) -> List<Point> { @balloons.map(balloon => balloon.end()) }
+
 // Nine balloons in ten end between these distances from the launch.
 pub fn Flock.usual_range(self) -> (F64, F64) {
-  distances = @balloons.map(balloon => balloon.end().distance()).sorted()
+  distances = @ends().map(end => end.distance()).sorted()
   (distances[flock_size / 20], distances[flock_size - 1 - flock_size / 20])
 }

@@ -32,6 +32,7 @@ test "a balloon waits for its turn, climbs, and drifts no further once it's at t
   late = Balloon { ..flock.steady, delay: 50_000 }
   expect flock.position_of(late, 20_000) == Point {}
   expect flock.position_of(late, 200_000) == Point { east: 700.0, height: 750.0 }
+  expect flock.trail_of(late, 200_000).map(point => point.east) == [0.0, 200.0, 700.0]
   expect flock.position_of(late, each(250_000, 9_000_000)) == Point { east: 1200.0, height: 1000.0 }
 }
 

@@ -1,5 +1,5 @@
 // How the page writes its measurements.
-import ./path { meters }
+import ./path { Point, meters }
 import ./wind { Wind }
 
 const compass_points = [
@@ -42,4 +42,10 @@ pub fn duration(milliseconds: Int) -> Text {
   (seconds, minutes) = ((milliseconds + 500) / 1000, (milliseconds + 30_000) / 60_000)
   if seconds < 60 { return "{seconds} s" }
   if minutes < 60 { "{minutes} min" } else { "{minutes / 60} h {(minutes % 60).zero_pad(2)} min" }
+}
+
+// Where a point is, as seen from the launch.
+pub fn place(point: Point) -> Text {
+  if point.distance() < 0.5 { return "overhead" }
+  "{distance(point.distance())} {direction(point.bearing())}"
 }

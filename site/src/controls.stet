@@ -1,0 +1,106 @@
+// The panel beside the sky, where people choose a log, a tolerance and a climb rate.
+import ./release
+import ./rules/flock { flock_size }
+import ./rules/samples { Sample }
+import ./rules/words
+import ./survey
+
+pub view Controls() {
+  <div class="controls">
+    <FlockControls/>
+    <LayerControls/>
+    <LogControls/>
+  </div>
+}
+
+view FlockControls() {
+  live rate = release.plan.climb_rate
+
+  <section>
+    <div class="slider">
+      <label for="climb-rate">"Climb rate"</label>
+      <b>{words.tenths(@rate)}</b>
+      <input
+        id="climb-rate"
+        type="range"
+        min="10"
+        max="100"
+        aria-valuetext={words.tenths(@rate)}
+        value={@rate}
+        on.input={release.set_climb_rate(value)}
+      />
+      if survey.log.climb_rate() is some(real) {
+        <small>"The real balloon, in red, climbed at {real.to_fixed(1)} m/s."</small>
+      }
+    </div>
+    <Outcome/>
+    <div class="row">
+      <button class="primary" on.click={release.again()}>
+        "Release {flock_size.with_commas()} more"
+      </button>
+      <label class="end">
+        <input
+          type="checkbox"
+          role="switch"
+          checked={release.plan.has_gusts}
+          on.change={release.set_gusts(checked)}
+        />
+        "Gusts"
+      </label>
+    </div>
+  </section>
+}
+
+view Outcome() {
+  live steady = release.flying.steady
+  live usual = release.flying.usual_range()
+
+  <dl class="outcome">
+    <dt>"A typical balloon ends"</dt>
+    <dd>{words.place(@steady.end())}</dd>
+    <dt>"after climbing for"</dt>
+    <dd>{words.duration(release.flying.climb_time(@steady))}</dd>
+    <dt>"Nine in ten end"</dt>
+    <dd>"{words.distance(@usual.0)} to {words.distance(@usual.1)}"</dd>
+  </dl>
+}
+
+view LayerControls() {
+  <section>
+    <div class="slider">
+      <label for="tolerance">"Tolerance"</label>
+      <b>{words.tenths(survey.tolerance)}</b>
+      <input
+        id="tolerance"
+        type="range"
+        min="0"
+        max="200"
+        aria-valuetext={words.tenths(survey.tolerance)}
+        value={survey.tolerance}
+        on.input={survey.set_tolerance(value)}
+      />
+      <small>
+        "Neighbors merge when their winds differ by no more than this, which leaves "
+        <strong id="layer-count">{survey.measured.layers.size.with_noun("layer", "layers")}</strong>
+        "."
+      </small>
+    </div>
+  </section>
+}
+
+view LogControls() {
+  <section>
+    <label>
+      "Flight log"
+      <select
+        value={survey.sample}
+        on.change={
+          survey.open_sample(value)
+          release.again()
+        }
+      >
+        for sample in Sample.all { <option value={sample.name}>{sample.title}</option> }
+      </select>
+    </label>
+  </section>
+}

@@ -1,0 +1,50 @@
+// Paints the flock, and the trails that it leaves in the air and on the ground.
+import browser
+import math { pi }
+import ../rules/flock { Balloon, Flock }
+import ../rules/path { Point }
+import ./brush { Pen }
+import ./camera { Camera, Pixel }
+
+const ink = "#0c0e14"
+
+pub fn paint(pen: Pen, eye: Camera, flying: Flock, time: Int) {
+  trails = flying.balloons
+    .filter(balloon => balloon.delay <= time)
+    .map(balloon => flying.trail_of(balloon, time))
+  heads = trails.map(trail => trail[trail.size - 1])
+  paint_stain(pen, eye, heads)
+
+  // Each trail is faint, so the ink is darkest where most balloons went.
+  pen.line_width = 0.5
+  pen.stroke_style = "rgb(12 14 20 / 0.045)"
+  for trail in trails {
+    brush.outline(pen, trail.map(point => eye.see(point)))
+    pen.stroke()
+  }
+
+  size = (min(eye.size.x, eye.size.y) / 330.0).clamp(1.4, 3.2)
+  paint_balloons(pen, heads.map(head => eye.see(head)), size)
+}
+
+// A speck on the ground below each of these points.
+fn paint_stain(pen: Pen, eye: Camera, points: [Point]) {
+  pen.fill_style = "rgb(12 14 20 / 0.22)"
+  for point in points {
+    speck = eye.see_below(point)
+    pen.fill_rect(speck.x - 1.0, speck.y - 0.75, 2, 1.5)
+  }
+}
+
+fn paint_balloons(pen: Pen, spots: [Pixel], size: F64) {
+  pen.fill_style = ink
+  pen.stroke_style = "rgb(255 255 255 / 0.4)"
+  for spot in spots {
+    pen.begin_path()
+    pen.arc(spot.x, spot.y, size, 0.2 * pi, 0.8 * pi, true)
+    pen.line_to(spot.x, spot.y + size * 1.6)
+    pen.close_path()
+    pen.fill()
+    pen.stroke()
+  }
+}
