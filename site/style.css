@@ -59,9 +59,19 @@ body { background: var(--paper) }
 
 .stage {
   grid-area: stage;
-  display: flex;
+  display: grid;
+  grid-template: "scene" 1fr "toolbar" auto / minmax(0, 1fr);
   background: linear-gradient(#b4d0ee, #dceaf5 45%, #f3f1ea 80%, #fbeedb);
 }
 
-.scene { position: relative; flex: 1 }
+/* A finger turns the sky sideways, and still scrolls the page up and down. */
+.scene {
+  grid-area: scene;
+  position: relative;
+  cursor: grab;
+  touch-action: pan-y pinch-zoom;
+  user-select: none;
+  outline-offset: -3px;
+}
+
 canvas { position: absolute; inset: 0; width: 100%; height: 100% }

@@ -1,6 +1,7 @@
 // Layers of the Sky: a balloon's log as sheets of wind, and a flock to release through them.
 import ./controls { Controls }
 import ./scene { Scene }
+import ./toolbar { Toolbar }
 
 view Page() {
   <main class="light">
@@ -11,6 +12,7 @@ view Page() {
       </header>
       <div class="stage">
         <Scene/>
+        <Toolbar/>
       </div>
       <Controls/>
     </div>

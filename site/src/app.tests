@@ -1,5 +1,5 @@
-import test_tabs { css }
-import ./pages { open_page }
+import test_tabs { css, wait }
+import ./pages { glimpse, open_page, text_of }
 
 with test_tabs
 
@@ -22,4 +22,67 @@ test "the sliders change the flock and the layers" {
   expect tab.texts(css("#layer-count")) == ["5 layers"]
   tab.type("Tolerance", "200")
   expect tab.texts(css("#layer-count")) == ["1 layer"]
+}
+
+test "a flock flies to the top, and a new climb rate releases a fresh one" {
+  tab = open_page()
+  expect text_of(tab, "#arrived") == "0 of 1,000 at the top"
+  wait(15s)
+  expect text_of(tab, "#arrived") == "1,000 of 1,000 at the top"
+  tab.type("Climb rate", "70")
+  expect text_of(tab, "#arrived") == "0 of 1,000 at the top"
+}
+
+test "Pause holds the ribbons and the flock, and Play lets them go on" {
+  tab = open_page()
+  tab.click("Pause")
+  wait(500ms)
+  (ribbons, progress) = (glimpse(tab, "#winds"), tab.value("Progress of the flight"))
+  wait(1s)
+  expect glimpse(tab, "#winds") == ribbons and tab.value("Progress of the flight") == progress
+  tab.click("Play")
+  wait(1s)
+  expect glimpse(tab, "#winds") != ribbons and tab.value("Progress of the flight") != progress
+}
+
+test "scrubbing pauses, a new rate then shows its result at once, and Release plays again" {
+  tab = open_page()
+  tab.type("Progress of the flight", "50")
+  wait(1s)
+  expect tab.value("Progress of the flight") == "50"
+  tab.type("Climb rate", "70")
+  expect text_of(tab, "#arrived") == "1,000 of 1,000 at the top"
+  tab.click("Release 1,000 more")
+  expect text_of(tab, "#arrived") == "0 of 1,000 at the top" and tab.is_visible("Pause")
+}
+
+test "someone who prefers less motion starts with the finished picture" {
+  tab = open_page()
+  tab.set_reduced_motion(true)
+  tab.reload()
+  expect text_of(tab, "#arrived") == "1,000 of 1,000 at the top" and tab.is_visible("Play")
+}
+
+test "a drag turns the sky, even in the middle of a swing, and stops when it's let go" {
+  tab = open_page()
+  expect text_of(tab, "[aria-pressed=true]") == "Tilted"
+  tab.click("Map")
+  tab.point_at(css(".scene"), 300.0, 300.0)
+  tab.pointer_down()
+  tab.point_at(css(".scene"), 400.0, 350.0)
+  tab.pointer_up()
+  wait(2s)
+  expect text_of(tab, "[aria-pressed=true]") == ""
+  ground = glimpse(tab, "#ground")
+  tab.point_at(css(".scene"), 200.0, 600.0)
+  wait(500ms)
+  expect glimpse(tab, "#ground") == ground
+}
+
+test "the arrow keys turn the sky and turn it back" {
+  tab = open_page()
+  tab.press_in(css(".scene"), "right")
+  expect text_of(tab, "[aria-pressed=true]") == ""
+  tab.press_in(css(".scene"), "left")
+  expect text_of(tab, "[aria-pressed=true]") == "Tilted"
 }

@@ -35,7 +35,7 @@ view FlockControls() {
     </div>
     <Outcome/>
     <div class="row">
-      <button class="primary" on.click={release.again()}>
+      <button class="primary" on.click={release.play_again()}>
         "Release {flock_size.with_commas()} more"
       </button>
       <label class="end">

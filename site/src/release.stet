@@ -6,10 +6,10 @@ import ./survey
 const playing_time = 14.0
 
 pub var plan = Plan { climb_rate: 35 }
-pub var is_paused = false
+pub var is_paused = prefers_stillness()
 
 // How much of the flight has been played, from 0 to 1, and how long the ribbons have streamed.
-pub var progress = 0.0
+pub var progress = if prefers_stillness() { 1.0 } else { 0.0 }
 pub var seconds = 0.0
 
 pub live flying = flock.release(survey.measured, survey.log.launch(), @plan)
@@ -33,10 +33,24 @@ task keep_time {
   }
 }
 
-// Lets a fresh flock go.
+pub fn prefers_stillness() -> Bool { Window.matches_media("(prefers-reduced-motion: reduce)") }
+
+pub fn toggle_pause() { @is_paused = not @is_paused }
+
+pub fn hold_at(part: F64) {
+  @is_paused = true
+  @progress = part
+}
+
+// Lets a fresh flock go. While the clock is paused it would never leave, so it's shown at its end.
 pub fn again() {
   @plan.seed += 1
-  @progress = 0.0
+  @progress = if @is_paused { 1.0 } else { 0.0 }
+}
+
+pub fn play_again() {
+  @is_paused = false
+  again()
 }
 
 pub fn set_climb_rate(rate: ClimbRate) {

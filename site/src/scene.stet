@@ -1,5 +1,6 @@
 // The picture of the sky. It's a stack of canvases, so that each is repainted only when it changes.
 import browser
+import extra/gestures
 import ./picture/balloons
 import ./picture/brush { Pen }
 import ./picture/camera { Pixel }
@@ -11,9 +12,14 @@ import ./release
 import ./survey
 import ./viewpoint
 
+// An arrow key turns the view as a drag of this many pixels would.
+const key_step = 25.0
+
 live stack = sheets_of(survey.measured).map(sheet => sheet.reaching(release.flying.steady.path))
 
 pub view Scene() {
+  var pointers = gestures.Pointers()
+
   task paint_ground {
     restart on viewpoint.eye, survey.log
 
@@ -48,7 +54,21 @@ pub view Scene() {
     ground.paint_mast(pen, viewpoint.eye)
   }
 
-  <div class="scene" role="img" aria-label="The sky" on.mount={watch_size(element)}>
+  <div
+    class="scene"
+    role="application"
+    tabindex="0"
+    aria-label="The sheets of wind and the flock. The arrow keys turn the view."
+    on.mount={watch_size(element)}
+    on.pointerdown={if event.button == 0 { @pointers.press(event) }}
+    on.pointermove={if @pointers.move(event) is some(drag) { viewpoint.turn(drag.dx, drag.dy) }}
+    on.pointerup={@pointers.lift(event)}
+    on.pointercancel={@pointers.cancel(event)}
+    on.keydown.left.prevent={viewpoint.turn(-key_step, 0.0)}
+    on.keydown.right.prevent={viewpoint.turn(key_step, 0.0)}
+    on.keydown.up.prevent={viewpoint.turn(0.0, -key_step)}
+    on.keydown.down.prevent={viewpoint.turn(0.0, key_step)}
+  >
     <canvas id="ground"></canvas>
     <canvas id="winds"></canvas>
     <canvas id="flock"></canvas>

@@ -4,8 +4,14 @@ import ./release
 import ./rules/path { Point, meters, point_of }
 import ./survey
 
+pub table Angle | title: Str | orbit: Orbit {
+  tilted        | "Tilted"   | Orbit { facing: -8.0, tilt: 15.0 }
+  side          | "Side"     | Orbit { facing: 0.0, tilt: 0.0 }
+  map           | "Map"      | Orbit { facing: 0.0, tilt: 90.0 }
+}
+
 var size = Pixel {}
-var orbit = Orbit { facing: -8.0, tilt: 15.0 }
+var orbit = Angle.tilted.orbit
 
 var frame = frame_for_flights()
 
@@ -28,6 +34,7 @@ task follow_flights {
 // Calls `show` at each frame with a number that eases up toward 1. Even the first is above 0, so
 // that a glide that keeps being restarted, as by a slider, still gets somewhere.
 fn glide(show: fn(F64)) {
+  if release.prefers_stillness() { return }
   start = await Window.next_frame()
   var left = 0.96
   while left > 0.0 {
@@ -43,3 +50,17 @@ fn frame_for_flights() -> Frame {
 }
 
 pub fn resize(to: Pixel) { @size = to }
+pub fn is_at(angle: Angle) -> Bool { @orbit == angle.orbit }
+
+pub action swing_to(angle: Angle) {
+  restart if running
+
+  from = @orbit
+  await glide(part => @orbit = from + (angle.orbit - from) * part)
+  @orbit = angle.orbit
+}
+
+pub fn turn(right: F64, down: F64) {
+  swing_to.stop()
+  @orbit = @orbit.dragged(right, down)
+}
