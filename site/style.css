@@ -60,7 +60,7 @@ body { background: var(--paper) }
 .stage {
   grid-area: stage;
   display: grid;
-  grid-template: "scene" 1fr "toolbar" auto / minmax(0, 1fr);
+  grid-template: "scene profile" 1fr "toolbar profile" auto / minmax(0, 1fr) clamp(12rem, 15vw, 17rem);
   background: linear-gradient(#b4d0ee, #dceaf5 45%, #f3f1ea 80%, #fbeedb);
 }
 

@@ -1,5 +1,6 @@
 // Layers of the Sky: a balloon's log as sheets of wind, and a flock to release through them.
 import ./controls { Controls }
+import ./profile { LayerCard, Profile }
 import ./scene { Scene }
 import ./toolbar { Toolbar }
 
@@ -13,6 +14,8 @@ view Page() {
       <div class="stage">
         <Scene/>
         <Toolbar/>
+        <LayerCard/>
+        <Profile/>
       </div>
       <Controls/>
     </div>

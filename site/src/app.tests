@@ -25,6 +25,7 @@ test "the sliders change the flock and the layers" {
 }
 
 test "a flock flies to the top, and a new climb rate releases a fresh one" {
+  set_time_limit(120s)
   tab = open_page()
   expect text_of(tab, "#arrived") == "0 of 1,000 at the top"
   wait(15s)

@@ -3,7 +3,6 @@ import browser
 import extra/gestures
 import ./picture/balloons
 import ./picture/brush { Pen }
-import ./picture/camera { Pixel }
 import ./picture/ground
 import ./picture/real_flight
 import ./picture/sheets { sheets_of }
@@ -15,7 +14,8 @@ import ./viewpoint
 // An arrow key turns the view as a drag of this many pixels would.
 const key_step = 25.0
 
-live stack = sheets_of(survey.measured).map(sheet => sheet.reaching(release.flying.steady.path))
+live stack = sheets_of(survey.measured, chosen: survey.chosen)
+  .map(sheet => sheet.reaching(release.flying.steady.path))
 
 pub view Scene() {
   var pointers = gestures.Pointers()
@@ -26,15 +26,16 @@ pub view Scene() {
     await next_draw()
     pen = pen_for(document.element("canvas#ground")) else return
     ground.paint(pen, viewpoint.eye)
+    ground.paint_ceiling(pen, viewpoint.eye, survey.measured.ceiling)
     real_flight.paint_shadow(pen, viewpoint.eye, survey.log.pairs)
   }
 
   task paint_winds {
-    restart on viewpoint.eye, @stack, release.seconds
+    restart on viewpoint.eye, @stack, survey.chosen, release.seconds
 
     await next_draw()
     pen = pen_for(document.element("canvas#winds")) else return
-    winds.paint(pen, viewpoint.eye, @stack, release.seconds)
+    winds.paint(pen, viewpoint.eye, @stack, survey.chosen, release.seconds)
   }
 
   task paint_flock {
@@ -59,7 +60,7 @@ pub view Scene() {
     role="application"
     tabindex="0"
     aria-label="The sheets of wind and the flock. The arrow keys turn the view."
-    on.mount={watch_size(element)}
+    on.mount={ResizeObserver(_ => viewpoint.resize(brush.size_of(element))).observe(element)}
     on.pointerdown={if event.button == 0 { @pointers.press(event) }}
     on.pointermove={if @pointers.move(event) is some(drag) { viewpoint.turn(drag.dx, drag.dy) }}
     on.pointerup={@pointers.lift(event)}
@@ -77,9 +78,3 @@ pub view Scene() {
 }
 
 fn pen_for(canvas: HTMLCanvasElement) -> Pen? { brush.fresh_pen(canvas, viewpoint.eye.size) }
-
-fn watch_size(element: HTMLElement) {
-  ResizeObserver(_ => {
-    viewpoint.resize(Pixel { x: F64(element.client_width), y: F64(element.client_height) })
-  }).observe(element)
-}

@@ -8,6 +8,10 @@ pub type Pen = CanvasRenderingContext2D
 
 pub const slate = "#41506b"
 
+pub fn size_of(element: HTMLElement) -> Pixel {
+  Pixel { x: F64(element.client_width), y: F64(element.client_height) }
+}
+
 // Wipes a canvas, and gives a pen that draws sharply on it in CSS pixels.
 pub fn fresh_pen(canvas: HTMLCanvasElement, size: Pixel) -> Pen? {
   if size.x < 1.0 or size.y < 1.0 { return none }

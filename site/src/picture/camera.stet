@@ -7,6 +7,10 @@ import ../rules/path { Point }
 const flight_radius = 0.66
 const drum_height = 1.85
 
+// Pixels that are kept free for words.
+const top_margin = 76.0
+const bottom_margin = 30.0
+
 pub data Pixel { x: F64 = 0.0, y: F64 = 0.0 }
 pub Pixel is vector
 
@@ -43,6 +47,7 @@ pub fn Frame.center(self) -> Point { Point { east: @east, north: @north, height:
 pub type Camera {
   pub readonly frame: Frame,
   pub readonly size: Pixel,
+  pub readonly is_edge_on: Bool,
   center: Pixel,
   eastward: Pixel,
   northward: Pixel,
@@ -51,12 +56,14 @@ pub type Camera {
 
 pub fn Camera.new(frame: Frame, orbit: Orbit, size: Pixel) -> Camera {
   (facing, tilt) = (orbit.facing.to_radians(), orbit.tilt.to_radians())
-  zoom = min(size.x / 2.3, size.y / (drum_height * tilt.cos() + 2.0 * tilt.sin() + 0.2))
+  room = size.y - top_margin - bottom_margin
+  zoom = min(size.x / 2.3, room / (drum_height * tilt.cos() + 2.0 * tilt.sin()))
   (across, tall) = (zoom / frame.radius, zoom * drum_height * tilt.cos())
   Camera {
     frame,
     size,
-    center: Pixel { x: size.x / 2.0, y: (size.y + tall) / 2.0 - zoom * 0.03 },
+    is_edge_on: orbit.tilt < 8.0,
+    center: Pixel { x: size.x / 2.0, y: top_margin + (room + tall) / 2.0 },
     eastward: Pixel { x: facing.cos(), y: -facing.sin() * tilt.sin() } * across,
     northward: Pixel { x: -facing.sin(), y: -facing.cos() * tilt.sin() } * across,
     upward: Pixel { y: -tall / (frame.ceiling - frame.floor) },

@@ -12,7 +12,7 @@ pub fn paint(pen: Pen, eye: Camera) {
   brush.shape(pen, rim.map(pixel => pixel + Pixel { y: eye.tallness() / 70.0 }), "#d9ccae")
   brush.shape(pen, rim, "#f7f0dd")
   brush.line(pen, rim, pencil)
-  paint_distances(pen, eye, rim)
+  if not eye.is_edge_on { paint_distances(pen, eye, rim) }
   paint_compass(pen, eye)
 }
 
@@ -30,8 +30,14 @@ fn paint_distances(pen: Pen, eye: Camera, rim: [Pixel]) {
   pen.restore()
 
   for distance in distances {
-    spot = eye.see_below(brush.toward(center.bearing()) * distance)
-    brush.label(pen, words.tick(distance), spot, color: "#766846")
+    spots = brush.circle
+      .map(step => step * distance)
+      .filter(spot => (spot - center).distance() < eye.frame.radius * 0.86)
+
+    // The label goes on the near side of its ring, where the flights seldom are.
+    nearest =
+      spots.map(spot => eye.see_below(spot)).max_by(pixel => pixel.y.to_int_clamped()) else continue
+    brush.label(pen, words.tick(distance), nearest, color: "#766846")
   }
 }
 
@@ -47,6 +53,18 @@ fn paint_compass(pen: Pen, eye: Camera) {
       brush.label(pen, letter, middle + out * (1.0 + 16.0 / length))
     }
   }
+}
+
+// A dashed lid at the highest reading. From overhead it would only hide the ground's rim.
+pub fn paint_ceiling(pen: Pen, eye: Camera, height: Int) {
+  if eye.tallness() < 120.0 { return }
+  rim = ring(eye, eye.frame.center(), eye.frame.radius)
+    .map(pixel => pixel - Pixel { y: eye.tallness() })
+  brush.shape(pen, rim, "rgb(255 255 255 / 0.14)")
+  brush.line(pen, rim, "rgb(65 80 107 / 0.4)", is_dashed: true)
+  back = rim.min_by(pixel => pixel.y.to_int_clamped()) else panic("a ring has points")
+  spot = Pixel { x: eye.size.x / 2.0, y: back.y - 12.0 }
+  brush.label(pen, "Highest reading, {words.height(height)}. The flock stops here.", spot)
 }
 
 // A mast over the launch, from the lowest reading to the highest.

@@ -9,22 +9,27 @@ import ./sheets { Sheet, color_of }
 const sheet_radius = 0.48
 
 // The camera is never below a sheet, so painting from the ground up puts the nearest on top.
-pub fn paint(pen: Pen, eye: Camera, stack: [Sheet], seconds: F64) {
-  for sheet in stack { paint_sheet(pen, eye, sheet, seconds) }
+pub fn paint(pen: Pen, eye: Camera, stack: [Sheet], chosen: Size?, seconds: F64) {
+  for sheet in stack {
+    pen.global_alpha = if chosen is none or chosen == sheet.layer { 1.0 } else { 0.15 }
+    paint_sheet(pen, eye, sheet, chosen == sheet.layer, seconds)
+  }
 }
 
-fn paint_sheet(pen: Pen, eye: Camera, sheet: Sheet, seconds: F64) {
+fn paint_sheet(pen: Pen, eye: Camera, sheet: Sheet, is_chosen: Bool, seconds: F64) {
   oval = sheet.oval(eye.frame.radius * sheet_radius)
   rim = brush.circle.map(step => eye.see(oval.at(step)))
-  solidity = min(sheet.share * 10.0, 1.0)
+  solidity = if is_chosen { 1.0 } else { min(sheet.share * 10.0, 1.0) }
   brush.shape(pen, rim, color_of(sheet.wind, opacity: 0.5 * solidity, lightness: 0.95))
   brush.line(pen, rim, color_of(sheet.wind, opacity: 0.06 + 0.3 * solidity))
 
-  shades =
-    [0.56, 0.66, 0.76].map(lightness => color_of(sheet.wind, opacity: 0.85, lightness: lightness))
-  for number in 0..sheet.ribbon_count() {
-    spine = sheet.ribbon(oval, number, seconds).map(point => eye.see(point))
-    brush.shape(pen, tapered(spine), shades[number % 3])
+  // The ribbons take turns at three shades. Setting a color is slow, so each is set only once.
+  for first, lightness in [0.56, 0.66, 0.76] {
+    pen.fill_style = color_of(sheet.wind, opacity: 0.8, lightness: lightness)
+    for number in first..sheet.ribbon_count() by 3 {
+      brush.outline(pen, tapered(sheet.ribbon(oval, number, seconds).map(point => eye.see(point))))
+      pen.fill()
+    }
   }
 }
 

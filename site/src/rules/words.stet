@@ -22,9 +22,10 @@ pub fn distance(length: F64) -> Text {
 
 // A round number of meters, for a scale.
 pub fn tick(length: F64) -> Text {
-  (number, unit) = if length.abs() < 1000.0 { (length, "m") } else { (length / 1000.0, "km") }
-  "{number.to_fixed(6).trim_end_chars("0").trim_end_chars(".")} {unit}"
+  if length.abs() < 1000.0 { "{plain(length)} m" } else { "{plain(length / 1000.0)} km" }
 }
+
+pub fn plain(number: F64) -> Text { number.to_fixed(6).trim_end_chars("0").trim_end_chars(".") }
 
 pub fn tenths(speed: Int) -> Text { "{speed / 10}.{speed % 10} m/s" }
 pub fn speed(wind: Wind) -> Text { "{wind.speed().to_fixed(1)} m/s" }
