@@ -87,3 +87,20 @@ test "the arrow keys turn the sky and turn it back" {
   tab.press_in(css(".scene"), "left")
   expect text_of(tab, "[aria-pressed=true]") == "Tilted"
 }
+
+test "only a flock that reached the top leaves a mark, which lasts as long as its sky" {
+  tab = open_page()
+  tab.type("Climb rate", "20")
+  expect text_of(tab, "#marks") == ""
+  tab.type("Progress of the flight", "500")
+  tab.type("Climb rate", "50")
+  tab.type("Climb rate", "80")
+  expect text_of(tab, "#marks") == "Marked on the ground: 2.0 m/s, 5.0 m/s. Wipe"
+  match each(0, 1, 2) {
+    0 => tab.click("Wipe")
+    1 => tab.type("Tolerance", "10")
+    else => tab.type("Flight log", "jet_stream")
+  }
+
+  expect text_of(tab, "#marks") == ""
+}

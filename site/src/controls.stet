@@ -48,6 +48,12 @@ view FlockControls() {
         "Gusts"
       </label>
     </div>
+    if not release.earlier.is_empty() {
+      <small id="marks">
+        "Marked on the ground: {release.earlier.map(mark => words.tenths(mark.climb_rate)).join(", ")}. "
+        <button class="link" on.click={release.wipe_marks()}>"Wipe"</button>
+      </small>
+    }
   </section>
 }
 
@@ -92,13 +98,7 @@ view LogControls() {
   <section>
     <label>
       "Flight log"
-      <select
-        value={survey.sample}
-        on.change={
-          survey.open_sample(value)
-          release.again()
-        }
-      >
+      <select value={survey.sample} on.change={survey.open_sample(value)}>
         for sample in Sample.all { <option value={sample.name}>{sample.title}</option> }
       </select>
     </label>

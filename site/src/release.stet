@@ -1,11 +1,13 @@
 // The flock that's in the air, and the clock that moves it and the ribbons.
 import ./rules/flock { ClimbRate, Plan }
+import ./rules/marks { Mark }
 import ./survey
 
 // However long a flight would really take, it's played in this many seconds.
 const playing_time = 14.0
 
 pub var plan = Plan { climb_rate: 35 }
+pub var earlier = List<Mark>()
 pub var is_paused = prefers_stillness()
 
 // How much of the flight has been played, from 0 to 1, and how long the ribbons have streamed.
@@ -17,6 +19,7 @@ live duration = @flying.duration()
 
 // The milliseconds since the first balloon left.
 pub live time = (@progress * F64(@duration)).round().to_int_clamped()
+pub live arrived = @flying.arrived_by(@time)
 
 task keep_time {
   run while not @is_paused
@@ -33,6 +36,21 @@ task keep_time {
   }
 }
 
+task start_over {
+  restart on survey.log
+
+  rewind()
+}
+
+// A mark is only true of the sky that made it.
+task drop_stale_marks {
+  restart on survey.log, survey.tolerance
+
+  wipe_marks()
+}
+
+pub fn wipe_marks() { @earlier = [] }
+
 pub fn prefers_stillness() -> Bool { Window.matches_media("(prefers-reduced-motion: reduce)") }
 
 pub fn toggle_pause() { @is_paused = not @is_paused }
@@ -42,10 +60,15 @@ pub fn hold_at(part: F64) {
   @progress = part
 }
 
-// Lets a fresh flock go. While the clock is paused it would never leave, so it's shown at its end.
-pub fn again() {
-  @plan.seed += 1
+// While the clock is paused a flock would never leave, so it's shown at its end.
+fn rewind() {
   @progress = if @is_paused { 1.0 } else { 0.0 }
+}
+
+// Lets a fresh flock go.
+fn again() {
+  @plan.seed += 1
+  rewind()
 }
 
 pub fn play_again() {
@@ -54,6 +77,16 @@ pub fn play_again() {
 }
 
 pub fn set_climb_rate(rate: ClimbRate) {
+  if @arrived > 0 {
+    mark = Mark {
+      climb_rate: @plan.climb_rate,
+      center: @flying.steady.end(),
+      specks: @flying.ends(),
+    }
+
+    marks.add(edit @earlier, mark)
+  }
+
   again()
   @plan.climb_rate = rate
 }

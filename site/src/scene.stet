@@ -21,12 +21,13 @@ pub view Scene() {
   var pointers = gestures.Pointers()
 
   task paint_ground {
-    restart on viewpoint.eye, survey.log
+    restart on viewpoint.eye, survey.log, release.earlier
 
     await next_draw()
     pen = pen_for(document.element("canvas#ground")) else return
     ground.paint(pen, viewpoint.eye)
     ground.paint_ceiling(pen, viewpoint.eye, survey.measured.ceiling)
+    balloons.paint_marks(pen, viewpoint.eye, release.earlier)
     real_flight.paint_shadow(pen, viewpoint.eye, survey.log.pairs)
   }
 

@@ -5,8 +5,6 @@ import ./rules/flock { flock_size }
 import ./viewpoint { Angle }
 
 pub view Toolbar() {
-  live arrived = release.flying.arrived_by(release.time)
-
   <div class="toolbar">
     <button
       class="icon ghost"
@@ -23,7 +21,9 @@ pub view Toolbar() {
       value={(release.progress * 500.0).round().to_int_clamped()}
       on.input={release.hold_at(F64(value) / 500.0)}
     />
-    <span id="arrived">"{@arrived.with_commas()} of {flock_size.with_commas()} at the top"</span>
+    <span id="arrived">
+      "{release.arrived.with_commas()} of {flock_size.with_commas()} at the top"
+    </span>
     <div class="segmented" role="group" aria-label="View">
       for angle in Angle.all {
         <button

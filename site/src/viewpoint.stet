@@ -45,7 +45,8 @@ fn glide(show: fn(F64)) {
 
 fn frame_for_flights() -> Frame {
   logged = survey.log.pairs.flat_map(pair => [pair.from, pair.to]).map(point_of)
-  points = logged + release.flying.steady.path + release.flying.ends() + [Point {}]
+  marked = release.earlier.flat_map(mark => mark.specks)
+  points = logged + marked + release.flying.steady.path + release.flying.ends() + [Point {}]
   Frame.around(points, meters(survey.measured.floor), meters(survey.measured.ceiling))
 }
 

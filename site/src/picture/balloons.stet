@@ -2,7 +2,9 @@
 import browser
 import math { pi }
 import ../rules/flock { Balloon, Flock }
+import ../rules/marks { Mark }
 import ../rules/path { Point }
+import ../rules/words
 import ./brush { Pen }
 import ./camera { Camera, Pixel }
 
@@ -13,7 +15,7 @@ pub fn paint(pen: Pen, eye: Camera, flying: Flock, time: Int) {
     .filter(balloon => balloon.delay <= time)
     .map(balloon => flying.trail_of(balloon, time))
   heads = trails.map(trail => trail[trail.size - 1])
-  paint_stain(pen, eye, heads)
+  paint_stain(pen, eye, heads, "rgb(12 14 20 / 0.22)")
 
   // Each trail is faint, so the ink is darkest where most balloons went.
   pen.line_width = 0.5
@@ -27,9 +29,22 @@ pub fn paint(pen: Pen, eye: Camera, flying: Flock, time: Int) {
   paint_balloons(pen, heads.map(head => eye.see(head)), size)
 }
 
+pub fn paint_marks(pen: Pen, eye: Camera, earlier: [Mark]) {
+  for mark in earlier { paint_stain(pen, eye, mark.specks, "rgb(45 70 130 / 0.16)") }
+
+  // Labels take turns above and below, since marks often lie in a row.
+  for at, mark in earlier.sorted_by(each => each.climb_rate) {
+    spot = eye.see_below(mark.center)
+    step = Pixel { y: if at % 2 == 0 { -1.0 } else { 1.0 } }
+    length = 20.0 + 14.0 * F64(at / 2)
+    brush.line(pen, [spot, spot + step * length], brush.slate)
+    brush.label(pen, words.tenths(mark.climb_rate), spot + step * (length + 8.0))
+  }
+}
+
 // A speck on the ground below each of these points.
-fn paint_stain(pen: Pen, eye: Camera, points: [Point]) {
-  pen.fill_style = "rgb(12 14 20 / 0.22)"
+fn paint_stain(pen: Pen, eye: Camera, points: [Point], color: Str) {
+  pen.fill_style = color
   for point in points {
     speck = eye.see_below(point)
     pen.fill_rect(speck.x - 1.0, speck.y - 0.75, 2, 1.5)
