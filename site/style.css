@@ -43,6 +43,8 @@ body { background: var(--paper) }
   input { width: 100%; accent-color: var(--ink) }
 }
 
+.log-choice { display: grid; grid-template-columns: minmax(0, 1fr) auto; gap: 0.5rem }
+
 .outcome {
   display: grid;
   grid-template-columns: auto auto;

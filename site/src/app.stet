@@ -1,12 +1,14 @@
 // Layers of the Sky: a balloon's log as sheets of wind, and a flock to release through them.
+import uploads
 import ./controls { Controls }
+import ./editor { Editor }
 import ./profile { LayerCard, Profile }
 import ./scene { Scene }
 import ./toolbar { Toolbar }
 
 view Page() {
   <main class="light">
-    <div class="observatory">
+    <uploads.DropZone class="observatory" on.files={editor.open_files(value)}>
       <header>
         <h1>"Layers of the Sky"</h1>
         <p>"One balloon measured the wind. See where a thousand more would have gone."</p>
@@ -18,6 +20,7 @@ view Page() {
         <Profile/>
       </div>
       <Controls/>
-    </div>
+    </uploads.DropZone>
+    if editor.is_open { <Editor/> }
   </main>
 }

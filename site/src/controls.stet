@@ -1,4 +1,5 @@
 // The panel beside the sky, where people choose a log, a tolerance and a climb rate.
+import ./editor
 import ./release
 import ./rules/flock { flock_size }
 import ./rules/samples { Sample }
@@ -96,11 +97,17 @@ view LayerControls() {
 
 view LogControls() {
   <section>
-    <label>
-      "Flight log"
-      <select value={survey.sample} on.change={survey.open_sample(value)}>
-        for sample in Sample.all { <option value={sample.name}>{sample.title}</option> }
+    <label for="flight-log">"Flight log"</label>
+    <div class="log-choice">
+      <select id="flight-log" value={survey.sample} on.change={survey.open_sample(value)}>
+        if not survey.own_text.is_empty() { <option value="">"Your log"</option> }
+        <optgroup label="Made-up examples">
+          for sample in Sample.all { <option value={sample.name}>{sample.title}</option> }
+        </optgroup>
       </select>
-    </label>
+      <button on.click={editor.open()}>
+        if survey.own_text.is_empty() { "Use your own" } else { "Edit your log" }
+      </button>
+    </div>
   </section>
 }

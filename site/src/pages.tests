@@ -21,3 +21,14 @@ pub fn glimpse(tab: BrowserTab, canvas: Str) -> List<Int> {
     color.r + color.a
   })
 }
+
+// A climb at 5 m/s. The wind is 2 and then 4 m/s toward the east up to 1,000 m, and above that it's
+// 8 m/s toward the north. The balloon ends 1,000 m from the launch.
+pub const small_log =
+  "time,height,east,north\n0,0,0,0\n100,500,200,0\n200,1000,600,0\n300,1500,600,800"
+
+pub fn use_log(tab: BrowserTab, text: Str) {
+  tab.click("Use your own")
+  tab.type("Readings", text)
+  tab.click("Use this log")
+}

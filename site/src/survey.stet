@@ -1,17 +1,27 @@
 // The log that's open, and the sky that it measured.
+import storage
 import ./rules/flight_log { FlightLog }
 import ./rules/samples { Sample }
 import ./rules/sky { Sky }
 import ./rules/wind { Tolerance }
 
-pub var sample = Sample.corkscrew
+live saved = storage.slot("log", Text())
+
+// This is a copy of what's saved, so that a log can be used even if it couldn't be saved, and so
+// that each tab can have its own. It's empty until there is one.
+pub var own_text: Text = if is_usable(@saved.value) { @saved.value } else { "" }
+
+// This is none while the person's own log is open.
+pub var sample: Sample? = if is_usable(@saved.value) { none } else { :corkscrew }
 pub var tolerance: Tolerance = 60
 
 // The height that's being pointed at, in millimeters.
 pub var pointed_height: Int? = none
 
-pub live log: FlightLog = flight_log.parse(@sample.text()) catch _ {
-  panic("the samples are tested")
+pub live text = if @sample is some(made_up) { made_up.text() } else { @own_text }
+
+pub live log: FlightLog = flight_log.parse(@text) catch _ {
+  panic("it was checked when it was opened")
 }
 
 pub live measured = Sky(@log.pairs, @tolerance)
@@ -22,8 +32,19 @@ pub live chosen = if @pointed_height is some(height) {
   none
 }
 
-pub fn open_sample(chosen: Sample) { @sample = chosen }
-pub fn set_tolerance(chosen: Tolerance) { @tolerance = chosen }
+fn is_usable(written: Str) -> Bool {
+  _ = flight_log.parse(written) catch _ { return false }
+  true
+}
+
+pub fn open_own(written: Str) {
+  @own_text = written
+  @sample = none
+  @saved.set(written)
+}
+
+pub fn open_sample(wanted: Sample?) { @sample = wanted }
+pub fn set_tolerance(wanted: Tolerance) { @tolerance = wanted }
 pub fn point_at(height: Int?) { @pointed_height = height }
 
 pub fn step_layer(upward: Int) {

@@ -3,7 +3,7 @@ import random
 import ./path { Point }
 
 pub table Sample | title: Str {
-  corkscrew      | "Corkscrew to 30 km"
+  corkscrew      | "Corkscrew"
   jet_stream     | "Winter jet stream"
   sea_breeze     | "Sea breeze"
 }

@@ -1,0 +1,113 @@
+// The dialog in which someone pastes, opens or corrects a log.
+import uploads
+import extra/code_view
+import widgets/dialog
+import ./rules/flight_log { FlightLog }
+import ./rules/words
+import ./survey
+
+// The page works on the whole log at each move of a slider, and has to fit it in the browser's
+// storage. This is room for about a day of readings at one a second.
+const largest_log = 3_000_000
+const too_large = "That's over 3 MB. Keep fewer readings or columns."
+const skipped_lines_shown = 3
+
+type Verdict = usable(FlightLog) | refused(why: Text)
+
+pub var is_open = false
+
+// What was typed outlasts the dialog, so that a stray click outside it loses nothing.
+var draft = ""
+var draft_began_as = ""
+var file_trouble = ""
+
+live verdict = judge(@draft)
+
+fn judge(text: Str) -> Verdict {
+  if text.size > largest_log { return :refused(too_large) }
+  log = flight_log.parse(text) catch problem { return :refused(problem.message()) }
+  :usable(log)
+}
+
+pub fn open() {
+  if @draft == @draft_began_as {
+    // Until someone has a log, the sample that's open shows them what one looks like.
+    @draft = if survey.own_text.is_empty() { survey.text } else { survey.own_text }
+    @draft_began_as = @draft
+  }
+
+  @file_trouble = ""
+  @is_open = true
+}
+
+pub action open_files(files: List<File>) {
+  restart if running
+
+  file = files.first() else return
+  open()
+  if Files.size(file) > largest_log {
+    @file_trouble = too_large
+  } else if await Files.read_text(file) is some(text) {
+    @draft = text
+  } else {
+    @file_trouble = "{Files.name(file)} isn't plain text. Save it as CSV in UTF-8."
+  }
+}
+
+fn finish() {
+  open_files.stop()
+  @draft_began_as = @draft
+  @is_open = false
+}
+
+fn use_draft() {
+  if @verdict is :refused(_) { return }
+  survey.open_own(@draft)
+  finish()
+}
+
+pub view Editor() {
+  <dialog.Dialog class="editor" aria-label="Your log" on.close={@is_open = false}>
+    <uploads.DropZone on.files={open_files(value)}>
+      <form on.submit={use_draft()}>
+        <h2>"Your log"</h2>
+        <p class="muted">
+          "Paste rows from a spreadsheet, or drop a CSV file. It needs columns headed time, height, "
+          "east and north, in seconds and meters unless a heading says otherwise, as in “height (ft)”. "
+          "It stays in this browser, in place of the last log that you used."
+        </p>
+        <code_view.CodeField aria-label="Readings" value={edit @draft}/>
+        <div id="verdict" role="status">
+          if not @file_trouble.is_empty() { <p class="danger">{@file_trouble}</p> }
+          match @verdict {
+            :usable(log) => <Summary log={log}/>
+            :refused(why) => <p class="danger">{why}</p>
+          }
+        </div>
+        <footer>
+          <uploads.FileButton multiple={false} on.files={open_files(value)}>
+            "Open a file"
+          </uploads.FileButton>
+          <button type="button" class="end" on.click={finish()}>"Cancel"</button>
+          <button class="primary" disabled={@verdict is :refused(_)}>"Use this log"</button>
+        </footer>
+      </form>
+    </uploads.DropZone>
+  </dialog.Dialog>
+}
+
+// The time and the height are here so that a wrong unit stands out.
+view Summary(log: FlightLog) {
+  lasted = log.pairs[log.pairs.size - 1].to.time - log.pairs[0].from.time
+  highest = log.pairs.map(pair => pair.high()).max() else return
+
+  <p>
+    "{log.readings.size.with_noun("reading", "readings")}, in flight for {words.duration(lasted)}, up to {words.height(highest)}."
+  </p>
+  for skipped in log.skipped[..min(log.skipped.size, skipped_lines_shown)] {
+    <p class="warning">"Line {skipped.line} is left out: {skipped.reason}."</p>
+  }
+  if log.skipped.size > skipped_lines_shown {
+    <p class="warning">"In all, {log.skipped.size.with_commas()} lines are left out."</p>
+  }
+}
