@@ -30,8 +30,9 @@ pub view Profile() {
       aria-label="The layers. The up and down keys step through them."
       on.mount={ResizeObserver(_ => @size = brush.size_of(element)).observe(element)}
       on.pointermove={survey.point_at(@plot.height_at(event.y))}
-      on.click={survey.point_at(@plot.height_at(event.y))}
-      on.pointerleave={survey.point_at(none)}
+      on.pointerdown={survey.point_at(@plot.height_at(event.y))}
+      on.pointerleave={if not event.touch { survey.point_at(none) }}
+      on.pointercancel={survey.point_at(none)}
       on.blur={survey.point_at(none)}
       on.keydown.up.prevent={survey.step_layer(1)}
       on.keydown.down.prevent={survey.step_layer(-1)}

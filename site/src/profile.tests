@@ -47,3 +47,11 @@ test "a pair's dot is at its speed and its height" {
   expect tab.color_at(css("#profile"), x, y_of(tab, 832.0)).g < 110
   expect tab.color_at(css("#profile"), x + 10.0, y_of(tab, 832.0)).g > 200
 }
+
+test "a layer that's tapped stays picked out until a tap elsewhere" {
+  tab = open_sea_breeze()
+  tab.tap(css(".chart"))
+  expect text_of(tab, "#layer-card b") == "Layer 3: 1,060 to 1,660 m"
+  tab.tap(css(".scene"))
+  expect text_of(tab, "#layer-card b") == ""
+}

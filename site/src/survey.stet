@@ -18,7 +18,7 @@ pub var tolerance: Tolerance = 60
 // The height that's being pointed at, in millimeters.
 pub var pointed_height: Int? = none
 
-pub live text = if @sample is some(made_up) { made_up.text() } else { @own_text }
+pub live text = if @sample is some(made_up) { made_up.csv() } else { @own_text }
 
 pub live log: FlightLog = flight_log.parse(@text) catch _ {
   panic("it was checked when it was opened")

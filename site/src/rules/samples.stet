@@ -8,7 +8,7 @@ pub table Sample | title: Str {
   sea_breeze     | "Sea breeze"
 }
 
-pub fn Sample.text(self) -> Text {
+pub fn Sample.csv(self) -> Text {
   match self {
     :corkscrew => log_through(corkscrew_winds)
     :jet_stream => log_through(jet_stream_winds, logs_descent: true)
