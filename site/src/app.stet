@@ -5,6 +5,7 @@ import ./editor { Editor }
 import ./profile { LayerCard, Profile }
 import ./scene { Scene }
 import ./toolbar { Toolbar }
+import ./workings { Workings }
 
 view Page() {
   <main class="light">
@@ -21,6 +22,7 @@ view Page() {
       </div>
       <Controls/>
     </uploads.DropZone>
+    <Workings/>
     if editor.is_open { <Editor/> }
   </main>
 }

@@ -109,5 +109,13 @@ view LogControls() {
         if survey.own_text.is_empty() { "Use your own" } else { "Edit your log" }
       </button>
     </div>
+    <small id="usable">
+      "{survey.log.pairs.size.with_commas()} of {(survey.log.readings.size - 1).with_commas()} "
+      "pairs of readings are usable. "
+      if survey.log.skipped.size > 0 {
+        "{survey.log.skipped.size.with_noun("line", "lines")} couldn't be read. "
+      }
+      <a href="#workings">"See the numbers"</a>
+    </small>
   </section>
 }

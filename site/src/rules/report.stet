@@ -1,0 +1,68 @@
+// The rows of the two tables, which show what became of every pair of readings.
+import csv
+import fields { Fields }
+import ./sky { Sky }
+import ./track { Pair, Reading, flaw_between }
+import ./path { meters }
+import ./words
+
+// Heights are in millimeters, and speeds in meters a second. Layers are numbered from 1.
+pub data LayerRow { number: Int, bottom: Int, top: Int, speed: F64, toward: Text, pairs: Int }
+pub LayerRow is Fields
+
+// A pair that was set aside has no wind and no layer.
+pub data PairRow {
+  number: Int,
+  lines: Text,
+  from: Int,
+  to: Int,
+  status: Text = "Used",
+  speed: F64? = none,
+  toward: Text = "",
+  layer: Int? = none,
+}
+
+pub PairRow is Fields
+
+pub fn layer_rows(sky: Sky) -> List<LayerRow> {
+  List.filled_by(sky.layers.size, at => {
+    band = sky.layers[at]
+    (speed, toward) = (band.wind().speed(), words.heading(band.wind()))
+    LayerRow {
+      number: at + 1,
+      bottom: band.bottom,
+      top: band.top,
+      speed,
+      toward,
+      pairs: band.pairs.size,
+    }
+  })
+}
+
+pub fn pair_rows(readings: [Reading], sky: Sky) -> List<PairRow> {
+  List.filled_by(readings.size - 1, at => pair_row(at + 1, readings[at], readings[at + 1], sky))
+}
+
+fn pair_row(number: Int, from: Reading, to: Reading, sky: Sky) -> PairRow {
+  row = PairRow { number, lines: "{from.line} and {to.line}", from: from.height, to: to.height }
+  if flaw_between(from, to) is some(flaw) { return PairRow { ..row, status: flaw.reason } }
+  pair = Pair { from, to }
+  at = sky.layer_at(pair.middle()) else panic("every usable pair is in a layer")
+  PairRow { ..row, speed: pair.wind().speed(), toward: words.heading(pair.wind()), layer: at + 1 }
+}
+
+pub fn layers_csv(sky: Sky) -> Text {
+  var writer = csv.Writer.for_programs(',')
+  writer.write_row(["layer", "bottom (m)", "top (m)", "eastward (m/s)", "northward (m/s)", "pairs"])
+  for at, band in sky.layers {
+    writer.write_cell("{at + 1}")
+    for amount in [Int(band.bottom), Int(band.top), band.wind().east, band.wind().north] {
+      writer.write_cell(words.plain(meters(amount)))
+    }
+
+    writer.write_cell("{band.pairs.size}")
+    writer.end_row()
+  }
+
+  writer.take_text()
+}

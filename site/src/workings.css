@@ -1,0 +1,11 @@
+#workings {
+  display: grid;
+  grid-template-columns: 18rem minmax(0, 56rem);
+  align-items: start;
+  gap: 3rem;
+  padding: 2rem 1.5rem 3rem;
+}
+
+.stack { min-width: 0 }
+h2 { margin: 0; font-size: 1.6rem; font-weight: 500 }
+p { margin: 0; line-height: 1.55 }

@@ -1,0 +1,121 @@
+// The part of the page below the sky: how it was worked out, and the numbers behind it.
+import browser
+import extra/data_table { column }
+import widgets/tabs
+import ./rules/report
+import ./rules/track { fastest_speed, slowest_speed }
+import ./rules/words
+import ./survey
+
+table Listing | title: Str {
+  layers      | "Layers"
+  pairs       | "Pairs of readings"
+}
+
+pub view Workings() {
+  var listing = Listing.layers
+
+  <section id="workings">
+    <Method/>
+    <div class="stack">
+      <h2>"The numbers"</h2>
+      <tabs.Tabs
+        id="listings"
+        aria-label="Tables"
+        items={Listing.all}
+        selected={@listing}
+        on.select={@listing = value}
+      >
+        view label(each) { {each.title} }
+      </tabs.Tabs>
+      <tabs.Panel id="listings" class="stack">
+        match @listing {
+          :layers => <LayerTable/>
+          :pairs => <PairTable/>
+        }
+      </tabs.Panel>
+    </div>
+  </section>
+}
+
+view Method() {
+  <div class="stack">
+    <h2>"How it's worked out"</h2>
+    <p>
+      <b>"Drift. "</b>
+      "A balloon moves with the air, so two readings in a row measure the wind between them, going "
+      "up or down. A pair is set aside if its time or its height didn't change, or if it moved "
+      "slower than {words.plain(slowest_speed)} m/s or faster than {words.plain(fastest_speed)} m/s."
+    </p>
+    <p>
+      <b>"Layers. "</b>
+      "Each usable pair starts as a thin layer. Neighbors then merge, the most alike first, until no "
+      "two are within the tolerance. A turn counts as a difference, just as a change of speed does. "
+      "A layer's color shows which way it blows."
+    </p>
+    <p>
+      <b>"The flock. "</b>
+      "Each balloon climbs up to a fifth faster or slower than you ask. With gusts on, it crosses "
+      "each layer on the wind of one of that layer's pairs, and otherwise on their average. It stops "
+      "at the highest reading, so the specks on the ground aren't landing sites."
+    </p>
+  </div>
+}
+
+view LayerTable() {
+  live columns = [
+    column("number", "Layer"),
+    column("bottom", "From (m)"),
+    column("top", "To (m)"),
+    column("speed", "Wind (m/s)"),
+    column("toward", "Toward"),
+    column("pairs", "Pairs"),
+  ]
+  live rows = report.layer_rows(survey.measured)
+  live table = data_table.table(@rows, row => "{row.number}", @columns, default_sort: "-number")
+
+  <data_table.Table table={@table} label="The layers" cards={false}>
+    view cell(row, field) {
+      match field {
+        "bottom" => "{words.whole_meters(row.bottom)}"
+        "top" => "{words.whole_meters(row.top)}"
+        "speed" => "{row.speed.to_fixed(1)}"
+        else => "{@table.cell_text(row, field)}"
+      }
+    }
+  </data_table.Table>
+  <data_table.Footer table={@table}/>
+  <div>
+    <button on.click={Files.download(File([report.layers_csv(survey.measured)], "layers.csv"))}>
+      "Download as CSV"
+    </button>
+  </div>
+}
+
+view PairTable() {
+  live columns = [
+    column("number", "Pair"),
+    column("lines", "Lines", sortable: false),
+    column("from", "From (m)"),
+    column("to", "To (m)"),
+    column("speed", "Wind (m/s)"),
+    column("toward", "Toward"),
+    column("layer", "Layer"),
+    column("status", "Status", filter: true),
+  ]
+  live rows = report.pair_rows(survey.log.readings, survey.measured)
+  live table = data_table.table(@rows, row => "{row.number}", @columns)
+
+  <div><data_table.Filter table={@table} field="status"/></div>
+  <data_table.Table table={@table} label="The pairs" cards={false}>
+    view cell(row, field) {
+      match field {
+        "from" => "{words.whole_meters(row.from)}"
+        "to" => "{words.whole_meters(row.to)}"
+        "speed" => "{row.speed?.to_fixed(1) else ""}"
+        else => "{@table.cell_text(row, field)}"
+      }
+    }
+  </data_table.Table>
+  <data_table.Footer table={@table}/>
+}

@@ -1,0 +1,43 @@
+import test_tabs { BrowserTab, css }
+import ./pages { open_page, small_log, text_of, use_log }
+
+with test_tabs
+
+fn row(tab: BrowserTab, number: Int) -> Text { text_of(tab, "tbody tr:nth-child({number}) > *") }
+
+test "the layers are listed from the top down, and follow the tolerance" {
+  tab = open_page()
+  use_log(tab, small_log)
+  tab.type("Tolerance", "20")
+  expect tab.count(css("tbody tr")) == 2
+  expect row(tab, 1) == "2 | 1,000 | 1,500 | 8.0 | north (0°) | 1"
+  expect row(tab, 2) == "1 | 0 | 1,000 | 3.0 | east (90°) | 2"
+  tab.type("Tolerance", "19")
+  expect row(tab, 2) == "2 | 500 | 1,000 | 4.0 | east (90°) | 1"
+  expect row(tab, 3) == "1 | 0 | 500 | 2.0 | east (90°) | 1"
+}
+
+test "the layers can be downloaded" {
+  tab = open_page()
+  use_log(tab, "0,10,0,0\n100,500,-250,0\n200,1000,-250,900")
+  tab.click("Download as CSV")
+  expect tab.downloads()[0].body.utf8_lossy().lines() == [
+    "layer,bottom (m),top (m),eastward (m/s),northward (m/s),pairs",
+    "1,10,500,-2.5,0,1",
+    "2,500,1000,0,9,1",
+  ]
+}
+
+test "every pair is listed with its layer, or with why it has none" {
+  tab = open_page()
+  tab.type("Flight log", "sea_breeze")
+  tab.type("Tolerance", "20")
+  expect text_of(tab, "#usable")
+    == "17 of 21 pairs of readings are usable. 1 line couldn't be read. See the numbers"
+  tab.click("Pairs of readings")
+  expect tab.count(css("tbody tr")) == 21
+  expect row(tab, 1) == "1 | 3 and 4 | 4 | 4 |  |  |  | Barely moving"
+  expect row(tab, 8) == "8 | 10 and 11 | 905 | 905 |  |  |  | No time passed"
+  expect row(tab, 11) == "11 | 13 and 15 | 1,210 | 1,505 | 7.1 | southeast (153°) | 3 | Used"
+  expect row(tab, 15) == "15 | 18 and 19 | 1,955 | 65,535 |  |  |  | Too fast to be real"
+}
