@@ -9,6 +9,7 @@
 }
 
 body { background: var(--paper) }
+h2 { margin: 0; font: 500 1.6rem var(--font-heading) }
 
 /* The first screen has the title and the controls down one side, and the sky beside them. */
 .observatory {
@@ -29,6 +30,7 @@ body { background: var(--paper) }
   section { display: grid; gap: 0.6rem; padding: 1rem 0; border-top: 1px solid var(--border) }
   p { margin: 0 }
   label { font-weight: 600 }
+  a { white-space: nowrap }
   small { color: var(--muted-foreground) }
 }
 

@@ -6,6 +6,5 @@
 }
 
 form { display: grid; grid-template-columns: minmax(0, 1fr); gap: 0.75rem }
-h2 { margin: 0; font-size: 1.6rem; font-weight: 500 }
 p { margin: 0 }
 #verdict { min-height: 2.75rem }

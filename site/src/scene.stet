@@ -48,12 +48,13 @@ pub view Scene() {
   }
 
   task paint_flight {
-    restart on viewpoint.eye, survey.log
+    restart on viewpoint.eye, survey.log, release.earlier
 
     await next_draw()
     pen = pen_for(document.element("canvas#flight")) else return
     real_flight.paint(pen, viewpoint.eye, survey.log.pairs)
-    ground.paint_mast(pen, viewpoint.eye)
+    ground.paint_labels(pen, viewpoint.eye)
+    balloons.label_marks(pen, viewpoint.eye, release.earlier)
   }
 
   <div

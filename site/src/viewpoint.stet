@@ -6,7 +6,7 @@ import ./survey
 
 pub table Angle | title: Str | orbit: Orbit {
   tilted        | "Tilted"   | Orbit { facing: -8.0, tilt: 15.0 }
-  side          | "Side"     | Orbit { facing: 0.0, tilt: 0.0 }
+  side          | "Side"     | Orbit { facing: 0.0, tilt: 5.0 }
   map           | "Map"      | Orbit { facing: 0.0, tilt: 90.0 }
 }
 

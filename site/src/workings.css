@@ -7,5 +7,4 @@
 }
 
 .stack { min-width: 0 }
-h2 { margin: 0; font-size: 1.6rem; font-weight: 500 }
 p { margin: 0; line-height: 1.55 }

@@ -51,7 +51,7 @@ view Method() {
       <b>"Layers. "</b>
       "Each usable pair starts as a thin layer. Neighbors then merge, the most alike first, until no "
       "two are within the tolerance. A turn counts as a difference, just as a change of speed does. "
-      "A layer's color shows which way it blows."
+      "A layer's color shows which way it blows. Heights aren't drawn to the same scale as the ground."
     </p>
     <p>
       <b>"The flock. "</b>

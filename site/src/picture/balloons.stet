@@ -31,8 +31,10 @@ pub fn paint(pen: Pen, eye: Camera, flying: Flock, time: Int) {
 
 pub fn paint_marks(pen: Pen, eye: Camera, earlier: [Mark]) {
   for mark in earlier { paint_stain(pen, eye, mark.specks, "rgb(45 70 130 / 0.16)") }
+}
 
-  // Labels take turns above and below, since marks often lie in a row.
+// Labels take turns above and below, since marks often lie in a row.
+pub fn label_marks(pen: Pen, eye: Camera, earlier: [Mark]) {
   for at, mark in earlier.sorted_by(each => each.climb_rate) {
     spot = eye.see_below(mark.center)
     step = Pixel { y: if at % 2 == 0 { -1.0 } else { 1.0 } }

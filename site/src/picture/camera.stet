@@ -43,11 +43,12 @@ fn midrange(numbers: [F64]) -> F64 { ((numbers.min() else 0.0) + (numbers.max() 
 
 pub fn Frame.center(self) -> Point { Point { east: @east, north: @north, height: @floor } }
 
-// `eastward`, `northward` and `upward` are where a meter's step each way goes on the canvas.
+// `steepness` goes from 0 at the side to 1 overhead. `eastward`, `northward` and `upward` are where
+// a meter's step each way goes on the canvas.
 pub type Camera {
   pub readonly frame: Frame,
   pub readonly size: Pixel,
-  pub readonly is_edge_on: Bool,
+  pub readonly steepness: F64,
   center: Pixel,
   eastward: Pixel,
   northward: Pixel,
@@ -62,7 +63,7 @@ pub fn Camera.new(frame: Frame, orbit: Orbit, size: Pixel) -> Camera {
   Camera {
     frame,
     size,
-    is_edge_on: orbit.tilt < 8.0,
+    steepness: tilt.sin(),
     center: Pixel { x: size.x / 2.0, y: top_margin + (room + tall) / 2.0 },
     eastward: Pixel { x: facing.cos(), y: -facing.sin() * tilt.sin() } * across,
     northward: Pixel { x: -facing.sin(), y: -facing.cos() * tilt.sin() } * across,

@@ -7,37 +7,45 @@ import ./camera { Camera, Pixel, ticks }
 
 const pencil = "rgb(120 105 75 / 0.3)"
 
+// With fewer pixels than this between the ground and the ceiling, heights can't be made out.
+const least_tallness = 120.0
+
 pub fn paint(pen: Pen, eye: Camera) {
   rim = ring(eye, eye.frame.center(), eye.frame.radius)
   brush.shape(pen, rim.map(pixel => pixel + Pixel { y: eye.tallness() / 70.0 }), "#d9ccae")
   brush.shape(pen, rim, "#f7f0dd")
   brush.line(pen, rim, pencil)
-  if not eye.is_edge_on { paint_distances(pen, eye, rim) }
+  pen.save()
+  pen.clip()
+  for distance in ring_distances(eye) { brush.line(pen, ring(eye, Point {}, distance), pencil) }
+  pen.restore()
+}
+
+// These go over everything else, so that no sheet hides them.
+pub fn paint_labels(pen: Pen, eye: Camera) {
+  launch = eye.see_below(Point {})
+  brush.dots(pen, [launch], 3.0, brush.slate)
+  brush.label(pen, "Launch", launch + Pixel { x: -8.0, y: 4.0 }, align: :right)
   paint_compass(pen, eye)
+  if eye.steepness > 0.15 { label_rings(pen, eye) }
+  if eye.tallness() >= least_tallness { paint_mast(pen, eye) }
 }
 
 fn ring(eye: Camera, center: Point, radius: F64) -> List<Pixel> {
   brush.circle.map(step => eye.see_below(center + step * radius))
 }
 
-fn paint_distances(pen: Pen, eye: Camera, rim: [Pixel]) {
-  center = eye.frame.center()
-  distances = ticks(0.0, center.distance() + eye.frame.radius * 0.92, 5)[1..]
-  pen.save()
-  brush.outline(pen, rim)
-  pen.clip()
-  for distance in distances { brush.line(pen, ring(eye, Point {}, distance), pencil) }
-  pen.restore()
+fn ring_distances(eye: Camera) -> List<F64> {
+  ticks(0.0, eye.frame.center().distance() + eye.frame.radius * 0.92, 5).filter(each => each > 0.0)
+}
 
-  for distance in distances {
-    spots = brush.circle
-      .map(step => step * distance)
-      .filter(spot => (spot - center).distance() < eye.frame.radius * 0.86)
-
-    // The label goes on the near side of its ring, where the flights seldom are.
-    nearest =
-      spots.map(spot => eye.see_below(spot)).max_by(pixel => pixel.y.to_int_clamped()) else continue
-    brush.label(pen, words.tick(distance), nearest, color: "#766846")
+// Each label goes on the near side of its ring, where the flights seldom are.
+fn label_rings(pen: Pen, eye: Camera) {
+  for distance in ring_distances(eye) {
+    spots = brush.circle.map(step => step * distance)
+    inside = spots.filter(spot => (spot - eye.frame.center()).distance() < eye.frame.radius * 0.86)
+    nearest = inside.max_by(spot => eye.see_below(spot).y.to_int_clamped()) else continue
+    brush.label(pen, words.tick(distance), eye.see_below(nearest), color: "#766846")
   }
 }
 
@@ -57,7 +65,7 @@ fn paint_compass(pen: Pen, eye: Camera) {
 
 // A dashed lid at the highest reading. From overhead it would only hide the ground's rim.
 pub fn paint_ceiling(pen: Pen, eye: Camera, height: Int) {
-  if eye.tallness() < 120.0 { return }
+  if eye.tallness() < least_tallness { return }
   rim = ring(eye, eye.frame.center(), eye.frame.radius)
     .map(pixel => pixel - Pixel { y: eye.tallness() })
   brush.shape(pen, rim, "rgb(255 255 255 / 0.14)")
@@ -67,18 +75,24 @@ pub fn paint_ceiling(pen: Pen, eye: Camera, height: Int) {
   brush.label(pen, "Highest reading, {words.height(height)}. The flock stops here.", spot)
 }
 
-// A mast over the launch, from the lowest reading to the highest.
-pub fn paint_mast(pen: Pen, eye: Camera) {
-  (foot, top) = (eye.see_below(Point {}), eye.see(Point { height: eye.frame.ceiling }))
-  brush.line(pen, [foot, top], "rgb(65 80 107 / 0.45)")
-  brush.dots(pen, [foot], 3.0, brush.slate)
-  brush.label(pen, "Launch", foot + Pixel { x: -8.0, y: 4.0 }, align: :right)
-  if eye.tallness() < 120.0 { return }
+// The scale of heights stands on the left edge of the ground, however the sky is turned.
+fn paint_mast(pen: Pen, eye: Camera) {
+  rim = ring(eye, eye.frame.center(), eye.frame.radius)
+  x = rim.map(pixel => pixel.x).min() else panic("a ring has points")
+  foot = Pixel { x, y: eye.see(eye.frame.center()).y }
+  brush.line(pen, [foot, foot - Pixel { y: eye.tallness() }], "rgb(65 80 107 / 0.45)")
 
+  has_room_outside = x > 56.0
+  outward = Pixel { x: if has_room_outside { -1.0 } else { 1.0 } }
   for height in ticks(eye.frame.floor, eye.frame.ceiling, 7) {
-    spot = eye.see(Point { height })
-    if foot.y - spot.y < 12.0 { continue }
-    brush.line(pen, [spot, spot - Pixel { x: 5.0 }], brush.slate)
-    brush.label(pen, words.tick(height), spot - Pixel { x: 8.0 }, align: :right)
+    spot = Pixel { x, y: eye.see(Point { ..eye.frame.center(), height }).y }
+    if foot.y - spot.y < 24.0 { continue }
+    brush.line(pen, [spot, spot + outward * 5.0], brush.slate)
+    brush.label(
+      pen,
+      words.tick(height),
+      spot + outward * 8.0,
+      align: if has_room_outside { :right } else { :left },
+    )
   }
 }

@@ -6,7 +6,7 @@ import ./camera { Camera, Pixel }
 import ./sheets { Sheet, color_of }
 
 // As a part of the ground's radius.
-const sheet_radius = 0.48
+const sheet_radius = 0.5
 
 // The camera is never below a sheet, so painting from the ground up puts the nearest on top.
 pub fn paint(pen: Pen, eye: Camera, stack: [Sheet], chosen: Size?, seconds: F64) {
@@ -17,15 +17,21 @@ pub fn paint(pen: Pen, eye: Camera, stack: [Sheet], chosen: Size?, seconds: F64)
 }
 
 fn paint_sheet(pen: Pen, eye: Camera, sheet: Sheet, is_chosen: Bool, seconds: F64) {
-  oval = sheet.oval(eye.frame.radius * sheet_radius)
+  // From overhead the sheets pile up and would hide the map, so they shrink and grow clearer.
+  overhead = eye.steepness * eye.steepness
+  oval = sheet.oval(eye.frame.radius * sheet_radius * (1.0 - 0.45 * overhead))
   rim = brush.circle.map(step => eye.see(oval.at(step)))
   solidity = if is_chosen { 1.0 } else { min(sheet.share * 10.0, 1.0) }
-  brush.shape(pen, rim, color_of(sheet.wind, opacity: 0.5 * solidity, lightness: 0.95))
+  brush.shape(
+    pen,
+    rim,
+    color_of(sheet.wind, opacity: (0.52 - 0.36 * overhead) * solidity, lightness: 0.95),
+  )
   brush.line(pen, rim, color_of(sheet.wind, opacity: 0.06 + 0.3 * solidity))
 
   // The ribbons take turns at three shades. Setting a color is slow, so each is set only once.
   for first, lightness in [0.56, 0.66, 0.76] {
-    pen.fill_style = color_of(sheet.wind, opacity: 0.8, lightness: lightness)
+    pen.fill_style = color_of(sheet.wind, opacity: 0.82 - 0.35 * overhead, lightness: lightness)
     for number in first..sheet.ribbon_count() by 3 {
       brush.outline(pen, tapered(sheet.ribbon(oval, number, seconds).map(point => eye.see(point))))
       pen.fill()

@@ -1,4 +1,4 @@
-# A small balloon let go from a beach. The tracker had a few bad moments.
+# Let go from a beach. The tracker had a few bad moments.
 time,height (m),east (m),north (m)
 14:00:00,4,0,0
 14:01:00,4,0,0
