@@ -91,16 +91,31 @@ test "the arrow keys turn the sky and turn it back" {
 test "only a flock that reached the top leaves a mark, which lasts as long as its sky" {
   tab = open_page()
   tab.type("Climb rate", "20")
-  expect text_of(tab, "#marks") == ""
+  expect text_of(tab, "#marks") == "Try another rate to compare where they end."
   tab.type("Progress of the flight", "500")
   tab.type("Climb rate", "50")
   tab.type("Climb rate", "80")
-  expect text_of(tab, "#marks") == "Marked on the ground: 2.0 m/s, 5.0 m/s. Wipe"
+  expect text_of(tab, "#marks") == "Earlier flocks: 2.0, 5.0 m/s. Wipe"
   match each(0, 1, 2) {
     0 => tab.click("Wipe")
     1 => tab.type("Tolerance", "10")
     else => tab.type("Flight log", "jet_stream")
   }
 
-  expect text_of(tab, "#marks") == ""
+  expect text_of(tab, "#marks") == "Try another rate to compare where they end."
+}
+
+test "Play starts a finished flight over" {
+  tab = open_page()
+  tab.type("Progress of the flight", "500")
+  tab.click("Play")
+  expect text_of(tab, "#arrived") == "0 of 1,000 at the top"
+}
+
+test "the list of marks doesn't move the slider below it" {
+  tab = open_page()
+  before = tab.bounding_box("Tolerance")
+  tab.type("Progress of the flight", "500")
+  for rate in ["100", "20", "50", "80", "10"] { tab.type("Climb rate", rate) }
+  expect tab.is_visible("Wipe") and tab.bounding_box("Tolerance") == before
 }

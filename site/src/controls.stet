@@ -49,13 +49,22 @@ view FlockControls() {
         "Gusts"
       </label>
     </div>
-    if not release.earlier.is_empty() {
-      <small id="marks">
-        "Marked on the ground: {release.earlier.map(mark => words.tenths(mark.climb_rate)).join(", ")}. "
-        <button class="link" on.click={release.wipe_marks()}>"Wipe"</button>
-      </small>
-    }
+    <Marks/>
   </section>
+}
+
+// This always takes one line, or the slider below would jump as it was being dragged.
+view Marks() {
+  live rates = release.earlier.map(mark => (F64(mark.climb_rate) / 10.0).to_fixed(1))
+
+  <small id="marks">
+    if @rates.is_empty() {
+      "Try another rate to compare where they end."
+    } else {
+      "Earlier flocks: {@rates.join(", ")} m/s. "
+      <button class="link" on.click={release.wipe_marks()}>"Wipe"</button>
+    }
+  </small>
 }
 
 view Outcome() {

@@ -53,7 +53,10 @@ pub fn wipe_marks() { @earlier = [] }
 
 pub fn prefers_stillness() -> Bool { Window.matches_media("(prefers-reduced-motion: reduce)") }
 
-pub fn toggle_pause() { @is_paused = not @is_paused }
+pub fn toggle_pause() {
+  @is_paused = not @is_paused
+  if @progress == 1.0 { rewind() }
+}
 
 pub fn hold_at(part: F64) {
   @is_paused = true
