@@ -6,6 +6,7 @@
   --font-heading: "Iowan Old Style", Palatino, Georgia, "Liberation Serif", serif;
   --paper: #fcfaf4;
   --ink: #12151c;
+  --sky: linear-gradient(#b4d0ee, #dceaf5 45%, #f3f1ea 80%, #fbeedb);
 }
 
 body { background: var(--paper) }
@@ -63,9 +64,12 @@ h2 { margin: 0; font: 500 1.6rem var(--font-heading) }
 
 .stage {
   grid-area: stage;
+  position: sticky;
+  top: 0;
+  height: max(100dvh, 26rem);
   display: grid;
-  grid-template: "scene profile" 1fr "toolbar profile" auto / minmax(0, 1fr) clamp(12rem, 15vw, 17rem);
-  background: linear-gradient(#b4d0ee, #dceaf5 45%, #f3f1ea 80%, #fbeedb);
+  grid-template: "scene profile" 1fr "toolbar profile" auto / minmax(0, 1fr) clamp(12.5rem, 15vw, 17rem);
+  background: var(--sky);
 }
 
 /* A finger turns the sky sideways, and still scrolls the page up and down. */
@@ -79,3 +83,21 @@ h2 { margin: 0; font: 500 1.6rem var(--font-heading) }
 }
 
 canvas { position: absolute; inset: 0; width: 100%; height: 100% }
+
+.dropping { outline: 3px dashed var(--primary); outline-offset: -3px }
+
+/* On a narrow screen the controls go right under the sky, and the chart after them. */
+@media (max-width: 60rem) {
+  .observatory {
+    grid-template:
+      "title" auto
+      "scene" clamp(20rem, 58svh, 44rem)
+      "toolbar" auto
+      "controls" auto
+      "profile" 30rem
+      / minmax(0, 1fr);
+  }
+
+  .stage { display: contents }
+  .scene { background: var(--sky) }
+}

@@ -119,3 +119,11 @@ test "the list of marks doesn't move the slider below it" {
   for rate in ["100", "20", "50", "80", "10"] { tab.type("Climb rate", rate) }
   expect tab.is_visible("Wipe") and tab.bounding_box("Tolerance") == before
 }
+
+test "on a phone the page fits, with the sky and the climb rate on the first screen" {
+  tab = open_page()
+  tab.resize(390, 844)
+  expect not tab.overflows_horizontally(css("html"))
+  expect tab.bounding_box(css(".scene")).height > 400.0
+  expect tab.bounding_box("Climb rate").y < 800.0
+}

@@ -2,7 +2,7 @@ figure {
   grid-area: profile;
   display: grid;
   grid-template-rows: auto 1fr;
-  margin: 0.75rem 0.75rem 0.75rem 0;
+  margin: 0.5rem;
   border-radius: 0.75rem;
   background: rgb(255 255 255 / 0.6);
 }
@@ -29,3 +29,8 @@ figcaption b { font: 1.15rem var(--font-heading); color: var(--ink) }
 
 #layer-card:has(b) { background: rgb(255 255 255 / 0.85); color: var(--ink) }
 p { margin: 0 }
+
+/* Here the chart is far from the sky, so a layer is described beside the chart. */
+@media (max-width: 60rem) {
+  #layer-card:has(b) { grid-area: profile; justify-self: stretch; background: white }
+}

@@ -8,3 +8,7 @@
 
 .stack { min-width: 0 }
 p { margin: 0; line-height: 1.55 }
+
+@media (max-width: 60rem) {
+  #workings { grid-template-columns: minmax(0, 1fr); gap: 2rem }
+}
