@@ -4,7 +4,7 @@ pub type Quantity = time | height | east | north
 
 // `scale` is how many millimeters or milliseconds the column's unit has. It's none if the heading
 // gives a unit that isn't known, since a guess could be out by any amount.
-pub data Column { quantity: Quantity, at: Size, scale: F64? = 1000.0 }
+pub data Column { quantity: Quantity, at: Size, scale: F64? }
 
 table quantity_named(word: Str) -> Quantity? {
   "time" or "timestamp" or "elapsed" or "seconds" or "minutes" => :time

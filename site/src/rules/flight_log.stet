@@ -60,12 +60,14 @@ data Layout { width: Size, time: Column, height: Column, east: Column, north: Co
 
 pub fn parse(text: Str) -> FlightLog fails Problem {
   rows = rows_of(text)
-  first = rows.first() else fail Problem.empty
-  has_headings = Quantity.all.any(each => not columns.named(each, first.cells).is_empty())
-  layout = layout_of(first.cells, has_headings)
+  if rows.is_empty() { fail Problem.empty }
+  (layout, first) = match find_headings(rows) {
+    some(at) => (layout_under(rows[at].cells), at + 1)
+    none => (plain_layout(rows[0].cells), 0)
+  }
 
   var readings = List<Reading>(), skipped = List<SkippedLine>()
-  for row in rows[if has_headings { 1 } else { 0 }..] {
+  for row in rows[first..] {
     reading = layout.reading_in(row, readings.last()?.time) catch SkippedLine(line) {
       skipped.push(line)
       continue
@@ -98,22 +100,33 @@ fn rows_of(text: Str) -> List<Row> {
   }
 }
 
-fn layout_of(first_row: [Text], has_headings: Bool) -> Layout {
-  found = Quantity.all.map(quantity => {
-    if has_headings {
-      only_column(quantity, first_row)
-    } else {
-      Column { quantity, at: Int(quantity) }
-    }
-  })
-
-  Layout {
-    width: max(first_row.size, 4),
-    time: found[0],
-    height: found[1],
-    east: found[2],
-    north: found[3],
+// A title may come before the headings, so this takes the row above the readings that names the
+// most columns. Headings that aren't understood are still found, so that no order is guessed.
+fn find_headings(rows: [Row]) -> Size? {
+  var found: Size? = none, best = (0, false)
+  for at, row in rows {
+    numbers = row.cells.count(cell => cell.to_float() is not none)
+    if numbers >= 3 { break }
+    named = Quantity.all.count(each => not columns.named(each, row.cells).is_empty())
+    score = (Int(named), row.cells.count(cell => not cell.is_empty()) >= 4)
+    if numbers == 0 and score > best { (found, best) = (at, score) }
   }
+
+  found
+}
+
+fn layout_under(headings: [Text]) -> Layout {
+  Layout {
+    width: headings.size,
+    time: only_column(:time, headings),
+    height: only_column(:height, headings),
+    east: only_column(:east, headings),
+    north: only_column(:north, headings),
+  }
+}
+
+fn plain_layout(first_row: [Text]) -> Layout {
+  Layout { ..layout_under(["time", "height", "east", "north"]), width: max(first_row.size, 4) }
 }
 
 fn only_column(quantity: Quantity, headings: [Text]) -> Column {

@@ -12,6 +12,8 @@ test "one flight reads the same however it's written" {
     "0,0,0,0\r\n90, 1524, 500, -250,\r\n",
     "\u{feff}# Our flight\n\nNorth,East,Battery,Alt,Time\n0,0,9,0,0\n-250,500,8,1524,90",
     "time (min)\theight_ft\teast [km]\tm north\n0\t0\t0\t0\n1.5\t5000\t0.5\t-250",
+    "Flight three\ntime,east,north,height (ft)\n0,0,0,0\n90,500,-250,5000",
+    "High altitude club,,,\ntime,height,east,north\n0,0,0,0\n90,1524,500,-250",
     "minutes;height;east km;north km\n0;0;0;0\n1,5;1524;0,5;-0,25",
     "time,height,east,north\n90,1524,500,-250\n0,0,0,0",
   )
@@ -44,6 +46,7 @@ test "a log that can't be used says why" {
   expect parse(" \n") fails Problem.empty
   expect parse("0,0,0,0\n\"60,300,0,0") fails Problem.not_csv(2)
   expect parse("time,height,lat,lon\n0,0,0,0") fails Problem.missing_column(:east)
+  expect parse("t,x,y,z\n0,0,0,0\n60,9,9,300") fails Problem.missing_column(:time)
   expect parse("time,alt,height,east,north") fails Problem.repeated_column(:height)
   expect parse("time,height (hPa),east,north\n0,0,0,0") fails Problem.unknown_unit(:height)
   expect parse("0,0,0,0") fails Problem.no_pairs([])
