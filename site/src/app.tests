@@ -127,3 +127,22 @@ test "on a phone the page fits, with the sky and the climb rate on the first scr
   expect tab.bounding_box(css(".scene")).height > 400.0
   expect tab.bounding_box("Climb rate").y < 800.0
 }
+
+test "a log with a jittery reading every second for three hours can be explored" {
+  set_time_limit(120s)
+  lines = List.filled_by(10_801, second => "{second},{second * 3},{second * 10 + second % 2},0")
+  tab = open_page()
+  tab.add_file("long.csv", "text/csv", lines.join("\n").bytes)
+  tab.drop_files(css("h1"), ["long.csv"])
+  tab.click("Use this log")
+  tab.type("Climb rate", "60")
+  expect text_of(tab, "#layer-count") == "1 layer"
+  tab.type("Tolerance", "0")
+  expect text_of(tab, "#layer-count") == "10,800 layers"
+  expect tab.texts(css(".outcome dd"))[0] == "54.0 km east"
+}
+
+test "nothing that's clicked or typed at random makes it panic" {
+  set_time_limit(180s)
+  open_page().run_random_steps(40)
+}

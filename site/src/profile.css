@@ -10,6 +10,7 @@ figure {
 figcaption { display: grid; margin: 0; padding: 0.75rem 0.75rem 0; line-height: 1.3 }
 figcaption b { font: 1.15rem var(--font-heading); color: var(--ink) }
 .chart { position: relative; cursor: crosshair }
+.highlight { position: absolute; inset-inline: 50px 12px; outline: 2px solid; pointer-events: none }
 
 #layer-card {
   grid-area: scene;

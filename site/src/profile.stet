@@ -12,11 +12,11 @@ pub view Profile() {
   live plot = Chart(survey.measured, @size)
 
   task paint {
-    restart on @plot, survey.measured, survey.chosen
+    restart on @plot, survey.measured
 
     await next_draw()
     pen = brush.fresh_pen(document.element("canvas#profile"), @size) else return
-    @plot.paint(pen, survey.measured, survey.chosen)
+    @plot.paint(pen, survey.measured)
   }
 
   <figure>
@@ -38,6 +38,12 @@ pub view Profile() {
       on.keydown.down.prevent={survey.step_layer(-1)}
     >
       <canvas id="profile"></canvas>
+      // This isn't painted, since a long log has too many dots to repaint at each move.
+      if survey.chosen is some(at) {
+        band = survey.measured.layers[at]
+        (top, bottom) = (@plot.y(band.top), @plot.y(band.bottom))
+        <div class="highlight" style.top="{top}px" style.height="{bottom - top}px"></div>
+      }
     </div>
   </figure>
 }
@@ -52,7 +58,7 @@ pub view LayerCard() {
       </p>
     } else if survey.pointed_height is not none {
       <b>"Above {words.height(survey.measured.ceiling)}"</b>
-      <p>"The log goes no higher, so no wind is known."</p>
+      <p>"No usable reading is higher, so no wind is known."</p>
     } else {
       <p>"Drag to turn the sky. Point at the chart to pick out a layer."</p>
     }

@@ -24,6 +24,8 @@ test "pointing at the chart describes the layer at that height, and none above t
     == "Layer 1: 4 to 610 m | 6.2 m/s toward north (344°), from 4 pairs"
   tab.point_at(css(".chart"), 100.0, y_of(tab, 630.0))
   expect text_of(tab, "#layer-card b") == "Layer 2: 610 to 1,060 m"
+  outline = tab.bounding_box(css(".highlight")).y - tab.bounding_box(css(".chart")).y
+  expect outline.is_near(y_of(tab, 1060.0), 1.0)
   tab.point_at(css(".chart"), 100.0, y_of(tab, 3030.0))
   expect text_of(tab, "#layer-card b") == "Above 3,010 m"
   tab.hover(css("h1"))
@@ -42,10 +44,10 @@ test "a pair's dot is at its speed and its height" {
   tab = open_sea_breeze()
   wait(500ms)
 
-  // From 14:06 to 14:07 the drift was 0.95 m/s, and the fastest of all was 9.83 m/s.
-  x = 50.0 + (tab.bounding_box(css(".chart")).width - 90.0) * 0.95 / 9.83
-  expect tab.color_at(css("#profile"), x, y_of(tab, 832.0)).g < 110
-  expect tab.color_at(css("#profile"), x + 10.0, y_of(tab, 832.0)).g > 200
+  // From 14:16 to 14:17 the drift was 9.83 m/s, and the fastest of all was 11.81 m/s.
+  x = 50.0 + (tab.bounding_box(css(".chart")).width - 90.0) * 9.83 / 11.81
+  expect tab.color_at(css("#profile"), x, y_of(tab, 2332.5)).g < 110
+  expect tab.color_at(css("#profile"), x + 10.0, y_of(tab, 2332.5)).g > 200
 }
 
 test "a layer that's tapped stays picked out until a tap elsewhere" {

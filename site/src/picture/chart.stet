@@ -26,7 +26,7 @@ pub fn Chart.new(sky: Sky, size: Pixel) -> Chart {
 }
 
 fn Chart.pixels_per_millimeter(self) -> F64 { (@size.y - above - below) / F64(@ceiling - @floor) }
-fn Chart.y(self, height: Int) -> F64 { above + F64(@ceiling - height) * @pixels_per_millimeter() }
+pub fn Chart.y(self, height: Int) -> F64 { above + F64(@ceiling - height) * @pixels_per_millimeter() }
 
 fn Chart.x(self, speed: F64) -> F64 {
   left + (@size.x - left - right - arrow_room) * speed / @fastest
@@ -46,17 +46,17 @@ fn Chart.strip(self, top: F64, bottom: F64) -> List<Pixel> {
   ]
 }
 
-pub fn Chart.paint(self, pen: Pen, sky: Sky, chosen: Size?) {
-  for at, band in sky.layers { @paint_band(pen, band, at == chosen) }
+pub fn Chart.paint(self, pen: Pen, sky: Sky) {
+  for band in sky.layers { @paint_band(pen, band) }
   for band in sky.layers { @paint_speeds(pen, band) }
   @paint_unmeasured(pen)
   @paint_scales(pen)
 }
 
-fn Chart.paint_band(self, pen: Pen, band: Layer, is_chosen: Bool) {
+fn Chart.paint_band(self, pen: Pen, band: Layer) {
   (top, bottom) = (@y(band.top), @y(band.bottom))
   corners = @strip(top, bottom)
-  brush.shape(pen, corners, color_of(band.wind(), lightness: if is_chosen { 0.8 } else { 0.91 }))
+  brush.shape(pen, corners, color_of(band.wind(), lightness: 0.91))
   if bottom - top > 3.0 { brush.line(pen, corners[2..], "white") }
   if bottom - top > 16.0 and band.wind().speed() >= words.calm_speed {
     paint_arrow(pen, band.wind(), Pixel {

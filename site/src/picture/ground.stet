@@ -72,7 +72,7 @@ pub fn paint_ceiling(pen: Pen, eye: Camera, height: Int) {
   brush.line(pen, rim, "rgb(65 80 107 / 0.4)", is_dashed: true)
   back = rim.min_by(pixel => pixel.y.to_int_clamped()) else panic("a ring has points")
   spot = Pixel { x: eye.size.x / 2.0, y: back.y - 12.0 }
-  brush.label(pen, "Highest reading, {words.height(height)}. The flock stops here.", spot)
+  brush.label(pen, "Highest usable reading: {words.height(height)}", spot)
 }
 
 // The scale of heights stands on the left edge of the ground, however the sky is turned.
