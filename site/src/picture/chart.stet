@@ -26,7 +26,10 @@ pub fn Chart.new(sky: Sky, size: Pixel) -> Chart {
 }
 
 fn Chart.pixels_per_millimeter(self) -> F64 { (@size.y - above - below) / F64(@ceiling - @floor) }
-pub fn Chart.y(self, height: Int) -> F64 { above + F64(@ceiling - height) * @pixels_per_millimeter() }
+
+pub fn Chart.y(self, height: Int) -> F64 {
+  above + F64(@ceiling - height) * @pixels_per_millimeter()
+}
 
 fn Chart.x(self, speed: F64) -> F64 {
   left + (@size.x - left - right - arrow_room) * speed / @fastest

@@ -61,6 +61,8 @@ pub fn Pair.middle(self) -> Millimeters {
 pub fn usable_pairs(readings: [Reading]) -> List<Pair> {
   claim every pair in result { readings.has(pair.from) and readings.has(pair.to) }
   claim every pair in result { flaw_between(pair.from, pair.to) is none }
+  claim result.size == range_list(1, readings.size)
+    .count(at => flaw_between(readings[at - 1], readings[at]) is none)
   claim every at in 1..readings.size {
     flaw_between(readings[at - 1], readings[at]) is not none
       or result.has(Pair { from: readings[at - 1], to: readings[at] })

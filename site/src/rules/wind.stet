@@ -15,7 +15,17 @@ pub fn Wind.of_drift(east: Int, north: Int, duration: Int) -> Wind {
 
 // Winds are compared as arrows, so a turn counts as well as a change of speed.
 pub fn Wind.is_within(self, tolerance: Tolerance, other: Wind) -> Bool {
+  // Winds that are plainly different never count as one, and ones that are plainly close always do.
+  claim if result {
+    max((@east - other.east).abs(), (@north - other.north).abs()) <= tolerance * 100
+  }
+
+  claim if (@east - other.east).abs() + (@north - other.north).abs() <= tolerance * 100 { result }
+
   (east, north, limit) = (@east - other.east, @north - other.north, tolerance * 100)
+  spec around = east.abs() + north.abs()
+  prove east * east + north * north <= around * around
+  prove if around <= limit { around * around <= limit * limit }
   east * east + north * north <= limit * limit
 }
 
