@@ -59,10 +59,10 @@ pub fn Chart.paint(self, pen: Pen, sky: Sky) {
 fn Chart.paint_band(self, pen: Pen, band: Layer) {
   (top, bottom) = (@y(band.top), @y(band.bottom))
   corners = @strip(top, bottom)
-  brush.shape(pen, corners, color_of(band.wind(), lightness: 0.91))
+  brush.shape(pen, corners, color_of(band.wind, lightness: 0.91))
   if bottom - top > 3.0 { brush.line(pen, corners[2..], "white") }
-  if bottom - top > 16.0 and band.wind().speed() >= words.calm_speed {
-    paint_arrow(pen, band.wind(), Pixel {
+  if bottom - top > 16.0 and band.wind.speed() >= words.calm_speed {
+    paint_arrow(pen, band.wind, Pixel {
       x: @size.x - right - arrow_room / 2.0,
       y: (top + bottom) / 2.0,
     })
@@ -70,11 +70,11 @@ fn Chart.paint_band(self, pen: Pen, band: Layer) {
 }
 
 fn Chart.paint_speeds(self, pen: Pen, band: Layer) {
-  x = @x(band.wind().speed())
+  x = @x(band.wind.speed())
   ends = [Pixel { x, y: @y(band.top) }, Pixel { x, y: @y(band.bottom) }]
-  brush.line(pen, ends, color_of(band.wind()), width: 2.0)
+  brush.line(pen, ends, color_of(band.wind), width: 2.0)
   spots = band.pairs.map(pair => Pixel { x: @x(pair.wind().speed()), y: @y(pair.middle()) })
-  brush.dots(pen, spots, 1.8, color_of(band.wind(), lightness: 0.42))
+  brush.dots(pen, spots, 1.8, color_of(band.wind, lightness: 0.42))
 }
 
 // North is up, as on a map.

@@ -24,13 +24,13 @@ pub data Sheet {
 
 pub fn sheets_of(sky: Sky, chosen: Size? = none) -> List<Sheet> {
   depth = sky.ceiling - sky.floor
-  fastest = max(sky.layers.map(each => each.wind().speed()).max() else 0.0, 1.0)
+  fastest = max(sky.layers.map(each => each.wind.speed()).max() else 0.0, 1.0)
   var found = List<Sheet>(), lowest_free: Int = sky.floor
   for at, each in sky.layers {
     if each.middle() < lowest_free and at != chosen { continue }
     lowest_free = each.middle() + depth / most_sheets
-    (share, pace) = (F64(each.top - each.bottom) / F64(depth), each.wind().speed() / fastest)
-    found.push(Sheet { layer: at, wind: each.wind(), spot: crossing(each), share, pace })
+    (share, pace) = (F64(each.top - each.bottom) / F64(depth), each.wind.speed() / fastest)
+    found.push(Sheet { layer: at, wind: each.wind, spot: crossing(each), share, pace })
   }
 
   found

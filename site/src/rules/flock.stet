@@ -81,7 +81,7 @@ fn leg_through(band: Layer, bottom: Millimeters) -> Leg {
   var times = List<F64>()
   for pair in band.pairs { times.push((times.last() else 0.0) + F64(pair.duration())) }
   gusts = band.pairs.map(pair => pair.wind())
-  Leg { depth: meters(band.top - bottom), top: meters(band.top), wind: band.wind(), gusts, times }
+  Leg { depth: meters(band.top - bottom), top: meters(band.top), wind: band.wind, gusts, times }
 }
 
 // A longer pair is likelier to be picked, so the gusts average out to the layer's wind.

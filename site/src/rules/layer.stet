@@ -1,6 +1,6 @@
 // A band of heights with one wind, and how such bands are cut and merged.
 import ./track { Millimeters, Pair }
-import ./wind { Tolerance, Wind }
+import ./wind { Tolerance, Wind, are_alike }
 
 // A layer reaches from `bottom` up to just below `top`. It keeps its pairs' totals, so that a merge
 // needn't add them up again.
@@ -8,7 +8,8 @@ pub type Layer {
   pub readonly bottom: Millimeters,
   pub readonly top: Millimeters,
   pub readonly pairs: List<Pair>,
-  pub readonly duration: Int,
+  pub readonly wind: Wind,
+  duration: Int,
   east: Int,
   north: Int,
 }
@@ -17,39 +18,31 @@ pub type Layer {
   claim @duration == @pairs.sum(pair => pair.duration())
   claim @east == @pairs.sum(pair => pair.east())
   claim @north == @pairs.sum(pair => pair.north())
+  // The wind is the whole drift over the whole time, so a long pair counts for more than a short
+  // one.
+  claim @wind.east == @east * 1000 / @duration and @wind.north == @north * 1000 / @duration
 
 fn Layer.new(pairs: [Pair], bottom: Millimeters, top: Millimeters) -> Layer {
   proved require pairs.size > 0 and every pair in pairs { bottom <= pair.middle() < top }
 
-  Layer {
-    bottom,
-    top,
-    pairs,
-    duration: pairs.sum(pair => pair.duration()),
-    east: pairs.sum(pair => pair.east()),
-    north: pairs.sum(pair => pair.north()),
-  }
+  duration = pairs.sum(pair => pair.duration())
+  (east, north) = (pairs.sum(pair => pair.east()), pairs.sum(pair => pair.north()))
+  Layer { bottom, top, pairs, wind: Wind.of_drift(east, north, duration), duration, east, north }
 }
-
-// The pairs' whole drift over their whole time, so a long pair counts for more than a short one.
-pub fn Layer.wind(self) -> Wind { Wind.of_drift(@east, @north, @duration) }
 
 pub fn Layer.holds(self, height: Int) -> Bool { @bottom <= height < @top }
 pub fn Layer.middle(self) -> Millimeters { @bottom + (@top - @bottom) / 2 }
 
-pub fn Layer.is_like(self, other: Layer, tolerance: Tolerance) -> Bool {
-  @wind().is_within(tolerance, other.wind())
-}
-
 // This is the only way that a layer grows, so what it requires is true of every merge.
 fn Layer.absorb(edit self, upper: Layer, tolerance: Tolerance) {
-  proved require @top == upper.bottom and @is_like(upper, tolerance)
+  proved require @top == upper.bottom and are_alike(@wind, upper.wind, tolerance)
 
   @top = upper.top
   @pairs.extend(upper.pairs)
   @duration += upper.duration
   @east += upper.east
   @north += upper.north
+  @wind = Wind.of_drift(@east, @north, @duration)
 }
 
 // Whether the layers run from `floor` to `ceiling`, each starting just where the last one ends.
@@ -61,7 +54,9 @@ pub spec fn are_stacked(layers: [Layer], floor: Int, ceiling: Int) -> Bool {
 }
 
 pub spec fn are_distinct(layers: [Layer], tolerance: Tolerance) -> Bool {
-  every at in 1..layers.size { not layers[at - 1].is_like(layers[at], tolerance) }
+  every at in 1..layers.size {
+    not are_alike(layers[at - 1].wind, layers[at].wind, tolerance)
+  }
 }
 
 pub spec fn pairs_in(layers: [Layer]) -> [Pair] { layers.flat_map(layer => layer.pairs) }
@@ -135,7 +130,7 @@ fn lay_on(edit stack: List<Layer>, take next: Layer, tolerance: Tolerance) {
   claim pairs_in(stack) == pairs_in(old stack) + (old next).pairs
 
   var upper = next
-  while stack.size > 0 and stack[stack.size - 1].is_like(upper, tolerance) {
+  while stack.size > 0 and stack[stack.size - 1].wind.is_within(tolerance, upper.wind) {
     invariant are_stacked(stack, floor, upper.bottom) and upper.top == (old next).top
     invariant are_distinct(stack, tolerance)
     invariant pairs_in(stack) + upper.pairs == pairs_in(old stack) + (old next).pairs

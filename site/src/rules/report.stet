@@ -27,7 +27,7 @@ pub PairRow is Fields
 pub fn layer_rows(sky: Sky) -> List<LayerRow> {
   List.filled_by(sky.layers.size, at => {
     band = sky.layers[at]
-    (speed, toward) = (band.wind().speed(), words.heading(band.wind()))
+    (speed, toward) = (band.wind.speed(), words.heading(band.wind))
     LayerRow {
       number: at + 1,
       bottom: band.bottom,
@@ -56,7 +56,7 @@ pub fn layers_csv(sky: Sky) -> Text {
   writer.write_row(["layer", "bottom (m)", "top (m)", "eastward (m/s)", "northward (m/s)", "pairs"])
   for at, band in sky.layers {
     writer.write_cell("{at + 1}")
-    for amount in [Int(band.bottom), Int(band.top), band.wind().east, band.wind().north] {
+    for amount in [Int(band.bottom), Int(band.top), band.wind.east, band.wind.north] {
       writer.write_cell(words.plain(meters(amount)))
     }
 

@@ -7,8 +7,8 @@ test "the layers that are found are the winds that the log was flown through" {
     found =
       sky.layer_at(((band.top - 1500.0) * 1000.0).to_int_clamped()) else panic("it's measured")
     expect (F64(sky.layers[found].top) / 1000.0).is_near(band.top, 350.0)
-    expect sky.layers[found].wind().speed().is_near(band.speed, 1.5)
-    expect sky.layers[found].wind().bearing().is_near(band.bearing, 6.0)
+    expect sky.layers[found].wind.speed().is_near(band.speed, 1.5)
+    expect sky.layers[found].wind.bearing().is_near(band.bearing, 6.0)
   }
 }
 

@@ -52,4 +52,15 @@ pub proof fn no_gaps_or_overlaps(sky: Sky, height: Int) {
   claim every upper in 0..sky.layers.size {
     every lower in 0..upper { sky.layers[lower].top <= sky.layers[upper].bottom }
   }
+
+  prove every at in 0..sky.layers.size { sky.floor <= sky.layers[at].bottom } by {
+    is_above_floor(sky, at)
+  }
+}
+
+proof fn is_above_floor(sky: Sky, at: Int) {
+  require 0 <= at < sky.layers.size
+  claim sky.floor <= sky.layers[at].bottom
+
+  if at > 0 { is_above_floor(sky, at - 1) }
 }

@@ -29,7 +29,7 @@ test "the way down can reach below the launch" {
 test "pairs at the same height share a layer, and the longer one counts for more" {
   readings = [reading(0, 0, 0, 0), reading(90, 400, 90, 0), reading(120, 0, 360, 0)]
   sky = Sky(usable_pairs(readings), 0)
-  expect sky.layers.map(each => (each.pairs.size, each.wind().east)) == [(2, 3000)]
+  expect sky.layers.map(each => (each.pairs.size, each.wind.east)) == [(2, 3000)]
 }
 
 test "neighbors merge once the tolerance reaches their difference" {

@@ -14,7 +14,14 @@ pub fn Wind.of_drift(east: Int, north: Int, duration: Int) -> Wind {
 }
 
 // Winds are compared as arrows, so a turn counts as well as a change of speed.
+pub spec fn are_alike(one: Wind, other: Wind, tolerance: Tolerance) -> Bool {
+  (east, north) = (one.east - other.east, one.north - other.north)
+  east * east + north * north <= (tolerance * 100) * (tolerance * 100)
+}
+
 pub fn Wind.is_within(self, tolerance: Tolerance, other: Wind) -> Bool {
+  claim result == are_alike(self, other, tolerance)
+
   // Winds that are plainly different never count as one, and ones that are plainly close always do.
   claim if result {
     max((@east - other.east).abs(), (@north - other.north).abs()) <= tolerance * 100
