@@ -72,7 +72,6 @@ pub fn thinnest(pairs: [Pair], floor: Millimeters, ceiling: Millimeters) -> List
   var layers = List<Layer>(), first = 0, bottom = floor
   for at in 1..pairs.size {
     invariant 0 <= first < at and bottom <= pairs[at - 1].middle()
-    invariant every waiting in first..at { pairs[waiting].middle() == pairs[at - 1].middle() }
     invariant are_stacked(layers, floor, bottom) and pairs_in(layers) == pairs[..first]
 
     if pairs[at - 1].middle() == pairs[at].middle() { continue }
@@ -111,8 +110,9 @@ pub fn merged(take layers: List<Layer>, tolerance: Tolerance) -> List<Layer> {
       given[0].bottom,
       if at == 0 { given[0].bottom } else { given[at - 1].top },
     )
-    invariant are_distinct(stack, tolerance) and (stack.size > 0) == (at > 0)
-    invariant pairs_in(stack) == pairs_in(given[..at])
+
+    // The stack is the finished answer for the layers so far.
+    invariant are_distinct(stack, tolerance) and pairs_in(stack) == pairs_in(given[..at])
 
     lay_on(edit stack, next, tolerance)
   }

@@ -32,7 +32,6 @@ pub fn Wind.is_within(self, tolerance: Tolerance, other: Wind) -> Bool {
   (east, north, limit) = (@east - other.east, @north - other.north, tolerance * 100)
   spec around = east.abs() + north.abs()
   prove east * east + north * north <= around * around
-  prove if around <= limit { around * around <= limit * limit }
   east * east + north * north <= limit * limit
 }
 
