@@ -146,3 +146,13 @@ test "nothing that's clicked or typed at random makes it panic" {
   set_time_limit(180s)
   open_page().run_random_steps(40)
 }
+
+test "another log starts the flight over, but another tolerance doesn't" {
+  tab = open_page()
+  tab.type("Progress of the flight", "300")
+  tab.type("Tolerance", "10")
+  expect tab.value("Progress of the flight") == "300"
+  tab.click("Play")
+  tab.type("Flight log", "sea_breeze")
+  expect text_of(tab, "#arrived") == "0 of 1,000 at the top"
+}

@@ -57,3 +57,11 @@ test "a layer that's tapped stays picked out until a tap elsewhere" {
   tab.tap(css(".scene"))
   expect text_of(tab, "#layer-card b") == ""
 }
+
+test "the top layer's arrow points up and to the right, toward the northeast" {
+  tab = open_sea_breeze()
+  wait(500ms)
+  (x, y) = (tab.bounding_box(css(".chart")).width - 26.0, y_of(tab, 2707.5))
+  expect tab.color_at(css("#profile"), x + 4.0, y - 4.5).g < 150
+  expect tab.color_at(css("#profile"), x + 4.0, y + 4.5).g > 200
+}

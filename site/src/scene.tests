@@ -87,3 +87,29 @@ test "odd skies are drawn without a panic" {
   wait(500ms)
   expect text_of(tab, "#arrived") == "1,000 of 1,000 at the top"
 }
+
+test "picking out the upper layer fades the lower one's sheet, and not its own" {
+  tab = open_finished_flight()
+  tab.click("Map")
+  wait(2s)
+  lower = color_on_map(tab, "#winds", 150.0, 0.0)
+  upper = color_on_map(tab, "#winds", 600.0, 400.0)
+  tab.point_at(css(".chart"), 100.0, 80.0)
+  wait(500ms)
+  expect color_on_map(tab, "#winds", 150.0, 0.0).a < lower.a / 2
+  expect color_on_map(tab, "#winds", 600.0, 400.0) == upper
+}
+
+test "from the side, the flock ends at the ceiling, with its specks on the ground below" {
+  tab = open_finished_flight()
+  tab.click("Side")
+  wait(2s)
+  box = tab.bounding_box(css(".scene"))
+
+  // At a tilt of 5°, the two rims leave 91.4% of the room for the heights between them.
+  (x, middle, half) = (box.width / 2.0, box.height / 2.0 + 23.0, (box.height - 106.0) * 0.457)
+  expect tab.color_at(css("#flock"), x, middle - half).a == 255
+  expect tab.color_at(css("#flock"), x, middle - half - 12.0).a == 0
+  expect tab.color_at(css("#winds"), x, middle - half - 12.0).a == 0
+  expect tab.color_at(css("#flock"), x, middle + half).a > 200
+}
