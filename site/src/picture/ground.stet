@@ -36,7 +36,8 @@ fn ring(eye: Camera, center: Point, radius: F64) -> List<Pixel> {
 }
 
 fn ring_distances(eye: Camera) -> List<F64> {
-  ticks(0.0, eye.frame.center().distance() + eye.frame.radius * 0.92, 5).filter(each => each > 0.0)
+  furthest = eye.frame.center().distance() + eye.frame.radius * 0.92
+  ticks(0.0, furthest, if eye.size.x < 500.0 { 3 } else { 5 }).filter(each => each > 0.0)
 }
 
 // Each label goes on the near side of its ring, where the flights seldom are.
