@@ -1,0 +1,44 @@
+import test_tabs { BrowserTab, css }
+import ./pages { open_page, text_of, use_log }
+
+with test_tabs
+
+// Opens a log whose rows have " / " between them, and climbs through it at 5 m/s.
+fn open_log(rows: Str) -> BrowserTab {
+  tab = open_page()
+  use_log(tab, rows.replace(" / ", "\n"))
+  tab.type("Climb rate", "50")
+  tab
+}
+
+fn typical_end(tab: BrowserTab) -> Text { tab.texts(css(".outcome dd"))[0] }
+fn real_rate(tab: BrowserTab) -> Text { text_of(tab, "#climb-rate + small") }
+
+test "a stuck fix on the way up is left out, and makes no wind of its own" {
+  tab = open_log("0,0,0,0 / 60,300,600,0 / 120,300,600,0 / 180,900,1800,0 / 240,1200,2400,0")
+  expect typical_end(tab) == "2.4 km east"
+  expect text_of(tab, "tbody tr > *") == "1 | 0 | 1,200 | 10.0 | east (90°) | 3"
+  expect real_rate(tab) == "The real balloon, in red, climbed at 5.0 m/s."
+  expect text_of(tab, "#usable")
+    == "3 of 3 pairs of readings are usable. 1 repeated position was left out. See the numbers"
+  tab.click("Pairs of readings")
+  expect text_of(tab, "tbody tr > :nth-child(2)") == "1 and 2 | 2 and 4 | 4 and 5"
+}
+
+test "several stuck fixes on the way down are all left out" {
+  tab = open_log(
+    "0,1500,0,0 / 60,1200,0,600 / 120,1200,0,600 / 180,1200,0,600 / 240,300,0,2400 / 300,0,0,3000"
+  )
+  expect typical_end(tab) == "3.0 km north"
+  expect text_of(tab, "tbody tr > *") == "1 | 0 | 1,500 | 10.0 | north (0°) | 3"
+  expect real_rate(tab) == ""
+  expect text_of(tab, "#usable")
+    == "3 of 3 pairs of readings are usable. 2 repeated positions were left out. See the numbers"
+}
+
+test "a wait at the start isn't a stuck fix" {
+  tab = open_log("0,0,0,0 / 600,0,0,0 / 660,300,600,0 / 720,600,1200,0")
+  expect typical_end(tab) == "1.2 km east"
+  expect real_rate(tab) == "The real balloon, in red, climbed at 5.0 m/s."
+  expect text_of(tab, "#usable") == "2 of 3 pairs of readings are usable. See the numbers"
+}
