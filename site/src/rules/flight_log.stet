@@ -2,6 +2,7 @@
 import csv
 import time
 import ./columns { Column, Quantity }
+import ./stuck_fixes { has_no_stuck_fix }
 import ./track { Millimeters, Milliseconds, Pair, Reading, usable_pairs }
 
 const day = 86_400_000
@@ -16,6 +17,9 @@ pub type FlightLog {
   pub readonly skipped: List<SkippedLine>,
 }
   claim @pairs.size > 0
+  // No wind is measured from a stuck fix.
+  claim has_no_stuck_fix(@readings)
+  claim every pair in @pairs { @readings.has(pair.from) and @readings.has(pair.to) }
 
 // Where the balloon was first seen to climb. If it only fell, this is the launch site, at the
 // lowest height that was measured.

@@ -1,4 +1,4 @@
-import ./helpers { reading }
+import ./helpers { log_text, reading }
 
 const two_readings = [reading(0, 0, 0, 0), reading(90, 1524, 500, -250)]
 
@@ -56,11 +56,7 @@ test "a log that can't be used says why" {
 test "what's written reads back" (heights: [u16], east: i16, north: i16) {
   var readings: List<Reading> = two_readings
   for at, height in heights { readings.push(reading(100 + at, height, east, north)) }
-  lines = readings.map(each => {
-    [each.time, each.height, each.east, each.north].map(part => "{part / 1000}").join(",")
-  })
-
-  expect readings_in(lines.join("\n")) == readings
+  expect readings_in(log_text(readings)) == readings
 }
 
 test "no cell can make it panic" (cell: Text, number: F64) {

@@ -9,3 +9,12 @@ pub fn reading(time: Int, height: Int, east: Int, north: Int) -> Reading {
 pub fn climb_through(winds: [Int]) -> List<Reading> {
   List.filled_by(winds.size + 1, at => reading(at * 100, at * 500, winds[..at].sum() * 100, 0))
 }
+
+// The readings as a log, in whole seconds and meters.
+pub fn log_text(readings: [Reading]) -> Text {
+  lines = readings.map(each => {
+    [each.time, each.height, each.east, each.north].map(part => "{part / 1000}").join(",")
+  })
+
+  lines.join("\n")
+}
