@@ -2,7 +2,7 @@
 import csv
 import time
 import ./columns { Column, Quantity }
-import ./stuck_fixes { has_no_stuck_fix }
+import ./stuck_fixes { has_no_stuck_fix, without_stuck_fixes }
 import ./track { Millimeters, Milliseconds, Pair, Reading, usable_pairs }
 
 const day = 86_400_000
@@ -10,11 +10,12 @@ const day = 86_400_000
 // A line that isn't a reading. It's left out, and the rest of the log is still used.
 pub data SkippedLine { key line: Size, reason: Text }
 
-// The readings are in order of time.
+// The readings are in order of time. Stuck fixes aren't among them, and are only counted.
 pub type FlightLog {
   pub readonly readings: List<Reading>,
   pub readonly pairs: List<Pair>,
   pub readonly skipped: List<SkippedLine>,
+  pub readonly stuck_count: Size,
 }
   claim @pairs.size > 0
   // No wind is measured from a stuck fix.
@@ -81,9 +82,10 @@ pub fn parse(text: Str) -> FlightLog fails Problem {
   }
 
   readings.sort_by(reading => reading.time)
-  pairs = usable_pairs(readings)
+  kept = without_stuck_fixes(readings)
+  pairs = usable_pairs(kept)
   if pairs.is_empty() { fail Problem.no_pairs(skipped) }
-  FlightLog { readings, pairs, skipped }
+  FlightLog { stuck_count: readings.size - kept.size, readings: kept, pairs, skipped }
 }
 
 // Leaves out blank rows, and comments, which start with #.

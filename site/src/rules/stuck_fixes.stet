@@ -1,5 +1,8 @@
 // A tracker that loses its fix often goes on sending its last position with a new time.
-import ./track { Reading, flaw_between }
+import ./track { Milliseconds, Reading, flaw_between }
+
+// In meters a second, up or down. Any slower, and the tracker may really have come to rest.
+const slowest_flight = 1
 
 spec fn is_same_place(one: Reading, other: Reading) -> Bool {
   one.height == other.height and one.east == other.east and one.north == other.north
@@ -25,4 +28,46 @@ spec fn is_stuck(reading: Reading, earlier: [Reading]) -> Bool {
 
 pub spec fn has_no_stuck_fix(readings: [Reading]) -> Bool {
   every at in 0..readings.size { not is_stuck(readings[at], readings[..at]) }
+}
+
+// Each reading is judged as if the stuck fixes before it had never been logged.
+spec fn those_not_stuck(readings: [Reading]) -> [Reading] {
+  last = readings.last() else return []
+  earlier = those_not_stuck(readings[..readings.size - 1])
+  if is_stuck(last, earlier) { earlier } else { earlier + [last] }
+}
+
+pub fn without_stuck_fixes(readings: [Reading]) -> List<Reading> {
+  claim result == those_not_stuck(readings)
+  claim has_no_stuck_fix(result)
+  claim if has_no_stuck_fix(readings) { result == readings }
+
+  // `arrival` is when the balloon came to where it was last logged, if it flew there.
+  var kept = List<Reading>(), arrival: Milliseconds? = none
+  for at, reading in readings {
+    invariant kept == those_not_stuck(readings[..at]) and has_no_stuck_fix(kept)
+    invariant if has_no_stuck_fix(readings) { kept == readings[..at] }
+    invariant every came in 1..kept.size {
+      if flew_in_at(kept, came) { arrival == kept[came].time }
+    }
+
+    invariant arrival is none or any came in 1..kept.size { flew_in_at(kept, came) }
+
+    if kept.last() is some(last) {
+      if (reading.height, reading.east, reading.north) != (last.height, last.east, last.north) {
+        arrival = if is_flying(last, reading) { reading.time } else { none }
+      } else if arrival is some(time) and reading.time > time {
+        continue
+      }
+    }
+
+    kept.push(reading)
+  }
+
+  kept
+}
+
+fn is_flying(from: Reading, to: Reading) -> Bool {
+  flaw_between(from, to) is none
+    and (to.height - from.height).abs() >= slowest_flight * (to.time - from.time)
 }
