@@ -42,3 +42,18 @@ test "a wait at the start isn't a stuck fix" {
   expect real_rate(tab) == "The real balloon, in red, climbed at 5.0 m/s."
   expect text_of(tab, "#usable") == "2 of 3 pairs of readings are usable. See the numbers"
 }
+
+test "the real climb rate is that of the climb itself" {
+  set_time_limit(120s)
+  (rows, rate) = each(
+    // It's carried to the launch first.
+    ("0,100,-300,0 / 600,102,0,0 / 660,402,600,0 / 720,702,1200,0 / 780,1002,1800,0", "5.0"),
+    // It's driven home uphill.
+    ("0,0,0,0 / 100,500,1000,0 / 200,1000,2000,0 / 300,0,3000,0 / 900,60,-3000,0", "5.0"),
+    // The heights jitter.
+    ("0,0,0,0 / 10,110,100,0 / 20,100,200,0 / 30,210,300,0 / 40,200,400,0 / 60,300,600,0", "5.0"),
+    // The two middle readings are exactly on the edges of the tenths.
+    ("0,0,0,0 / 100,100,1000,0 / 300,900,3000,0 / 1300,1000,13000,0", "4.0"),
+  )
+  expect real_rate(open_log(rows)) == "The real balloon, in red, climbed at {rate} m/s."
+}
