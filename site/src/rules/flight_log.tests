@@ -53,10 +53,10 @@ test "a log that can't be used says why" {
   expect parse("0,0,0,0\n60,1,1,0") fails Problem.no_pairs([])
 }
 
-test "what's written reads back" (heights: [u16], east: i16, north: i16) {
+test "what's written reads back, less any stuck fix" (heights: [u16], east: i16, north: i16) {
   var readings: List<Reading> = two_readings
   for at, height in heights { readings.push(reading(100 + at, height, east, north)) }
-  expect readings_in(log_text(readings)) == readings
+  expect readings_in(log_text(readings)) == without_stuck_fixes(readings)
 }
 
 test "no cell can make it panic" (cell: Text, number: F64) {
