@@ -74,3 +74,49 @@ test "a log of a fall has no climb rate, and its flock leaves from the launch si
   log = parse("0,900,500,0\n100,200,800,0")
   expect (log.launch(), log.climb_rate()) == (reading(0, 200, 0, 0), none)
 }
+
+// How far a logged height is from the true one, in meters.
+type Jitter = Int where -10 <= it <= 10
+type Rate = Int where 1 <= it <= 10
+
+test "a steady climb's rate is found through a wait, jitter, a float and the way home" (
+  rate: Rate,
+  wait: [Jitter],
+  jitters: [Jitter],
+  float: [Jitter],
+  way_home: [u8],
+) {
+  climb = List.filled_by(1001, second => {
+    second * rate + if jitters.is_empty() { 0 } else { jitters[second % jitters.size] }
+  })
+
+  heights = wait.map(off => Int(off))
+    + climb
+    + float.map(off => 1000 * rate + off)
+    + way_home.map(hill => Int(hill))
+  readings = List.filled_by(heights.size, second => reading(second, heights[second], second, 0))
+  found = parse(log_text(readings)).climb_rate() else panic("it climbed")
+
+  // Jitter can add or take 20 m, over a stretch of more than 700 s.
+  expect found.is_near(F64(rate), 20.0 / 700.0)
+}
+
+data Fix { seconds_later: u8, height: u8, east: u8 }
+
+test "nothing after the top, and no higher, changes the climb rate" (way_up: [Fix], later: [Fix]) {
+  var readings = List<Reading>(), second = 0
+  for fix in way_up {
+    second += fix.seconds_later
+    readings.push(reading(second, fix.height, fix.east, 0))
+  }
+
+  second += 20
+  readings += [reading(second - 10, 250, 0, 0), reading(second, 300, 0, 0)]
+  at_the_top = parse(log_text(readings)).climb_rate()
+  for fix in later {
+    second += fix.seconds_later
+    readings.push(reading(second, 300 - Int(fix.height) * 2, fix.east, 0))
+  }
+
+  expect parse(log_text(readings)).climb_rate() == at_the_top
+}
