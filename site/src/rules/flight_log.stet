@@ -1,6 +1,7 @@
 // Reads a balloon's log from CSV, or from rows that were copied out of a spreadsheet.
 import csv
 import time
+import ./climb
 import ./columns { Column, Quantity }
 import ./stuck_fixes { has_no_stuck_fix, without_stuck_fixes }
 import ./track { Millimeters, Milliseconds, Pair, Reading, usable_pairs }
@@ -30,11 +31,9 @@ pub fn FlightLog.launch(self) -> Reading {
   Reading { time: 0, height: lowest, east: 0, north: 0 }
 }
 
-// The average while it was going up, in meters a second.
+// In meters a second. Only readings in a usable pair count, so a lone bad fix can't be the top.
 pub fn FlightLog.climb_rate(self) -> F64? {
-  climbs = @pairs.filter(pair => pair.is_climbing())
-  if climbs.is_empty() { return none }
-  F64(climbs.sum(pair => pair.high() - pair.low())) / F64(climbs.sum(pair => pair.duration()))
+  climb.rate_of(@pairs.flat_map(pair => [pair.from, pair.to]))
 }
 
 // Why none of a log can be used.
