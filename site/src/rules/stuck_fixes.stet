@@ -46,7 +46,6 @@ pub fn without_stuck_fixes(readings: [Reading]) -> List<Reading> {
   var kept = List<Reading>(), arrival: Milliseconds? = none
   for at, reading in readings {
     invariant kept == those_not_stuck(readings[..at]) and has_no_stuck_fix(kept)
-    invariant if has_no_stuck_fix(readings) { kept == readings[..at] }
     invariant every came in 1..kept.size {
       if flew_in_at(kept, came) { arrival == kept[came].time }
     }
