@@ -2,6 +2,7 @@
 import browser
 import extra/data_table { column }
 import widgets/tabs
+import ./rules/path { meters }
 import ./rules/report
 import ./rules/track { fastest_speed, slowest_speed }
 import ./rules/words
@@ -45,7 +46,8 @@ view Method() {
       <b>"Drift. "</b>
       "A balloon moves with the air, so two readings in a row measure the wind between them, going "
       "up or down. A pair is set aside if its time or its height didn't change, or if it moved "
-      "slower than {words.plain(slowest_speed)} m/s or faster than {words.plain(fastest_speed)} m/s. "
+      "slower than {words.plain(meters(slowest_speed))} m/s "
+      "or faster than {words.plain(meters(fastest_speed))} m/s. "
       "If the tracker repeats a position while it's rising or falling, the repeats are left out."
     </p>
     <p>

@@ -41,3 +41,7 @@ test "every pair is listed with its layer, or with why it has none" {
   expect row(tab, 11) == "11 | 13 and 15 | 1,210 | 1,505 | 7.1 | southeast (153°) | 3 | Used"
   expect row(tab, 15) == "15 | 18 and 19 | 1,955 | 65,535 |  |  |  | Too fast to be real"
 }
+
+test "the method gives the limits on a pair's speed in meters a second" {
+  expect text_of(open_page(), "#workings p").contains("slower than 0.3 m/s or faster than 200 m/s.")
+}

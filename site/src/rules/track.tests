@@ -30,3 +30,17 @@ test "fewer than two readings make no pair" {
   expect usable_pairs([]).is_empty()
   expect usable_pairs([reading(0, 0, 0, 0)]).is_empty()
 }
+
+test "a pair exactly on a limit is usable in any direction, and a millimeter beyond it isn't" {
+  // The last number is the length of the arrow that the first three make.
+  (east, north, up, length) = each((1, 2, 2, 3), (2, -3, 6, 7), (-4, 4, 7, 9), (-8, -9, 12, 17))
+  start = reading(0, 0, 0, 0)
+  for scale in 1..=100 {
+    slow = reading(length * scale * 10, up * scale * 3, east * scale * 3, north * scale * 3)
+    fast = reading(length * scale, up * scale * 200, east * scale * 200, north * scale * 200)
+    expect flaw_between(start, slow) is none
+    expect flaw_between(start, fast) is none
+    expect flaw_between(start, Reading { ..slow, height: slow.height - 1 }) == Flaw.resting
+    expect flaw_between(start, Reading { ..fast, height: fast.height + 1 }) == Flaw.jump
+  }
+}
