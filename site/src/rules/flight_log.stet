@@ -3,7 +3,7 @@ import csv
 import time
 import ./climb
 import ./columns { Column, Quantity }
-import ./stuck_fixes { has_no_stuck_fix, without_stuck_fixes }
+import ./stuck_fixes { has_no_stuck_fix, those_not_stuck, without_stuck_fixes }
 import ./track { Millimeters, Milliseconds, Pair, Reading, usable_pairs }
 
 const day = 86_400_000
@@ -11,7 +11,7 @@ const day = 86_400_000
 // A line that isn't a reading. It's left out, and the rest of the log is still used.
 pub data SkippedLine { key line: Size, reason: Text }
 
-// The readings are in order of time. Stuck fixes aren't among them, and are only counted.
+// Stuck fixes aren't among the readings, and are only counted.
 pub type FlightLog {
   pub readonly readings: List<Reading>,
   pub readonly pairs: List<Pair>,
@@ -22,6 +22,30 @@ pub type FlightLog {
   // No wind is measured from a stuck fix.
   claim has_no_stuck_fix(@readings)
   claim every pair in @pairs { @readings.has(pair.from) and @readings.has(pair.to) }
+  claim track.are_the_usable_pairs(@pairs, @readings)
+  claim track.is_in_order(@readings) and track.follow_one_another(@pairs)
+
+// `logged` has the readings in the order of their lines.
+fn FlightLog.new(logged: [Reading], skipped: [SkippedLine]) -> FlightLog fails Problem {
+  spec wanted = those_not_stuck(in_order_of_time(logged))
+
+  // Only stuck fixes are left out, and only a log with no usable pair is refused.
+  claim succeeds == any at in 1..wanted.size { track.is_usable(wanted[at - 1], wanted[at]) }
+  claim if succeeds {
+    result.readings == wanted and result.stuck_count == logged.size - wanted.size
+  }
+
+  readings = without_stuck_fixes(in_order_of_time(logged))
+  pairs = usable_pairs(readings)
+  if pairs.is_empty() { fail Problem.no_pairs(skipped) }
+  FlightLog { stuck_count: logged.size - readings.size, readings, pairs, skipped }
+}
+
+fn in_order_of_time(readings: [Reading]) -> List<Reading> {
+  claim is_permutation(result, readings) and track.is_in_order(result)
+
+  readings.sorted_by(reading => reading.time)
+}
 
 // Where the balloon was first seen to climb. If it only fell, this is the launch site, at the
 // lowest height that was measured.
@@ -80,11 +104,7 @@ pub fn parse(text: Str) -> FlightLog fails Problem {
     readings.push(reading)
   }
 
-  readings.sort_by(reading => reading.time)
-  kept = without_stuck_fixes(readings)
-  pairs = usable_pairs(kept)
-  if pairs.is_empty() { fail Problem.no_pairs(skipped) }
-  FlightLog { stuck_count: readings.size - kept.size, readings: kept, pairs, skipped }
+  FlightLog(readings, skipped)
 }
 
 // Leaves out blank rows, and comments, which start with #.

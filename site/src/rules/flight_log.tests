@@ -20,6 +20,11 @@ test "one flight reads the same however it's written" {
   expect readings_in(text) == two_readings
 }
 
+test "lines out of order are paired in order of time, and ones that tie keep their order" {
+  log = parse("120,700,0,0\n60,400,0,0\n180,900,0,0\n0,0,0,0\n60,300,0,0")
+  expect log.pairs.map(pair => (pair.from.line, pair.to.line)) == [(4, 2), (5, 1), (1, 3)]
+}
+
 test "clock times and dates may pass midnight, in either order" {
   (start, end) = each(("23:59:00", "0:00:30"), ("2026-12-31T23:59:00Z", "2027-01-01T00:00:30Z"))
   rows = each("{start},0,0,0\n{end},450,90,0", "{end},450,90,0\n{start},0,0,0")

@@ -1,5 +1,5 @@
 // A tracker that loses its fix often goes on sending its last position with a new time.
-import ./track { Milliseconds, Reading, flaw_between }
+import ./track { Milliseconds, Reading, flaw_between, is_in_order }
 
 // In meters a second, up or down. Any slower, and the tracker may really have come to rest.
 const slowest_flight = 1
@@ -31,7 +31,7 @@ pub spec fn has_no_stuck_fix(readings: [Reading]) -> Bool {
 }
 
 // Each reading is judged as if the stuck fixes before it had never been logged.
-spec fn those_not_stuck(readings: [Reading]) -> [Reading] {
+pub spec fn those_not_stuck(readings: [Reading]) -> [Reading] {
   last = readings.last() else return []
   earlier = those_not_stuck(readings[..readings.size - 1])
   if is_stuck(last, earlier) { earlier } else { earlier + [last] }
@@ -41,6 +41,7 @@ pub fn without_stuck_fixes(readings: [Reading]) -> List<Reading> {
   claim result == those_not_stuck(readings)
   claim has_no_stuck_fix(result)
   claim if has_no_stuck_fix(readings) { result == readings }
+  claim if is_in_order(readings) { is_in_order(result) }
 
   // `arrival` is when the balloon came to where it was last logged, if it flew there.
   var kept = List<Reading>(), arrival: Milliseconds? = none

@@ -126,8 +126,43 @@ pub fn Pair.middle(self) -> Millimeters {
   @low() + (@high() - @low()) / 2
 }
 
+pub spec fn is_in_order(readings: [Reading]) -> Bool {
+  every later in 0..readings.size {
+    every earlier in 0..later { readings[earlier].time <= readings[later].time }
+  }
+}
+
+// The positions before `end` of the readings that make a usable pair with the one before.
+spec fn usable_ends(readings: [Reading], end: Int) -> [Int] {
+  require end <= max(readings.size, 1)
+
+  range_list(1, end).filter(at => is_usable(readings[at - 1], readings[at]))
+}
+
+spec fn end_at(pairs: [Pair], ends: [Int], readings: [Reading]) -> Bool {
+  pairs.size == ends.size and every number, at in ends {
+    1 <= at < readings.size
+      and pairs[number].from == readings[at - 1]
+      and pairs[number].to == readings[at]
+  }
+}
+
+// Whether these are all of the usable pairs and no others, each once, in the readings' order.
+pub spec fn are_the_usable_pairs(pairs: [Pair], readings: [Reading]) -> Bool {
+  end_at(pairs, usable_ends(readings, readings.size), readings)
+}
+
+// Each pair is over before any later one begins, so no stretch of the flight is counted twice.
+pub spec fn follow_one_another(pairs: [Pair]) -> Bool {
+  every later in 0..pairs.size {
+    every earlier in 0..later { pairs[earlier].to.time <= pairs[later].from.time }
+  }
+}
+
 // Every two readings in a row that have no flaw, in the log's order.
 pub fn usable_pairs(readings: [Reading]) -> List<Pair> {
+  claim are_the_usable_pairs(result, readings)
+  claim if is_in_order(readings) { follow_one_another(result) }
   claim every pair in result { readings.has(pair.from) and readings.has(pair.to) }
   claim every pair in result { flaw_between(pair.from, pair.to) is none }
   claim result.size == range_list(1, readings.size)
@@ -139,6 +174,8 @@ pub fn usable_pairs(readings: [Reading]) -> List<Pair> {
 
   var pairs = List<Pair>()
   for at in 1..readings.size {
+    invariant end_at(pairs, usable_ends(readings, at), readings)
+
     (from, to) = (readings[at - 1], readings[at])
     if flaw_between(from, to) is none { pairs.push(Pair { from, to }) }
   }
