@@ -1,12 +1,17 @@
 // How fast the real balloon climbed. Only the middle of the climb is timed, from end to end, so
 // that a wait, a float, the way home and jitter in between are all left out.
-import ./track { Reading }
+import ./track { Reading, is_in_order }
 
 // Positions in a list of readings. The climb is timed between `from` and `to`.
 data Climb { bottom: Size, from: Size, to: Size, top: Size }
 
 // In meters a second.
 pub fn rate_of(readings: [Reading]) -> F64? {
+  claim is_rate_of(readings, result)
+
+  // People set the slider by this, so it's never zero, negative, infinite or NaN.
+  claim if is_in_order(readings) and result is some(rate) { 0.0 < rate < 1e13 }
+
   climb = try find_climb(readings)
   (from, to) = (readings[climb.from], readings[climb.to])
   if to.time == from.time { return none }
@@ -33,6 +38,19 @@ spec fn is_climb(readings: [Reading], climb: Climb) -> Bool {
     and every at in from + 1..to { 10 * readings[at].height < low + 9 * high }
 }
 
+// A millimeter a millisecond is a meter a second.
+pub spec fn is_rate_of(readings: [Reading], rate: F64?) -> Bool {
+  if readings.is_empty() or is_top(readings, 0) { return rate is none }
+  any climb: Climb {
+    is_climb(readings, climb) and is_timed(readings[climb.from], readings[climb.to], rate)
+  }
+}
+
+spec fn is_timed(from: Reading, to: Reading, rate: F64?) -> Bool {
+  (gained, taken) = (to.height - from.height, to.time - from.time)
+  if taken == 0 { rate is none } else { identical(rate, some(F64(gained) / F64(taken))) }
+}
+
 fn find_climb(readings: [Reading]) -> Climb? {
   claim (result is none) == (readings.is_empty() or is_top(readings, 0))
   claim if result is some(climb) { is_climb(readings, climb) }
@@ -53,4 +71,35 @@ fn find_climb(readings: [Reading]) -> Climb? {
 pub proof fn nothing_after_the_top_counts(readings: [Reading], top: Int) {
   require is_top(readings, top)
   claim identical(rate_of(readings), rate_of(readings[..top + 1]))
+}
+
+// The rule leaves no choice of figure.
+pub proof fn there_is_one_rate(readings: [Reading], one: F64?, other: F64?) {
+  require is_rate_of(readings, one) and is_rate_of(readings, other)
+  claim identical(one, other)
+}
+
+// A balloon that climbs steadily is given its true rate, however unevenly it was logged. `speed` is
+// in millimeters a second.
+pub proof fn a_steady_climb_gives_its_rate(readings: [Reading], speed: Int) {
+  require readings.size >= 2 and 1 <= speed <= 200_000
+  require every later in 0..readings.size {
+    every earlier in 0..later {
+      (from, to) = (readings[earlier], readings[later])
+      from.time < to.time and (to.height - from.height) * 1000 == speed * (to.time - from.time)
+    }
+  }
+
+  claim rate_of(readings) is some(rate) and (rate * 1000.0 - F64(speed)).abs() < 1e-6
+
+  if find_climb(readings) is some(climb) {
+    (from, to) = (readings[climb.from], readings[climb.to])
+    dividing_loses_little(to.height - from.height, to.time - from.time, speed)
+  }
+}
+
+proof fn dividing_loses_little(gained: Int, taken: Int, speed: Int) {
+  require 1 <= gained <= 2_000_000_000_000 and 1 <= taken <= 20_000_000_000_000
+  require 1 <= speed <= 200_000 and gained * 1000 == speed * taken
+  claim (F64(gained) / F64(taken) * 1000.0 - F64(speed)).abs() < 1e-6
 }

@@ -1,4 +1,6 @@
 import ./flight_log { parse }
+import ./helpers { log_text, reading }
+import ./track { flaw_between }
 
 fn rate_in(rows: Str) -> F64? { parse(rows.replace(" / ", "\n")).climb_rate() }
 
@@ -34,4 +36,47 @@ test "a reading can only be the top once it's in a usable pair" {
 test "there's no rate if nothing usable comes before the top, or if no time passes" {
   expect rate_in("0,0,0,0 / 1,1000,0,0 / 100,500,0,0") is none
   expect rate_in("0,0,0,0 / 10,50,0,0 / 10,950,0,0 / 20,1000,0,0") is none
+}
+
+test "a jump between the two tenths is timed, though its own pair is set aside" {
+  expect rate_in("0,0,0,0 / 10,50,0,0 / 11,950,0,0 / 21,1000,0,0") == 900.0
+}
+
+// The rule as README.md words it, which takes each reading once.
+fn plain_rate(readings: [Reading]) -> F64? {
+  var counted = List<Reading>()
+  for at, each in readings {
+    ends_a_pair = at > 0 and flaw_between(readings[at - 1], each) is none
+    starts_a_pair = at + 1 < readings.size and flaw_between(each, readings[at + 1]) is none
+    if ends_a_pair or starts_a_pair { counted.push(each) }
+  }
+
+  var top = 0
+  for at, each in counted {
+    if each.height > counted[top].height { top = at }
+  }
+
+  (low, high) = (try counted[..top].map(each => each.height).min(), counted[top].height)
+  var from = top
+  while 10 * counted[from].height > 9 * low + high { from -= 1 }
+  var to = from
+  while 10 * counted[to].height < low + 9 * high { to += 1 }
+  if counted[from].time == counted[to].time { return none }
+  F64(counted[to].height - counted[from].height) / F64(counted[to].time - counted[from].time)
+}
+
+// So few heights and gaps make many ties, jumps and readings on a tenth's edge.
+type Level = Int where 0 <= it <= 10
+type Gap = Int where 0 <= it <= 5
+data Fix { seconds_later: Gap, hundreds: Level }
+
+test "a log's rate is the one that the rule gives when it's followed plainly" (fixes: [Fix]) {
+  var readings: List<Reading> = [reading(0, 500, 0, 0), reading(10, 400, 0, 0)], second = 10
+  for fix in fixes {
+    second += fix.seconds_later
+    readings.push(reading(second, fix.hundreds * 100, 0, 0))
+  }
+
+  log = parse(log_text(readings))
+  expect log.climb_rate() == plain_rate(log.readings)
 }

@@ -57,7 +57,22 @@ pub fn FlightLog.launch(self) -> Reading {
 
 // In meters a second. Only readings in a usable pair count, so a lone bad fix can't be the top.
 pub fn FlightLog.climb_rate(self) -> F64? {
-  climb.rate_of(@pairs.flat_map(pair => [pair.from, pair.to]))
+  claim climb.is_rate_of(@paired_readings(), result)
+  claim if result is some(rate) { 0.0 < rate < 1e13 }
+
+  climb.rate_of(@paired_readings())
+}
+
+// A reading that's in two pairs comes twice in a row.
+fn FlightLog.paired_readings(self) -> List<Reading> {
+  claim result.size == 2 * @pairs.size
+  claim every at, pair in @pairs {
+    result[2 * at] == pair.from and result[2 * at + 1] == pair.to
+  }
+
+  claim track.is_in_order(result)
+
+  @pairs.flat_map(pair => [pair.from, pair.to])
 }
 
 // Why none of a log can be used.
