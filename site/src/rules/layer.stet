@@ -36,7 +36,10 @@ pub fn Layer.middle(self) -> Millimeters { @bottom + (@top - @bottom) / 2 }
 // This is the only way that a layer grows, so what it requires is true of every merge.
 fn Layer.absorb(edit self, upper: Layer, tolerance: Tolerance) {
   proved require @top == upper.bottom and are_alike(@wind, upper.wind, tolerance)
+  proved require belong_together(@pairs, tolerance) and belong_together(upper.pairs, tolerance)
+  claim belong_together(@pairs, tolerance)
 
+  proof alike_groups_belong_together(@pairs, upper.pairs, tolerance)
   @top = upper.top
   @pairs.extend(upper.pairs)
   @duration += upper.duration
@@ -61,6 +64,34 @@ pub spec fn are_distinct(layers: [Layer], tolerance: Tolerance) -> Bool {
 
 pub spec fn pairs_in(layers: [Layer]) -> [Pair] { layers.flat_map(layer => layer.pairs) }
 
+// Whether these pairs could share a layer without any merge beyond the tolerance. Either they're
+// all at one height, or they're two such groups whose own winds are within it.
+pub spec fn belong_together(pairs: [Pair], tolerance: Tolerance) -> Bool {
+  decreases pairs.size
+
+  (every pair in pairs { pair.middle() == pairs[0].middle() }) or any cut in 1..pairs.size {
+    blow_alike(pairs[..cut], pairs[cut..], tolerance)
+      and belong_together(pairs[..cut], tolerance)
+      and belong_together(pairs[cut..], tolerance)
+  }
+}
+
+spec fn blow_alike(lower: [Pair], upper: [Pair], tolerance: Tolerance) -> Bool {
+  (one, other) = (wind_of(lower), wind_of(upper))
+  (east, north) = (one.0 - other.0, one.1 - other.1)
+  east * east + north * north <= (tolerance * 100) * (tolerance * 100)
+}
+
+// The pairs' whole drift over their whole time, toward the east and the north.
+spec fn wind_of(pairs: [Pair]) -> (Int, Int) {
+  time = max(pairs.sum(pair => pair.duration()), 1)
+  (pairs.sum(pair => pair.east()) * 1000 / time, pairs.sum(pair => pair.north()) * 1000 / time)
+}
+
+pub spec fn are_merged_within(layers: [Layer], tolerance: Tolerance) -> Bool {
+  every each in layers { belong_together(each.pairs, tolerance) }
+}
+
 // Gives each pair a layer of its own, except that pairs at the very same height have to share one.
 pub fn thinnest(pairs: [Pair], floor: Millimeters, ceiling: Millimeters) -> List<Layer> {
   proved require pairs.size > 0
@@ -68,6 +99,9 @@ pub fn thinnest(pairs: [Pair], floor: Millimeters, ceiling: Millimeters) -> List
   proved require every at in 1..pairs.size { pairs[at - 1].middle() <= pairs[at].middle() }
   claim are_stacked(result, floor, ceiling)
   claim pairs_in(result) == pairs
+  claim every each in result {
+    every pair in each.pairs { pair.middle() == each.pairs[0].middle() }
+  }
 
   var layers = List<Layer>(), first = 0, bottom = floor
   for at in 1..pairs.size {
@@ -98,9 +132,11 @@ fn boundary(lower: Pair, upper: Pair) -> Millimeters {
 pub fn merged(take layers: List<Layer>, tolerance: Tolerance) -> List<Layer> {
   proved require layers.size > 0
   proved require are_stacked(layers, layers[0].bottom, layers[layers.size - 1].top)
+  proved require are_merged_within(layers, tolerance)
   spec given = old layers
   claim result.size > 0 and are_stacked(result, given[0].bottom, given[given.size - 1].top)
   claim are_distinct(result, tolerance)
+  claim are_merged_within(result, tolerance)
   claim pairs_in(result) == pairs_in(given)
 
   var stack = List<Layer>()
@@ -113,6 +149,7 @@ pub fn merged(take layers: List<Layer>, tolerance: Tolerance) -> List<Layer> {
 
     // The stack is the finished answer for the layers so far.
     invariant are_distinct(stack, tolerance) and pairs_in(stack) == pairs_in(given[..at])
+    invariant are_merged_within(stack, tolerance)
 
     lay_on(edit stack, next, tolerance)
   }
@@ -125,14 +162,17 @@ fn lay_on(edit stack: List<Layer>, take next: Layer, tolerance: Tolerance) {
   spec floor = (old stack).first()?.bottom else (old next).bottom
   proved require are_stacked(stack, stack.first()?.bottom else next.bottom, next.bottom)
   proved require are_distinct(stack, tolerance)
+  proved require are_merged_within(stack, tolerance) and belong_together(next.pairs, tolerance)
   claim stack.size > 0 and are_stacked(stack, floor, (old next).top)
   claim are_distinct(stack, tolerance)
+  claim are_merged_within(stack, tolerance)
   claim pairs_in(stack) == pairs_in(old stack) + (old next).pairs
 
   var upper = next
   while stack.size > 0 and stack[stack.size - 1].wind.is_within(tolerance, upper.wind) {
     invariant are_stacked(stack, floor, upper.bottom) and upper.top == (old next).top
     invariant are_distinct(stack, tolerance)
+    invariant are_merged_within(stack, tolerance) and belong_together(upper.pairs, tolerance)
     invariant pairs_in(stack) + upper.pairs == pairs_in(old stack) + (old next).pairs
 
     var lower = stack.remove(stack.size - 1)
@@ -141,4 +181,27 @@ fn lay_on(edit stack: List<Layer>, take next: Layer, tolerance: Tolerance) {
   }
 
   stack.push(upper)
+}
+
+proof fn alike_groups_belong_together(lower: [Pair], upper: [Pair], tolerance: Tolerance) {
+  require lower.size > 0 and upper.size > 0 and blow_alike(lower, upper, tolerance)
+  require belong_together(lower, tolerance) and belong_together(upper, tolerance)
+  claim belong_together(lower + upper, tolerance)
+
+  prove (lower + upper)[..lower.size] == lower and (lower + upper)[lower.size..] == upper
+}
+
+pub proof fn a_wider_tolerance_allows_more(pairs: [Pair], narrow: Tolerance, wide: Tolerance) {
+  require narrow <= wide and belong_together(pairs, narrow)
+  decreases pairs.size
+  claim belong_together(pairs, wide)
+
+  prove every cut in 1..pairs.size {
+    if belong_together(pairs[..cut], narrow) and belong_together(pairs[cut..], narrow) {
+      belong_together(pairs[..cut], wide) and belong_together(pairs[cut..], wide)
+    }
+  } by {
+    a_wider_tolerance_allows_more(pairs[..cut], narrow, wide)
+    a_wider_tolerance_allows_more(pairs[cut..], narrow, wide)
+  }
 }

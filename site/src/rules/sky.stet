@@ -1,7 +1,7 @@
 // The sky that a log measured, as a stack of layers.
-import ./layer { Layer, are_distinct, are_stacked, pairs_in }
+import ./layer { Layer, are_distinct, are_merged_within, are_stacked, belong_together, pairs_in }
 import ./track { Millimeters, Pair }
-import ./wind { Tolerance }
+import ./wind { Tolerance, are_alike }
 
 pub type Sky {
   pub readonly floor: Millimeters,
@@ -10,7 +10,9 @@ pub type Sky {
   pub readonly layers: List<Layer>,
 }
   claim @layers.size > 0 and are_stacked(@layers, @floor, @ceiling)
+  // Every merge that the tolerance calls for has been made, and none that goes beyond it.
   claim are_distinct(@layers, @tolerance)
+  claim are_merged_within(@layers, @tolerance)
 
 pub fn Sky.new(pairs: [Pair], tolerance: Tolerance) -> Sky {
   require pairs.size > 0
@@ -30,7 +32,16 @@ pub fn Sky.new(pairs: [Pair], tolerance: Tolerance) -> Sky {
 
   // The tolerance is raised a step at a time, so that the winds that are most alike merge first.
   // It follows that a wider tolerance only ever removes boundaries, and never moves one.
-  for step in 0..=tolerance { layers = layer.merged(layers, step) }
+  for step in 0..=tolerance {
+    invariant are_merged_within(layers, max(step - 1, 0))
+
+    prove every each in layers { belong_together(each.pairs, step) } by {
+      layer.a_wider_tolerance_allows_more(each.pairs, max(step - 1, 0), step)
+    }
+
+    layers = layer.merged(layers, step)
+  }
+
   Sky { floor, ceiling, tolerance, layers }
 }
 
@@ -56,6 +67,19 @@ pub proof fn no_gaps_or_overlaps(sky: Sky, height: Int) {
   prove every at in 0..sky.layers.size { sky.floor <= sky.layers[at].bottom } by {
     is_above_floor(sky, at)
   }
+}
+
+// Two winds that are further apart than the tolerance are never averaged into one that neither had,
+// unless they were measured at the very same height.
+pub proof fn unlike_winds_stay_apart(sky: Sky, at: Size) {
+  require at < sky.layers.size and sky.layers[at].pairs.size == 2
+
+  spec pairs = sky.layers[at].pairs
+  claim pairs[0].middle() == pairs[1].middle()
+    or are_alike(pairs[0].wind(), pairs[1].wind(), sky.tolerance)
+
+  prove belong_together(pairs, sky.tolerance)
+  prove pairs[..1] == [pairs[0]] and pairs[1..] == [pairs[1]]
 }
 
 proof fn is_above_floor(sky: Sky, at: Int) {

@@ -77,3 +77,45 @@ test "any track's pairs are each in exactly one layer" (moves: [Move], tolerance
   sky = Sky(pairs, tolerance)
   for pair in pairs { expect sky.layers.count(each => each.pairs.has(pair)) == 1 }
 }
+
+fn plain_wind(pairs: [Pair]) -> (Int, Int) {
+  time = pairs.sum(pair => pair.to.time - pair.from.time)
+  east = pairs.sum(pair => pair.to.east - pair.from.east)
+  north = pairs.sum(pair => pair.to.north - pair.from.north)
+  (east * 1000 / time, north * 1000 / time)
+}
+
+// Starts with a group at each height. At each tenth of a meter a second up to the tolerance, it
+// merges the lowest two that are that close, and looks again from the ground.
+fn plain_groups(pairs: [Pair], tolerance: Tolerance) -> List<List<Pair>> {
+  var groups = List<List<Pair>>()
+  for height in Set.of(pairs.map(pair => pair.middle()).sorted()) {
+    groups.push(pairs.filter(pair => pair.middle() == height))
+  }
+
+  for tenths in 0..=tolerance {
+    var at = 1
+    while at < groups.size {
+      (lower, upper) = (plain_wind(groups[at - 1]), plain_wind(groups[at]))
+      if (lower.0 - upper.0).pow(2) + (lower.1 - upper.1).pow(2) <= (tenths * 100).pow(2) {
+        absorbed = groups.remove(at)
+        groups[at - 1] += absorbed
+        at = 1
+      } else {
+        at += 1
+      }
+    }
+  }
+
+  groups
+}
+
+test "layers merge in the order that a plain version merges them" (
+  moves: [Move],
+  tolerance: Tolerance,
+) {
+  // A move of about ten seconds has a wind that's often within reach of its neighbors'.
+  pairs = usable_pairs(wander(moves.map(move => Move { ..move, seconds: 8 + move.seconds % 5 })))
+  if pairs.is_empty() { return }
+  expect Sky(pairs, tolerance).layers.map(each => each.pairs) == plain_groups(pairs, tolerance)
+}
