@@ -11,9 +11,7 @@ import ./camera { Camera, Pixel }
 const ink = "#0c0e14"
 
 pub fn paint(pen: Pen, eye: Camera, flying: Flock, time: Int) {
-  trails = flying.balloons
-    .filter(balloon => balloon.delay <= time)
-    .map(balloon => flying.trail_of(balloon, time))
+  trails = flying.trails_at(time)
   heads = trails.map(trail => trail[trail.size - 1])
   paint_stain(pen, eye, heads, "rgb(12 14 20 / 0.22)")
 

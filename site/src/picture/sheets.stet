@@ -23,6 +23,14 @@ pub data Sheet {
 }
 
 pub fn sheets_of(sky: Sky, chosen: Size? = none) -> List<Sheet> {
+  // A sheet shows its own layer's wind, at a height that's in that layer.
+  claim every sheet in result {
+    sky.layers.get(sheet.layer) is some(band)
+      and sheet.wind == band.wind
+      and sheet.spot.height == meters(band.middle())
+      and band.holds(band.middle())
+  }
+
   depth = sky.ceiling - sky.floor
   fastest = max(sky.layers.map(each => each.wind.speed()).max() else 0.0, 1.0)
   var found = List<Sheet>(), lowest_free: Int = sky.floor

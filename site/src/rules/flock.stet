@@ -1,8 +1,8 @@
 // The imaginary balloons, and where a sky would carry them.
 import random { Rng }
 import ./layer { Layer }
-import ./path { Point, meters, point_of }
-import ./sky { Sky }
+import ./path { Point, meters, point_of, spans }
+import ./sky { Sky, no_gaps_or_overlaps }
 import ./track { Millimeters, Reading }
 import ./wind { Wind }
 
@@ -38,28 +38,33 @@ pub type Flock {
   pub readonly balloons: List<Balloon>,
 }
   claim @start <= @ceiling and @balloons.size == 1000
+  // Every path goes all the way to the highest reading, and no higher.
+  claim spans(@steady.path, @start, @ceiling)
+  claim every balloon in @balloons { spans(balloon.path, @start, @ceiling) }
 
 pub fn release(sky: Sky, launch: Reading, plan: Plan) -> Flock {
   require sky.floor <= launch.height <= sky.ceiling
   claim result.start == launch.height and result.ceiling == sky.ceiling
 
-  start = point_of(launch)
   legs = legs_above(sky, launch.height)
   planned_rate = plan.climb_rate * 100
   release_time = release_share * F64(sky.ceiling - launch.height) * 1000.0 / F64(planned_rate)
 
   // Gusts have their own numbers, so that a change of layers leaves each balloon's fill alone.
   var fills = random.stream(plan.seed, 0), gusts = random.stream(plan.seed, 1)
-  balloons = List.filled_by(flock_size, number => {
+  var balloons = List<Balloon>()
+  for number in 0..flock_size {
     fill = 1.0 + fill_spread * (fills.float() - fills.float())
     rate = (F64(planned_rate) * fill).to_int_clamped()
     delay = (release_time * F64(number) / F64(flock_size)).to_int_clamped()
-    route =
-      fly(start, legs, rate, leg => if plan.has_gusts { leg.gust(edit gusts) } else { leg.wind })
-    Balloon { rate, delay, path: route }
-  })
+    balloons.push(Balloon {
+      rate,
+      delay,
+      path: fly(launch, legs, rate, plan.has_gusts, edit gusts),
+    })
+  }
 
-  route = fly(start, legs, planned_rate, leg => leg.wind)
+  route = fly(launch, legs, planned_rate, false, edit gusts)
   steady = Balloon { rate: planned_rate, delay: 0, path: route }
   Flock { plan, start: launch.height, ceiling: sky.ceiling, steady, balloons }
 }
@@ -69,8 +74,19 @@ pub fn release(sky: Sky, launch: Reading, plan: Plan) -> Flock {
 data Leg { depth: F64, top: F64, wind: Wind, gusts: List<Wind>, times: List<F64> }
 
 fn legs_above(sky: Sky, height: Millimeters) -> List<Leg> {
+  proved require sky.floor <= height <= sky.ceiling
+  claim (result.last()?.top else meters(height)) == meters(sky.ceiling)
+  claim every leg in result { meters(height) <= leg.top <= meters(sky.ceiling) }
+
+  proof no_gaps_or_overlaps(sky, height)
   var legs = List<Leg>()
-  for each in sky.layers {
+  for at, each in sky.layers {
+    invariant (legs.last()?.top else meters(height))
+      == meters(if at == 0 { height } else { max(height, sky.layers[at - 1].top) })
+    invariant every leg in legs { meters(height) <= leg.top <= meters(sky.ceiling) }
+
+    proof path.meters_keep_their_order(height, each.top)
+    proof path.meters_keep_their_order(each.top, sky.ceiling)
     if each.top > height { legs.push(leg_through(each, max(each.bottom, height))) }
   }
 
@@ -78,6 +94,8 @@ fn legs_above(sky: Sky, height: Millimeters) -> List<Leg> {
 }
 
 fn leg_through(band: Layer, bottom: Millimeters) -> Leg {
+  claim result.top == meters(band.top)
+
   var times = List<F64>()
   for pair in band.pairs { times.push((times.last() else 0.0) + F64(pair.duration())) }
   gusts = band.pairs.map(pair => pair.wind())
@@ -91,11 +109,18 @@ fn Leg.gust(self, edit luck: Rng) -> Wind {
   @gusts[@times.partition_point(time => time < moment)]
 }
 
-fn fly(start: Point, legs: [Leg], rate: Int, wind_in: fn(Leg) -> Wind) -> List<Point> {
+fn fly(launch: Reading, legs: [Leg], rate: Int, has_gusts: Bool, edit luck: Rng) -> List<Point> {
+  claim result.size > 0 and result[0].height == meters(launch.height)
+  claim identical(result[result.size - 1].height, legs.last()?.top else meters(launch.height))
+  claim every corner in result[1..] {
+    any leg in legs { identical(corner.height, leg.top) }
+  }
+
+  start = point_of(launch)
   spacing = ((legs.last()?.top else start.height) - start.height) / corners_wanted
   var corners: List<Point> = [start], east = start.east, north = start.north
   for at, leg in legs {
-    push = wind_in(leg)
+    push = if has_gusts { leg.gust(edit luck) } else { leg.wind }
     east += leg.depth * F64(push.east) / F64(rate)
     north += leg.depth * F64(push.north) / F64(rate)
     if at + 1 == legs.size or legs[at + 1].top - corners[corners.size - 1].height > spacing {
@@ -115,13 +140,40 @@ pub fn Flock.height_of(self, balloon: Balloon, time: Int) -> Int {
 }
 
 pub fn Flock.position_of(self, balloon: Balloon, time: Int) -> Point {
+  proved require spans(balloon.path, @start, @ceiling)
+  claim result.height == meters(@height_of(balloon, time)) <= meters(@ceiling)
+
+  // Once it's at the ceiling it drifts no further, however long the others take.
+  claim if @height_of(balloon, time) == @ceiling { identical(result, balloon.end()) }
+
+  proof path.meters_keep_their_order(@start, @height_of(balloon, time))
+  proof path.meters_keep_their_order(@height_of(balloon, time), @ceiling)
   path.at_height(balloon.path, meters(@height_of(balloon, time)))
 }
 
 // The part of a balloon's path that it has flown, which ends where it is now.
 pub fn Flock.trail_of(self, balloon: Balloon, time: Int) -> List<Point> {
+  proved require spans(balloon.path, @start, @ceiling)
+  claim every point in result { point.height <= meters(@ceiling) }
+  claim result.size > 0 and identical(result[result.size - 1], @position_of(balloon, time))
+
   head = @position_of(balloon, time)
   balloon.path.filter(corner => corner.height < head.height) + [head]
+}
+
+// The trails of the balloons that have left.
+pub fn Flock.trails_at(self, time: Int) -> List<List<Point>> {
+  claim result.size == @balloons.count(balloon => balloon.delay <= time)
+  claim every trail in result {
+    every point in trail { point.height <= meters(@ceiling) }
+  }
+
+  var trails = List<List<Point>>()
+  for balloon in @balloons {
+    if balloon.delay <= time { trails.push(@trail_of(balloon, time)) }
+  }
+
+  trails
 }
 
 pub fn Flock.arrived_by(self, time: Int) -> Int {
@@ -138,7 +190,14 @@ pub fn Flock.duration(self) -> Int {
   @balloons.map(balloon => balloon.delay + @climb_time(balloon)).max() else panic("it has balloons")
 }
 
-pub fn Flock.ends(self) -> List<Point> { @balloons.map(balloon => balloon.end()) }
+pub fn Flock.ends(self) -> List<Point> {
+  claim result.size == 1000
+  claim every at, end in result {
+    identical(some(end), @balloons[at].path.last()) and end.height == meters(@ceiling)
+  }
+
+  @balloons.map(balloon => balloon.end())
+}
 
 // Nine balloons in ten end between these distances from the launch.
 pub fn Flock.usual_range(self) -> (F64, F64) {

@@ -36,6 +36,14 @@ test "a balloon waits for its turn, climbs, and drifts no further once it's at t
   expect flock.position_of(late, each(250_000, 9_000_000)) == Point { east: 1200.0, height: 1000.0 }
 }
 
+test "a balloon has a trail once it has left, and the trails finish at the flock's ends" {
+  flock = flock_through([2, 10], calm_plan)
+
+  // They leave over 140 s, which is seven tenths of the climb.
+  expect [0, 69_999, 140_000].map(time => Int(flock.trails_at(time).size)) == [1, 500, 1000]
+  expect flock.trails_at(flock.duration()).map(trail => trail[trail.size - 1]) == flock.ends()
+}
+
 test "the flight is over just as the last balloon arrives" {
   flock = flock_through([2, 10], Plan { climb_rate: each(10, 37, 100) })
   expect flock.arrived_by(0) == 0
