@@ -1,5 +1,6 @@
 // The imaginary balloons, and where a sky would carry them.
 import random { Rng }
+import ./drift { blows_in, is_flown, is_on_the_way, layers_above, place_after }
 import ./layer { Layer }
 import ./path { Point, meters, point_of, spans }
 import ./sky { Sky, no_gaps_or_overlaps }
@@ -46,6 +47,14 @@ pub fn release(sky: Sky, launch: Reading, plan: Plan) -> Flock {
   require sky.floor <= launch.height <= sky.ceiling
   claim result.start == launch.height and result.ceiling == sky.ceiling
 
+  // Each balloon goes just where the winds of the layers above the launch would take it.
+  spec bands = layers_above(sky, launch.height)
+  claim result.steady.rate == plan.climb_rate * 100
+  claim is_flown(result.steady.path, bands, launch, F64(result.steady.rate), false)
+  claim every balloon in result.balloons {
+    is_flown(balloon.path, bands, launch, F64(balloon.rate), plan.has_gusts)
+  }
+
   legs = legs_above(sky, launch.height)
   planned_rate = plan.climb_rate * 100
   release_time = release_share * F64(sky.ceiling - launch.height) * 1000.0 / F64(planned_rate)
@@ -71,10 +80,29 @@ pub fn release(sky: Sky, launch: Reading, plan: Plan) -> Flock {
 
 // The climb through one layer. `gusts` has its pairs' winds, and `times` the running total of
 // their durations.
-data Leg { depth: F64, top: F64, wind: Wind, gusts: List<Wind>, times: List<F64> }
+type Leg {
+  band: ProofOnly<Layer>,
+  depth: F64,
+  top: F64,
+  wind: Wind,
+  gusts: List<Wind>,
+  times: List<F64>,
+}
+  claim identical(@top, meters(@band.top)) and @wind == @band.wind
+  claim every gust in @gusts { blows_in(gust, @band, true) }
+  claim if @gusts.size == 1 { @gusts[0] == @wind }
+
+spec fn bands_of(legs: [Leg]) -> [Layer] { legs.map(leg => leg.band) }
+
+spec fn start_at(legs: [Leg], height: Millimeters) -> Bool {
+  every leg in legs {
+    identical(leg.depth, meters(leg.band.top - max(leg.band.bottom, height)))
+  }
+}
 
 fn legs_above(sky: Sky, height: Millimeters) -> List<Leg> {
   proved require sky.floor <= height <= sky.ceiling
+  claim identical(bands_of(result), layers_above(sky, height)) and start_at(result, height)
   claim (result.last()?.top else meters(height)) == meters(sky.ceiling)
   claim every leg in result { meters(height) <= leg.top <= meters(sky.ceiling) }
 
@@ -94,22 +122,34 @@ fn legs_above(sky: Sky, height: Millimeters) -> List<Leg> {
 }
 
 fn leg_through(band: Layer, bottom: Millimeters) -> Leg {
-  claim result.top == meters(band.top)
+  claim identical(result.band, band) and identical(result.depth, meters(band.top - bottom))
 
   var times = List<F64>()
   for pair in band.pairs { times.push((times.last() else 0.0) + F64(pair.duration())) }
   gusts = band.pairs.map(pair => pair.wind())
-  Leg { depth: meters(band.top - bottom), top: meters(band.top), wind: band.wind, gusts, times }
+  Leg {
+    band: proof_only(band),
+    depth: meters(band.top - bottom),
+    top: meters(band.top),
+    wind: band.wind,
+    gusts,
+    times,
+  }
 }
 
 // A longer pair is likelier to be picked, so the gusts average out to the layer's wind.
 fn Leg.gust(self, edit luck: Rng) -> Wind {
+  claim blows_in(result, @band, true)
+
   if @gusts.size == 1 { return @wind }
   moment = luck.float() * @times[@times.size - 1]
   @gusts[@times.partition_point(time => time < moment)]
 }
 
 fn fly(launch: Reading, legs: [Leg], rate: Int, has_gusts: Bool, edit luck: Rng) -> List<Point> {
+  proved require start_at(legs, launch.height)
+  spec bands = bands_of(legs)
+  claim is_flown(result, bands, launch, F64(rate), has_gusts)
   claim result.size > 0 and result[0].height == meters(launch.height)
   claim identical(result[result.size - 1].height, legs.last()?.top else meters(launch.height))
   claim every corner in result[1..] {
@@ -119,10 +159,31 @@ fn fly(launch: Reading, legs: [Leg], rate: Int, has_gusts: Bool, edit luck: Rng)
   start = point_of(launch)
   spacing = ((legs.last()?.top else start.height) - start.height) / corners_wanted
   var corners: List<Point> = [start], east = start.east, north = start.north
+  spec var winds: List<Wind> = []
   for at, leg in legs {
+    invariant winds.size == at
+      and every done, wind in winds { blows_in(wind, bands[done], has_gusts) }
+    invariant identical(east, place_after(winds, bands, launch, F64(rate)).east)
+    invariant identical(north, place_after(winds, bands, launch, F64(rate)).north)
+    invariant corners.size > 0 and identical(corners[0], start)
+    invariant every corner in corners { is_on_the_way(corner, winds, bands, launch, F64(rate)) }
+    invariant if at == legs.size {
+      identical(corners[corners.size - 1], place_after(winds, bands, launch, F64(rate)))
+    }
+
     push = if has_gusts { leg.gust(edit luck) } else { leg.wind }
+    spec earlier = winds
+    spec winds = winds + [push]
+    prove every count in 0..=at { winds[..count] == earlier[..count] }
+    prove winds[..at] == earlier and winds[..at + 1] == winds
     east += leg.depth * F64(push.east) / F64(rate)
     north += leg.depth * F64(push.north) / F64(rate)
+    prove identical(
+      Point { east, north, height: leg.top },
+      place_after(winds, bands, launch, F64(rate)),
+    )
+    prove is_on_the_way(Point { east, north, height: leg.top }, winds, bands, launch, F64(rate))
+    prove every corner in corners { is_on_the_way(corner, winds, bands, launch, F64(rate)) }
     if at + 1 == legs.size or legs[at + 1].top - corners[corners.size - 1].height > spacing {
       corners.push(Point { east, north, height: leg.top })
     }

@@ -79,3 +79,39 @@ test "a path through hundreds of layers has few corners, but loses no drift" {
   expect flock.steady.path.size < 100
   expect flock.steady.end() == Point { east: 150_000.0, height: 150_000.0 }
 }
+
+test "a launch at the very top goes nowhere" {
+  sky = Sky(usable_pairs(climb_through([2, 10])), 0)
+  flock = release(sky, reading(0, 1000, 40, 7), Plan { climb_rate: 50 })
+  expect flock.ends().all(end => end == Point { east: 40.0, north: 7.0, height: 1000.0 })
+  expect flock.duration() == 0
+}
+
+// The winds are in meters a second.
+type Seconds = Int where 1 <= it <= 300
+data Stretch { seconds: Seconds, east: i8, north: i8 }
+
+test "at its own rate, any steady climb ends where its log does" (
+  first: Stretch,
+  others: [Stretch],
+  climb_rate: ClimbRate,
+  tolerance: Tolerance,
+) {
+  var readings: List<Reading> = [reading(0, 120, -30, 45)]
+  for stretch in [first] + others {
+    last = readings[readings.size - 1]
+    readings.push(Reading {
+      time: last.time + stretch.seconds * 1000,
+      height: last.height + stretch.seconds * climb_rate * 100,
+      east: last.east + stretch.seconds * Int(stretch.east) * 1000,
+      north: last.north + stretch.seconds * Int(stretch.north) * 1000,
+    })
+  }
+
+  flock = release(Sky(usable_pairs(readings), tolerance), readings[0], Plan { climb_rate })
+
+  // A layer's wind is cut to whole millimeters a second, so up to a millimeter is lost each second.
+  end = readings[readings.size - 1]
+  (miss, allowed) = (flock.steady.end() - point_of(end), meters(end.time / 1000))
+  expect miss.east.abs() <= allowed and miss.north.abs() <= allowed and miss.height == 0.0
+}

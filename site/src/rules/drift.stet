@@ -1,0 +1,91 @@
+// Where a sky's winds ought to carry a balloon. None of this runs. The flock is proved to match it.
+import ./layer { Layer }
+import ./path { Point, meters, point_of }
+import ./sky { Sky }
+import ./track { Reading }
+import ./wind { Wind }
+
+pub spec fn layers_above(sky: Sky, height: Int) -> [Layer] {
+  sky.layers.filter(band => band.top > height)
+}
+
+// A balloon crosses a layer on that layer's wind, or with gusts on that of one of its own pairs.
+pub spec fn blows_in(wind: Wind, band: Layer, has_gusts: Bool) -> Bool {
+  if has_gusts {
+    any pair in band.pairs { wind == pair.wind() }
+  } else {
+    wind == band.wind
+  }
+}
+
+// Where a balloon is once it has crossed the lowest layers on these winds, one to a layer. The time
+// that it spends in each is the depth that it climbs there, over its rate.
+pub spec fn place_after(winds: [Wind], bands: [Layer], launch: Reading, rate: F64) -> Point {
+  require winds.size <= bands.size
+
+  wind = winds.last() else return point_of(launch)
+  band = bands[winds.size - 1]
+  below = place_after(winds[..winds.size - 1], bands, launch, rate)
+  depth = meters(band.top - max(band.bottom, launch.height))
+  Point {
+    east: below.east + depth * F64(wind.east) / rate,
+    north: below.north + depth * F64(wind.north) / rate,
+    height: meters(band.top),
+  }
+}
+
+pub spec fn is_on_the_way(
+  corner: Point,
+  winds: [Wind],
+  bands: [Layer],
+  launch: Reading,
+  rate: F64,
+) -> Bool {
+  require winds.size <= bands.size
+
+  any count in 0..=winds.size {
+    identical(corner, place_after(winds[..count], bands, launch, rate))
+  }
+}
+
+// Whether one wind from each layer accounts for the whole of a path, from the launch to its end.
+pub spec fn is_flown(
+  path: [Point],
+  bands: [Layer],
+  launch: Reading,
+  rate: F64,
+  has_gusts: Bool,
+) -> Bool {
+  path.size > 0 and identical(path[0], point_of(launch)) and any winds: List<Wind> {
+    winds.size == bands.size
+      and (every at, wind in winds { blows_in(wind, bands[at], has_gusts) })
+      and (every corner in path { is_on_the_way(corner, winds, bands, launch, rate) })
+      and identical(path[path.size - 1], place_after(winds, bands, launch, rate))
+  }
+}
+
+// No drift is made up. A balloon only moves east or west if some wind does, and so for north and
+// south.
+pub proof fn no_drift_without_wind(winds: [Wind], bands: [Layer], launch: Reading, rate: F64) {
+  require winds.size <= bands.size and 1.0 <= rate <= 1e6
+
+  spec place = place_after(winds, bands, launch, rate)
+  claim if every wind in winds { wind.east == 0 } { place.east == meters(launch.east) }
+  claim if every wind in winds { wind.north == 0 } { place.north == meters(launch.north) }
+
+  if winds.size > 0 {
+    (lower, band) = (winds[..winds.size - 1], bands[winds.size - 1])
+    no_drift_without_wind(lower, bands, launch, rate)
+    below = place_after(lower, bands, launch, rate)
+    depth = meters(band.top - max(band.bottom, launch.height))
+    calm_adds_nothing(below.east, depth, rate)
+    calm_adds_nothing(below.north, depth, rate)
+  }
+}
+
+proof fn calm_adds_nothing(from: F64, depth: F64, rate: F64) {
+  require depth.abs() <= 1e10 and 1.0 <= rate <= 1e6
+  claim if from == from { from + depth * 0.0 / rate == from }
+
+  prove depth * 0.0 / rate == 0.0
+}
