@@ -50,6 +50,9 @@ fn in_order_of_time(readings: [Reading]) -> List<Reading> {
 // Where the balloon was first seen to climb. If it only fell, this is the launch site, at the
 // lowest height that was measured.
 pub fn FlightLog.launch(self) -> Reading {
+  // It's at a measured height, so the flock always starts within the sky.
+  claim any pair in @pairs { result.height == pair.low() }
+
   if @pairs.first_where(pair => pair.is_climbing()) is some(pair) { return pair.from }
   lowest = @pairs.map(pair => pair.low()).min() else panic("there's a pair")
   Reading { time: 0, height: lowest, east: 0, north: 0 }

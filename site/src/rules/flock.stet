@@ -47,9 +47,14 @@ pub fn release(sky: Sky, launch: Reading, plan: Plan) -> Flock {
   require sky.floor <= launch.height <= sky.ceiling
   claim result.start == launch.height and result.ceiling == sky.ceiling
 
+  // The steady balloon climbs at the planned rate, and the others within a fifth of it.
+  claim result.steady.rate == plan.climb_rate * 100
+  claim every balloon in result.balloons {
+    plan.climb_rate * 80 <= balloon.rate <= plan.climb_rate * 120
+  }
+
   // Each balloon goes just where the winds of the layers above the launch would take it.
   spec bands = layers_above(sky, launch.height)
-  claim result.steady.rate == plan.climb_rate * 100
   claim is_flown(result.steady.path, bands, launch, F64(result.steady.rate), false)
   claim every balloon in result.balloons {
     is_flown(balloon.path, bands, launch, F64(balloon.rate), plan.has_gusts)
@@ -63,8 +68,7 @@ pub fn release(sky: Sky, launch: Reading, plan: Plan) -> Flock {
   var fills = random.stream(plan.seed, 0), gusts = random.stream(plan.seed, 1)
   var balloons = List<Balloon>()
   for number in 0..flock_size {
-    fill = 1.0 + fill_spread * (fills.float() - fills.float())
-    rate = (F64(planned_rate) * fill).to_int_clamped()
+    rate = filled_rate(plan.climb_rate, edit fills)
     delay = (release_time * F64(number) / F64(flock_size)).to_int_clamped()
     balloons.push(Balloon {
       rate,
@@ -76,6 +80,19 @@ pub fn release(sky: Sky, launch: Reading, plan: Plan) -> Flock {
   route = fly(launch, legs, planned_rate, false, edit gusts)
   steady = Balloon { rate: planned_rate, delay: 0, path: route }
   Flock { plan, start: launch.height, ceiling: sky.ceiling, steady, balloons }
+}
+
+fn filled_rate(planned: ClimbRate, edit luck: Rng) -> Int {
+  claim planned * 80 <= result <= planned * 120
+
+  (one, other) = (luck.float(), luck.float())
+  prove 0.0 <= one <= 1.0 and 0.0 <= other <= 1.0
+  fill = 1.0 + fill_spread * (one - other)
+  prove 0.8 <= fill <= 1.2
+  rate = F64(planned * 100) * fill
+  prove planned * 80 - 1 <= rate.to_int_clamped() <= planned * 120
+  prove rate >= F64(planned * 80) by { cases planned }
+  rate.to_int_clamped()
 }
 
 // The climb through one layer. `gusts` has its pairs' winds, and `times` the running total of
@@ -243,6 +260,8 @@ pub fn Flock.arrived_by(self, time: Int) -> Int {
 
 // The milliseconds that a balloon takes from its own release to the ceiling.
 pub fn Flock.climb_time(self, balloon: Balloon) -> Int {
+  claim (result - 1) * balloon.rate < (@ceiling - @start) * 1000 <= result * balloon.rate
+
   ((@ceiling - @start) * 1000).ceil_div(balloon.rate)
 }
 

@@ -2,7 +2,7 @@
 import csv
 import fields { Fields }
 import ./sky { Sky }
-import ./track { Pair, Reading, flaw_between }
+import ./track { Pair, Reading, flaw_between, is_usable }
 import ./path { meters }
 import ./words
 
@@ -40,6 +40,19 @@ pub fn layer_rows(sky: Sky) -> List<LayerRow> {
 }
 
 pub fn pair_rows(readings: [Reading], sky: Sky) -> List<PairRow> {
+  claim result.size == readings.size - 1
+
+  // Just the usable pairs are listed with a layer, and it's the one that holds their middle height.
+  claim every at, row in result {
+    (from, to) = (readings[at], readings[at + 1])
+    match row.layer {
+      none => not is_usable(from, to)
+      some(number) => is_usable(from, to)
+        and sky.layer_at((from.height + to.height).floor_div(2)) is some(found)
+        and number == found + 1
+    }
+  }
+
   List.filled_by(readings.size - 1, at => pair_row(at + 1, readings[at], readings[at + 1], sky))
 }
 
