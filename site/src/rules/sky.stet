@@ -67,6 +67,10 @@ pub proof fn no_gaps_or_overlaps(sky: Sky, height: Int) {
   prove every at in 0..sky.layers.size { sky.floor <= sky.layers[at].bottom } by {
     is_above_floor(sky, at)
   }
+
+  prove every at in 0..sky.layers.size { sky.layers[at].top <= sky.ceiling } by {
+    is_below_ceiling(sky, at)
+  }
 }
 
 // Two winds that are further apart than the tolerance are never averaged into one that neither had,
@@ -87,4 +91,12 @@ proof fn is_above_floor(sky: Sky, at: Int) {
   claim sky.floor <= sky.layers[at].bottom
 
   if at > 0 { is_above_floor(sky, at - 1) }
+}
+
+proof fn is_below_ceiling(sky: Sky, at: Int) {
+  require 0 <= at < sky.layers.size
+  decreases sky.layers.size - at
+  claim sky.layers[at].top <= sky.ceiling
+
+  if at + 1 < sky.layers.size { is_below_ceiling(sky, at + 1) }
 }
