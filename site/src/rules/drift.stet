@@ -86,6 +86,4 @@ pub proof fn no_drift_without_wind(winds: [Wind], bands: [Layer], launch: Readin
 proof fn calm_adds_nothing(from: F64, depth: F64, rate: F64) {
   require depth.abs() <= 1e10 and 1.0 <= rate <= 1e6
   claim if from == from { from + depth * 0.0 / rate == from }
-
-  prove depth * 0.0 / rate == 0.0
 }

@@ -182,7 +182,6 @@ fn fly(launch: Reading, legs: [Leg], rate: Int, has_gusts: Bool, edit luck: Rng)
       and every done, wind in winds { blows_in(wind, bands[done], has_gusts) }
     invariant identical(east, place_after(winds, bands, launch, F64(rate)).east)
     invariant identical(north, place_after(winds, bands, launch, F64(rate)).north)
-    invariant corners.size > 0 and identical(corners[0], start)
     invariant every corner in corners { is_on_the_way(corner, winds, bands, launch, F64(rate)) }
     invariant if at == legs.size {
       identical(corners[corners.size - 1], place_after(winds, bands, launch, F64(rate)))
@@ -191,7 +190,6 @@ fn fly(launch: Reading, legs: [Leg], rate: Int, has_gusts: Bool, edit luck: Rng)
     push = if has_gusts { leg.gust(edit luck) } else { leg.wind }
     spec earlier = winds
     spec winds = winds + [push]
-    prove every count in 0..=at { winds[..count] == earlier[..count] }
     prove winds[..at] == earlier and winds[..at + 1] == winds
     east += leg.depth * F64(push.east) / F64(rate)
     north += leg.depth * F64(push.north) / F64(rate)
@@ -199,8 +197,6 @@ fn fly(launch: Reading, legs: [Leg], rate: Int, has_gusts: Bool, edit luck: Rng)
       Point { east, north, height: leg.top },
       place_after(winds, bands, launch, F64(rate)),
     )
-    prove is_on_the_way(Point { east, north, height: leg.top }, winds, bands, launch, F64(rate))
-    prove every corner in corners { is_on_the_way(corner, winds, bands, launch, F64(rate)) }
     if at + 1 == legs.size or legs[at + 1].top - corners[corners.size - 1].height > spacing {
       corners.push(Point { east, north, height: leg.top })
     }

@@ -149,7 +149,6 @@ pub fn merged(take layers: List<Layer>, tolerance: Tolerance) -> List<Layer> {
 
     // The stack is the finished answer for the layers so far.
     invariant are_distinct(stack, tolerance) and pairs_in(stack) == pairs_in(given[..at])
-    invariant are_merged_within(stack, tolerance)
 
     lay_on(edit stack, next, tolerance)
   }

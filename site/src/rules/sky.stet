@@ -33,6 +33,7 @@ pub fn Sky.new(pairs: [Pair], tolerance: Tolerance) -> Sky {
   // The tolerance is raised a step at a time, so that the winds that are most alike merge first.
   // It follows that a wider tolerance only ever removes boundaries, and never moves one.
   for step in 0..=tolerance {
+    // No merge so far has gone beyond the step before this one.
     invariant are_merged_within(layers, max(step - 1, 0))
 
     prove every each in layers { belong_together(each.pairs, step) } by {
