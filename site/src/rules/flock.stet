@@ -111,6 +111,7 @@ type Leg {
 
 spec fn bands_of(legs: [Leg]) -> [Layer] { legs.map(leg => leg.band) }
 
+// A launch partway up a layer leaves only the rest of it to climb.
 spec fn start_at(legs: [Leg], height: Millimeters) -> Bool {
   every leg in legs {
     identical(leg.depth, meters(leg.band.top - max(leg.band.bottom, height)))
@@ -176,6 +177,8 @@ fn fly(launch: Reading, legs: [Leg], rate: Int, has_gusts: Bool, edit luck: Rng)
   start = point_of(launch)
   spacing = ((legs.last()?.top else start.height) - start.height) / corners_wanted
   var corners: List<Point> = [start], east = start.east, north = start.north
+
+  // Only the proof keeps the wind that each layer was crossed on.
   spec var winds: List<Wind> = []
   for at, leg in legs {
     invariant winds.size == at

@@ -80,6 +80,35 @@ test "a path through hundreds of layers has few corners, but loses no drift" {
   expect flock.steady.end() == Point { east: 150_000.0, height: 150_000.0 }
 }
 
+test "corners are at most a 48th of the climb apart, except at the two ends of a thick layer" {
+  // Of 4,800 m, only the middle third is one layer. The others are 25 m deep.
+  heights = List.filled_by(65, at => at * 25) + List.filled_by(65, at => 3200 + at * 25)
+  readings = List.filled_by(130, at => reading(heights[at] / 5, heights[at], at % 2 * 80, 0))
+  flock = release(Sky(usable_pairs(readings), 0), readings[0], calm_plan)
+  expect flock.steady.path == readings.filter(each => each.height % 100_000 == 0).map(point_of)
+}
+
+test "between two corners, a balloon moves both east and north with that layer's wind" {
+  readings = [reading(0, 100, 10, 20), reading(100, 600, 310, -380), reading(300, 1600, -90, 820)]
+  flock = release(Sky(usable_pairs(readings), 0), readings[0], calm_plan)
+  expect flock.position_of(flock.steady, 150_000)
+    == Point { east: 210.0, north: -80.0, height: 850.0 }
+}
+
+fn rates_of(flock: Flock) -> List<Int> { flock.balloons.map(balloon => balloon.rate) }
+
+test "a change of layers or of gusts leaves each balloon's rate alone" {
+  gusty = flock_through([2, 4], Plan { climb_rate: 50 }, tolerance: 30)
+  expect rates_of(gusty) == rates_of(flock_through([2, 4], calm_plan))
+}
+
+test "a fresh flock has new rates, and new gusts too" {
+  flocks = [0, 1].map(seed => flock_through([0, 2], Plan { climb_rate: 50, seed }, tolerance: 30))
+  becalmed = flocks.map(flock => flock.ends().map(end => end.east == 0.0))
+  expect rates_of(flocks[0]) != rates_of(flocks[1])
+  expect becalmed[0] != becalmed[1]
+}
+
 test "a launch at the very top goes nowhere" {
   sky = Sky(usable_pairs(climb_through([2, 10])), 0)
   flock = release(sky, reading(0, 1000, 40, 7), Plan { climb_rate: 50 })

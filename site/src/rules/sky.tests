@@ -1,3 +1,4 @@
+import random
 import ./helpers { climb_through, reading }
 import ./track { Reading, usable_pairs }
 
@@ -117,5 +118,11 @@ test "layers merge in the order that a plain version merges them" (
   // A move of about ten seconds has a wind that's often within reach of its neighbors'.
   pairs = usable_pairs(wander(moves.map(move => Move { ..move, seconds: 8 + move.seconds % 5 })))
   if pairs.is_empty() { return }
+  expect Sky(pairs, tolerance).layers.map(each => each.pairs) == plain_groups(pairs, tolerance)
+}
+
+test "a long, noisy climb merges as the plain version does" (seed: Int, tolerance: Tolerance) {
+  var luck = random.new(seed)
+  pairs = usable_pairs(climb_through(List.filled_by(40, _ => luck.below(30))))
   expect Sky(pairs, tolerance).layers.map(each => each.pairs) == plain_groups(pairs, tolerance)
 }
