@@ -121,8 +121,11 @@ test "layers merge in the order that a plain version merges them" (
   expect Sky(pairs, tolerance).layers.map(each => each.pairs) == plain_groups(pairs, tolerance)
 }
 
-test "a long, noisy climb merges as the plain version does" (seed: Int, tolerance: Tolerance) {
+// Generated tolerances lean toward 0 and 200, where the order hardly matters, so this adds three.
+test "a long, noisy climb merges as the plain version does" (seed: Int, drawn: Tolerance) {
   var luck = random.new(seed)
   pairs = usable_pairs(climb_through(List.filled_by(40, _ => luck.below(30))))
-  expect Sky(pairs, tolerance).layers.map(each => each.pairs) == plain_groups(pairs, tolerance)
+  for tolerance in [Int(drawn), 60, 100, 140] {
+    expect Sky(pairs, tolerance).layers.map(each => each.pairs) == plain_groups(pairs, tolerance)
+  }
 }
