@@ -31,6 +31,12 @@ pub fn sheets_of(sky: Sky, chosen: Size? = none) -> List<Sheet> {
       and band.holds(band.middle())
   }
 
+  // However they're thinned out, the lowest layer and the chosen one have theirs.
+  claim result.size > 0 and result[0].layer == 0
+  claim if chosen is some(at) and at < sky.layers.size {
+    any sheet in result { sheet.layer == at }
+  }
+
   depth = sky.ceiling - sky.floor
   fastest = max(sky.layers.map(each => each.wind.speed()).max() else 0.0, 1.0)
   var found = List<Sheet>(), lowest_free: Int = sky.floor
