@@ -64,3 +64,50 @@ test "a file that's dropped on the page opens in the dialog, if it's text" {
   expect tab.is_visible("flight.xlsx isn't plain text. Save it as CSV in UTF-8.")
   expect tab.value("Readings") == small_log
 }
+
+const longer_log = "{small_log}\n400,2000,600,1600"
+const other_log_warning = "This will replace a different log that’s saved in this browser."
+
+test "the browser asks before a reload loses a draft, but not once it's used or canceled" {
+  tab = open_page()
+  tab.click("Use your own")
+  tab.type("Readings", small_log)
+  button = each("", "Use this log", "Cancel")
+  if button != "" { tab.click(button) }
+  tab.reload()
+  expect tab.browser_messages().join("") == if button == "" { "Leave site?" } else { "" }
+}
+
+test "a file replaces what was typed only if the person agrees" {
+  tab = open_page()
+  agrees = each(false, true)
+  tab.set_allowed(:dialogs, agrees)
+  tab.add_file("flight.csv", "text/csv", small_log.bytes)
+  tab.click("Use your own")
+  tab.type("Readings", "half typed")
+  tab.drop_files(css("dialog h2"), ["flight.csv"])
+  expect tab.value("Readings") == if agrees { small_log } else { "half typed" }
+}
+
+test "a tab with an old copy of the log warns of the newer one, and can show it" {
+  first = open_page()
+  use_log(first, small_log)
+  second = open_page()
+  first.click("Edit your log")
+  second.click("Edit your log")
+  expect not second.has_text(css("#verdict"), other_log_warning)
+  first.type("Readings", longer_log)
+  first.click("Use this log")
+  expect second.has_text(css("#verdict"), other_log_warning)
+  second.click("Show that one")
+  expect second.value("Readings") == longer_log
+  expect not second.has_text(css("#verdict"), other_log_warning)
+}
+
+test "a saved log that can't be read is offered for mending" {
+  tab = open_page()
+  tab.store(:local, "log", `"nonsense"`)
+  tab.reload()
+  tab.click("Use your own")
+  expect tab.value("Readings") == "nonsense"
+}
