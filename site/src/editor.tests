@@ -111,3 +111,36 @@ test "a saved log that can't be read is offered for mending" {
   tab.click("Use your own")
   expect tab.value("Readings") == "nonsense"
 }
+
+type Keeping = in_the_dialog | dialog_closed | no_room_to_save | saved
+type Danger = reload | dropped_file | other_tab
+
+test "however a log is held, and whatever follows, it's kept or someone is warned" {
+  set_time_limit(120s)
+  (keeping, danger) = (each(Keeping.all), each(Danger.all))
+  (tab, other) = (open_page(), open_page())
+  tab.click("Use your own")
+  tab.type("Readings", longer_log)
+  tab.set_storage_full(keeping == :no_room_to_save)
+  if keeping == :dialog_closed { tab.press_in("Cancel", "escape") }
+  if keeping is :no_room_to_save | :saved { tab.click("Use this log") }
+  tab.set_storage_full(false)
+
+  match danger {
+    :reload => tab.reload()
+    :dropped_file => {
+      tab.add_file("flight.csv", "text/csv", small_log.bytes)
+      tab.drop_files(css(if keeping == :in_the_dialog { "dialog h2" } else { "h1" }), [
+        "flight.csv",
+      ])
+    }
+    :other_tab => {
+      use_log(other, small_log)
+      tab.reload()
+    }
+  }
+
+  if not tab.is_visible("Cancel") { tab.click(css(".log-choice button")) }
+  was_warned = tab.browser_messages() == ["Leave site?"]
+  expect was_warned != (tab.value("Readings") == longer_log)
+}
