@@ -1,4 +1,6 @@
 // The dialog in which someone pastes, opens or corrects a log.
+import browser
+import router
 import uploads
 import extra/code_view
 import widgets/dialog
@@ -21,7 +23,18 @@ var draft = ""
 var draft_began_as = ""
 var file_trouble = ""
 
+live is_changed = @draft != @draft_began_as
 live verdict = judge(@draft)
+
+live is_another_saved = not survey.saved_text.is_empty()
+  and survey.saved_text != survey.own_text
+  and survey.saved_text != @draft_began_as
+
+task guard_unsaved_work {
+  run while @is_changed or survey.is_unsaved
+
+  await router.ask_before_leaving("Your log isn't saved. Leave anyway?")
+}
 
 fn judge(text: Str) -> Verdict {
   if text.size > largest_log { return :refused(too_large) }
@@ -30,14 +43,24 @@ fn judge(text: Str) -> Verdict {
 }
 
 pub fn open() {
-  if @draft == @draft_began_as {
-    // Until someone has a log, the sample that's open shows them what one looks like.
-    @draft = if survey.own_text.is_empty() { survey.text } else { survey.own_text }
-    @draft_began_as = @draft
-  }
-
+  if not @is_changed { begin_with(first_draft()) }
   @file_trouble = ""
   @is_open = true
+}
+
+// Until someone has a log, the sample that's open shows them what one looks like.
+fn first_draft() -> Text {
+  if not survey.own_text.is_empty() { return survey.own_text }
+  if survey.saved_text.is_empty() { survey.text } else { survey.saved_text }
+}
+
+fn begin_with(text: Text) {
+  @draft = text
+  @draft_began_as = text
+}
+
+fn may_replace_draft() -> Bool {
+  not @is_changed or window.confirm("The dialog has readings that aren't saved. Replace them?")
 }
 
 pub action open_files(files: List<File>) {
@@ -48,7 +71,7 @@ pub action open_files(files: List<File>) {
   if Files.size(file) > largest_log {
     @file_trouble = too_large
   } else if await Files.read_text(file) is some(text) {
-    @draft = text
+    if may_replace_draft() { @draft = text }
   } else {
     @file_trouble = "{Files.name(file)} isn't plain text. Save it as CSV in UTF-8."
   }
@@ -82,6 +105,18 @@ pub view Editor() {
           match @verdict {
             :usable(log) => <Summary log={log}/>
             :refused(why) => <p class="danger">{why}</p>
+          }
+          if @is_another_saved {
+            <p class="warning">
+              "This will replace a different log that's saved in this browser. "
+              <button
+                type="button"
+                class="link"
+                on.click={if may_replace_draft() { begin_with(survey.saved_text) }}
+              >
+                "Show that one"
+              </button>
+            </p>
           }
         </div>
         <footer>

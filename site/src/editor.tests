@@ -1,4 +1,4 @@
-import test_tabs { css }
+import test_tabs { BrowserTab, css }
 import ./pages { open_page, small_log, text_of, use_log }
 
 with test_tabs
@@ -66,10 +66,17 @@ test "a file that's dropped on the page opens in the dialog, if it's text" {
 }
 
 const longer_log = "{small_log}\n400,2000,600,1600"
-const other_log_warning = "This will replace a different log that’s saved in this browser."
+const other_log_warning = "This will replace a different log that's saved in this browser."
+
+// Painting takes most of a test's time, and these don't look at the sky.
+fn open_paused() -> BrowserTab {
+  tab = open_page()
+  tab.click("Pause")
+  tab
+}
 
 test "the browser asks before a reload loses a draft, but not once it's used or canceled" {
-  tab = open_page()
+  tab = open_paused()
   tab.click("Use your own")
   tab.type("Readings", small_log)
   button = each("", "Use this log", "Cancel")
@@ -79,7 +86,7 @@ test "the browser asks before a reload loses a draft, but not once it's used or 
 }
 
 test "a file replaces what was typed only if the person agrees" {
-  tab = open_page()
+  tab = open_paused()
   agrees = each(false, true)
   tab.set_allowed(:dialogs, agrees)
   tab.add_file("flight.csv", "text/csv", small_log.bytes)
@@ -90,9 +97,10 @@ test "a file replaces what was typed only if the person agrees" {
 }
 
 test "a tab with an old copy of the log warns of the newer one, and can show it" {
-  first = open_page()
+  set_time_limit(120s)
+  first = open_paused()
   use_log(first, small_log)
-  second = open_page()
+  second = open_paused()
   first.click("Edit your log")
   second.click("Edit your log")
   expect not second.has_text(css("#verdict"), other_log_warning)
@@ -105,7 +113,7 @@ test "a tab with an old copy of the log warns of the newer one, and can show it"
 }
 
 test "a saved log that can't be read is offered for mending" {
-  tab = open_page()
+  tab = open_paused()
   tab.store(:local, "log", `"nonsense"`)
   tab.reload()
   tab.click("Use your own")
@@ -118,7 +126,8 @@ type Danger = reload | dropped_file | other_tab
 test "however a log is held, and whatever follows, it's kept or someone is warned" {
   set_time_limit(120s)
   (keeping, danger) = (each(Keeping.all), each(Danger.all))
-  (tab, other) = (open_page(), open_page())
+  other = if danger == :other_tab { some(open_paused()) } else { none }
+  tab = open_paused()
   tab.click("Use your own")
   tab.type("Readings", longer_log)
   tab.set_storage_full(keeping == :no_room_to_save)
@@ -130,12 +139,12 @@ test "however a log is held, and whatever follows, it's kept or someone is warne
     :reload => tab.reload()
     :dropped_file => {
       tab.add_file("flight.csv", "text/csv", small_log.bytes)
-      tab.drop_files(css(if keeping == :in_the_dialog { "dialog h2" } else { "h1" }), [
-        "flight.csv",
-      ])
+      target = if keeping == :in_the_dialog { "dialog h2" } else { "h1" }
+      tab.drop_files(css(target), ["flight.csv"])
+      if tab.value("Readings") == small_log { tab.click("Cancel") }
     }
     :other_tab => {
-      use_log(other, small_log)
+      use_log(other else panic("it was opened"), small_log)
       tab.reload()
     }
   }

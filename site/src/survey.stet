@@ -7,9 +7,13 @@ import ./rules/wind { Tolerance }
 
 live saved = storage.slot("log", Text())
 
+// Any tab may have saved this, and so may a version of the page that read logs differently.
+pub live saved_text = @saved.value
+
 // This is a copy of what's saved, so that a log can be used even if it couldn't be saved, and so
 // that each tab can have its own. It's empty until there is one.
 pub var own_text: Text = if is_usable(@saved.value) { @saved.value } else { "" }
+pub live is_unsaved = not @own_text.is_empty() and (@saved.has_failed or @own_text != @saved_text)
 
 // This is none while the person's own log is open.
 pub var sample: Sample? = if is_usable(@saved.value) { none } else { :corkscrew }
