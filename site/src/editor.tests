@@ -153,3 +153,11 @@ test "however a log is held, and whatever follows, it's kept or someone is warne
   was_warned = tab.browser_messages() == ["Leave site?"]
   expect was_warned != (tab.value("Readings") == longer_log)
 }
+
+test "from the readings, Escape and then Tab go on to the buttons" {
+  tab = open_paused()
+  tab.press_in("Use your own", "enter")
+  tab.type("Readings", small_log)
+  for key in ["escape", "tab", "tab", "tab", "enter"] { tab.press(key) }
+  expect text_of(tab, "#layer-count") == "2 layers"
+}
