@@ -156,3 +156,21 @@ test "another log starts the flight over, but another tolerance doesn't" {
   tab.type("Flight log", "sea_breeze")
   expect text_of(tab, "#arrived") == "0 of 1,000 at the top"
 }
+
+test "Tab goes all the way round each screen, with Escape first in a field that indents" {
+  set_time_limit(120s)
+  (opener, start) =
+    each(("Layers", "Play"), ("Pairs of readings", "Play"), ("Use your own", "Cancel"))
+  tab = open_page()
+  tab.click("Pause")
+  tab.click(opener)
+  tab.focus(start)
+  for _ in 0..60 {
+    if tab.count(css("textarea:focus")) > 0 { tab.press("escape") }
+    tab.press("tab")
+    expect tab.is_visible(start)
+    if tab.is_focused(start) { break }
+  }
+
+  expect tab.is_focused(start)
+}
