@@ -99,7 +99,13 @@ pub view Editor() {
           "east and north, in seconds and meters unless a heading says otherwise, as in “height (ft)”. "
           "It stays in this browser, in place of the last log that you used."
         </p>
-        <code_view.CodeField aria-label="Readings" value={edit @draft}/>
+        // Tab only leaves this field after Escape, so here Escape mustn't close the dialog.
+        <code_view.CodeField
+          aria-label="Readings"
+          value={edit @draft}
+          on.keydown.escape={event.prevent_default()}
+        />
+        <small class="muted">"To leave the field by keyboard, press Escape and then Tab."</small>
         <div id="verdict" role="status">
           if not @file_trouble.is_empty() { <p class="danger">{@file_trouble}</p> }
           match @verdict {
