@@ -130,3 +130,27 @@ test "nothing after the top, and no higher, changes the climb rate" (way_up: [Fi
 
   expect parse(log_text(readings)).climb_rate() == at_the_top
 }
+
+test "headings are followed after a #, below or beside numbers, and at the end" {
+  (headings, rows) = ("time,east,north,height (ft)", "0,0,0,0\n90,500,-250,5000")
+  text = each(
+    "# {headings}\n{rows}",
+    "#,{headings}\n1,0,0,0,0\n2,90,500,-250,5000",
+    "Launch site,51.5,-0.12,35\n{headings}\n{rows}",
+    "{headings},,Mass,1.2\n{rows}",
+    "Log of time, height, east, north\n{headings}\n{rows}",
+    "{rows}\n{headings}",
+  )
+  expect readings_in(text) == two_readings
+}
+
+test "headings after a # are refused like any others, and a plain comment isn't taken for them" {
+  rows = log_text(two_readings)
+  expect parse("# time,alt,lat,lon\n{rows}") fails Problem.missing_column(:east)
+  comment = each("# High altitude club, East Anglia", "# Cold, clear, dry, wind north-east")
+  expect readings_in("{comment}\n{rows}") == two_readings
+}
+
+test "one column isn't read as both east and north" {
+  expect parse("time,height,distance north-east\n0,0,0\n60,300,600") fails _
+}
