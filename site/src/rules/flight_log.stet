@@ -102,7 +102,11 @@ pub fn Problem.message(self) -> Text {
 }
 
 data Row { line: Size, cells: List<Text> }
-data Layout { width: Size, time: Column, height: Column, east: Column, north: Column }
+
+type Layout { width: Size, time: Column, height: Column, east: Column, north: Column }
+  // No column is read as two things.
+  claim @time.at != @height.at and @time.at != @east.at and @time.at != @north.at
+  claim @height.at != @east.at and @height.at != @north.at and @east.at != @north.at
 
 pub fn parse(text: Str) -> FlightLog fails Problem {
   rows = rows_of(text)

@@ -1,3 +1,4 @@
+import random
 import ./helpers { log_text, reading }
 
 const two_readings = [reading(0, 0, 0, 0), reading(90, 1524, 500, -250)]
@@ -153,4 +154,41 @@ test "headings after a # are refused like any others, and a plain comment isn't 
 
 test "one column isn't read as both east and north" {
   expect parse("time,height,distance north-east\n0,0,0\n60,300,600") fails _
+}
+
+table Preamble | line: Str {
+  blank        | ",,,"
+  title        | "High altitude club"
+  summary      | "Log of time, height, east, north"
+  comment      | "# We logged time, height, east, north"
+  site         | "Launch site,51.5,-0.12,35"
+  launch       | "Launch time,10:00:00,Launch altitude,35"
+}
+
+table Aside | heading: Str | cell: Str {
+  counter   | "#"          | "7"
+  battery   | "Battery"    | "3.7"
+  sensor    | "2"          | "21.5"
+  remark    | "Notes"      | "drifting east"
+}
+
+test "each column is read as its heading says, whatever is around it" (
+  above: [Preamble],
+  beside: [Aside],
+  seed: Int,
+  has_hash: Bool,
+) {
+  var table: List<(Str, Str, Str)> = [
+    ("time", "0", "90"), ("height", "0", "1524"), ("east", "0", "500"), ("north", "0", "-250"),
+  ]
+  for aside in beside { table.push((aside.heading, aside.cell, aside.cell)) }
+  var luck = random.new(seed)
+  luck.shuffle(edit table)
+
+  text = above.map(each => "{each.line}\n").join("")
+    + (if has_hash { "# " } else { "" })
+    + "{table.map(column => column.0).join(",")}\n"
+    + "{table.map(column => column.1).join(",")}\n"
+    + "{table.map(column => column.2).join(",")}\n"
+  expect readings_in(text) == two_readings
 }
