@@ -53,6 +53,15 @@ pub fn named(quantity: Quantity, headings: [Text]) -> List<Column> {
   columns
 }
 
+pub fn all_named(headings: [Text]) -> List<Column> {
+  Quantity.all.flat_map(quantity => named(quantity, headings))
+}
+
+// How many of the four quantities these headings name, counting only the first in each.
+pub fn count_named(headings: [Text]) -> Int {
+  Set.of(headings.filter_map(heading => words_of(heading).filter_map(quantity_named).first())).size
+}
+
 // A heading that gives no unit means seconds or meters.
 fn scale_of(quantity: Quantity, heading: Str) -> F64? {
   for word in words_of(heading) {

@@ -82,8 +82,10 @@ fn FlightLog.paired_readings(self) -> List<Reading> {
 pub type Problem =
   | empty
   | not_csv(line: Size)
+  | rival_headings(one: Size, other: Size)
   | missing_column(Quantity)
   | repeated_column(Quantity)
+  | shared_column
   | unknown_unit(Quantity)
   | no_pairs(skipped: List<SkippedLine>)
 
@@ -91,8 +93,10 @@ pub fn Problem.message(self) -> Text {
   match self {
     :empty => "The log is empty."
     :not_csv(line) => "Line {line} can't be split into cells. Check its quotation marks."
+    :rival_headings(one, other) => "Lines {one} and {other} both look like headings. Delete one."
     :missing_column(quantity) => "No column is headed “{quantity.name}”."
     :repeated_column(quantity) => "Several columns could be “{quantity.name}”. Rename all but one."
+    :shared_column => "Time, height, east and north each need a column of their own."
     :unknown_unit(:time) => "The unit of “time” isn't known. Use ms, s, min or h."
     :unknown_unit(quantity) => "The unit of “{quantity.name}” isn't known. Use m, km, ft or mi."
     :no_pairs([first, ..]) => "No wind can be measured. On line {first.line}, {first.reason}."
@@ -101,7 +105,16 @@ pub fn Problem.message(self) -> Text {
   }
 }
 
-data Row { line: Size, cells: List<Text> }
+data Row { line: Size, cells: List<Text> } where cells.size > 0
+
+fn Row.is_comment(self) -> Bool { @cells[0].starts_with("#") }
+fn Row.filled(self) -> Int { @cells.count(cell => not cell.is_empty()) }
+fn Row.looks_like_a_reading(self) -> Bool { @figures() >= 4 and not @is_comment() }
+
+// How many cells are numbers, or start as a time or a date does.
+fn Row.figures(self) -> Int {
+  @cells.count(cell => (cell.size > 0 and cell[0].is_digit()) or cell.to_float() is not none)
+}
 
 type Layout { width: Size, time: Column, height: Column, east: Column, north: Column }
   // No column is read as two things.
@@ -110,16 +123,18 @@ type Layout { width: Size, time: Column, height: Column, east: Column, north: Co
 
 pub fn parse(text: Str) -> FlightLog fails Problem {
   rows = rows_of(text)
-  if rows.is_empty() { fail Problem.empty }
-  (layout, first) = match find_headings(rows) {
-    some(at) => (layout_under(rows[at].cells), at + 1)
-    none => (plain_layout(rows[0].cells), 0)
+  first = rows.first_where(row => not row.is_comment()) else fail Problem.empty
+  (layout, headings_line) = match find_headings(rows) {
+    some(headings) => (layout_under(headings.cells), headings.line)
+    none => (plain_layout(first.cells), 0)
   }
 
   var readings = List<Reading>(), skipped = List<SkippedLine>()
-  for row in rows[first..] {
+  for row in rows {
+    if row.is_comment() or row.line == headings_line { continue }
     reading = layout.reading_in(row, readings.last()?.time) catch SkippedLine(line) {
-      skipped.push(line)
+      is_title = row.line < headings_line and readings.is_empty()
+      if not is_title { skipped.push(line) }
       continue
     }
 
@@ -129,7 +144,7 @@ pub fn parse(text: Str) -> FlightLog fails Problem {
   FlightLog(readings, skipped)
 }
 
-// Leaves out blank rows, and comments, which start with #.
+// Leaves out blank rows.
 fn rows_of(text: Str) -> List<Row> {
   separator = csv.guess_separator(text)
   repaired = csv.repair(text, separator, csv.Leniency { quotes: :allow_bare })
@@ -142,34 +157,51 @@ fn rows_of(text: Str) -> List<Row> {
     cells = reader.row.map(
       cell => "{(if separator == ';' { cell.replace(",", ".") } else { cell }).trim()}"
     )
-    if cells.all(cell => cell.is_empty()) or cells[0].starts_with("#") { continue }
+    if cells.all(cell => cell.is_empty()) { continue }
     rows.push(Row { line: reader.line, cells })
   }
 }
 
-// A title may come before the headings, so this takes the row above the readings that names the
-// most columns. Headings that aren't understood are still found, so that no order is guessed.
-fn find_headings(rows: [Row]) -> Size? {
-  var found: Size? = none, best = (0, false)
-  for at, row in rows {
-    numbers = row.cells.count(cell => cell.to_float() is not none)
-    if numbers >= 3 { break }
-    named = Quantity.all.count(each => not columns.named(each, row.cells).is_empty())
-    score = (Int(named), row.cells.count(cell => not cell.is_empty()) >= 4)
-    if numbers == 0 and score > best { (found, best) = (at, score) }
+// Headings may be among titles, comments and other figures, so this takes the row that names the
+// most columns. A tie goes to one that isn't a comment, and then to the last before the readings.
+fn find_headings(rows: [Row]) -> Row? {
+  var found: Row? = none, best = (2, false)
+  for row in rows {
+    named = if row.filled() - row.figures() >= 4 { columns.count_named(row.cells) } else { 0 }
+    score = (named, not row.is_comment())
+    if row.looks_like_a_reading() and named < 4 {
+      if best.0 == 4 { break }
+    } else if score >= best {
+      (found, best) = (row, score)
+    } else if named == 4 and found is some(above) {
+      // This could be a comment under the headings, or the headings under a title.
+      do_agree = row.cells.size == above.cells.size
+        and columns.all_named(row.cells) == columns.all_named(above.cells)
+      if not do_agree { fail Problem.rival_headings(above.line, row.line) }
+    }
   }
 
-  found
+  if found is none { unknown_headings(rows) } else { found }
+}
+
+// Headings that aren't understood are still found, so that no order is guessed.
+fn unknown_headings(rows: [Row]) -> Row? {
+  end = rows.find_where(row => row.looks_like_a_reading()) else rows.size
+  rows[..end].last_where(row => {
+    not row.is_comment()
+      and row.figures() == 0
+      and (row.filled() >= 4 or columns.count_named(row.cells) > 0)
+  })
 }
 
 fn layout_under(headings: [Text]) -> Layout {
-  Layout {
-    width: headings.size,
-    time: only_column(:time, headings),
-    height: only_column(:height, headings),
-    east: only_column(:east, headings),
-    north: only_column(:north, headings),
-  }
+  (when, height) = (only_column(:time, headings), only_column(:height, headings))
+  (east, north) = (only_column(:east, headings), only_column(:north, headings))
+  is_shared = [height.at, east.at, north.at].has(when.at)
+    or [east.at, north.at].has(height.at)
+    or east.at == north.at
+  if is_shared { fail Problem.shared_column }
+  Layout { width: headings.size, time: when, height, east, north }
 }
 
 fn plain_layout(first_row: [Text]) -> Layout {

@@ -153,7 +153,7 @@ test "headings after a # are refused like any others, and a plain comment isn't 
 }
 
 test "one column isn't read as both east and north" {
-  expect parse("time,height,distance north-east\n0,0,0\n60,300,600") fails _
+  expect parse("time,height,distance north-east\n0,0,0\n60,300,600") fails Problem.shared_column
 }
 
 table Preamble | line: Str {
@@ -190,5 +190,13 @@ test "each column is read as its heading says, whatever is around it" (
     + "{table.map(column => column.0).join(",")}\n"
     + "{table.map(column => column.1).join(",")}\n"
     + "{table.map(column => column.2).join(",")}\n"
-  expect readings_in(text) == two_readings
+
+  // Above headings that start with #, the summary looks just as much like the headings as they do.
+  headings = text.lines()[above.size]
+  do_agree = headings == "# time,height,east,north"
+  if headings.starts_with("#") and above.has(:summary) and not do_agree {
+    expect parse(text) fails Problem.rival_headings(_, _)
+  } else {
+    expect readings_in(text) == two_readings
+  }
 }
