@@ -15,30 +15,52 @@ table quantity_named(word: Str) -> Quantity? {
 }
 
 table millimeters_in(word: Str) -> F64? {
-  "cm"                                 => 10.0
-  "m" or "meters" or "metres"          => 1000.0
-  "km" or "kilometers" or "kilometres" => 1_000_000.0
-  "ft" or "feet"                       => 304.8
-  "yd" or "yards"                      => 914.4
-  "mi" or "miles"                      => 1_609_344.0
-  else                                 => none
+  "mm" or "millimeters" or "millimetres"       => 1.0
+  "cm" or "centimeters" or "centimetres"       => 10.0
+  "m" or "meter" or "meters" or "metre" or "metres" => 1000.0
+  "km" or "kms" or "kilometer" or "kilometers" => 1_000_000.0
+  "kilometre" or "kilometres"                  => 1_000_000.0
+  "ft" or "foot" or "feet"                     => 304.8
+  "yd" or "yds" or "yard" or "yards"           => 914.4
+  "mi" or "mile" or "miles"                    => 1_609_344.0
+  else                                         => none
 }
 
 table milliseconds_in(word: Str) -> F64? {
-  "ms" or "millis" or "milliseconds"  => 1.0
-  "s" or "sec" or "secs" or "seconds" => 1000.0
-  "min" or "mins" or "minutes"        => 60_000.0
-  "h" or "hr" or "hrs" or "hours"     => 3_600_000.0
-  else                                => none
+  "ms" or "msec" or "millis" or "millisecond" or "milliseconds" => 1.0
+  "s" or "sec" or "secs" or "second" or "seconds" => 1000.0
+  "min" or "mins" or "minute" or "minutes"  => 60_000.0
+  "h" or "hr" or "hrs" or "hour" or "hours" => 3_600_000.0
+  else                                      => none
 }
 
+// Words which show that a column is in none of the units above.
+table is_other_unit(word: Str) -> Bool {
+  "nautical" or "nmi" or "nm" or "kft" or "inches" => true
+  "deg" or "degrees" or "hpa" or "mbar" => true
+  "per" or "mph" or "kph" or "knots" or "speed" or "velocity" => true
+  "us" or "micros" or "microseconds" or "days" or "hhmm" or "hhmmss" => true
+  "tenths" or "hundreds" or "thousand" or "thousands" or "1000" => true
+  else                                  => false
+}
+
+// These would otherwise leave a stray "s" or "m", or be lost.
+const respellings = [
+  ("'s", ""), ("’s", ""), ("m.s.l", "msl"), ("a.s.l", "asl"), ("0.", "0"), ("µ", "u"), ("μ", "u"),
+  ("°", " deg "),
+]
+
+// The runs of letters and the runs of digits.
 fn words_of(heading: Str) -> List<Text> {
-  var letters = ""
-  for letter in heading.lower_ascii().chars {
-    letters.push_char(if letter is 'a'..='z' { letter } else { ' ' })
+  var plain = heading.lower_ascii(), spaced = "", was_digit = false
+  for (written, meant) in respellings { plain = plain.replace(written, meant) }
+  for letter in plain.chars {
+    if letter.is_digit() != was_digit { spaced.push(' ') }
+    was_digit = letter.is_digit()
+    spaced.push_char(if was_digit or letter is 'a'..='z' { letter } else { ' ' })
   }
 
-  letters.words().list().map(word => "{word}")
+  spaced.words().list().map(word => "{word}")
 }
 
 // Every column whose heading names this quantity.
@@ -62,12 +84,52 @@ pub fn count_named(headings: [Text]) -> Int {
   Set.of(headings.filter_map(heading => words_of(heading).filter_map(quantity_named).first())).size
 }
 
-// A heading that gives no unit means seconds or meters.
+type Unit = unstated | known(scale: F64) | unknown
+
+// What's in brackets comes first. A heading with no brackets and no unit means seconds or meters.
 fn scale_of(quantity: Quantity, heading: Str) -> F64? {
-  for word in words_of(heading) {
-    scale = if quantity == :time { milliseconds_in(word) } else { millimeters_in(word) }
-    if scale is not none { return scale }
+  alike = heading.replace("[", "(")
+  (name, brackets) = alike.cut('(')
+  for part in [brackets else "", name] {
+    match unit_in(quantity, words_of(part)) {
+      :known(scale) => return scale
+      :unknown => return none
+      :unstated => continue
+    }
   }
 
-  if heading.has('(') or heading.has('[') { none } else { 1000.0 }
+  if brackets is none { 1000.0 } else { none }
+}
+
+fn unit_in(quantity: Quantity, words: [Text]) -> Unit {
+  if words.any(word => is_other_unit(word)) { return :unknown }
+  var unit = Unit.unstated
+  for at, word in words {
+    scale =
+      (if quantity == :time { milliseconds_in(word) } else { millimeters_in(word) }) else continue
+
+    // "100 ft" isn't feet, and "m/s" isn't meters.
+    is_multiple = at > 0 and words[at - 1] is "10" | "100" | "000" | "01" | "001"
+    is_speed =
+      quantity != :time and at + 1 < words.size and milliseconds_in(words[at + 1]) is not none
+    if is_multiple or is_speed or (unit is :known(other) and other != scale) { return :unknown }
+    unit = :known(scale)
+  }
+
+  unit
+}
+
+// Whether a row under the headings gives their units.
+pub fn are_units(cells: [Text]) -> Bool {
+  cells.any(cell => {
+    [word] = words_of(cell) else return false
+    millimeters_in(word) is not none or milliseconds_in(word) is not none
+  })
+}
+
+pub fn with_units(headings: [Text], units: [Text]) -> List<Text> {
+  List.filled_by(headings.size, at => {
+    unit = units.get(at) else ""
+    if unit.is_empty() { headings[at] } else { "{headings[at]} ({unit})" }
+  })
 }

@@ -124,16 +124,18 @@ type Layout { width: Size, time: Column, height: Column, east: Column, north: Co
 pub fn parse(text: Str) -> FlightLog fails Problem {
   rows = rows_of(text)
   first = rows.first_where(row => not row.is_comment()) else fail Problem.empty
-  (layout, headings_line) = match find_headings(rows) {
-    some(headings) => (layout_under(headings.cells), headings.line)
-    none => (plain_layout(first.cells), 0)
+  headings = find_headings(rows)
+  units = if headings is some(row) { units_under(row, rows) } else { none }
+  layout = match headings {
+    some(row) => layout_under(columns.with_units(row.cells, units?.cells else []))
+    none => plain_layout(first.cells)
   }
 
   var readings = List<Reading>(), skipped = List<SkippedLine>()
   for row in rows {
-    if row.is_comment() or row.line == headings_line { continue }
+    if row.is_comment() or row.line == headings?.line or row.line == units?.line { continue }
     reading = layout.reading_in(row, readings.last()?.time) catch SkippedLine(line) {
-      is_title = row.line < headings_line and readings.is_empty()
+      is_title = row.line < (headings?.line else 0) and readings.is_empty()
       if not is_title { skipped.push(line) }
       continue
     }
@@ -192,6 +194,11 @@ fn unknown_headings(rows: [Row]) -> Row? {
       and row.figures() == 0
       and (row.filled() >= 4 or columns.count_named(row.cells) > 0)
   })
+}
+
+fn units_under(headings: Row, rows: [Row]) -> Row? {
+  next = try rows.first_where(row => row.line > headings.line)
+  if next.figures() == 0 and columns.are_units(next.cells) { next } else { none }
 }
 
 fn layout_under(headings: [Text]) -> Layout {
