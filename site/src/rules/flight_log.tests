@@ -215,3 +215,13 @@ test "a unit isn't taken for another that's part of its name, or for meters" {
   east = each("east (nautical miles)", "east (1000 ft)", "east (m/s)", "degrees_east")
   expect parse("time,height,{east},north\n0,0,0,0\n90,300,1,1") fails Problem.unknown_unit(:east)
 }
+
+test "a clock that drops to zero around noon doesn't put the afternoon on the day before" {
+  log = parse("11:58:00,0,0,0\n11:59:00,300,600,0\n00:00:00,0,0,0\n12:01:00,900,1800,0")
+  expect log.pairs.map(pair => (pair.from.line, pair.to.line)) == [(1, 2), (2, 4)]
+}
+
+test "a time of over 24 hours is taken as it's written" {
+  log = parse("0:00:00,0,0,0\n1:00:00,9000,9000,0\n26:00:00,9100,600000,0")
+  expect log.pairs.map(pair => pair.duration() / 3_600_000) == [1, 25]
+}
