@@ -225,3 +225,35 @@ test "a time of over 24 hours is taken as it's written" {
   log = parse("0:00:00,0,0,0\n1:00:00,9000,9000,0\n26:00:00,9100,600000,0")
   expect log.pairs.map(pair => pair.duration() / 3_600_000) == [1, 25]
 }
+
+type MinuteOfDay = Int where 0 <= it < 1440
+type Minutes = Int where 1 <= it <= 10
+
+fn line_at(minute: Int, height: Int) -> Text {
+  "{minute / 60}:{(minute % 60).zero_pad(2)}:00,{height},0,0\n"
+}
+
+test "whatever a clock says while it's wrong, the other lines keep their times" (
+  start: MinuteOfDay,
+  outage: Minutes,
+  wrong_lines: Minutes,
+) {
+  // Every hour is tried, and every minute around the other side of the clock.
+  for offset in List.filled_by(24, hour => hour * 60) + List.filled_by(20, at => 715 + at) {
+    minutes = [start, start + 1, start + 1 + outage, start + 2 + outage]
+    lines = minutes.map(minute => line_at(minute % 1440, minute * 300))
+    wrong = line_at((start + offset) % 1440, -1).repeat(wrong_lines)
+    log = parse(lines[..2].join("") + wrong + lines[2..].join(""))
+    expect log.readings.filter(each => each.height >= 0).map(each => each.time / 60_000) == minutes
+  }
+}
+
+test "hours that count on past a day are kept, after any gap" (gaps: [u16]) {
+  var minutes: List<Int> = [0, 1]
+  for gap in gaps {
+    minutes.push(max(minutes[minutes.size - 1], 1439) + 1 + gap % 2000)
+  }
+
+  log = parse(minutes.map(minute => line_at(minute, minute * 300)).join(""))
+  expect log.readings.map(each => each.time / 60_000) == minutes
+}
