@@ -3,10 +3,9 @@ import csv
 import time
 import ./climb
 import ./columns { Column, Quantity }
+import ./days { Days }
 import ./stuck_fixes { has_no_stuck_fix, those_not_stuck, without_stuck_fixes }
 import ./track { Millimeters, Milliseconds, Pair, Reading, usable_pairs }
-
-const day = 86_400_000
 
 // A line that isn't a reading. It's left out, and the rest of the log is still used.
 pub data SkippedLine { key line: Size, reason: Text }
@@ -131,15 +130,16 @@ pub fn parse(text: Str) -> FlightLog fails Problem {
     none => plain_layout(first.cells)
   }
 
-  var readings = List<Reading>(), skipped = List<SkippedLine>()
+  var readings = List<Reading>(), skipped = List<SkippedLine>(), calendar = Days()
   for row in rows {
     if row.is_comment() or row.line == headings?.line or row.line == units?.line { continue }
-    reading = layout.reading_in(row, readings.last()?.time) catch SkippedLine(line) {
+    reading = layout.reading_in(row, calendar) catch SkippedLine(line) {
       is_title = row.line < (headings?.line else 0) and readings.is_empty()
       if not is_title { skipped.push(line) }
       continue
     }
 
+    calendar.follow(reading.time)
     readings.push(reading)
   }
 
@@ -223,7 +223,7 @@ fn only_column(quantity: Quantity, headings: [Text]) -> Column {
   }
 }
 
-fn Layout.reading_in(self, row: Row, previous_time: Milliseconds?) -> Reading {
+fn Layout.reading_in(self, row: Row, calendar: Days) -> Reading {
   // A number such as 1,200 pushes the rest of its row into the wrong columns.
   if row.cells.size > @width and row.cells[@width..].any(cell => not cell.is_empty()) {
     fail SkippedLine { line: row.line, reason: "there are too many cells" }
@@ -231,7 +231,7 @@ fn Layout.reading_in(self, row: Row, previous_time: Milliseconds?) -> Reading {
 
   Reading {
     line: row.line,
-    time: row.time(@time, previous_time) else fail row.fault(@time),
+    time: row.time(@time, calendar) else fail row.fault(@time),
     height: row.length(@height) else fail row.fault(@height),
     east: row.length(@east) else fail row.fault(@east),
     north: row.length(@north) else fail row.fault(@north),
@@ -258,14 +258,11 @@ fn Row.amount(self, column: Column) -> Int? {
 
 fn Row.length(self, column: Column) -> Millimeters? { Millimeters.of(try @amount(column)) }
 
-fn Row.time(self, column: Column, previous: Milliseconds?) -> Milliseconds? {
+fn Row.time(self, column: Column, calendar: Days) -> Milliseconds? {
   cell = try @cells.get(column.at)
   if time.parse(cell) is some(moment) { return Milliseconds.of(moment.ms()) }
   on_clock = clock_time(cell) else return Milliseconds.of(try @amount(column))
-
-  // A flight can pass midnight, so take the day that puts this nearest to the line before.
-  days = ((previous else on_clock) - on_clock + day / 2).floor_div(day)
-  Milliseconds.of(on_clock + days * day)
+  Milliseconds.of(calendar.place(on_clock))
 }
 
 // Reads h:mm:ss. A time with only two parts is refused, since it could be hours or minutes.

@@ -248,6 +248,17 @@ test "whatever a clock says while it's wrong, the other lines keep their times" 
   }
 }
 
+test "a garbled hour moves no other line" {
+  log = parse("14:00:00,0,0,0\n{each(24..100)}:01:00,300,0,0\n14:02:00,600,0,0\n14:03:00,900,0,0")
+  expect log.readings[..3].map(each => each.time / 60_000) == [840, 842, 843]
+}
+
+test "a tracker that sleeps for half of each day keeps its days apart" {
+  minutes = [0, 1, 2].flat_map(day => List.filled_by(26, at => day * 1440 + 375 + at * 30))
+  log = parse(minutes.map(minute => line_at(minute % 1440, minute * 300)).join(""))
+  expect log.readings.map(each => each.time / 60_000) == minutes
+}
+
 test "hours that count on past a day are kept, after any gap" (gaps: [u16]) {
   var minutes: List<Int> = [0, 1]
   for gap in gaps {
