@@ -129,3 +129,20 @@ test "a long, noisy climb merges as the plain version does" (seed: Int, drawn: T
     expect Sky(pairs, tolerance).layers.map(each => each.pairs) == plain_groups(pairs, tolerance)
   }
 }
+
+// About as many pairs as the largest log has, a second apart. Drifts are in millimeters.
+fn longest_climb(drift_in: fn(Int) -> Int) -> List<Pair> {
+  var readings: List<Reading> = [reading(0, 0, 0, 0)], east = 0
+  for second in 1..=150_000 {
+    east += drift_in(second)
+    readings.push(Reading { time: second * 1000, height: second * 1000, east, north: 0 })
+  }
+
+  usable_pairs(readings)
+}
+
+test "a merge that runs from the top of a long log to the ground is quick" {
+  set_time_limit(30s)
+  pairs = longest_climb(second => if second == 150_000 { 10_000 } else { 9000 + second % 2 * 2000 })
+  expect Sky(pairs, 60).layers.size == 1
+}
