@@ -146,3 +146,16 @@ test "a merge that runs from the top of a long log to the ground is quick" {
   pairs = longest_climb(second => if second == 150_000 { 10_000 } else { 9000 + second % 2 * 2000 })
   expect Sky(pairs, 60).layers.size == 1
 }
+
+test "merging a long log is quick, wherever it starts and whichever way it spreads" {
+  set_time_limit(30s)
+  (start, widening) = (each(1, 1000, 75_000, 149_000), each(0, 1))
+
+  // The wind flickers about 10 m/s, which it only has at `start`.
+  pairs = longest_climb(second => {
+    flicker = if second == start { 0 } else { 1000 + widening * (second - start).abs() / 100 }
+    10_000 + if second % 2 == 0 { flicker } else { -flicker }
+  })
+
+  expect Sky(pairs, 60).layers.size == 1
+}
