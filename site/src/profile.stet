@@ -55,7 +55,7 @@ pub view LayerCard() {
       <b>"Layer {at + 1}: {words.heights(band.bottom, band.top)}"</b>
       <p>
         "{words.speed(band.wind)} toward {words.heading(band.wind)}, "
-        "from {band.pairs.size.with_noun("pair", "pairs")}"
+        "from {band.pairs().size.with_noun("pair", "pairs")}"
       </p>
     } else if survey.pointed_height is not none {
       <b>"Above {words.height(survey.measured.ceiling)}"</b>

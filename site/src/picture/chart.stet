@@ -21,7 +21,7 @@ const arrow_room = 28.0
 pub data Chart { size: Pixel, floor: Int, ceiling: Int, fastest: F64 }
 
 pub fn Chart.new(sky: Sky, size: Pixel) -> Chart {
-  speeds = sky.layers.flat_map(band => band.pairs.map(pair => pair.wind().speed()))
+  speeds = sky.layers.flat_map(band => band.pairs().map(pair => pair.wind().speed()))
   Chart { size, floor: sky.floor, ceiling: sky.ceiling, fastest: max(speeds.max() else 0.0, 1.0) }
 }
 
@@ -73,7 +73,7 @@ fn Chart.paint_speeds(self, pen: Pen, band: Layer) {
   x = @x(band.wind.speed())
   ends = [Pixel { x, y: @y(band.top) }, Pixel { x, y: @y(band.bottom) }]
   brush.line(pen, ends, color_of(band.wind), width: 2.0)
-  spots = band.pairs.map(pair => Pixel { x: @x(pair.wind().speed()), y: @y(pair.middle()) })
+  spots = band.pairs().map(pair => Pixel { x: @x(pair.wind().speed()), y: @y(pair.middle()) })
   brush.dots(pen, spots, 1.8, color_of(band.wind, lightness: 0.42))
 }
 

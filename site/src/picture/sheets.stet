@@ -52,7 +52,8 @@ pub fn sheets_of(sky: Sky, chosen: Size? = none) -> List<Sheet> {
 
 // If the balloon crossed the layer both ways, this takes the way up.
 fn crossing(band: Layer) -> Point {
-  pair = band.pairs.min_by(each => (not each.is_climbing(), (each.middle() - band.middle()).abs()))
+  pair = band.pairs()
+      .min_by(each => (not each.is_climbing(), (each.middle() - band.middle()).abs()))
     else panic("a layer has a pair")
   ends = [pair.from, pair.to].sorted_by(reading => reading.height).map(point_of)
   Point { ..path.at_height(ends, meters(band.middle())), height: meters(band.middle()) }

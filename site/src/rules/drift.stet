@@ -12,7 +12,7 @@ pub spec fn layers_above(sky: Sky, height: Int) -> [Layer] {
 // A balloon crosses a layer on that layer's wind, or with gusts on that of one of its own pairs.
 pub spec fn blows_in(wind: Wind, band: Layer, has_gusts: Bool) -> Bool {
   if has_gusts {
-    any pair in band.pairs { wind == pair.wind() }
+    any pair in band.pairs() { wind == pair.wind() }
   } else {
     wind == band.wind
   }

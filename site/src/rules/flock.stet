@@ -143,8 +143,8 @@ fn leg_through(band: Layer, bottom: Millimeters) -> Leg {
   claim identical(result.band, band) and identical(result.depth, meters(band.top - bottom))
 
   var times = List<F64>()
-  for pair in band.pairs { times.push((times.last() else 0.0) + F64(pair.duration())) }
-  gusts = band.pairs.map(pair => pair.wind())
+  for pair in band.pairs() { times.push((times.last() else 0.0) + F64(pair.duration())) }
+  gusts = band.pairs().map(pair => pair.wind())
   Leg {
     band: proof_only(band),
     depth: meters(band.top - bottom),

@@ -34,7 +34,7 @@ pub fn layer_rows(sky: Sky) -> List<LayerRow> {
       top: band.top,
       speed,
       toward,
-      pairs: band.pairs.size,
+      pairs: band.pairs().size,
     }
   })
 }
@@ -73,7 +73,7 @@ pub fn layers_csv(sky: Sky) -> Text {
       writer.write_cell(words.plain(meters(amount)))
     }
 
-    writer.write_cell("{band.pairs.size}")
+    writer.write_cell("{band.pairs().size}")
     writer.end_row()
   }
 

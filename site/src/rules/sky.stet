@@ -36,8 +36,8 @@ pub fn Sky.new(pairs: [Pair], tolerance: Tolerance) -> Sky {
     // No merge so far has gone beyond the step before this one.
     invariant are_merged_within(layers, max(step - 1, 0))
 
-    prove every each in layers { belong_together(each.pairs, step) } by {
-      layer.a_wider_tolerance_allows_more(each.pairs, max(step - 1, 0), step)
+    prove every each in layers { belong_together(each.pairs(), step) } by {
+      layer.a_wider_tolerance_allows_more(each.pairs(), max(step - 1, 0), step)
     }
 
     layers = layer.merged(layers, step)
@@ -77,9 +77,9 @@ pub proof fn no_gaps_or_overlaps(sky: Sky, height: Int) {
 // Two winds that are further apart than the tolerance are never averaged into one that neither had,
 // unless they were measured at the very same height.
 pub proof fn unlike_winds_stay_apart(sky: Sky, at: Size) {
-  require at < sky.layers.size and sky.layers[at].pairs.size == 2
+  require at < sky.layers.size and sky.layers[at].pairs().size == 2
 
-  spec pairs = sky.layers[at].pairs
+  spec pairs = sky.layers[at].pairs()
   claim pairs[0].middle() == pairs[1].middle()
     or are_alike(pairs[0].wind(), pairs[1].wind(), sky.tolerance)
 

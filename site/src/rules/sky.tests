@@ -30,7 +30,7 @@ test "the way down can reach below the launch" {
 test "pairs at the same height share a layer, and the longer one counts for more" {
   readings = [reading(0, 0, 0, 0), reading(90, 400, 90, 0), reading(120, 0, 360, 0)]
   sky = Sky(usable_pairs(readings), 0)
-  expect sky.layers.map(each => (each.pairs.size, each.wind.east)) == [(2, 3000)]
+  expect sky.layers.map(each => (each.pairs().size, each.wind.east)) == [(2, 3000)]
 }
 
 test "neighbors merge once the tolerance reaches their difference" {
@@ -76,7 +76,7 @@ test "any track's pairs are each in exactly one layer" (moves: [Move], tolerance
   pairs = usable_pairs(wander(moves))
   if pairs.is_empty() { return }
   sky = Sky(pairs, tolerance)
-  for pair in pairs { expect sky.layers.count(each => each.pairs.has(pair)) == 1 }
+  for pair in pairs { expect sky.layers.count(each => each.pairs().has(pair)) == 1 }
 }
 
 fn plain_wind(pairs: [Pair]) -> (Int, Int) {
@@ -111,6 +111,8 @@ fn plain_groups(pairs: [Pair], tolerance: Tolerance) -> List<List<Pair>> {
   groups
 }
 
+fn groups_in(sky: Sky) -> List<List<Pair>> { sky.layers.map(each => copy each.pairs()) }
+
 test "layers merge in the order that a plain version merges them" (
   moves: [Move],
   tolerance: Tolerance,
@@ -118,7 +120,7 @@ test "layers merge in the order that a plain version merges them" (
   // A move of about ten seconds has a wind that's often within reach of its neighbors'.
   pairs = usable_pairs(wander(moves.map(move => Move { ..move, seconds: 8 + move.seconds % 5 })))
   if pairs.is_empty() { return }
-  expect Sky(pairs, tolerance).layers.map(each => each.pairs) == plain_groups(pairs, tolerance)
+  expect groups_in(Sky(pairs, tolerance)) == plain_groups(pairs, tolerance)
 }
 
 // Generated tolerances lean toward 0 and 200, where the order hardly matters, so this adds three.
@@ -126,7 +128,7 @@ test "a long, noisy climb merges as the plain version does" (seed: Int, drawn: T
   var luck = random.new(seed)
   pairs = usable_pairs(climb_through(List.filled_by(40, _ => luck.below(30))))
   for tolerance in [Int(drawn), 60, 100, 140] {
-    expect Sky(pairs, tolerance).layers.map(each => each.pairs) == plain_groups(pairs, tolerance)
+    expect groups_in(Sky(pairs, tolerance)) == plain_groups(pairs, tolerance)
   }
 }
 
