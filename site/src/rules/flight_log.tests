@@ -268,3 +268,20 @@ test "hours that count on past a day are kept, after any gap" (gaps: [u16]) {
   log = parse(minutes.map(minute => line_at(minute, minute * 300)).join(""))
   expect log.readings.map(each => each.time / 60_000) == minutes
 }
+
+test "in a log with no headings, a remark isn't taken for them" {
+  text = each(
+    "# Launch time 10:00, max height 1.5 km, drifted east, then north\n0,0,0,0\n90,1524,500,-250",
+    "0,0,0,0\nERR,no fix,no time,no alt\n90,1524,500,-250",
+    "14:00:00,nan,nan,nan\n0,0,0,0\n90,1524,500,-250",
+  )
+  expect readings_in(text) == two_readings
+}
+
+test "a comment doesn't stand in for headings below it that can't be used" {
+  comment = "# We need time, height, east, north"
+  expect parse("{comment}\ntime,alt,lat,lon\n0,0,51,0\n90,450,51.1,0") fails Problem.missing_column(
+    :east
+  )
+  expect readings_in("{comment}\nmin,m,m,m\n0,0,0,0\n1.5,1524,500,-250") == two_readings
+}
