@@ -84,6 +84,10 @@ pub fn count_named(headings: [Text]) -> Int {
   Set.of(headings.filter_map(heading => words_of(heading).filter_map(quantity_named).first())).size
 }
 
+pub fn states_an_amount(cell: Text) -> Bool {
+  count_named([cell]) > 0 and cell.cut('(').0.words().list().any(word => word[0].is_digit())
+}
+
 type Unit = unstated | known(scale: F64) | unknown
 
 // What's in brackets comes first. A heading with no brackets and no unit means seconds or meters.

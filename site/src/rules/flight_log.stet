@@ -110,6 +110,12 @@ fn Row.is_comment(self) -> Bool { @cells[0].starts_with("#") }
 fn Row.filled(self) -> Int { @cells.count(cell => not cell.is_empty()) }
 fn Row.looks_like_a_reading(self) -> Bool { @figures() >= 4 and not @is_comment() }
 
+// A comment such as "max height 30 km" is a remark, however many columns it mentions.
+fn Row.could_be_headings(self) -> Bool {
+  @filled() - @figures() >= 4
+    and not (@is_comment() and @cells.any(cell => columns.states_an_amount(cell)))
+}
+
 // How many cells are numbers, or start as a time or a date does.
 fn Row.figures(self) -> Int {
   @cells.count(cell => (cell.size > 0 and cell[0].is_digit()) or cell.to_float() is not none)
@@ -167,12 +173,13 @@ fn rows_of(text: Str) -> List<Row> {
 // Headings may be among titles, comments and other figures, so this takes the row that names the
 // most columns. A tie goes to one that isn't a comment, and then to the last before the readings.
 fn find_headings(rows: [Row]) -> Row? {
-  var found: Row? = none, best = (2, false)
+  var found: read Row? = none, best = (2, false), have_readings_begun = false
   for row in rows {
-    named = if row.filled() - row.figures() >= 4 { columns.count_named(row.cells) } else { 0 }
+    named = if row.could_be_headings() { columns.count_named(row.cells) } else { 0 }
     score = (named, not row.is_comment())
-    if row.looks_like_a_reading() and named < 4 {
+    if named < 4 and (have_readings_begun or row.looks_like_a_reading()) {
       if best.0 == 4 { break }
+      have_readings_begun = true
     } else if score >= best {
       (found, best) = (row, score)
     } else if named == 4 and found is some(above) {
@@ -183,7 +190,10 @@ fn find_headings(rows: [Row]) -> Row? {
     }
   }
 
-  if found is none { unknown_headings(rows) } else { found }
+  likeliest = found else return unknown_headings(rows)
+  if not likeliest.is_comment() or units_under(likeliest, rows) is not none { return likeliest }
+  below = rows[rows.partition_point(row => row.line <= likeliest.line)..]
+  unknown_headings(below) else likeliest
 }
 
 // Headings that aren't understood are still found, so that no order is guessed.
