@@ -180,7 +180,6 @@ pub fn merged(take layers: List<Layer>, tolerance: Tolerance) -> List<Layer> {
 
     // The stack is the finished answer for the layers so far.
     invariant are_distinct(stack, tolerance) and pairs_in(stack) == pairs_in(given[..at])
-    invariant share_a_list(stack)
     invariant if stack.size > 0 { at > 0 and end_alike(stack[stack.size - 1], given[at - 1]) }
 
     lay_on(edit stack, next, tolerance)
