@@ -57,7 +57,7 @@ pub fn FlightLog.launch(self) -> Reading {
   Reading { time: 0, height: lowest, east: 0, north: 0 }
 }
 
-// In meters a second. Only readings in a usable pair count, so a lone bad fix can't be the top.
+// In meters a second. Only readings in a usable pair count.
 pub fn FlightLog.climb_rate(self) -> F64? {
   claim climb.is_rate_of(@paired_readings(), result)
   claim if result is some(rate) { 0.0 < rate < 1e13 }
