@@ -57,3 +57,14 @@ test "the real climb rate is that of the climb itself" {
   )
   expect real_rate(open_log(rows)) == "The real balloon, in red, climbed at {rate} m/s."
 }
+
+test "readings that share a time don't halve the wind" {
+  tab = open_log("0,0,0,0 / 0,150,300,0 / 60,300,600,0 / 60,450,900,0 / 120,600,1200,0")
+  expect text_of(tab, "tbody tr > *") == "1 | 0 | 600 | 10.0 | east (90°) | 2"
+  expect typical_end(tab) == "1.2 km east"
+  expect real_rate(tab) == "The real balloon, in red, climbed at 5.0 m/s."
+  expect text_of(tab, "#usable")
+    == "2 of 2 pairs of readings are usable. 2 readings were left out for sharing a time. See the numbers"
+  tab.click("Pairs of readings")
+  expect text_of(tab, "tbody tr > :nth-child(2)") == "1 and 3 | 3 and 5"
+}
