@@ -23,6 +23,8 @@ pub type FlightLog {
   claim every pair in @pairs { @readings.has(pair.from) and @readings.has(pair.to) }
   claim track.are_the_usable_pairs(@pairs, @readings)
   claim track.is_in_order(@readings) and track.follow_one_another(@pairs)
+  // Time passes between any two readings, so no drift is lost for want of it.
+  claim track.have_distinct_times(@readings)
 
 // `logged` has the readings in the order of their lines.
 fn FlightLog.new(logged: [Reading], skipped: [SkippedLine]) -> FlightLog fails Problem {

@@ -285,3 +285,51 @@ test "a comment doesn't stand in for headings below it that can't be used" {
   )
   expect readings_in("{comment}\nmin,m,m,m\n0,0,0,0\n1.5,1524,500,-250") == two_readings
 }
+
+test "a steady wind is measured truly, however many readings share each time" (
+  per_minute: Minutes,
+  minutes: Minutes,
+  east: i8,
+) {
+  readings = List.filled_by(per_minute * (minutes + 1), at => {
+    second = at * 60 / per_minute
+    reading(at / per_minute * 60, second * 5, second * east, 0)
+  })
+
+  pairs = parse(log_text(readings)).pairs
+  expect pairs.map(pair => pair.wind().east) == List.filled(minutes, Int(east) * 1000)
+}
+
+// So few places make many stuck fixes. An echo is a line with the time of the step before its own,
+// or of its own.
+type Hours = Int where 1 <= it <= 10
+type Place = Int where 0 <= it <= 2
+data Echo { is_of_step_before: Bool, place: Place }
+data Step { hours: Hours, place: Place, echoes: List<Echo> }
+
+test "a line with the time of an earlier one changes nothing that's measured" (steps: [Step]) {
+  var text = "0:00:00,0,0,0\n1:00:00,50000,0,0\n", cleaned = copy text, hour = 1
+  for step in steps {
+    hour += step.hours
+    line = line_at(hour % 24 * 60, step.place * 50_000)
+    text += line
+    cleaned += line
+    for echo in step.echoes {
+      echoed = if echo.is_of_step_before { hour - step.hours } else { hour }
+      text += line_at(echoed % 24 * 60, echo.place * 50_000)
+
+      // A blank line keeps the other lines' numbers the same.
+      cleaned += "\n"
+    }
+  }
+
+  (log, clean) = (parse(text), parse(cleaned))
+  expect (log.readings, log.pairs) == (clean.readings, clean.pairs)
+  expect (log.launch(), log.climb_rate()) == (clean.launch(), clean.climb_rate())
+  expect log.stuck_count == clean.stuck_count
+}
+
+test "a line that repeats a clock time doesn't put the next one on the wrong day" {
+  log = parse("8:00:00,0,0,0\n16:00:00,9000,0,0\n8:00:00,0,0,0\n23:00:00,18000,0,0")
+  expect log.readings.map(each => each.time / 3_600_000) == [8, 16, 23]
+}

@@ -132,6 +132,12 @@ pub spec fn is_in_order(readings: [Reading]) -> Bool {
   }
 }
 
+pub spec fn have_distinct_times(readings: [Reading]) -> Bool {
+  every later in 0..readings.size {
+    every earlier in 0..later { readings[earlier].time != readings[later].time }
+  }
+}
+
 // The positions before `end` of the readings that make a usable pair with the one before.
 spec fn usable_ends(readings: [Reading], end: Int) -> [Int] {
   require end <= max(readings.size, 1)
