@@ -121,6 +121,10 @@ view LogControls() {
     <small id="usable">
       "{survey.log.pairs.size.with_commas()} of {(survey.log.readings.size - 1).with_commas()} "
       "pairs of readings are usable. "
+      if survey.log.shared_time_count > 0 {
+        "{survey.log.shared_time_count.with_noun("reading was", "readings were")} "
+        "left out for sharing a time. "
+      }
       if survey.log.stuck_count > 0 {
         "{survey.log.stuck_count.with_noun("repeated position was", "repeated positions were")} "
         "left out. "

@@ -68,3 +68,10 @@ test "readings that share a time don't halve the wind" {
   tab.click("Pairs of readings")
   expect text_of(tab, "tbody tr > :nth-child(2)") == "1 and 3 | 3 and 5"
 }
+
+test "shared times and stuck fixes are counted apart" {
+  tab = open_log("0,0,0,0 / 60,300,0,0 / 120,300,0,0 / 120,300,0,0 / 180,300,0,0 / 240,1200,0,0")
+  expect text_of(tab, "#usable")
+    == "2 of 2 pairs of readings are usable. 1 reading was left out for sharing a time. "
+      + "2 repeated positions were left out. See the numbers"
+}

@@ -45,9 +45,10 @@ view Method() {
     <p>
       <b>"Drift. "</b>
       "A balloon moves with the air, so two readings in a row measure the wind between them, going "
-      "up or down. A pair is set aside if its time or its height didn't change, or if it moved "
+      "up or down. A pair is set aside if its height didn't change, or if it moved "
       "slower than {words.plain(meters(slowest_speed))} m/s "
       "or faster than {words.plain(meters(fastest_speed))} m/s. "
+      "Of readings with the same time, only the first is kept. "
       "If the tracker repeats a position while it's rising or falling, the repeats are left out."
     </p>
     <p>

@@ -33,13 +33,14 @@ test "every pair is listed with its layer, or with why it has none" {
   tab.type("Flight log", "sea_breeze")
   tab.type("Tolerance", "20")
   expect text_of(tab, "#usable")
-    == "17 of 21 pairs of readings are usable. 1 line couldn't be read. See the numbers"
+    == "17 of 20 pairs of readings are usable. 1 reading was left out for sharing a time. "
+      + "1 line couldn't be read. See the numbers"
   tab.click("Pairs of readings")
-  expect tab.count(css("tbody tr")) == 21
+  expect tab.count(css("tbody tr")) == 20
   expect row(tab, 1) == "1 | 3 and 4 | 4 | 4 |  |  |  | Barely moving"
-  expect row(tab, 8) == "8 | 10 and 11 | 905 | 905 |  |  |  | No time passed"
-  expect row(tab, 11) == "11 | 13 and 15 | 1,210 | 1,505 | 7.1 | southeast (153°) | 3 | Used"
-  expect row(tab, 15) == "15 | 18 and 19 | 1,955 | 65,535 |  |  |  | Too fast to be real"
+  expect row(tab, 8) == "8 | 10 and 12 | 905 | 1,060 | 1.3 | southeast (120°) | 2 | Used"
+  expect row(tab, 10) == "10 | 13 and 15 | 1,210 | 1,505 | 7.1 | southeast (153°) | 3 | Used"
+  expect row(tab, 14) == "14 | 18 and 19 | 1,955 | 65,535 |  |  |  | Too fast to be real"
 }
 
 test "the method gives the limits on a pair's speed in meters a second" {

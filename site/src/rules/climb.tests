@@ -35,7 +35,8 @@ test "a reading can only be the top once it's in a usable pair" {
 
 test "there's no rate if nothing usable comes before the top, or if no time passes" {
   expect rate_in("0,0,0,0 / 1,1000,0,0 / 100,500,0,0") is none
-  expect rate_in("0,0,0,0 / 10,50,0,0 / 10,950,0,0 / 20,1000,0,0") is none
+  fixes = [(0, 0), (10, 50), (10, 950), (20, 1000)]
+  expect rate_of(fixes.map(((second, height)) => reading(second, height, 0, 0))) is none
 }
 
 test "a jump between the two tenths is timed, though its own pair is set aside" {

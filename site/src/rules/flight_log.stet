@@ -4,18 +4,21 @@ import time
 import ./climb
 import ./columns { Column, Quantity }
 import ./days { Days }
+import ./logbook { Logbook }
 import ./stuck_fixes { has_no_stuck_fix, those_not_stuck, without_stuck_fixes }
 import ./track { Millimeters, Milliseconds, Pair, Reading, usable_pairs }
 
 // A line that isn't a reading. It's left out, and the rest of the log is still used.
 pub data SkippedLine { key line: Size, reason: Text }
 
-// Stuck fixes aren't among the readings, and are only counted.
+// Stuck fixes, and readings with an earlier line's time, aren't among the readings. They're only
+// counted.
 pub type FlightLog {
   pub readonly readings: List<Reading>,
   pub readonly pairs: List<Pair>,
   pub readonly skipped: List<SkippedLine>,
   pub readonly stuck_count: Size,
+  pub readonly shared_time_count: Size,
 }
   claim @pairs.size > 0
   // No wind is measured from a stuck fix.
@@ -26,24 +29,27 @@ pub type FlightLog {
   // Time passes between any two readings, so no drift is lost for want of it.
   claim track.have_distinct_times(@readings)
 
-// `logged` has the readings in the order of their lines.
-fn FlightLog.new(logged: [Reading], skipped: [SkippedLine]) -> FlightLog fails Problem {
-  spec wanted = those_not_stuck(in_order_of_time(logged))
+fn FlightLog.new(book: Logbook, skipped: [SkippedLine]) -> FlightLog fails Problem {
+  spec wanted = those_not_stuck(in_order_of_time(book.readings))
 
   // Only stuck fixes are left out, and only a log with no usable pair is refused.
   claim succeeds == any at in 1..wanted.size { track.is_usable(wanted[at - 1], wanted[at]) }
   claim if succeeds {
-    result.readings == wanted and result.stuck_count == logged.size - wanted.size
+    result.readings == wanted
+      and result.stuck_count == book.readings.size - wanted.size
+      and result.shared_time_count == book.shared_time_count
   }
 
-  readings = without_stuck_fixes(in_order_of_time(logged))
+  readings = without_stuck_fixes(in_order_of_time(book.readings))
   pairs = usable_pairs(readings)
   if pairs.is_empty() { fail Problem.no_pairs(skipped) }
-  FlightLog { stuck_count: logged.size - readings.size, readings, pairs, skipped }
+  stuck_count = book.readings.size - readings.size
+  FlightLog { readings, pairs, skipped, stuck_count, shared_time_count: book.shared_time_count }
 }
 
 fn in_order_of_time(readings: [Reading]) -> List<Reading> {
   claim is_permutation(result, readings) and track.is_in_order(result)
+  claim if track.have_distinct_times(readings) { track.have_distinct_times(result) }
 
   readings.sorted_by(reading => reading.time)
 }
@@ -138,20 +144,19 @@ pub fn parse(text: Str) -> FlightLog fails Problem {
     none => plain_layout(first.cells)
   }
 
-  var readings = List<Reading>(), skipped = List<SkippedLine>(), calendar = Days()
+  var book = Logbook(), skipped = List<SkippedLine>()
   for row in rows {
     if row.is_comment() or row.line == headings?.line or row.line == units?.line { continue }
-    reading = layout.reading_in(row, calendar) catch SkippedLine(line) {
-      is_title = row.line < (headings?.line else 0) and readings.is_empty()
+    reading = layout.reading_in(row, book.calendar) catch SkippedLine(line) {
+      is_title = row.line < (headings?.line else 0) and book.readings.is_empty()
       if not is_title { skipped.push(line) }
       continue
     }
 
-    calendar.follow(reading.time)
-    readings.push(reading)
+    book.add(reading)
   }
 
-  FlightLog(readings, skipped)
+  FlightLog(book, skipped)
 }
 
 // Leaves out blank rows.

@@ -21,9 +21,9 @@ test "one flight reads the same however it's written" {
   expect readings_in(text) == two_readings
 }
 
-test "lines out of order are paired in order of time, and ones that tie keep their order" {
+test "lines out of order are paired in order of time, and of ones that tie the first is kept" {
   log = parse("120,700,0,0\n60,400,0,0\n180,900,0,0\n0,0,0,0\n60,300,0,0")
-  expect log.pairs.map(pair => (pair.from.line, pair.to.line)) == [(4, 2), (5, 1), (1, 3)]
+  expect log.pairs.map(pair => (pair.from.line, pair.to.line)) == [(4, 2), (2, 1), (1, 3)]
 }
 
 test "clock times and dates may pass midnight, in either order" {

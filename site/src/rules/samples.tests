@@ -14,7 +14,7 @@ test "the layers that are found are the winds that the log was flown through" {
 
 test "the sea breeze's bad fix at 65 km doesn't raise its sky" {
   log = flight_log.parse(Sample.sea_breeze.csv())
-  expect (log.readings.size, log.pairs.size, log.skipped.size) == (22, 17, 1)
+  expect (log.readings.size, log.pairs.size, log.skipped.size) == (21, 17, 1)
   expect Sky(log.pairs, 0).ceiling == 3_010_000
 }
 

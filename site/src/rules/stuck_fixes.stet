@@ -1,5 +1,5 @@
 // A tracker that loses its fix often goes on sending its last position with a new time.
-import ./track { Milliseconds, Reading, flaw_between, is_in_order }
+import ./track { Milliseconds, Reading, flaw_between, have_distinct_times, is_in_order }
 
 // In meters a second, up or down. Any slower, and the tracker may really have come to rest.
 const slowest_flight = 1
@@ -42,6 +42,7 @@ pub fn without_stuck_fixes(readings: [Reading]) -> List<Reading> {
   claim has_no_stuck_fix(result)
   claim if has_no_stuck_fix(readings) { result == readings }
   claim if is_in_order(readings) { is_in_order(result) }
+  claim if have_distinct_times(readings) { have_distinct_times(result) }
 
   // `arrival` is when the balloon came to where it was last logged, if it flew there.
   var kept = List<Reading>(), arrival: Milliseconds? = none

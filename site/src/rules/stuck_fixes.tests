@@ -47,8 +47,11 @@ test lines_kept {
   // A bad fix wasn't reached by a usable pair.
   "0,0,0,0 / 60,300,0,0 / 120,65535,0,0 / 180,65535,0,0"                        => [1, 2, 3, 4]
 
-  // A line that's written twice stays, unless it's stuck, and hides no stuck fix after it.
-  "0,0,0,0 / 60,300,0,0 / 60,300,0,0 / 120,300,0,0 / 120,300,0,0 / 180,900,0,0" => [1, 2, 3, 6]
+  // A line that's written twice counts once, and hides no stuck fix after it.
+  "0,0,0,0 / 60,300,0,0 / 60,300,0,0 / 120,300,0,0 / 120,300,0,0 / 180,900,0,0" => [1, 2, 6]
+
+  // Shared times go first, so a stuck fix isn't replaced by a later line with its time.
+  "0,0,0,0 / 60,300,0,0 / 120,300,0,0 / 120,600,0,0 / 180,900,0,0"              => [1, 2, 5]
 
   // The pair that spans one gap decides on the next. Here it's usable, and then it's too slow.
   "0,0,0,0 / 60,300,0,0 / 119,300,0,0 / 120,600,0,0 / 180,600,0,0"              => [1, 2, 4]

@@ -1,0 +1,33 @@
+// Collects a log's readings line by line. Of those with the same time, it keeps only the first.
+import ./days { Days }
+import ./track { Milliseconds, Reading, have_distinct_times }
+
+// `calendar` gives the next line's clock time its day.
+pub type Logbook {
+  pub readonly readings: List<Reading> = [],
+  pub readonly calendar: Days,
+  pub readonly shared_time_count: Size = 0,
+  times: Set<Milliseconds> = Set(),
+}
+  claim have_distinct_times(@readings)
+  claim every time: Milliseconds { @times.has(time) == any kept in @readings { kept.time == time } }
+
+pub fn Logbook.new() -> Logbook { Logbook { calendar: Days() } }
+
+pub fn Logbook.add(edit self, reading: Reading) {
+  // A reading with the time of an earlier one is counted, and changes nothing else.
+  claim if any earlier in old @readings { earlier.time == reading.time } {
+    identical(self, Logbook { ..old self, shared_time_count: old @shared_time_count + 1 })
+  } else {
+    @readings == old @readings + [reading] and @shared_time_count == old @shared_time_count
+  }
+
+  if @times.has(reading.time) {
+    @shared_time_count += 1
+    return
+  }
+
+  @times.add(reading.time)
+  @calendar.follow(reading.time)
+  @readings.push(reading)
+}
