@@ -75,3 +75,28 @@ test "shared times and stuck fixes are counted apart" {
     == "2 of 2 pairs of readings are usable. 1 reading was left out for sharing a time. "
       + "2 repeated positions were left out. See the numbers"
 }
+
+test "one bad height invents no wind, whether it's too high or too low" {
+  set_time_limit(120s)
+  (rows, heights) = each(
+    ("0,0,0,0 / 60,300,600,0 / 120,9999,1200,0 / 180,900,1800,0 / 240,1200,2400,0", "0 | 1,200"),
+    (
+      "0,2000,0,0 / 60,2300,600,0 / 120,0,1200,0 / 180,2900,1800,0 / 240,3200,2400,0",
+      "2,000 | 3,200",
+    ),
+  )
+  tab = open_log(rows)
+  expect text_of(tab, "tbody tr > *") == "1 | {heights} | 10.0 | east (90°) | 2"
+  expect typical_end(tab) == "2.4 km east"
+  expect real_rate(tab) == "The real balloon, in red, climbed at 5.0 m/s."
+  expect text_of(tab, "#usable") == "2 of 4 pairs of readings are usable. See the numbers"
+  tab.click("Pairs of readings")
+  expect text_of(tab, "tbody tr > :last-child") == "Used | Bad height | Bad height | Used"
+}
+
+test "a top that's reached at exactly 30 m/s isn't a bad height" {
+  tab = open_log("0,0,0,0 / 100,3000,1000,0 / 150,0,1500,0")
+  expect typical_end(tab) == "6.0 km east"
+  expect real_rate(tab) == "The real balloon, in red, climbed at 30.0 m/s."
+  expect text_of(tab, "#usable") == "2 of 2 pairs of readings are usable. See the numbers"
+}
