@@ -28,6 +28,12 @@ pub type FlightLog {
   claim track.is_in_order(@readings) and track.follow_one_another(@pairs)
   // Time passes between any two readings, so no drift is lost for want of it.
   claim track.have_distinct_times(@readings)
+  // A bad height is never a measured one.
+  claim every at, reading in @readings {
+    if track.has_bad_height(@readings, at) {
+      every pair in @pairs { pair.from != reading and pair.to != reading }
+    }
+  }
 
 fn FlightLog.new(book: Logbook, skipped: [SkippedLine]) -> FlightLog fails Problem {
   spec wanted = those_not_stuck(in_order_of_time(book.readings))

@@ -333,3 +333,19 @@ test "a line that repeats a clock time doesn't put the next one on the wrong day
   log = parse("8:00:00,0,0,0\n16:00:00,9000,0,0\n8:00:00,0,0,0\n23:00:00,18000,0,0")
   expect log.readings.map(each => each.time / 3_600_000) == [8, 16, 23]
 }
+
+test "a lone wrong height is never measured, however far apart the readings are" (
+  minutes: Minutes,
+  errors: [i8],
+) {
+  // Every third height may be off, by enough to make both of its pairs faster than 30 m/s.
+  gap = minutes * 60
+  var readings = List.filled_by(errors.size * 3 + 2, at => reading(at * gap, at * gap * 5, 0, 0))
+  for at, error in errors {
+    readings[at * 3 + 2].height += (Int(error) + if error < 0 { -35 } else { 36 }) * gap * 1000
+  }
+
+  log = parse(log_text(readings))
+  expect log.pairs.map(pair => pair.from.line) == List.filled_by(errors.size + 1, at => at * 3 + 1)
+  expect log.climb_rate() == 5.0
+}

@@ -45,6 +45,15 @@ spec fn is_too_slow(from: Reading, to: Reading) -> Bool {
   10 * 10 * squared_gap(from, to) < 3 * 3 * time * time
 }
 
+// The height changed at over 30 m/s into this reading, and at over 30 m/s the other way out of it.
+pub spec fn has_bad_height(readings: [Reading], at: Int) -> Bool {
+  if not (0 < at < readings.size - 1) { return false }
+  (before, here, after) = (readings[at - 1], readings[at], readings[at + 1])
+  (reach_in, reach_out) = (30 * (here.time - before.time), 30 * (after.time - here.time))
+  here.height > max(before.height + reach_in, after.height + reach_out)
+    or here.height < min(before.height - reach_in, after.height - reach_out)
+}
+
 pub spec fn is_usable(from: Reading, to: Reading) -> Bool {
   from.time < to.time
     and from.height != to.height
