@@ -4,7 +4,7 @@ import extra/data_table { column }
 import widgets/tabs
 import ./rules/path { meters }
 import ./rules/report
-import ./rules/track { fastest_speed, slowest_speed }
+import ./rules/track { fastest_climb, fastest_speed, slowest_speed }
 import ./rules/words
 import ./survey
 
@@ -48,6 +48,8 @@ view Method() {
       "up or down. A pair is set aside if its height didn't change, or if it moved "
       "slower than {words.plain(meters(slowest_speed))} m/s "
       "or faster than {words.plain(meters(fastest_speed))} m/s. "
+      "So are both pairs of a bad height, which is one that's reached at over {fastest_climb} m/s "
+      "and left at over {fastest_climb} m/s the opposite way. "
       "Of readings with the same time, only the first is kept. "
       "If the tracker repeats a position while it's rising or falling, the repeats are left out."
     </p>

@@ -44,5 +44,7 @@ test "every pair is listed with its layer, or with why it has none" {
 }
 
 test "the method gives the limits on a pair's speed in meters a second" {
-  expect text_of(open_page(), "#workings p").contains("slower than 0.3 m/s or faster than 200 m/s.")
+  method = text_of(open_page(), "#workings p")
+  expect method.contains("slower than 0.3 m/s or faster than 200 m/s.")
+  expect method.contains("reached at over 30 m/s and left at over 30 m/s the opposite way.")
 }

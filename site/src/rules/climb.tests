@@ -1,6 +1,6 @@
 import ./flight_log { parse }
 import ./helpers { log_text, reading }
-import ./track { flaw_between }
+import ./track { flaw_at }
 
 fn rate_in(rows: Str) -> F64? { parse(rows.replace(" / ", "\n")).climb_rate() }
 
@@ -47,8 +47,8 @@ test "a jump between the two tenths is timed, though its own pair is set aside" 
 fn plain_rate(readings: [Reading]) -> F64? {
   var counted = List<Reading>()
   for at, each in readings {
-    ends_a_pair = at > 0 and flaw_between(readings[at - 1], each) is none
-    starts_a_pair = at + 1 < readings.size and flaw_between(each, readings[at + 1]) is none
+    ends_a_pair = at > 0 and flaw_at(readings, at) is none
+    starts_a_pair = at + 1 < readings.size and flaw_at(readings, at + 1) is none
     if ends_a_pair or starts_a_pair { counted.push(each) }
   }
 

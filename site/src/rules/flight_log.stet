@@ -39,7 +39,7 @@ fn FlightLog.new(book: Logbook, skipped: [SkippedLine]) -> FlightLog fails Probl
   spec wanted = those_not_stuck(in_order_of_time(book.readings))
 
   // Only stuck fixes are left out, and only a log with no usable pair is refused.
-  claim succeeds == any at in 1..wanted.size { track.is_usable(wanted[at - 1], wanted[at]) }
+  claim succeeds == any at in 1..wanted.size { track.is_usable(wanted, at) }
   claim if succeeds {
     result.readings == wanted
       and result.stuck_count == book.readings.size - wanted.size

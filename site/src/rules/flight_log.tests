@@ -57,6 +57,7 @@ test "a log that can't be used says why" {
   expect parse("time,height (hPa),east,north\n0,0,0,0") fails Problem.unknown_unit(:height)
   expect parse("0,0,0,0") fails Problem.no_pairs([])
   expect parse("0,0,0,0\n60,1,1,0") fails Problem.no_pairs([])
+  expect parse("0,0,0,0\n60,9999,0,0\n120,600,0,0") fails Problem.no_pairs([])
 }
 
 test "what's written reads back, less any stuck fix" (heights: [u16], east: i16, north: i16) {

@@ -2,7 +2,7 @@
 import csv
 import fields { Fields }
 import ./sky { Sky }
-import ./track { Pair, Reading, flaw_between, is_usable }
+import ./track { Pair, Reading, flaw_at, is_usable }
 import ./path { meters }
 import ./words
 
@@ -46,19 +46,20 @@ pub fn pair_rows(readings: [Reading], sky: Sky) -> List<PairRow> {
   claim every at, row in result {
     (from, to) = (readings[at], readings[at + 1])
     match row.layer {
-      none => not is_usable(from, to)
-      some(number) => is_usable(from, to)
+      none => not is_usable(readings, at + 1)
+      some(number) => is_usable(readings, at + 1)
         and sky.layer_at((from.height + to.height).floor_div(2)) is some(found)
         and number == found + 1
     }
   }
 
-  List.filled_by(readings.size - 1, at => pair_row(at + 1, readings[at], readings[at + 1], sky))
+  List.filled_by(readings.size - 1, at => pair_row(at + 1, readings, sky))
 }
 
-fn pair_row(number: Int, from: Reading, to: Reading, sky: Sky) -> PairRow {
+fn pair_row(number: Int, readings: [Reading], sky: Sky) -> PairRow {
+  (from, to) = (readings[number - 1], readings[number])
   row = PairRow { number, lines: "{from.line} and {to.line}", from: from.height, to: to.height }
-  if flaw_between(from, to) is some(flaw) { return PairRow { ..row, status: flaw.reason } }
+  if flaw_at(readings, number) is some(flaw) { return PairRow { ..row, status: flaw.reason } }
   pair = Pair { from, to }
   at = sky.layer_at(pair.middle()) else panic("every usable pair is in a layer")
   PairRow { ..row, speed: pair.wind().speed(), toward: words.heading(pair.wind()), layer: at + 1 }

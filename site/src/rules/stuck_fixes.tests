@@ -61,6 +61,12 @@ test lines_kept {
   "120,300,0,0 / 180,900,0,0 / 60,300,0,0 / 0,0,0,0"                            => [4, 3, 2]
 }
 
+test "a bad height that sticks is judged once its repeats are left out" {
+  log = parse("0,0,0,0\n60,300,0,0\n120,9999,0,0\n180,9999,0,0\n240,1200,0,0\n300,1500,0,0")
+  expect log.stuck_count == 1
+  expect log.pairs.map(pair => (pair.from.line, pair.to.line)) == [(1, 2), (5, 6)]
+}
+
 test "a night of repeats still carries the clock over to the next day" {
   log = parse("13:00:00,900,0,0\n13:03:00,0,0,0\n23:00:00,0,0,0\n9:00:00,0,0,0\n9:01:00,5,60,0")
   expect log.readings.map(each => each.line) == [1, 2, 5]

@@ -10,6 +10,9 @@ pub type Milliseconds = Int where -10_000_000_000_000 <= it <= 10_000_000_000_00
 pub const fastest_speed = 200_000
 pub const slowest_speed = 300
 
+// In meters a second. No balloon rises faster, though one that has burst may fall faster.
+pub const fastest_climb = 30
+
 // `line` is where the reading stands in the log.
 pub data Reading {
   line: Int = 0,
@@ -25,6 +28,7 @@ pub table Flaw | reason: Str {
   jump         | "Too fast to be real"
   resting      | "Barely moving"
   level        | "No change in height"
+  bad_height   | "Bad height"
 }
 
 // The square of the straight distance between two readings.
@@ -49,21 +53,57 @@ spec fn is_too_slow(from: Reading, to: Reading) -> Bool {
 pub spec fn has_bad_height(readings: [Reading], at: Int) -> Bool {
   if not (0 < at < readings.size - 1) { return false }
   (before, here, after) = (readings[at - 1], readings[at], readings[at + 1])
-  (reach_in, reach_out) = (30 * (here.time - before.time), 30 * (after.time - here.time))
+  (reach_in, reach_out) =
+    (30 * (here.time - before.time).abs(), 30 * (after.time - here.time).abs())
   here.height > max(before.height + reach_in, after.height + reach_out)
     or here.height < min(before.height - reach_in, after.height - reach_out)
 }
 
-pub spec fn is_usable(from: Reading, to: Reading) -> Bool {
+// Whether two readings could measure a wind, going by those two alone.
+spec fn is_plausible(from: Reading, to: Reading) -> Bool {
   from.time < to.time
     and from.height != to.height
     and not is_too_fast(from, to)
     and not is_too_slow(from, to)
 }
 
+// Whether the reading at `end` makes a usable pair with the one before it.
+pub spec fn is_usable(readings: [Reading], end: Int) -> Bool {
+  1 <= end < readings.size
+    and is_plausible(readings[end - 1], readings[end])
+    and not has_bad_height(readings, end - 1)
+    and not has_bad_height(readings, end)
+}
+
+// The flaw of the pair that ends at `end`. It's only a bad height if the pair has no other.
+pub fn flaw_at(readings: [Reading], end: Int) -> Flaw? {
+  require 1 <= end < readings.size
+  claim (result is none) == is_usable(readings, end)
+  claim if result is some(flaw) {
+    flaw == (flaw_between(readings[end - 1], readings[end]) else Flaw.bad_height)
+  }
+
+  if flaw_between(readings[end - 1], readings[end]) is some(flaw) { return flaw }
+  if is_spike_or_dip(readings, end - 1) or is_spike_or_dip(readings, end) { return :bad_height }
+  none
+}
+
+fn is_spike_or_dip(readings: [Reading], at: Int) -> Bool {
+  if at == 0 or at == readings.size - 1 { return false }
+  (here, neighbors) = (readings[at], [readings[at - 1], readings[at + 1]])
+  neighbors.all(other => is_far_above(here, other))
+    or neighbors.all(other => is_far_above(other, here))
+}
+
+// Whether one reading is higher than the other by more than a balloon could rise between them.
+fn is_far_above(upper: Reading, lower: Reading) -> Bool {
+  upper.height - lower.height > fastest_climb * (upper.time - lower.time).abs()
+}
+
+// The flaw that two readings show by themselves. Finding a bad height takes their neighbors too.
 pub fn flaw_between(from: Reading, to: Reading) -> Flaw? {
   claim never panics
-  claim (result is none) == is_usable(from, to)
+  claim (result is none) == is_plausible(from, to)
 
   // The reason that's given is a true one.
   claim if result is some(flaw) {
@@ -72,6 +112,7 @@ pub fn flaw_between(from: Reading, to: Reading) -> Flaw? {
       :jump => from.time < to.time and is_too_fast(from, to)
       :resting => from.time < to.time and is_too_slow(from, to)
       :level => from.height == to.height
+      :bad_height => false
     }
   }
 
@@ -105,15 +146,15 @@ pub fn Pair.wind(self) -> Wind {
   claim result.north == (@to.north - @from.north) * 1000 / (@to.time - @from.time)
 
   // A bad fix never comes out as a wind of over 200 m/s.
-  claim if is_usable(@from, @to) {
+  claim if is_plausible(@from, @to) {
     result.east.abs() <= 200_000 and result.north.abs() <= 200_000
   }
 
-  prove if is_usable(@from, @to) { (@east() * 1000 / @duration()).abs() <= 200_000 } by {
+  prove if is_plausible(@from, @to) { (@east() * 1000 / @duration()).abs() <= 200_000 } by {
     part_is_slow_enough(@east(), @duration())
   }
 
-  prove if is_usable(@from, @to) { (@north() * 1000 / @duration()).abs() <= 200_000 } by {
+  prove if is_plausible(@from, @to) { (@north() * 1000 / @duration()).abs() <= 200_000 } by {
     part_is_slow_enough(@north(), @duration())
   }
 
@@ -151,7 +192,7 @@ pub spec fn have_distinct_times(readings: [Reading]) -> Bool {
 spec fn usable_ends(readings: [Reading], end: Int) -> [Int] {
   require end <= max(readings.size, 1)
 
-  range_list(1, end).filter(at => is_usable(readings[at - 1], readings[at]))
+  range_list(1, end).filter(at => is_usable(readings, at))
 }
 
 spec fn end_at(pairs: [Pair], ends: [Int], readings: [Reading]) -> Bool {
@@ -180,11 +221,9 @@ pub fn usable_pairs(readings: [Reading]) -> List<Pair> {
   claim if is_in_order(readings) { follow_one_another(result) }
   claim every pair in result { readings.has(pair.from) and readings.has(pair.to) }
   claim every pair in result { flaw_between(pair.from, pair.to) is none }
-  claim result.size == range_list(1, readings.size)
-    .count(at => flaw_between(readings[at - 1], readings[at]) is none)
+  claim result.size == range_list(1, readings.size).count(at => is_usable(readings, at))
   claim every at in 1..readings.size {
-    flaw_between(readings[at - 1], readings[at]) is not none
-      or result.has(Pair { from: readings[at - 1], to: readings[at] })
+    not is_usable(readings, at) or result.has(Pair { from: readings[at - 1], to: readings[at] })
   }
 
   var pairs = List<Pair>()
@@ -192,7 +231,7 @@ pub fn usable_pairs(readings: [Reading]) -> List<Pair> {
     invariant end_at(pairs, usable_ends(readings, at), readings)
 
     (from, to) = (readings[at - 1], readings[at])
-    if flaw_between(from, to) is none { pairs.push(Pair { from, to }) }
+    if flaw_at(readings, at) is none { pairs.push(Pair { from, to }) }
   }
 
   pairs

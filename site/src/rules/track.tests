@@ -44,3 +44,31 @@ test "a pair exactly on a limit is usable in any direction, and a millimeter bey
     expect flaw_between(start, Reading { ..fast, height: fast.height + 1 }) == Flaw.jump
   }
 }
+
+// The heights are in millimeters, a second apart. A usable pair is a dash.
+fn flaws_of(heights: [Int]) -> Text {
+  readings =
+    List.filled_by(heights.size, at => Reading { ..reading(at, 0, at, 0), height: heights[at] })
+  List.filled_by(heights.size - 1, at => flaw_at(readings, at + 1)?.name else "-").join(" ")
+}
+
+test flaws_of {
+  // Both sides have to be over 30 m/s, for a spike or a dip.
+  [0, 30_001, 0]                      => "bad_height bad_height"
+  [1, 30_001, 0]                      => "- -"
+  [0, 30_001, 1]                      => "- -"
+  [0, -30_001, 0]                     => "bad_height bad_height"
+  [-1, -30_001, 0]                    => "- -"
+  [0, -30_001, -1]                    => "- -"
+
+  // A fast fall goes the same way on both sides, and the first and last readings have only one.
+  [120_000, 60_000, 0]                => "- -"
+  [90_000, 0, 5000, -90_000]          => "- - -"
+
+  // A reading is judged by its neighbors even if they're bad. Two in a row hide each other.
+  [0, 90_000, 10_000, 90_000, 95_000] => "bad_height bad_height bad_height -"
+  [0, 90_000, 95_000, 15_000]         => "- - -"
+
+  // A pair keeps any other reason that it has.
+  [0, 210_000, 20_000]                => "jump bad_height"
+}
