@@ -100,3 +100,21 @@ test "a top that's reached at exactly 30 m/s isn't a bad height" {
   expect real_rate(tab) == "The real balloon, in red, climbed at 30.0 m/s."
   expect text_of(tab, "#usable") == "2 of 2 pairs of readings are usable. See the numbers"
 }
+
+test "after a drive to the launch, the flock leaves from the launch" {
+  tab = open_log("0,100,-20000,0 / 1200,110,0,0 / 1260,410,600,0 / 1320,710,1200,0")
+  expect text_of(tab, "tbody tr > *")
+    == "2 | 110 | 710 | 10.0 | east (90°) | 2 | 1 | 100 | 110 | 16.7 | east (90°) | 1"
+  expect typical_end(tab) == "1.2 km east"
+}
+
+test "after a fall, picking the tracker up doesn't start the flock where it landed" {
+  tab = open_log("0,1500,0,0 / 100,1000,1000,0 / 300,0,3000,0 / 400,2,3100,0")
+  expect real_rate(tab) == ""
+  expect typical_end(tab) == "3.0 km east"
+}
+
+test "the flock doesn't leave from high over the launch site" {
+  tab = open_log("0,500,1000,0 / 100,1000,2000,0 / 300,2000,0,0 / 500,3000,-2000,0")
+  expect typical_end(tab) == "2.0 km west"
+}
