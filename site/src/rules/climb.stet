@@ -1,6 +1,6 @@
 // How fast the real balloon climbed. Only the middle of the climb is timed, from end to end, so
 // that a wait, a float, the way home and jitter in between are all left out.
-import ./track { Reading, is_in_order }
+import ./track { Reading, is_in_order, squared }
 
 // Positions in a list of readings. The climb is timed between `from` and `to`.
 data Climb { bottom: Size, from: Size, to: Size, top: Size }
@@ -49,6 +49,45 @@ pub spec fn is_rate_of(readings: [Reading], rate: F64?) -> Bool {
 spec fn is_timed(from: Reading, to: Reading, rate: F64?) -> Bool {
   (gained, taken) = (to.height - from.height, to.time - from.time)
   if taken == 0 { rate is none } else { identical(rate, some(F64(gained) / F64(taken))) }
+}
+
+pub spec fn is_launch_of(readings: [Reading], launch: Reading) -> Bool {
+  if is_top(readings, 0) {
+    return launch.east == 0
+      and launch.north == 0
+      and (any each in readings { launch.height == each.height })
+      and (every each in readings { launch.height <= each.height })
+  }
+
+  any climb: Climb {
+    is_climb(readings, climb)
+      and any at in 0..climb.top { readings[at] == launch and is_best_start(readings, climb, at) }
+  }
+}
+
+// It's in the lowest tenth, and no other such reading is nearer the launch site, or as near and
+// earlier.
+spec fn is_best_start(readings: [Reading], climb: Climb, best: Int) -> Bool {
+  could_start(readings, climb, best) and every at in 0..readings.size {
+    if could_start(readings, climb, at) {
+      (ours, theirs) = (squared_distance(readings[best]), squared_distance(readings[at]))
+      if at < best { ours < theirs } else { ours <= theirs }
+    }
+  }
+}
+
+spec fn could_start(readings: [Reading], climb: Climb, at: Int) -> Bool {
+  Climb { bottom, top, .. } = climb
+  0 <= at < top < readings.size
+    and bottom < top
+    and 10 * readings[at].height <= 9 * readings[bottom].height + readings[top].height
+}
+
+// The square of the distance over the ground from the launch site. It's whole, so ties are exact.
+fn squared_distance(reading: Reading) -> i128 {
+  claim result == reading.east * reading.east + reading.north * reading.north
+
+  squared(reading.east) + squared(reading.north)
 }
 
 fn find_climb(readings: [Reading]) -> Climb? {

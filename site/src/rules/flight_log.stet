@@ -63,6 +63,8 @@ fn in_order_of_time(readings: [Reading]) -> List<Reading> {
 // Where the balloon was first seen to climb. If it only fell, this is the launch site, at the
 // lowest height that was measured.
 pub fn FlightLog.launch(self) -> Reading {
+  claim climb.is_launch_of(@paired_readings(), result)
+
   // It's at a measured height, so the flock always starts within the sky.
   claim any pair in @pairs { result.height == pair.low() }
 

@@ -350,3 +350,23 @@ test "a lone wrong height is never measured, however far apart the readings are"
   expect log.pairs.map(pair => pair.from.line) == List.filled_by(errors.size + 1, at => at * 3 + 1)
   expect log.climb_rate() == 5.0
 }
+
+// A place on the road, in meters up and hundreds of meters from the launch site.
+data Stop { height: u8, east: i8, north: i8 } where east != 0 or north != 0
+
+test "the flock leaves from the launch site, whatever the drive there and home" (
+  there: [Stop],
+  pad: u8,
+  home: [Stop],
+) {
+  places = there.map(stop => (Int(stop.height), Int(stop.east), Int(stop.north)))
+    + [(Int(pad), 0, 0), (1500, 30, 0), (3000, 0, 0)]
+    + home.map(stop => (Int(stop.height), Int(stop.east), Int(stop.north)))
+    + [(0, 0, 0)]
+  readings = List.filled_by(places.size, at => {
+    (height, east, north) = places[at]
+    reading(at * 300, height, east * 100, north * 100)
+  })
+
+  expect parse(log_text(readings)).launch().line == there.size + 1
+}

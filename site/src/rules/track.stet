@@ -129,7 +129,7 @@ pub fn flaw_between(from: Reading, to: Reading) -> Flaw? {
   none
 }
 
-fn squared(number: Int) -> i128 { i128(number) * i128(number) }
+pub fn squared(number: Int) -> i128 { i128(number) * i128(number) }
 
 // Two readings in a row that measure a wind, on the way up or down.
 pub data Pair { from: Reading, to: Reading } where from.time < to.time and from.height != to.height
