@@ -14,7 +14,8 @@ pub var is_paused = prefers_stillness()
 pub var progress = if prefers_stillness() { 1.0 } else { 0.0 }
 pub var seconds = 0.0
 
-pub live flying = flock.release(survey.measured, survey.log.launch(), @plan)
+live launch = survey.log.launch()
+pub live flying = flock.release(survey.measured, @launch, @plan)
 live duration = @flying.duration()
 
 // The milliseconds since the first balloon left.

@@ -1,6 +1,6 @@
-// How fast the real balloon climbed. Only the middle of the climb is timed, from end to end, so
-// that a wait, a float, the way home and jitter in between are all left out.
-import ./track { Reading, is_in_order, squared }
+// Where the real balloon's climb began, and how fast it was. Only the middle of the climb is timed,
+// from end to end, so that a wait, a float, the way home and jitter in between are all left out.
+import ./track { Millimeters, Reading, is_in_order, squared }
 
 // Positions in a list of readings. The climb is timed between `from` and `to`.
 data Climb { bottom: Size, from: Size, to: Size, top: Size }
@@ -51,6 +51,23 @@ spec fn is_timed(from: Reading, to: Reading, rate: F64?) -> Bool {
   if taken == 0 { rate is none } else { identical(rate, some(F64(gained) / F64(taken))) }
 }
 
+// The tracker may have been on for the drive there, so this is the reading low in the climb that's
+// nearest to the launch site. With no climb it's the site itself, at the lowest height.
+pub fn launch_of(readings: [Reading]) -> Reading {
+  require readings.size > 0
+  claim is_launch_of(readings, result)
+  claim any each in readings { result.height == each.height }
+
+  climb = find_climb(readings) else {
+    lowest = readings.map(reading => reading.height).min() else panic("there's a reading")
+    return Reading { time: 0, height: lowest, east: 0, north: 0 }
+  }
+
+  (low, high) = (readings[climb.bottom].height, readings[climb.top].height)
+  starts = readings[..climb.top].filter(reading => is_in_lowest_tenth(reading.height, low, high))
+  starts.min_by(squared_distance) else panic("the bottom is in the lowest tenth")
+}
+
 pub spec fn is_launch_of(readings: [Reading], launch: Reading) -> Bool {
   if is_top(readings, 0) {
     return launch.east == 0
@@ -60,8 +77,9 @@ pub spec fn is_launch_of(readings: [Reading], launch: Reading) -> Bool {
   }
 
   any climb: Climb {
-    is_climb(readings, climb)
-      and any at in 0..climb.top { readings[at] == launch and is_best_start(readings, climb, at) }
+    is_climb(readings, climb) and any at in 0..climb.top {
+      readings[at] == launch and is_best_start(readings, climb, at)
+    }
   }
 }
 
@@ -99,11 +117,15 @@ fn find_climb(readings: [Reading]) -> Climb? {
   top = heights.find(high) else panic("it's one of them")
   low = try heights[..top].min()
   bottom = heights.find(low) else panic("it's one of them")
-  from = heights[..top].find_last_where(height => (height - low) * 10 <= high - low)
+  from = heights[..top].find_last_where(height => is_in_lowest_tenth(height, low, high))
     else panic("the bottom is in the lowest tenth")
   steps = heights[from..].find_where(height => (high - height) * 10 <= high - low)
     else panic("the top is in the highest tenth")
   Climb { bottom, from, to: from + steps, top }
+}
+
+fn is_in_lowest_tenth(height: Millimeters, low: Millimeters, high: Millimeters) -> Bool {
+  (height - low) * 10 <= high - low
 }
 
 // Whatever follows the top, the rate is the same as if the readings had stopped there.

@@ -81,3 +81,19 @@ test "a log's rate is the one that the rule gives when it's followed plainly" (f
   log = parse(log_text(readings))
   expect log.climb_rate() == plain_rate(log.readings)
 }
+
+fn launch_line(rows: Str) -> Int { parse(rows.replace(" / ", "\n")).launch().line }
+
+test launch_line {
+  // The edge of the lowest tenth is in it, and a millimeter higher isn't.
+  "0,0,50,0 / 100,100,0,0 / 300,1000,0,0"                            => 2
+  "0,0,50,0 / 100,100.001,0,0 / 300,1000,0,0"                        => 1
+
+  // Distance is in a straight line over the ground, and a tie goes to the earliest.
+  "0,90,30,-40 / 100,0,-50,0 / 300,1000,0,0"                         => 1
+  "0,0,0,50.001 / 100,90,30,-40 / 300,1000,0,0"                      => 2
+  "0,0,1e9,1e9 / 100,90,999999999.999,1e9 / 300,1000,1e9,1e9"        => 2
+
+  // A bad height doesn't count, even at the launch site.
+  "0,2000,9,0 / 30,2050,8,0 / 60,0,0,0 / 90,2300,0,0 / 200,3000,0,0" => 2
+}

@@ -60,17 +60,14 @@ fn in_order_of_time(readings: [Reading]) -> List<Reading> {
   readings.sorted_by(reading => reading.time)
 }
 
-// Where the balloon was first seen to climb. If it only fell, this is the launch site, at the
-// lowest height that was measured.
+// Where the flock leaves from. Only readings in a usable pair count.
 pub fn FlightLog.launch(self) -> Reading {
   claim climb.is_launch_of(@paired_readings(), result)
 
   // It's at a measured height, so the flock always starts within the sky.
-  claim any pair in @pairs { result.height == pair.low() }
+  claim any pair in @pairs { result.height == pair.low() or result.height == pair.high() }
 
-  if @pairs.first_where(pair => pair.is_climbing()) is some(pair) { return pair.from }
-  lowest = @pairs.map(pair => pair.low()).min() else panic("there's a pair")
-  Reading { time: 0, height: lowest, east: 0, north: 0 }
+  climb.launch_of(@paired_readings())
 }
 
 // In meters a second. Only readings in a usable pair count.

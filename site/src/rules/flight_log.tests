@@ -82,7 +82,7 @@ test "a log of a fall has no climb rate, and its flock leaves from the launch si
   expect (log.launch(), log.climb_rate()) == (reading(0, 200, 0, 0), none)
 }
 
-test "the flock leaves from the first climb's foot, or else from a fall's lowest height" {
+test "the flock leaves from the climb's foot, or else from a fall's lowest height" {
   expect parse("0,500,0,0\n60,200,9,0\n120,800,9,0\n180,100,9,0\n240,400,9,0").launch().line == 2
   expect parse("0,900,500,0\n100,600,800,0\n200,200,900,0").launch() == reading(0, 200, 0, 0)
 }
