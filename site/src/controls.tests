@@ -118,3 +118,10 @@ test "the flock doesn't leave from high over the launch site" {
   tab = open_log("0,500,1000,0 / 100,1000,2000,0 / 300,2000,0,0 / 500,3000,-2000,0")
   expect typical_end(tab) == "2.0 km west"
 }
+
+test "a jump in the climb gives no real climb rate" {
+  tab = open_log("0,0,0,0 / 10,50,0,0 / 11,950,0,0 / 21,1000,0,0")
+  expect text_of(tab, "tbody tr > *") == "1 | 0 | 1,000 | 0.0 | nowhere (calm) | 2"
+  expect typical_end(tab) == "overhead"
+  expect real_rate(tab) == ""
+}
