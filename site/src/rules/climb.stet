@@ -9,8 +9,8 @@ data Climb { bottom: Size, from: Size, to: Size, top: Size }
 pub fn rate_of(readings: [Reading]) -> F64? {
   claim is_rate_of(readings, result)
 
-  // People set the slider by this, so it's never zero, negative, infinite or NaN.
-  claim if is_in_order(readings) and result is some(rate) { 0.0 < rate < 1e13 }
+  // People set the slider by this, so it's always a rate that a balloon could have.
+  claim if is_in_order(readings) and result is some(rate) { 0.0 < rate <= 30.0 }
 
   climb = try find_climb(readings)
   (from, to) = (readings[climb.from], readings[climb.to])
