@@ -1,6 +1,6 @@
 // Where the real balloon's climb began, and how fast it was. Only the middle of the climb is timed,
 // from end to end, so that a wait, a float, the way home and jitter in between are all left out.
-import ./track { Millimeters, Reading, is_in_order, squared }
+import ./track { Millimeters, Reading, fastest_climb, is_in_order, squared }
 
 // Positions in a list of readings. The climb is timed between `from` and `to`.
 data Climb { bottom: Size, from: Size, to: Size, top: Size }
@@ -9,13 +9,15 @@ data Climb { bottom: Size, from: Size, to: Size, top: Size }
 pub fn rate_of(readings: [Reading]) -> F64? {
   claim is_rate_of(readings, result)
 
-  // People set the slider by this, so it's always a rate that a balloon could have.
-  claim if is_in_order(readings) and result is some(rate) { 0.0 < rate <= 30.0 }
+  // People set the slider by this, so it's always a rate that a balloon could have. The margin is
+  // for the prover, which takes the worst case of the division's rounding.
+  claim if is_in_order(readings) and result is some(rate) { 0.0 < rate <= 30.0 + 1e-12 }
 
   climb = try find_climb(readings)
   (from, to) = (readings[climb.from], readings[climb.to])
-  if to.time == from.time { return none }
-  F64(to.height - from.height) / F64(to.time - from.time)
+  (gained, taken) = (to.height - from.height, to.time - from.time)
+  if gained > fastest_climb * taken { return none }
+  F64(gained) / F64(taken)
 }
 
 // The top is the highest reading, and the earliest if there's a tie.
@@ -48,7 +50,7 @@ pub spec fn is_rate_of(readings: [Reading], rate: F64?) -> Bool {
 
 spec fn is_timed(from: Reading, to: Reading, rate: F64?) -> Bool {
   (gained, taken) = (to.height - from.height, to.time - from.time)
-  if taken == 0 { rate is none } else { identical(rate, some(F64(gained) / F64(taken))) }
+  if gained > 30 * taken { rate is none } else { identical(rate, some(F64(gained) / F64(taken))) }
 }
 
 // The tracker may have been on for the drive there, so this is the reading low in the climb that's
@@ -140,8 +142,8 @@ pub proof fn there_is_one_rate(readings: [Reading], one: F64?, other: F64?) {
   claim identical(one, other)
 }
 
-// A balloon that climbs steadily is given its true rate, however unevenly it was logged. `speed` is
-// in millimeters a second.
+// A balloon that climbs steadily at up to 30 m/s is given its true rate, however unevenly it was
+// logged. `speed` is in millimeters a second.
 pub proof fn a_steady_climb_gives_its_rate(readings: [Reading], speed: Int) {
   require readings.size >= 2 and 1 <= speed <= 200_000
   require every later in 0..readings.size {
@@ -151,7 +153,8 @@ pub proof fn a_steady_climb_gives_its_rate(readings: [Reading], speed: Int) {
     }
   }
 
-  claim rate_of(readings) is some(rate) and (rate * 1000.0 - F64(speed)).abs() < 1e-6
+  claim (rate_of(readings) is none) == (speed > 30_000)
+  claim if rate_of(readings) is some(rate) { (rate * 1000.0 - F64(speed)).abs() < 1e-6 }
 
   if find_climb(readings) is some(climb) {
     (from, to) = (readings[climb.from], readings[climb.to])

@@ -30,7 +30,11 @@ test "a lone bad fix is neither the top nor the bottom" {
 test "a reading can only be the top once it's in a usable pair" {
   rows = "0,0,0,0 / 200,1000,0,0 / 250,20000,0,0"
   expect rate_in(rows) == 5.0
-  expect rate_in("{rows} / 300,19000,0,0") == (20_000.0 - 1000.0) / 50.0
+  expect rate_in("{rows} / 300,19000,0,0") is none
+
+  sideways = "0,0,0,0 / 200,1000,0,0 / 250,2000,20000,0"
+  expect rate_in(sideways) == 5.0
+  expect rate_in("{sideways} / 300,1900,20000,0") == 8.0
 }
 
 test "there's no rate if nothing usable comes before the top, or if no time passes" {
@@ -40,7 +44,13 @@ test "there's no rate if nothing usable comes before the top, or if no time pass
 }
 
 test "a jump between the two tenths is timed, though its own pair is set aside" {
-  expect rate_in("0,0,0,0 / 10,50,0,0 / 11,950,0,0 / 21,1000,0,0") == 900.0
+  expect rate_in("0,0,0,0 / 10,50,0,0 / 55,950,20000,0 / 65,1000,20000,0") == 20.0
+}
+
+test "there's a rate up to exactly 30 m/s, and none over it" {
+  expect rate_in("0,0,0,0 / 100,3000,0,0") == 30.0
+  expect rate_in("0,0,0,0 / 100,3000.001,0,0") is none
+  expect rate_in("0,0,0,0 / 10,50,0,0 / 11,950,0,0 / 21,1000,0,0") is none
 }
 
 // The rule as README.md words it, which takes each reading once.
@@ -63,18 +73,21 @@ fn plain_rate(readings: [Reading]) -> F64? {
   var to = from
   while 10 * counted[to].height < low + 9 * high { to += 1 }
   if counted[from].time == counted[to].time { return none }
-  F64(counted[to].height - counted[from].height) / F64(counted[to].time - counted[from].time)
+  rate = F64(counted[to].height - counted[from].height) / F64(counted[to].time - counted[from].time)
+  if rate > 30.0 { none } else { rate }
 }
 
-// So few heights and gaps make many ties, jumps and readings on a tenth's edge.
+// So few heights and gaps make many ties, jumps and readings on a tenth's edge. The longer gaps
+// make climbs that are slow enough to have a rate.
 type Level = Int where 0 <= it <= 10
 type Gap = Int where 0 <= it <= 5
 data Fix { seconds_later: Gap, hundreds: Level }
 
 test "a log's rate is the one that the rule gives when it's followed plainly" (fixes: [Fix]) {
+  scale = each(1, 10)
   var readings: List<Reading> = [reading(0, 500, 0, 0), reading(10, 400, 0, 0)], second = 10
   for fix in fixes {
-    second += fix.seconds_later
+    second += fix.seconds_later * scale
     readings.push(reading(second, fix.hundreds * 100, 0, 0))
   }
 

@@ -73,7 +73,7 @@ pub fn FlightLog.launch(self) -> Reading {
 // In meters a second. Only readings in a usable pair count.
 pub fn FlightLog.climb_rate(self) -> F64? {
   claim climb.is_rate_of(@paired_readings(), result)
-  claim if result is some(rate) { 0.0 < rate <= 30.0 }
+  claim if result is some(rate) { 0.0 < rate <= 30.0 + 1e-12 }
 
   climb.rate_of(@paired_readings())
 }
