@@ -61,6 +61,8 @@ view Method() {
     </p>
     <p>
       <b>"The flock. "</b>
+      "It leaves from the reading that's nearest to the launch site in the lowest tenth of the "
+      "climb, or from the site itself if the log has no climb. "
       "Each balloon climbs up to a fifth faster or slower than you ask. With gusts on, it crosses "
       "each layer on the wind of one of that layer's pairs, and otherwise on their average. It stops "
       "at the highest reading, so the specks on the ground aren't landing sites."
