@@ -10,7 +10,9 @@ pub type Logbook {
   times: Set<Milliseconds> = Set(),
 }
   claim have_distinct_times(@readings)
-  claim every time: Milliseconds { @times.has(time) == any kept in @readings { kept.time == time } }
+  claim every time: Milliseconds {
+    @times.has(time) == any kept in @readings { kept.time == time }
+  }
 
 pub fn Logbook.new() -> Logbook { Logbook { calendar: Days() } }
 
