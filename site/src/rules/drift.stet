@@ -9,6 +9,10 @@ pub spec fn layers_above(sky: Sky, height: Int) -> [Layer] {
   sky.layers.filter(band => band.top > height)
 }
 
+pub spec fn layers_between(sky: Sky, low: Int, high: Int) -> [Layer] {
+  sky.layers.filter(band => band.top > low and band.bottom < high)
+}
+
 // A balloon crosses a layer on that layer's wind, or with gusts on that of one of its own pairs.
 pub spec fn blows_in(wind: Wind, band: Layer, has_gusts: Bool) -> Bool {
   if has_gusts {

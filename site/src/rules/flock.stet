@@ -1,7 +1,7 @@
 // The imaginary balloons, and where a sky would carry them.
 import random { Rng }
 import ./drift { blows_in, is_flown, is_on_the_way, layers_above, place_after }
-import ./layer { Layer }
+import ./legs { Leg, bands_of, legs_between }
 import ./path { Point, meters, point_of, spans }
 import ./sky { Sky, no_gaps_or_overlaps }
 import ./track { Millimeters, Reading }
@@ -60,7 +60,7 @@ pub fn release(sky: Sky, launch: Reading, plan: Plan) -> Flock {
     is_flown(balloon.path, bands, launch, F64(balloon.rate), plan.has_gusts)
   }
 
-  legs = legs_above(sky, launch.height)
+  legs = legs_between(sky, launch.height, sky.ceiling)
   planned_rate = plan.climb_rate * 100
   release_time = release_share * F64(sky.ceiling - launch.height) * 1000.0 / F64(planned_rate)
 
@@ -95,73 +95,12 @@ fn filled_rate(planned: ClimbRate, edit luck: Rng) -> Int {
   rate.to_int_clamped()
 }
 
-// The climb through one layer. `gusts` has its pairs' winds, and `times` the running total of
-// their durations.
-type Leg {
-  band: ProofOnly<Layer>,
-  depth: F64,
-  top: F64,
-  wind: Wind,
-  gusts: List<Wind>,
-  times: List<F64>,
-}
-  claim identical(@top, meters(@band.top)) and @wind == @band.wind
-  claim every gust in @gusts { blows_in(gust, @band, true) }
-  claim if @gusts.size == 1 { @gusts[0] == @wind }
-
-spec fn bands_of(legs: [Leg]) -> [Layer] { legs.map(leg => leg.band) }
-
 // A launch partway up a layer leaves only the rest of it to climb.
 spec fn start_at(legs: [Leg], height: Millimeters) -> Bool {
   every leg in legs {
     identical(leg.depth, meters(leg.band.top - max(leg.band.bottom, height)))
+      and identical(leg.top, meters(leg.band.top))
   }
-}
-
-fn legs_above(sky: Sky, height: Millimeters) -> List<Leg> {
-  proved require sky.floor <= height <= sky.ceiling
-  claim identical(bands_of(result), layers_above(sky, height)) and start_at(result, height)
-  claim (result.last()?.top else meters(height)) == meters(sky.ceiling)
-  claim every leg in result { meters(height) <= leg.top <= meters(sky.ceiling) }
-
-  proof no_gaps_or_overlaps(sky, height)
-  var legs = List<Leg>()
-  for at, each in sky.layers {
-    invariant (legs.last()?.top else meters(height))
-      == meters(if at == 0 { height } else { max(height, sky.layers[at - 1].top) })
-    invariant every leg in legs { meters(height) <= leg.top <= meters(sky.ceiling) }
-
-    proof path.meters_keep_their_order(height, each.top)
-    proof path.meters_keep_their_order(each.top, sky.ceiling)
-    if each.top > height { legs.push(leg_through(each, max(each.bottom, height))) }
-  }
-
-  legs
-}
-
-fn leg_through(band: Layer, bottom: Millimeters) -> Leg {
-  claim identical(result.band, band) and identical(result.depth, meters(band.top - bottom))
-
-  var times = List<F64>()
-  for pair in band.pairs() { times.push((times.last() else 0.0) + F64(pair.duration())) }
-  gusts = band.pairs().map(pair => pair.wind())
-  Leg {
-    band: proof_only(band),
-    depth: meters(band.top - bottom),
-    top: meters(band.top),
-    wind: band.wind,
-    gusts,
-    times,
-  }
-}
-
-// A longer pair is likelier to be picked, so the gusts average out to the layer's wind.
-fn Leg.gust(self, edit luck: Rng) -> Wind {
-  claim blows_in(result, @band, true)
-
-  if @gusts.size == 1 { return @wind }
-  moment = luck.float() * @times[@times.size - 1]
-  @gusts[@times.partition_point(time => time < moment)]
 }
 
 fn fly(launch: Reading, legs: [Leg], rate: Int, has_gusts: Bool, edit luck: Rng) -> List<Point> {
