@@ -48,18 +48,17 @@ h2 { margin: 0; font: 500 1.6rem var(--font-heading) }
 
 .log-choice { display: grid; grid-template-columns: minmax(0, 1fr) auto; gap: 0.5rem }
 
+/* Each row shares out its own width, since the longest name and the longest figure don't both fit. */
 .outcome {
-  display: grid;
-  grid-template-columns: auto auto;
-  gap: 0.25rem 0.5rem;
   margin: 0;
   padding: 0.65rem 0.75rem;
   border-radius: var(--radius);
   background: #f2eee2;
   font-size: 0.8125rem;
 
-  dt { color: #55534d }
+  dt { float: left; color: #55534d }
   dd { margin: 0; font-weight: 600; text-align: end }
+  dd:not(:last-child) { margin-bottom: 0.25rem }
 }
 
 .stage {

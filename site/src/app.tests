@@ -17,21 +17,21 @@ test "the sliders change the flock and the layers" {
   tab.type("Flight log", "sea_breeze")
   tab.type("Climb rate", "10")
   tab.type("Tolerance", "20")
-  expect tab.texts(css(".slider b")) == ["1.0 m/s", "2.0 m/s"]
+  expect tab.texts(css(".slider b")) == ["1.0 m/s", "5.0 m/s", "2.0 m/s"]
   expect tab.texts(css(".outcome dd"))[1] == "50 min"
   expect tab.texts(css("#layer-count")) == ["5 layers"]
   tab.type("Tolerance", "200")
   expect tab.texts(css("#layer-count")) == ["1 layer"]
 }
 
-test "a flock flies to the top, and a new climb rate releases a fresh one" {
+test "a flock flies until all have landed, and a new climb rate releases a fresh one" {
   set_time_limit(120s)
   tab = open_page()
-  expect text_of(tab, "#arrived") == "0 of 1,000 at the top"
+  expect text_of(tab, "#arrived") == "0 of 1,000 landed"
   wait(15s)
-  expect text_of(tab, "#arrived") == "1,000 of 1,000 at the top"
+  expect text_of(tab, "#arrived") == "1,000 of 1,000 landed"
   tab.type("Climb rate", "70")
-  expect text_of(tab, "#arrived") == "0 of 1,000 at the top"
+  expect text_of(tab, "#arrived") == "0 of 1,000 landed"
 }
 
 test "Pause holds the ribbons and the flock, and Play lets them go on" {
@@ -52,16 +52,16 @@ test "scrubbing pauses, a new rate then shows its result at once, and Release pl
   wait(1s)
   expect tab.value("Progress of the flight") == "50"
   tab.type("Climb rate", "70")
-  expect text_of(tab, "#arrived") == "1,000 of 1,000 at the top"
+  expect text_of(tab, "#arrived") == "1,000 of 1,000 landed"
   tab.click("Release 1,000 more")
-  expect text_of(tab, "#arrived") == "0 of 1,000 at the top" and tab.is_visible("Pause")
+  expect text_of(tab, "#arrived") == "0 of 1,000 landed" and tab.is_visible("Pause")
 }
 
 test "someone who prefers less motion starts with the finished picture" {
   tab = open_page()
   tab.set_reduced_motion(true)
   tab.reload()
-  expect text_of(tab, "#arrived") == "1,000 of 1,000 at the top" and tab.is_visible("Play")
+  expect text_of(tab, "#arrived") == "1,000 of 1,000 landed" and tab.is_visible("Play")
 }
 
 test "a drag turns the sky, even in the middle of a swing, and stops when it's let go" {
@@ -88,7 +88,7 @@ test "the arrow keys turn the sky and turn it back" {
   expect text_of(tab, "[aria-pressed=true]") == "Tilted"
 }
 
-test "only a flock that reached the top leaves a mark, which lasts as long as its sky" {
+test "only a flock that has landed leaves a mark, which lasts as long as its sky" {
   tab = open_page()
   tab.type("Climb rate", "20")
   expect text_of(tab, "#marks") == "Try another rate to compare where they end."
@@ -109,7 +109,7 @@ test "Play starts a finished flight over" {
   tab = open_page()
   tab.type("Progress of the flight", "500")
   tab.click("Play")
-  expect text_of(tab, "#arrived") == "0 of 1,000 at the top"
+  expect text_of(tab, "#arrived") == "0 of 1,000 landed"
 }
 
 test "the list of marks doesn't move the slider below it" {
@@ -154,7 +154,7 @@ test "another log starts the flight over, but another tolerance doesn't" {
   expect tab.value("Progress of the flight") == "300"
   tab.click("Play")
   tab.type("Flight log", "sea_breeze")
-  expect text_of(tab, "#arrived") == "0 of 1,000 at the top"
+  expect text_of(tab, "#arrived") == "0 of 1,000 landed"
 }
 
 test "Tab goes all the way round each screen, with Escape first in a field that indents" {

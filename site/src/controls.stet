@@ -1,4 +1,4 @@
-// The panel beside the sky, where people choose a log, a tolerance and a climb rate.
+// The panel beside the sky, where people choose a log, a tolerance and the two rates.
 import ./editor
 import ./release
 import ./rules/flock { flock_size }
@@ -15,25 +15,9 @@ pub view Controls() {
 }
 
 view FlockControls() {
-  live rate = release.plan.climb_rate
-
   <section>
-    <div class="slider">
-      <label for="climb-rate">"Climb rate"</label>
-      <b>{words.tenths(@rate)}</b>
-      <input
-        id="climb-rate"
-        type="range"
-        min="10"
-        max="100"
-        aria-valuetext={words.tenths(@rate)}
-        value={@rate}
-        on.input={release.set_climb_rate(value)}
-      />
-      if survey.log.climb_rate() is some(real) {
-        <small>"The real balloon, in red, climbed at {real.to_fixed(1)} m/s."</small>
-      }
-    </div>
+    <ClimbSlider/>
+    <FallSlider/>
     <Outcome/>
     <div class="row">
       <button class="primary" on.click={release.play_again()}>
@@ -53,6 +37,45 @@ view FlockControls() {
   </section>
 }
 
+view ClimbSlider() {
+  live rate = release.plan.climb_rate
+
+  <div class="slider">
+    <label for="climb-rate">"Climb rate"</label>
+    <b>{words.tenths(@rate)}</b>
+    <input
+      id="climb-rate"
+      type="range"
+      min="10"
+      max="100"
+      aria-valuetext={words.tenths(@rate)}
+      value={@rate}
+      on.input={release.set_climb_rate(value)}
+    />
+    if survey.log.climb_rate() is some(real) {
+      <small>"The real balloon, in red, climbed at {real.to_fixed(1)} m/s."</small>
+    }
+  </div>
+}
+
+view FallSlider() {
+  live rate = release.plan.fall_rate
+
+  <div class="slider">
+    <label for="fall-rate">"Fall rate"</label>
+    <b>{words.tenths(@rate)}</b>
+    <input
+      id="fall-rate"
+      type="range"
+      min="20"
+      max="150"
+      aria-valuetext={words.tenths(@rate)}
+      value={@rate}
+      on.input={release.set_fall_rate(value)}
+    />
+  </div>
+}
+
 // This always takes one line, or the slider below would jump as it was being dragged.
 view Marks() {
   live rates = release.earlier.map(mark => (F64(mark.climb_rate) / 10.0).to_fixed(1))
@@ -69,15 +92,18 @@ view Marks() {
 
 view Outcome() {
   live steady = release.flying.steady
-  live usual = release.flying.usual_range()
 
   <dl class="outcome">
-    <dt>"A typical balloon ends"</dt>
-    <dd>{words.place(@steady.end())}</dd>
+    <dt>"A typical balloon bursts"</dt>
+    <dd>{words.place(@steady.burst())}</dd>
     <dt>"after climbing for"</dt>
     <dd>{words.duration(release.flying.climb_time(@steady))}</dd>
-    <dt>"Nine in ten end"</dt>
-    <dd>"{words.distance(@usual.0)} to {words.distance(@usual.1)}"</dd>
+    <dt>"It lands"</dt>
+    <dd>{words.east_and_north(@steady.landing())}</dd>
+    <dt>"after flying for"</dt>
+    <dd>{words.duration(release.flying.flight_time(@steady))}</dd>
+    <dt>"Nine in ten land within"</dt>
+    <dd>{words.distance(release.search_radius)}</dd>
   </dl>
 }
 

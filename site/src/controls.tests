@@ -11,12 +11,12 @@ fn open_log(rows: Str) -> BrowserTab {
   tab
 }
 
-fn typical_end(tab: BrowserTab) -> Text { tab.texts(css(".outcome dd"))[0] }
+fn typical_burst(tab: BrowserTab) -> Text { tab.texts(css(".outcome dd"))[0] }
 fn real_rate(tab: BrowserTab) -> Text { text_of(tab, "#climb-rate + small") }
 
 test "a stuck fix on the way up is left out, and makes no wind of its own" {
   tab = open_log("0,0,0,0 / 60,300,600,0 / 120,300,600,0 / 180,900,1800,0 / 240,1200,2400,0")
-  expect typical_end(tab) == "2.4 km east"
+  expect typical_burst(tab) == "2.4 km east"
   expect text_of(tab, "tbody tr > *") == "1 | 0 | 1,200 | 10.0 | east (90°) | 3"
   expect real_rate(tab) == "The real balloon, in red, climbed at 5.0 m/s."
   expect text_of(tab, "#usable")
@@ -29,7 +29,7 @@ test "several stuck fixes on the way down are all left out" {
   tab = open_log(
     "0,1500,0,0 / 60,1200,0,600 / 120,1200,0,600 / 180,1200,0,600 / 240,300,0,2400 / 300,0,0,3000"
   )
-  expect typical_end(tab) == "3.0 km north"
+  expect typical_burst(tab) == "3.0 km north"
   expect text_of(tab, "tbody tr > *") == "1 | 0 | 1,500 | 10.0 | north (0°) | 3"
   expect real_rate(tab) == ""
   expect text_of(tab, "#usable")
@@ -38,7 +38,7 @@ test "several stuck fixes on the way down are all left out" {
 
 test "a wait at the start isn't a stuck fix" {
   tab = open_log("0,0,0,0 / 600,0,0,0 / 660,300,600,0 / 720,600,1200,0")
-  expect typical_end(tab) == "1.2 km east"
+  expect typical_burst(tab) == "1.2 km east"
   expect real_rate(tab) == "The real balloon, in red, climbed at 5.0 m/s."
   expect text_of(tab, "#usable") == "2 of 3 pairs of readings are usable. See the numbers"
 }
@@ -61,7 +61,7 @@ test "the real climb rate is that of the climb itself" {
 test "readings that share a time don't halve the wind" {
   tab = open_log("0,0,0,0 / 0,150,300,0 / 60,300,600,0 / 60,450,900,0 / 120,600,1200,0")
   expect text_of(tab, "tbody tr > *") == "1 | 0 | 600 | 10.0 | east (90°) | 2"
-  expect typical_end(tab) == "1.2 km east"
+  expect typical_burst(tab) == "1.2 km east"
   expect real_rate(tab) == "The real balloon, in red, climbed at 5.0 m/s."
   expect text_of(tab, "#usable")
     == "2 of 2 pairs of readings are usable. 2 readings were left out for sharing a time. See the numbers"
@@ -87,7 +87,7 @@ test "one bad height invents no wind, whether it's too high or too low" {
   )
   tab = open_log(rows)
   expect text_of(tab, "tbody tr > *") == "1 | {heights} | 10.0 | east (90°) | 2"
-  expect typical_end(tab) == "2.4 km east"
+  expect typical_burst(tab) == "2.4 km east"
   expect real_rate(tab) == "The real balloon, in red, climbed at 5.0 m/s."
   expect text_of(tab, "#usable") == "2 of 4 pairs of readings are usable. See the numbers"
   tab.click("Pairs of readings")
@@ -96,7 +96,7 @@ test "one bad height invents no wind, whether it's too high or too low" {
 
 test "a top that's reached at exactly 30 m/s isn't a bad height" {
   tab = open_log("0,0,0,0 / 100,3000,1000,0 / 150,0,1500,0")
-  expect typical_end(tab) == "6.0 km east"
+  expect typical_burst(tab) == "6.0 km east"
   expect real_rate(tab) == "The real balloon, in red, climbed at 30.0 m/s."
   expect text_of(tab, "#usable") == "2 of 2 pairs of readings are usable. See the numbers"
 }
@@ -105,23 +105,52 @@ test "after a drive to the launch, the flock leaves from the launch" {
   tab = open_log("0,100,-20000,0 / 1200,110,0,0 / 1260,410,600,0 / 1320,710,1200,0")
   expect text_of(tab, "tbody tr > *")
     == "2 | 110 | 710 | 10.0 | east (90°) | 2 | 1 | 100 | 110 | 16.7 | east (90°) | 1"
-  expect typical_end(tab) == "1.2 km east"
+  expect typical_burst(tab) == "1.2 km east"
 }
 
 test "after a fall, picking the tracker up doesn't start the flock where it landed" {
   tab = open_log("0,1500,0,0 / 100,1000,1000,0 / 300,0,3000,0 / 400,2,3100,0")
   expect real_rate(tab) == ""
-  expect typical_end(tab) == "3.0 km east"
+  expect typical_burst(tab) == "3.0 km east"
 }
 
 test "the flock doesn't leave from high over the launch site" {
   tab = open_log("0,500,1000,0 / 100,1000,2000,0 / 300,2000,0,0 / 500,3000,-2000,0")
-  expect typical_end(tab) == "2.0 km west"
+  expect typical_burst(tab) == "2.0 km west"
 }
 
 test "a jump in the climb gives no real climb rate" {
   tab = open_log("0,0,0,0 / 10,50,0,0 / 11,950,0,0 / 21,1000,0,0")
   expect text_of(tab, "tbody tr > *") == "1 | 0 | 1,000 | 0.0 | nowhere (calm) | 2"
-  expect typical_end(tab) == "overhead"
+  expect typical_burst(tab) == "overhead"
   expect real_rate(tab) == ""
+}
+
+fn typical_flight(tab: BrowserTab) -> Text { tab.texts(css(".outcome dd"))[..4].join(" | ") }
+
+test "the fall rate starts at 5.0, and runs from 2.0 to 15.0" {
+  tab = open_page()
+  expect tab.attribute("Fall rate", "aria-valuetext") == "5.0 m/s"
+  expect tab.attribute("Fall rate", "min") == "20" and tab.attribute("Fall rate", "max") == "150"
+}
+
+test "a faster fall moves the landing, and not the burst" {
+  tab = open_log("0,0,0,0 / 2400,12000,24000,0")
+  expect typical_flight(tab) == "24.0 km east | 40 min | 41.3 km east, 0 m north | 1 h 09 min"
+  tab.type("Fall rate", "100")
+  expect typical_flight(tab) == "24.0 km east | 40 min | 32.7 km east, 0 m north | 54 min"
+}
+
+test "the upper layer is fallen through in half the time, and merging doesn't change the whole" {
+  tab = open_log("0,0,0,0 / 2400,12000,24000,0 / 4800,24000,24000,-24000")
+  expect typical_flight(tab)
+    == "33.9 km southeast | 1 h 20 min | 41.3 km east, 32.7 km south | 2 h 03 min"
+  tab.type("Tolerance", "200")
+  expect typical_flight(tab)
+    == "33.9 km southeast | 1 h 20 min | 37.0 km east, 37.0 km south | 2 h 03 min"
+}
+
+test "after a drive uphill to the launch, the flock lands at the launch's height" {
+  tab = open_log("0,1000,-20000,0 / 1000,1200,0,0 / 3160,12000,0,21600")
+  expect typical_flight(tab) == "21.6 km north | 36 min | 0 m east, 36.6 km north | 1 h 01 min"
 }

@@ -1,5 +1,5 @@
 // The flock that's in the air, and the clock that moves it and the ribbons.
-import ./rules/flock { ClimbRate, Plan }
+import ./rules/flock { ClimbRate, FallRate, Plan }
 import ./rules/marks { Mark }
 import ./survey
 
@@ -16,11 +16,12 @@ pub var seconds = 0.0
 
 live launch = survey.log.launch()
 pub live flying = flock.release(survey.measured, @launch, @plan)
+pub live search_radius = @flying.search_radius()
 live duration = @flying.duration()
 
 // The milliseconds since the first balloon left.
 pub live time = (@progress * F64(@duration)).round().to_int_clamped()
-pub live arrived = @flying.arrived_by(@time)
+pub live landed = @flying.landed_by(@time)
 
 task keep_time {
   run while not @is_paused
@@ -81,11 +82,11 @@ pub fn play_again() {
 }
 
 pub fn set_climb_rate(rate: ClimbRate) {
-  if @arrived > 0 {
+  if @landed > 0 {
     mark = Mark {
       climb_rate: @plan.climb_rate,
-      center: @flying.steady.end(),
-      specks: @flying.ends(),
+      center: @flying.steady.landing(),
+      specks: @flying.landings(),
     }
 
     marks.add(edit @earlier, mark)
@@ -93,6 +94,11 @@ pub fn set_climb_rate(rate: ClimbRate) {
 
   again()
   @plan.climb_rate = rate
+}
+
+pub fn set_fall_rate(rate: FallRate) {
+  again()
+  @plan.fall_rate = rate
 }
 
 pub fn set_gusts(has_gusts: Bool) {

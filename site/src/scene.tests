@@ -3,11 +3,13 @@ import ./pages { open_page, small_log, text_of, use_log }
 
 with test_tabs
 
-// Shows the end of a flight at twice the log's climb rate, which drifts half as far.
+// Shows the end of a flight at twice the log's climb rate, which drifts half as far. It falls
+// for 31.0 s at 8 m/s north and 64.8 s at 3 m/s east, and so lands 494 m east and 648 m north.
 fn open_finished_flight() -> BrowserTab {
   tab = open_page()
   use_log(tab, small_log)
   tab.type("Climb rate", "100")
+  tab.type("Fall rate", "150")
   tab.click("Gusts")
   tab.type("Progress of the flight", "500")
   tab
@@ -23,18 +25,18 @@ fn color_on_map(tab: BrowserTab, canvas: Str, east: F64, north: F64) -> TestColo
   tab.color_at(css(canvas), x, y)
 }
 
-test "the figures say where the flock ends" {
+test "the figures say where the flock bursts and lands" {
   tab = open_finished_flight()
-  [end, time, range] = tab.texts(css(".outcome dd")) else panic("there are three figures")
-  expect (end, time) == ("500 m northeast", "3 min")
+  figures = tab.texts(css(".outcome dd"))
+  expect figures[..4] == ["500 m northeast", "3 min", "494 m east, 648 m north", "4 min"]
 
-  // Nine fills in ten are within 13.7% of the plan, which gives 440 to 579 m, give or take luck.
-  [near, far] =
-    range.words().list().filter_map(word => word.to_float()) else panic("it has two ends")
-  expect near.is_near(440.0, 6.0) and far.is_near(579.0, 9.0)
+  // Rates vary by 8.3%, which over drifts of 500 and 315 m comes to 49 m. Nine in ten are within
+  // 1.65 times that, give or take luck.
+  radius = figures[4].strip_suffix(" m")?.to_float() else panic("it's in meters")
+  expect radius.is_near(81.0, 5.0)
 
   tab.click("Gusts")
-  expect tab.texts(css(".outcome dd"))[2] != range
+  expect tab.texts(css(".outcome dd"))[4] != figures[4]
   tab.type("Climb rate", "25")
   expect tab.texts(css(".outcome dd"))[..2] == ["2.0 km northeast", "10 min"]
   expect tab.is_visible("The real balloon, in red, climbed at 5.0 m/s.")
@@ -49,10 +51,10 @@ test "the map shows the log, the sheets and the flock where each belongs" {
   expect color_on_map(tab, "#flight", 600.0, 700.0) == red
   expect color_on_map(tab, "#flight", 300.0, 400.0).a == 0
 
-  // The flock goes 300 m east, then 400 m north, and no further.
+  // The flock goes 300 m east, then 648 m north, then 194 m east, and no further.
   expect color_on_map(tab, "#flock", 300.0, 200.0).a > 20
-  expect color_on_map(tab, "#flock", 300.0, 400.0).a == 255
-  expect color_on_map(tab, "#flock", 300.0, 450.0).a == 0
+  expect color_on_map(tab, "#flock", 494.0, 648.0).a > 200
+  expect color_on_map(tab, "#flock", 600.0, 648.0).a == 0
   expect color_on_map(tab, "#flock", 150.0, 200.0).a == 0
 
   expect color_on_map(tab, "#winds", 150.0, 0.0).a > 0
@@ -60,14 +62,16 @@ test "the map shows the log, the sheets and the flock where each belongs" {
   expect color_on_map(tab, "#winds", 0.0, 700.0).a == 0
 }
 
-test "an earlier flock's mark is where that flock ended" {
+test "an earlier flock's mark is where that flock landed" {
   tab = open_finished_flight()
   tab.click("Map")
   wait(2s)
-  expect color_on_map(tab, "#ground", 309.0, 412.0).r > 200
-  tab.type("Climb rate", "70")
+  expect color_on_map(tab, "#ground", 494.0, 648.0).r > 200
+
+  // A much slower flock would land beyond the track, and so move the map.
+  tab.type("Climb rate", "99")
   wait(1s)
-  expect color_on_map(tab, "#ground", 309.0, 412.0).r < 150
+  expect color_on_map(tab, "#ground", 494.0, 648.0).r < 150
 }
 
 test "odd skies are drawn without a panic" {
@@ -85,7 +89,7 @@ test "odd skies are drawn without a panic" {
   )
   tab.type("Progress of the flight", "500")
   wait(500ms)
-  expect text_of(tab, "#arrived") == "1,000 of 1,000 at the top"
+  expect text_of(tab, "#arrived") == "1,000 of 1,000 landed"
 }
 
 test "picking out the upper layer fades the lower one's sheet, and not its own" {
@@ -100,7 +104,7 @@ test "picking out the upper layer fades the lower one's sheet, and not its own" 
   expect color_on_map(tab, "#winds", 600.0, 400.0) == upper
 }
 
-test "from the side, the flock ends at the ceiling, with its specks on the ground below" {
+test "from the side, the flock turns at the ceiling, and its specks are on the ground" {
   tab = open_finished_flight()
   tab.click("Side")
   wait(2s)
@@ -108,8 +112,12 @@ test "from the side, the flock ends at the ceiling, with its specks on the groun
 
   // At a tilt of 5°, the two rims leave 91.4% of the room for the heights between them.
   (x, middle, half) = (box.width / 2.0, box.height / 2.0 + 23.0, (box.height - 106.0) * 0.457)
-  expect tab.color_at(css("#flock"), x, middle - half).a == 255
+  expect tab.color_at(css("#flock"), x, middle - half + 2.0).a > 20
   expect tab.color_at(css("#flock"), x, middle - half - 12.0).a == 0
   expect tab.color_at(css("#winds"), x, middle - half - 12.0).a == 0
-  expect tab.color_at(css("#flock"), x, middle + half).a > 200
+
+  // The ground's radius is 758 m, and the landing is 194 m east and 248 m north of its middle.
+  radius = half * 2.0 / 1.843
+  expect tab.color_at(css("#flock"), x + radius * 0.256, middle + half - radius * 0.029).a > 200
+  expect tab.color_at(css("#flock"), x, middle + half).a == 0
 }

@@ -22,7 +22,7 @@ pub view Toolbar() {
       on.input={release.hold_at(F64(value) / 500.0)}
     />
     <span id="arrived">
-      "{release.arrived.with_commas()} of {flock_size.with_commas()} at the top"
+      "{release.landed.with_commas()} of {flock_size.with_commas()} landed"
     </span>
     <div class="segmented" role="group" aria-label="View">
       for angle in Angle.all {

@@ -46,7 +46,9 @@ fn glide(show: fn(F64)) {
 fn frame_for_flights() -> Frame {
   logged = survey.log.pairs.flat_map(pair => [pair.from, pair.to]).map(point_of)
   marked = release.earlier.flat_map(mark => mark.specks)
-  points = logged + marked + release.flying.steady.path + release.flying.ends() + [Point {}]
+  flown = release.flying.balloons.flat_map(balloon => [balloon.burst(), balloon.landing()])
+  typical = release.flying.steady.path + release.flying.steady.fall
+  points = logged + marked + flown + typical + [Point {}]
   Frame.around(points, meters(survey.measured.floor), meters(survey.measured.ceiling))
 }
 

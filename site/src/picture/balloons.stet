@@ -1,7 +1,7 @@
-// Paints the flock, and the trails that it leaves in the air and on the ground.
+// Paints the flock, the trails that it leaves in the air, and its landings.
 import browser
 import math { pi }
-import ../rules/flock { Balloon, Flock }
+import ../rules/flock { Flock }
 import ../rules/marks { Mark }
 import ../rules/path { Point }
 import ../rules/words
@@ -11,20 +11,20 @@ import ./camera { Camera, Pixel }
 const ink = "#0c0e14"
 
 pub fn paint(pen: Pen, eye: Camera, flying: Flock, time: Int) {
-  trails = flying.trails_at(time)
-  heads = trails.map(trail => trail[trail.size - 1])
-  paint_stain(pen, eye, heads, "rgb(12 14 20 / 0.22)")
-
   // Each trail is faint, so the ink is darkest where most balloons went.
   pen.line_width = 0.5
   pen.stroke_style = "rgb(12 14 20 / 0.045)"
-  for trail in trails {
+  for trail in flying.trails_at(time) {
     brush.outline(pen, trail.map(point => eye.see(point)))
     pen.stroke()
   }
 
   size = (min(eye.size.x, eye.size.y) / 330.0).clamp(1.4, 3.2)
-  paint_balloons(pen, heads.map(head => eye.see(head)), size)
+  paint_balloons(pen, flying.places_at(time, :rising).map(place => eye.see(place)), size)
+  paint_parachutes(pen, flying.places_at(time, :falling).map(place => eye.see(place)), size)
+
+  // A balloon that has landed is only a speck. They go on last, so that nothing hides them.
+  paint_stain(pen, eye, flying.places_at(time, :landed), "rgb(12 14 20 / 0.6)")
 }
 
 pub fn paint_marks(pen: Pen, eye: Camera, earlier: [Mark]) {
@@ -60,6 +60,20 @@ fn paint_balloons(pen: Pen, spots: [Pixel], size: F64) {
     pen.line_to(spot.x, spot.y + size * 1.6)
     pen.close_path()
     pen.fill()
+    pen.stroke()
+  }
+}
+
+// A falling balloon is an amber canopy, with its cords meeting below.
+fn paint_parachutes(pen: Pen, spots: [Pixel], size: F64) {
+  pen.fill_style = "#ffb627"
+  pen.stroke_style = "rgb(70 40 0 / 0.8)"
+  for spot in spots {
+    pen.begin_path()
+    pen.arc(spot.x, spot.y, size * 1.3, 0, pi, true)
+    pen.fill()
+    pen.line_to(spot.x, spot.y + size * 1.6)
+    pen.close_path()
     pen.stroke()
   }
 }

@@ -1,51 +1,70 @@
 // The imaginary balloons, and where a sky would carry them.
 import random { Rng }
+import ./air
+import ./descent { comes_down }
 import ./drift { blows_in, is_flown, is_on_the_way, layers_above, place_after }
 import ./legs { Leg, bands_of, legs_between }
-import ./path { Point, meters, point_of, spans }
+import ./path { Point, corners_wanted, meters, point_of, spans }
 import ./sky { Sky, no_gaps_or_overlaps }
 import ./track { Millimeters, Reading }
 import ./wind { Wind }
 
 pub const flock_size = 1000
 
-// No two balloons are filled alike, so each climbs up to this share faster or slower than planned.
-const fill_spread = 0.2
+// No two balloons or parachutes are alike, so each goes up to this share faster or slower than
+// planned.
+const rate_spread = 0.2
 
 // They're let go one after another, over this share of the time that the planned climb takes.
 const release_share = 0.7
 
-// A path has a corner at least this often, however many thin layers it crosses in between.
-const corners_wanted = 48.0
-
 // In tenths of a meter a second.
 pub type ClimbRate = Int where 10 <= it <= 100
+pub type FallRate = Int where 20 <= it <= 150
 
 // With gusts, a balloon crosses each layer on the wind of one of that layer's own pairs. Without
 // them it gets the layer's average. The seed decides each balloon's luck.
-pub data Plan { climb_rate: ClimbRate, has_gusts: Bool = true, seed: Int = 0 }
+pub data Plan {
+  climb_rate: ClimbRate,
+  fall_rate: FallRate = 50,
+  has_gusts: Bool = true,
+  seed: Int = 0,
+}
 
-// `rate` is in millimeters a second, and `delay` in milliseconds.
-pub data Balloon { rate: Int, delay: Int, path: List<Point> } where rate > 0 and path.size > 0
+// `rate` and `path` are those of the climb. Rates are in millimeters a second, and `delay` is in
+// milliseconds.
+pub data Balloon { rate: Int, fall_rate: Int, delay: Int, path: List<Point>, fall: List<Point> }
+  where rate > 0 and fall_rate > 0 and path.size > 0 and fall.size > 0
 
-pub fn Balloon.end(self) -> Point { @path[@path.size - 1] }
+pub fn Balloon.burst(self) -> Point { @path[@path.size - 1] }
+pub fn Balloon.landing(self) -> Point { @fall[@fall.size - 1] }
 
-// `steady` is a balloon that climbs at just the planned rate, on each layer's average wind.
+pub type Stage = waiting | rising | falling | landed
+
+// `steady` is a balloon that climbs and falls at just the planned rates, on each layer's average
+// wind. The ground is the height that they all leave from.
 pub type Flock {
   pub readonly plan: Plan,
-  pub readonly start: Millimeters,
+  pub readonly ground: Millimeters,
   pub readonly ceiling: Millimeters,
   pub readonly steady: Balloon,
   pub readonly balloons: List<Balloon>,
 }
-  claim @start <= @ceiling and @balloons.size == 1000
-  // Every path goes all the way to the highest reading, and no higher.
-  claim spans(@steady.path, @start, @ceiling)
-  claim every balloon in @balloons { spans(balloon.path, @start, @ceiling) }
+  claim @ground <= @ceiling and @balloons.size == 1000
+  claim is_round_trip(@steady, @ground, @ceiling)
+  claim every balloon in @balloons { is_round_trip(balloon, @ground, @ceiling) }
+
+// It goes from the ground all the way to the highest reading, and from that very spot back down to
+// the ground. It's never outside those heights.
+spec fn is_round_trip(balloon: Balloon, ground: Millimeters, ceiling: Millimeters) -> Bool {
+  spans(balloon.path, ground, ceiling)
+    and identical(balloon.fall[0], balloon.path[balloon.path.size - 1])
+    and comes_down(balloon.fall, ceiling, ground)
+}
 
 pub fn release(sky: Sky, launch: Reading, plan: Plan) -> Flock {
   require sky.floor <= launch.height <= sky.ceiling
-  claim result.start == launch.height and result.ceiling == sky.ceiling
+  claim result.ground == launch.height and result.ceiling == sky.ceiling
 
   // The steady balloon climbs at the planned rate, and the others within a fifth of it.
   claim result.steady.rate == plan.climb_rate * 100
@@ -64,32 +83,36 @@ pub fn release(sky: Sky, launch: Reading, plan: Plan) -> Flock {
   planned_rate = plan.climb_rate * 100
   release_time = release_share * F64(sky.ceiling - launch.height) * 1000.0 / F64(planned_rate)
 
-  // Gusts have their own numbers, so that a change of layers leaves each balloon's fill alone.
+  // Rates and gusts have their own numbers each way, so that a change of layers leaves each
+  // balloon's rates alone, and its fall owes nothing to its luck on the way up.
   var fills = random.stream(plan.seed, 0), gusts = random.stream(plan.seed, 1)
+  var parachutes = random.stream(plan.seed, 2), fall_gusts = random.stream(plan.seed, 3)
   var balloons = List<Balloon>()
   for number in 0..flock_size {
-    rate = filled_rate(plan.climb_rate, edit fills)
+    rate = varied_rate(plan.climb_rate, edit fills)
+    fall_rate = varied_rate(plan.fall_rate, edit parachutes)
     delay = (release_time * F64(number) / F64(flock_size)).to_int_clamped()
-    balloons.push(Balloon {
-      rate,
-      delay,
-      path: fly(launch, legs, rate, plan.has_gusts, edit gusts),
-    })
+    up = fly(launch, legs, rate, plan.has_gusts, edit gusts)
+    down = descent.fall(up[up.size - 1], legs, F64(fall_rate), plan.has_gusts, edit fall_gusts)
+    balloons.push(Balloon { rate, fall_rate, delay, path: up, fall: down })
   }
 
-  route = fly(launch, legs, planned_rate, false, edit gusts)
-  steady = Balloon { rate: planned_rate, delay: 0, path: route }
-  Flock { plan, start: launch.height, ceiling: sky.ceiling, steady, balloons }
+  fall_rate = plan.fall_rate * 100
+  up = fly(launch, legs, planned_rate, false, edit gusts)
+  down = descent.fall(up[up.size - 1], legs, F64(fall_rate), false, edit fall_gusts)
+  steady = Balloon { rate: planned_rate, fall_rate, delay: 0, path: up, fall: down }
+  Flock { plan, ground: launch.height, ceiling: sky.ceiling, steady, balloons }
 }
 
-fn filled_rate(planned: ClimbRate, edit luck: Rng) -> Int {
+fn varied_rate(planned: Int, edit luck: Rng) -> Int {
+  proved require 10 <= planned <= 150
   claim planned * 80 <= result <= planned * 120
 
   (one, other) = (luck.float(), luck.float())
   prove 0.0 <= one <= 1.0 and 0.0 <= other <= 1.0
-  fill = 1.0 + fill_spread * (one - other)
-  prove 0.8 <= fill <= 1.2
-  rate = F64(planned * 100) * fill
+  share = 1.0 + rate_spread * (one - other)
+  prove 0.8 <= share <= 1.2
+  rate = F64(planned * 100) * share
   prove planned * 80 - 1 <= rate.to_int_clamped() <= planned * 120
   prove rate >= F64(planned * 80) by { cases planned }
   rate.to_int_clamped()
@@ -147,41 +170,68 @@ fn fly(launch: Reading, legs: [Leg], rate: Int, has_gusts: Bool, edit luck: Rng)
   corners
 }
 
-// How high a balloon is, this many milliseconds after the first one left. It stops at the ceiling,
-// since no wind is known that could take it further.
-pub fn Flock.height_of(self, balloon: Balloon, time: Int) -> Int {
-  claim @start <= result <= @ceiling
+// What a balloon is doing, this many milliseconds after the first one left.
+fn Flock.stage_of(self, balloon: Balloon, time: Int) -> Stage {
+  flown = time - balloon.delay
+  if flown < 0 { return :waiting }
+  if flown >= @flight_time(balloon) { return :landed }
+  if flown <= @climb_time(balloon) { :rising } else { :falling }
+}
 
-  min(@start + max(time - balloon.delay, 0) * balloon.rate / 1000, @ceiling)
+// A balloon bursts at the ceiling, since no wind is known that could take it further.
+pub fn Flock.height_of(self, balloon: Balloon, time: Int) -> Int {
+  claim @ground <= result <= @ceiling
+
+  flown = time - balloon.delay
+  match @stage_of(balloon, time) {
+    :waiting | :landed => @ground
+    :rising => min(@ground + flown * balloon.rate / 1000, @ceiling)
+    :falling => {
+      depth = meters(balloon.fall_rate) * F64(flown - @climb_time(balloon)) / 1000.0
+
+      // Only rounding could take this past either end.
+      height = air.height_after(meters(@ceiling), depth)
+      (height * 1000.0).round().to_int_clamped(@ground, @ceiling)
+    }
+  }
 }
 
 pub fn Flock.position_of(self, balloon: Balloon, time: Int) -> Point {
-  proved require spans(balloon.path, @start, @ceiling)
-  claim result.height == meters(@height_of(balloon, time)) <= meters(@ceiling)
+  proved require is_round_trip(balloon, @ground, @ceiling)
+  claim result.height == meters(@height_of(balloon, time))
+  claim meters(@ground) <= result.height <= meters(@ceiling)
 
-  // Once it's at the ceiling it drifts no further, however long the others take.
-  claim if @height_of(balloon, time) == @ceiling { identical(result, balloon.end()) }
+  // Once it has landed it drifts no further, however long the others take.
+  claim if @stage_of(balloon, time) is :landed { identical(result, balloon.landing()) }
 
-  proof path.meters_keep_their_order(@start, @height_of(balloon, time))
+  proof path.meters_keep_their_order(@ground, @height_of(balloon, time))
   proof path.meters_keep_their_order(@height_of(balloon, time), @ceiling)
-  path.at_height(balloon.path, meters(@height_of(balloon, time)))
+  height = meters(@height_of(balloon, time))
+  match @stage_of(balloon, time) {
+    :waiting | :rising => path.at_height(balloon.path, height)
+    :falling | :landed => descent.at_height(balloon.fall, height)
+  }
 }
 
-// The part of a balloon's path that it has flown, which ends where it is now.
+// The way that a balloon has flown, which ends where it is now.
 pub fn Flock.trail_of(self, balloon: Balloon, time: Int) -> List<Point> {
-  proved require spans(balloon.path, @start, @ceiling)
-  claim every point in result { point.height <= meters(@ceiling) }
+  proved require is_round_trip(balloon, @ground, @ceiling)
+  claim every point in result { meters(@ground) <= point.height <= meters(@ceiling) }
   claim result.size > 0 and identical(result[result.size - 1], @position_of(balloon, time))
 
   head = @position_of(balloon, time)
-  balloon.path.filter(corner => corner.height < head.height) + [head]
+  match @stage_of(balloon, time) {
+    :waiting | :rising => balloon.path.filter(corner => corner.height < head.height) + [head]
+    :falling | :landed =>
+      balloon.path + descent.trail_to(balloon.fall, meters(@height_of(balloon, time)))
+  }
 }
 
 // The trails of the balloons that have left.
 pub fn Flock.trails_at(self, time: Int) -> List<List<Point>> {
   claim result.size == @balloons.count(balloon => balloon.delay <= time)
   claim every trail in result {
-    every point in trail { point.height <= meters(@ceiling) }
+    every point in trail { meters(@ground) <= point.height <= meters(@ceiling) }
   }
 
   var trails = List<List<Point>>()
@@ -192,33 +242,50 @@ pub fn Flock.trails_at(self, time: Int) -> List<List<Point>> {
   trails
 }
 
-pub fn Flock.arrived_by(self, time: Int) -> Int {
-  @balloons.count(balloon => @height_of(balloon, time) == @ceiling)
+// Where the balloons that are at one stage have got to.
+pub fn Flock.places_at(self, time: Int, stage: Stage) -> List<Point> {
+  var places = List<Point>()
+  for balloon in @balloons {
+    if @stage_of(balloon, time) == stage { places.push(@position_of(balloon, time)) }
+  }
+
+  places
+}
+
+pub fn Flock.landed_by(self, time: Int) -> Int {
+  @balloons.count(balloon => @stage_of(balloon, time) is :landed)
 }
 
 // The milliseconds that a balloon takes from its own release to the ceiling.
 pub fn Flock.climb_time(self, balloon: Balloon) -> Int {
-  claim (result - 1) * balloon.rate < (@ceiling - @start) * 1000 <= result * balloon.rate
+  claim (result - 1) * balloon.rate < (@ceiling - @ground) * 1000 <= result * balloon.rate
 
-  ((@ceiling - @start) * 1000).ceil_div(balloon.rate)
+  ((@ceiling - @ground) * 1000).ceil_div(balloon.rate)
 }
 
-// When the last balloon arrives.
+// The milliseconds that a balloon takes from its own release to its landing.
+pub fn Flock.flight_time(self, balloon: Balloon) -> Int {
+  seconds = air.fall_depth(meters(@ground), meters(@ceiling)) / meters(balloon.fall_rate)
+  @climb_time(balloon) + (seconds * 1000.0).ceil().to_int_clamped()
+}
+
+// When the last balloon lands.
 pub fn Flock.duration(self) -> Int {
-  @balloons.map(balloon => balloon.delay + @climb_time(balloon)).max() else panic("it has balloons")
+  @balloons.map(balloon => balloon.delay + @flight_time(balloon)).max()
+    else panic("it has balloons")
 }
 
-pub fn Flock.ends(self) -> List<Point> {
+pub fn Flock.landings(self) -> List<Point> {
   claim result.size == 1000
-  claim every at, end in result {
-    identical(some(end), @balloons[at].path.last()) and end.height == meters(@ceiling)
+  claim every at, landing in result {
+    identical(some(landing), @balloons[at].fall.last()) and landing.height == meters(@ground)
   }
 
-  @balloons.map(balloon => balloon.end())
+  @balloons.map(balloon => balloon.landing())
 }
 
-// Nine balloons in ten end between these distances from the launch.
-pub fn Flock.usual_range(self) -> (F64, F64) {
-  distances = @ends().map(end => end.distance()).sorted()
-  (distances[flock_size / 20], distances[flock_size - 1 - flock_size / 20])
+// The radius of the smallest circle around the steady balloon's landing that holds nine in ten.
+pub fn Flock.search_radius(self) -> F64 {
+  distances = @landings().map(landing => (landing - @steady.landing()).distance()).sorted()
+  distances[flock_size * 9 / 10 - 1]
 }

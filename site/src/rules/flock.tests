@@ -17,59 +17,64 @@ test "at the real climb rate, a steady balloon retraces the log" {
 
 test "half the climb rate drifts twice as far, however the layers are merged" {
   flock = flock_through([2, 5, 20], Plan { climb_rate: 25 }, tolerance: each(0, 30, 200))
-  expect flock.steady.end() == Point { east: 5400.0, height: 1500.0 }
+  expect flock.steady.burst() == Point { east: 5400.0, height: 1500.0 }
   expect flock.climb_time(flock.steady) == 600_000
 }
 
 test "a launch partway up a layer meets only the wind above it" {
   sky = Sky(usable_pairs(climb_through([30, 2, 10])), 0)
   flock = release(sky, reading(0, 750, 40, 7), calm_plan)
-  expect flock.steady.end() == Point { east: 40.0 + 100.0 + 1000.0, north: 7.0, height: 1500.0 }
+  expect flock.steady.burst() == Point { east: 40.0 + 100.0 + 1000.0, north: 7.0, height: 1500.0 }
 }
 
-test "a balloon waits for its turn, climbs, and drifts no further once it's at the ceiling" {
+test "a balloon waits for its turn, climbs, falls, and drifts no further once it has landed" {
   flock = flock_through([2, 10], calm_plan)
   late = Balloon { ..flock.steady, delay: 50_000 }
   expect flock.position_of(late, 20_000) == Point {}
   expect flock.position_of(late, 200_000) == Point { east: 700.0, height: 750.0 }
   expect flock.trail_of(late, 200_000).map(point => point.east) == [0.0, 200.0, 700.0]
-  expect flock.position_of(late, each(250_000, 9_000_000)) == Point { east: 1200.0, height: 1000.0 }
+  expect flock.position_of(late, 250_000) == Point { east: 1200.0, height: 1000.0 }
+
+  // It falls for 95.8 s at 10 m/s east, and then for 98.6 s at 2.
+  landed = flock.position_of(late, each(444_400, 9_000_000))
+  expect landed == late.landing() and (landed.east.round(), landed.height) == (2355.0, 0.0)
 }
 
-test "a balloon has a trail once it has left, and the trails finish at the flock's ends" {
+test "a balloon has a trail once it has left, and the trails finish at the landings" {
   flock = flock_through([2, 10], calm_plan)
 
   // They leave over 140 s, which is seven tenths of the climb.
   expect [0, 69_999, 140_000].map(time => Int(flock.trails_at(time).size)) == [1, 500, 1000]
-  expect flock.trails_at(flock.duration()).map(trail => trail[trail.size - 1]) == flock.ends()
+  expect flock.trails_at(flock.duration()).map(trail => trail[trail.size - 1]) == flock.landings()
 }
 
-test "the flight is over just as the last balloon arrives" {
+test "the flight is over just as the last balloon lands" {
   flock = flock_through([2, 10], Plan { climb_rate: each(10, 37, 100) })
-  expect flock.arrived_by(0) == 0
-  expect flock.arrived_by(flock.duration() - 1) < 1000
-  expect flock.arrived_by(flock.duration()) == 1000
+  expect flock.landed_by(0) == 0
+  expect flock.landed_by(flock.duration() - 1) < 1000
+  expect flock.landed_by(flock.duration()) == 1000
 }
 
 test "each balloon climbs within a fifth of the planned rate, and drifts to match" {
   flock = flock_through([2, 10], calm_plan)
   expect flock.balloons.all(balloon => 4000 <= balloon.rate <= 6000)
-  expect flock.balloons.all(balloon => balloon.end().east.is_near(6e6 / F64(balloon.rate), 0.001))
-  (near, far) = flock.usual_range()
-  expect near < 1100.0 and far > 1350.0
+  expect flock.balloons.all(balloon => balloon.burst().east.is_near(6e6 / F64(balloon.rate), 0.001))
+  drifts = flock.balloons.map(balloon => balloon.burst().east).sorted()
+  expect drifts[50] < 1100.0 and drifts[949] > 1350.0
 }
 
-test "nine in ten end within the usual range" {
+test "the search circle is the smallest around the typical landing that holds 900" {
   flock = flock_through([2, 3, 10, 12, 20, 23], Plan { climb_rate: 50 }, tolerance: 30)
-  (near, far) = flock.usual_range()
-  expect flock.balloons.count(balloon => balloon.end().distance() < near) == 50
-  expect flock.balloons.count(balloon => balloon.end().distance() > far) == 50
+  (center, radius) = (flock.steady.landing(), flock.search_radius())
+  gaps = flock.landings().map(spot => (spot.east - center.east).hypot(spot.north - center.north))
+  expect gaps.count(gap => gap <= radius) == 900 and gaps.count(gap => gap < radius) == 899
 }
 
 test "every gust is a wind that was measured, and a longer pair's comes up more often" {
   readings = [reading(0, 0, 0, 0), reading(300, 1500, 600, 0), reading(400, 2000, 1000, 0)]
   flock = release(Sky(usable_pairs(readings), 30), readings[0], Plan { climb_rate: 50 })
-  winds = flock.balloons.map(balloon => (balloon.end().east * F64(balloon.rate) / 2e6).round_to(6))
+  winds =
+    flock.balloons.map(balloon => (balloon.burst().east * F64(balloon.rate) / 2e6).round_to(6))
   expect winds.all(speed => speed == 2.0 or speed == 4.0)
   expect 700 < winds.count(speed => speed == 2.0) < 800
 }
@@ -77,7 +82,7 @@ test "every gust is a wind that was measured, and a longer pair's comes up more 
 test "a path through hundreds of layers has few corners, but loses no drift" {
   flock = flock_through(List.filled_by(300, at => at % 2 * 10), calm_plan)
   expect flock.steady.path.size < 100
-  expect flock.steady.end() == Point { east: 150_000.0, height: 150_000.0 }
+  expect flock.steady.burst() == Point { east: 150_000.0, height: 150_000.0 }
 }
 
 test "corners are at most a 48th of the climb apart, except at the two ends of a thick layer" {
@@ -104,7 +109,7 @@ test "a change of layers or of gusts leaves each balloon's rate alone" {
 
 test "a fresh flock has new rates, and new gusts too" {
   flocks = [0, 1].map(seed => flock_through([0, 2], Plan { climb_rate: 50, seed }, tolerance: 30))
-  becalmed = flocks.map(flock => flock.ends().map(end => end.east == 0.0))
+  becalmed = flocks.map(flock => flock.balloons.map(each => each.burst().east == 0.0))
   expect rates_of(flocks[0]) != rates_of(flocks[1])
   expect becalmed[0] != becalmed[1]
 }
@@ -112,7 +117,7 @@ test "a fresh flock has new rates, and new gusts too" {
 test "a launch at the very top goes nowhere" {
   sky = Sky(usable_pairs(climb_through([2, 10])), 0)
   flock = release(sky, reading(0, 1000, 40, 7), Plan { climb_rate: 50 })
-  expect flock.ends().all(end => end == Point { east: 40.0, north: 7.0, height: 1000.0 })
+  expect flock.landings().all(end => end == Point { east: 40.0, north: 7.0, height: 1000.0 })
   expect flock.duration() == 0
 }
 
@@ -141,6 +146,6 @@ test "at its own rate, any steady climb ends where its log does" (
 
   // A layer's wind is cut to whole millimeters a second, so up to a millimeter is lost each second.
   end = readings[readings.size - 1]
-  (miss, allowed) = (flock.steady.end() - point_of(end), meters(end.time / 1000))
+  (miss, allowed) = (flock.steady.burst() - point_of(end), meters(end.time / 1000))
   expect miss.east.abs() <= allowed and miss.north.abs() <= allowed and miss.height == 0.0
 }

@@ -1,6 +1,9 @@
 // Places in the sky, and the paths that balloons climb along.
 import ./track { Millimeters, Reading }
 
+// A path has a corner at least this often, however many thin layers it crosses in between.
+pub const corners_wanted = 48.0
+
 // In meters. East and north are measured from the launch.
 pub data Point { east: F64 = 0.0, north: F64 = 0.0, height: F64 = 0.0 }
 pub Point is vector

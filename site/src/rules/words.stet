@@ -50,3 +50,14 @@ pub fn place(point: Point) -> Text {
   if point.distance() < 0.5 { return "overhead" }
   "{distance(point.distance())} {direction(point.bearing())}"
 }
+
+// Where a point is, closely enough to search there.
+pub fn east_and_north(point: Point) -> Text {
+  "{offset(point.east, "east", "west")}, {offset(point.north, "north", "south")}"
+}
+
+// A length that rounds to nothing counts as forward.
+fn offset(length: F64, forward: Str, backward: Str) -> Text {
+  amount = distance(length.abs())
+  "{amount} {if length < 0.0 and amount != distance(0.0) { backward } else { forward }}"
+}

@@ -16,3 +16,10 @@ test "durations round before they change unit" {
   expect [59_400, 59_600, 3_590_000, 7_500_000].map(duration)
     == ["59 s", "1 min", "1 h 00 min", "2 h 05 min"]
 }
+
+test east_and_north {
+  Point { east: 41_312.0, north: -32_656.0 } => "41.3 km east, 32.7 km south"
+  Point { east: -999.6, north: 999.4 }       => "1.0 km west, 999 m north"
+  Point { east: -0.4, north: -0.0 }          => "0 m east, 0 m north"
+  Point { east: -0.6, north: -0.6 }          => "1 m west, 1 m south"
+}
