@@ -101,16 +101,19 @@ test "between two corners, a balloon moves both east and north with that layer's
 }
 
 fn rates_of(flock: Flock) -> List<Int> { flock.balloons.map(balloon => balloon.rate) }
+fn fall_rates_of(flock: Flock) -> List<Int> { flock.balloons.map(balloon => balloon.fall_rate) }
 
-test "a change of layers or of gusts leaves each balloon's rate alone" {
+test "a change of layers or of gusts leaves each balloon's rates alone" {
   gusty = flock_through([2, 4], Plan { climb_rate: 50 }, tolerance: 30)
   expect rates_of(gusty) == rates_of(flock_through([2, 4], calm_plan))
+  expect fall_rates_of(gusty) == fall_rates_of(flock_through([2, 4], calm_plan))
 }
 
 test "a fresh flock has new rates, and new gusts too" {
   flocks = [0, 1].map(seed => flock_through([0, 2], Plan { climb_rate: 50, seed }, tolerance: 30))
   becalmed = flocks.map(flock => flock.balloons.map(each => each.burst().east == 0.0))
   expect rates_of(flocks[0]) != rates_of(flocks[1])
+  expect fall_rates_of(flocks[0]) != fall_rates_of(flocks[1])
   expect becalmed[0] != becalmed[1]
 }
 
@@ -148,4 +151,112 @@ test "at its own rate, any steady climb ends where its log does" (
   end = readings[readings.size - 1]
   (miss, allowed) = (flock.steady.burst() - point_of(end), meters(end.time / 1000))
   expect miss.east.abs() <= allowed and miss.north.abs() <= allowed and miss.height == 0.0
+}
+
+test "each balloon falls within a fifth of the planned rate, whatever its climb was" {
+  readings = [reading(0, 0, 0, 0), reading(2400, 12_000, 24_000, 0)]
+  flock = release(Sky(usable_pairs(readings), 60), readings[0], Plan { climb_rate: 50 })
+  expect flock.landings().all(landing => 34_400.0 < landing.east < 51_700.0)
+
+  rates = fall_rates_of(flock).sorted()
+  expect 4000 <= rates[0] < 4200 and 5800 < rates[999] <= 6000
+  expect 450 < flock.balloons.count(each => (each.rate < 5000) == (each.fall_rate < 5000)) < 550
+}
+
+test "gusts are drawn afresh for the fall, and the typical balloon has none" {
+  flock = flock_through([0, 2], Plan { climb_rate: 50 }, tolerance: 30)
+  expect (flock.steady.landing().east - flock.steady.burst().east).round() == 194.0
+
+  calms = flock.balloons.map(
+    balloon => (balloon.burst().east == 0.0, balloon.landing().east == balloon.burst().east)
+  )
+  wanted = (each(false, true), each(false, true))
+  expect 200 < calms.count(calm => calm == wanted) < 300
+}
+
+test "a fall slows within a layer, and drifts evenly with time" {
+  readings = [reading(0, 0, 0, 0), reading(4800, 24_000, 48_000, 0)]
+  flock = release(Sky(usable_pairs(readings), 0), readings[0], calm_plan)
+  halfway = flock.position_of(flock.steady, 4_800_000 + 865_617)
+  expect (halfway.height.round(), halfway.east.round()) == (12_000.0, 48_000.0 + 8656.0)
+
+  trail = flock.trail_of(flock.steady, flock.duration())
+  expect trail.any(point => point.height == 12_000.0 and point.east.is_near(halfway.east, 0.1))
+}
+
+test "each balloon is shown at one stage, and only those on the ground count as landed" {
+  flock = flock_through([2, 10], calm_plan)
+  time = each(100_000, 300_000, 450_000)
+  expect Stage.all.sum(stage => flock.places_at(time, stage).size) == 1000
+  landed = flock.places_at(time, :landed)
+  expect landed.size == flock.landed_by(time) and landed.all(place => flock.landings().has(place))
+  expect flock.places_at(time, :falling).all(place => place.height > 0.0)
+}
+
+// The log starts with a drive up to the launch, whose layer no balloon should reach. There are at
+// most six layers of 300 m above it, so each has a corner.
+test "second by second, a balloon rises once and falls once with the wind where it is" (
+  ground: i16,
+  first: Stretch,
+  others: [Stretch],
+  climb_rate: ClimbRate,
+  fall_rate: FallRate,
+  number: u8,
+) {
+  launch = reading(100, ground, 0, 0)
+  var readings: List<Reading> = [reading(0, Int(ground) - 20, -9000, 0), launch]
+  for stretch in [first] + others[..min(others.size, 5)] {
+    (last, time) = (readings[readings.size - 1], (10 + stretch.seconds) * 1000)
+    readings.push(Reading {
+      time: last.time + time,
+      height: last.height + 300_000,
+      east: last.east + time * Int(stretch.east),
+      north: last.north + time * Int(stretch.north),
+    })
+  }
+
+  sky = Sky(usable_pairs(readings), 0)
+  flock = release(sky, launch, Plan { climb_rate, fall_rate, has_gusts: false })
+  balloon = Balloon { ..flock.balloons[number], delay: 0 }
+  (burst, landing) = (flock.climb_time(balloon), flock.flight_time(balloon))
+  expect flock.position_of(balloon, 0) == point_of(launch)
+  expect flock.height_of(balloon, burst) == sky.ceiling
+  expect flock.position_of(balloon, landing).height == F64(ground)
+
+  for from in 0..landing by 1000 {
+    to = min(from + 1000, landing)
+    (before, after) = (flock.position_of(balloon, from), flock.position_of(balloon, to))
+    (step, seconds) = (after - before, F64(to - from) / 1000.0)
+    thinness = 2.0.pow(max(before.height + after.height, 0.0) / 2.0 / 12_000.0)
+    (rise, drop) = (meters(balloon.rate) * seconds, meters(balloon.fall_rate) * thinness * seconds)
+
+    // The burst and the landing are timed to a millisecond, which at these speeds is under 0.2 m.
+    expect step.distance() <= 182.0 * seconds + 0.2 and -drop - 0.2 <= step.height <= rise + 0.2
+    if to <= burst { expect step.height > 0.0 and step.height.is_near(rise, 0.2) }
+    if from >= burst {
+      expect step.height <= 0.0 and step.height.is_near(-drop, 0.2)
+    }
+
+    at = sky.layer_at(flock.height_of(balloon, from)) else panic("it's within the sky")
+    if at == sky.layer_at(flock.height_of(balloon, to)) and step.height != 0.0 {
+      expect step.east.is_near(meters(sky.layers[at].wind.east) * seconds, 0.2)
+      expect step.north.is_near(meters(sky.layers[at].wind.north) * seconds, 0.2)
+    }
+  }
+}
+
+test "a fall through hundreds of layers has few corners, but loses no drift" {
+  flock = flock_through(List.filled_by(300, at => at % 2 * 10), calm_plan)
+  expect flock.steady.fall.size < 100
+
+  // The windy layers, each above a calm one, take 49.278% of the fall's 3,461.87 s.
+  expect (flock.steady.landing().east - 150_000.0).is_near(17_059.4, 0.1)
+}
+
+test "a sky at any height has trails that can be drawn" {
+  (low, high) = each((-1_000_000_000, 1_000_000_000), (900_000_000, 1_000_000_000))
+  readings = [reading(0, low, 0, 0), reading(100_000_000, high, 1_000_000, 0)]
+  flock = release(Sky(usable_pairs(readings), 0), readings[0], calm_plan)
+  trail = flock.trail_of(flock.steady, flock.duration())
+  expect trail.all(point => point.distance().is_finite()) and trail.last() == flock.steady.landing()
 }
