@@ -46,6 +46,7 @@ h2 { margin: 0; font: 500 1.6rem var(--font-heading) }
   input { width: 100%; accent-color: var(--ink) }
 }
 
+#marks { min-height: 3lh }
 .log-choice { display: grid; grid-template-columns: minmax(0, 1fr) auto; gap: 0.5rem }
 
 /* Each row shares out its own width, since the longest name and the longest figure don't both fit. */

@@ -91,18 +91,33 @@ test "the arrow keys turn the sky and turn it back" {
 test "only a flock that has landed leaves a mark, which lasts as long as its sky" {
   tab = open_page()
   tab.type("Climb rate", "20")
-  expect text_of(tab, "#marks") == "Try another rate to compare where they end."
+  expect text_of(tab, "#marks") == "Try another rate to compare where they land."
   tab.type("Progress of the flight", "500")
   tab.type("Climb rate", "50")
   tab.type("Climb rate", "80")
-  expect text_of(tab, "#marks") == "Earlier flocks: 2.0, 5.0 m/s. Wipe"
+  expect text_of(tab, "#marks") == "Earlier flocks: 2.0 up, 5.0 down; 5.0 up, 5.0 down. Wipe"
   match each(0, 1, 2) {
     0 => tab.click("Wipe")
     1 => tab.type("Tolerance", "10")
     else => tab.type("Flight log", "jet_stream")
   }
 
-  expect text_of(tab, "#marks") == "Try another rate to compare where they end."
+  expect text_of(tab, "#marks") == "Try another rate to compare where they land."
+}
+
+test "a new fall rate releases a fresh flock too, and one that's still falling leaves no mark" {
+  tab = open_page()
+
+  // By now the first have burst, but none is down.
+  tab.type("Progress of the flight", "230")
+  expect text_of(tab, "#arrived") == "0 of 1,000 landed"
+  tab.type("Fall rate", "70")
+  expect text_of(tab, "#marks") == "Try another rate to compare where they land."
+  tab.type("Progress of the flight", "300")
+  tab.click("Play")
+  tab.type("Fall rate", "100")
+  expect text_of(tab, "#arrived") == "0 of 1,000 landed"
+  expect text_of(tab, "#marks") == "Earlier flocks: 3.5 up, 7.0 down. Wipe"
 }
 
 test "Play starts a finished flight over" {
@@ -116,6 +131,7 @@ test "the list of marks doesn't move the slider below it" {
   tab = open_page()
   before = tab.bounding_box("Tolerance")
   tab.type("Progress of the flight", "500")
+  tab.type("Fall rate", "150")
   for rate in ["100", "20", "50", "80", "10"] { tab.type("Climb rate", rate) }
   expect tab.is_visible("Wipe") and tab.bounding_box("Tolerance") == before
 }

@@ -76,15 +76,15 @@ view FallSlider() {
   </div>
 }
 
-// This always takes one line, or the slider below would jump as it was being dragged.
+// This always takes the same room, or the slider below would jump as it was being dragged.
 view Marks() {
-  live rates = release.earlier.map(mark => (F64(mark.climb_rate) / 10.0).to_fixed(1))
+  live rates = release.earlier.map(mark => words.rates(mark.climb_rate, mark.fall_rate))
 
   <small id="marks">
     if @rates.is_empty() {
-      "Try another rate to compare where they end."
+      "Try another rate to compare where they land."
     } else {
-      "Earlier flocks: {@rates.join(", ")} m/s. "
+      "Earlier flocks: {@rates.join("; ")}. "
       <button class="link" on.click={release.wipe_marks()}>"Wipe"</button>
     }
   </small>

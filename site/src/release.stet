@@ -81,22 +81,26 @@ pub fn play_again() {
   again()
 }
 
-pub fn set_climb_rate(rate: ClimbRate) {
-  if @landed > 0 {
-    mark = Mark {
-      climb_rate: @plan.climb_rate,
-      center: @flying.steady.landing(),
-      specks: @flying.landings(),
-    }
-
-    marks.add(edit @earlier, mark)
+fn leave_mark() {
+  if @landed == 0 { return }
+  mark = Mark {
+    climb_rate: @plan.climb_rate,
+    fall_rate: @plan.fall_rate,
+    center: @flying.steady.landing(),
+    specks: @flying.landings(),
   }
 
+  marks.add(edit @earlier, mark)
+}
+
+pub fn set_climb_rate(rate: ClimbRate) {
+  leave_mark()
   again()
   @plan.climb_rate = rate
 }
 
 pub fn set_fall_rate(rate: FallRate) {
+  leave_mark()
   again()
   @plan.fall_rate = rate
 }

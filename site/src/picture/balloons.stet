@@ -38,7 +38,7 @@ pub fn label_marks(pen: Pen, eye: Camera, earlier: [Mark]) {
     step = Pixel { y: if at % 2 == 0 { -1.0 } else { 1.0 } }
     length = 20.0 + 14.0 * F64(at / 2)
     brush.line(pen, [spot, spot + step * length], brush.slate)
-    brush.label(pen, words.tenths(mark.climb_rate), spot + step * (length + 8.0))
+    brush.label(pen, words.rates(mark.climb_rate, mark.fall_rate), spot + step * (length + 8.0))
   }
 }
 

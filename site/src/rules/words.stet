@@ -27,7 +27,9 @@ pub fn tick(length: F64) -> Text {
 
 pub fn plain(number: F64) -> Text { number.to_fixed(6).trim_end_chars("0").trim_end_chars(".") }
 
-pub fn tenths(speed: Int) -> Text { "{speed / 10}.{speed % 10} m/s" }
+fn bare_tenths(speed: Int) -> Text { "{speed / 10}.{speed % 10}" }
+pub fn tenths(speed: Int) -> Text { "{bare_tenths(speed)} m/s" }
+pub fn rates(up: Int, down: Int) -> Text { "{bare_tenths(up)} up, {bare_tenths(down)} down" }
 pub fn speed(wind: Wind) -> Text { "{wind.speed().to_fixed(1)} m/s" }
 
 pub fn direction(bearing: F64) -> Str {
