@@ -73,6 +73,9 @@ view FallSlider() {
       value={@rate}
       on.input={release.set_fall_rate(value)}
     />
+    if survey.log.fall_rate() is some(real) {
+      <small>"The real balloon's fall rate was {real.to_fixed(1)} m/s."</small>
+    }
   </div>
 }
 

@@ -137,6 +137,7 @@ test "the fall rate starts at 5.0, and runs from 2.0 to 15.0" {
 test "a faster fall moves the landing, and not the burst" {
   tab = open_log("0,0,0,0 / 2400,12000,24000,0")
   expect typical_flight(tab) == "24.0 km east | 40 min | 41.3 km east, 0 m north | 1 h 09 min"
+  expect real_fall_rate(tab) == ""
   tab.type("Fall rate", "100")
   expect typical_flight(tab) == "24.0 km east | 40 min | 32.7 km east, 0 m north | 54 min"
 }
@@ -153,4 +154,18 @@ test "the upper layer is fallen through in half the time, and merging doesn't ch
 test "after a drive uphill to the launch, the flock lands at the launch's height" {
   tab = open_log("0,1000,-20000,0 / 1000,1200,0,0 / 3160,12000,0,21600")
   expect typical_flight(tab) == "21.6 km north | 36 min | 0 m east, 36.6 km north | 1 h 01 min"
+}
+
+fn real_fall_rate(tab: BrowserTab) -> Text { text_of(tab, "#fall-rate + small") }
+
+test "at the real fall rate, a typical balloon lands where the real one did" {
+  tab = open_log("0,0,0,0 / 2400,12000,24000,0 / 4564,0,45640,0")
+  expect real_fall_rate(tab) == "The real balloon's fall rate was 4.0 m/s."
+  tab.type("Fall rate", "40")
+  expect tab.texts(css(".outcome dd"))[2] == "45.6 km east, 0 m north"
+}
+
+test "being carried off a hill is no part of the fall" {
+  tab = open_log("0,0,0,0 / 2400,12000,24000,0 / 3899,1200,38990,0 / 4499,1150,39600,0")
+  expect real_fall_rate(tab) == "The real balloon's fall rate was 5.0 m/s."
 }

@@ -5,6 +5,7 @@ import ./climb
 import ./columns { Column, Quantity }
 import ./days { Days }
 import ./logbook { Logbook }
+import ./real_fall
 import ./stuck_fixes { has_no_stuck_fix, those_not_stuck, without_stuck_fixes }
 import ./track { Millimeters, Milliseconds, Pair, Reading, usable_pairs }
 
@@ -76,6 +77,14 @@ pub fn FlightLog.climb_rate(self) -> F64? {
   claim if result is some(rate) { 0.0 < rate <= 30.0 + 1e-12 }
 
   climb.rate_of(@paired_readings())
+}
+
+// In meters a second at height 0. Only readings in a usable pair count.
+pub fn FlightLog.fall_rate(self) -> F64? {
+  claim real_fall.is_rate_of(@paired_readings(), result)
+  claim if result is some(rate) { 1.0 <= rate <= 30.0 }
+
+  real_fall.rate_of(@paired_readings())
 }
 
 // A reading that's in two pairs comes twice in a row.
