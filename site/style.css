@@ -62,6 +62,15 @@ h2 { margin: 0; font: 500 1.6rem var(--font-heading) }
   dd:not(:last-child) { margin-bottom: 0.25rem }
 }
 
+/* The place has a line to itself, so that a change of tolerance doesn't move that slider. */
+#real-landing {
+  padding-inline-start: 0.6rem;
+  border-inline-start: 2px dashed #d6341f;
+  font-size: 0.8125rem;
+
+  b { display: block; color: #b02815; font-weight: 600 }
+}
+
 .stage {
   grid-area: stage;
   position: sticky;

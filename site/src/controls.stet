@@ -19,6 +19,12 @@ view FlockControls() {
     <ClimbSlider/>
     <FallSlider/>
     <Outcome/>
+    if survey.rest_of_fall is some([.., landing]) {
+      <p id="real-landing">
+        "The signal was lost on the way down. The real balloon should land "
+        <b>{words.east_and_north(landing)}</b>
+      </p>
+    }
     <div class="row">
       <button class="primary" on.click={release.play_again()}>
         "Release {flock_size.with_commas()} more"

@@ -157,10 +157,12 @@ test "after a drive uphill to the launch, the flock lands at the launch's height
 }
 
 fn real_fall_rate(tab: BrowserTab) -> Text { text_of(tab, "#fall-rate + small") }
+fn real_landing(tab: BrowserTab) -> Text { text_of(tab, "#real-landing b") }
 
 test "at the real fall rate, a typical balloon lands where the real one did" {
   tab = open_log("0,0,0,0 / 2400,12000,24000,0 / 4564,0,45640,0")
   expect real_fall_rate(tab) == "The real balloon's fall rate was 4.0 m/s."
+  expect real_landing(tab) == ""
   tab.type("Fall rate", "40")
   expect tab.texts(css(".outcome dd"))[2] == "45.6 km east, 0 m north"
 }
@@ -168,4 +170,27 @@ test "at the real fall rate, a typical balloon lands where the real one did" {
 test "being carried off a hill is no part of the fall" {
   tab = open_log("0,0,0,0 / 2400,12000,24000,0 / 3899,1200,38990,0 / 4499,1150,39600,0")
   expect real_fall_rate(tab) == "The real balloon's fall rate was 5.0 m/s."
+  expect real_landing(tab) == ""
+}
+
+test "after a lost signal, the real balloon should land in one place whatever the rates are" {
+  tab = open_log(
+    "0,0,0,0 / 2400,12000,24000,0 / 4800,24000,24000,-24000 / 5341,12000,24000,-29410 / 5401,12000,24000,-29410"
+  )
+  expect real_fall_rate(tab) == "The real balloon's fall rate was 8.0 m/s."
+  expect real_landing(tab) == "34.8 km east, 29.4 km south"
+  tab.type("Climb rate", "20")
+  tab.type("Fall rate", "150")
+  expect real_landing(tab) == "34.8 km east, 29.4 km south"
+}
+
+test "the real fall is timed from the edge of the highest tenth" {
+  tab = open_log("0,0,0,0 / 2400,12000,24000,0 / 3000,10800,30000,0 / 3600,6000,36000,0")
+  expect real_fall_rate(tab) == "The real balloon's fall rate was 4.9 m/s."
+  expect real_landing(tab) == "46.3 km east, 0 m north"
+}
+
+test "a log that ends on the edge of the highest tenth has no real fall" {
+  tab = open_log("0,0,0,0 / 2400,12000,24000,0 / 3000,10800,30000,0")
+  expect real_fall_rate(tab) == "" and real_landing(tab) == ""
 }

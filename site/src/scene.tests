@@ -3,11 +3,13 @@ import ./pages { open_page, small_log, text_of, use_log }
 
 with test_tabs
 
+const red = TestColor { r: 214, g: 52, b: 31, a: 255 }
+
 // Shows the end of a flight at twice the log's climb rate, which drifts half as far. It falls
 // for 31.0 s at 8 m/s north and 64.8 s at 3 m/s east, and so lands 494 m east and 648 m north.
-fn open_finished_flight() -> BrowserTab {
+fn open_finished_flight(log: Str = small_log) -> BrowserTab {
   tab = open_page()
-  use_log(tab, small_log)
+  use_log(tab, log)
   tab.type("Climb rate", "100")
   tab.type("Fall rate", "150")
   tab.click("Gusts")
@@ -46,7 +48,6 @@ test "the map shows the log, the sheets and the flock where each belongs" {
   tab = open_finished_flight()
   tab.click("Map")
   wait(2s)
-  red = TestColor { r: 214, g: 52, b: 31, a: 255 }
   expect color_on_map(tab, "#flight", 400.0, 0.0) == red
   expect color_on_map(tab, "#flight", 600.0, 700.0) == red
   expect color_on_map(tab, "#flight", 300.0, 400.0).a == 0
@@ -120,4 +121,19 @@ test "from the side, the flock turns at the ceiling, and its specks are on the g
   radius = half * 2.0 / 1.843
   expect tab.color_at(css("#flock"), x + radius * 0.256, middle + half - radius * 0.029).a > 200
   expect tab.color_at(css("#flock"), x, middle + half).a == 0
+}
+
+// It should land 600 m east and 800 m north, so a map that fits that has the small log's scale.
+const lost_log = "0,-500,0,0\n100,0,300,400\n150,-250,450,600"
+
+test "after a lost signal, a dashed red line leads to a mark where the real balloon should land" {
+  tab = open_finished_flight(log: lost_log)
+  tab.click("Map")
+  wait(2s)
+  way = List.filled_by(
+    10,
+    at => color_on_map(tab, "#flight", 540.0 + F64(at) * 1.5, 720.0 + F64(at) * 2.0),
+  )
+  expect way.has(red) and way.any(color => color.g > 200)
+  expect color_on_map(tab, "#flight", 608.0, 792.0) == red
 }

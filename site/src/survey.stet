@@ -1,6 +1,7 @@
 // The log that's open, and the sky that it measured.
 import storage
 import ./rules/flight_log { FlightLog }
+import ./rules/lost_signal
 import ./rules/samples { Sample }
 import ./rules/sky { Sky }
 import ./rules/wind { Tolerance }
@@ -29,6 +30,9 @@ pub live log: FlightLog = flight_log.parse(@text) catch _ {
 }
 
 pub live measured = Sky(@log.pairs, @tolerance)
+
+// If the signal was lost, this is the real balloon's way on to the ground.
+pub live rest_of_fall = lost_signal.rest_of_fall(@log, @measured)
 
 pub live chosen = if @pointed_height is some(height) {
   @measured.layer_at(max(height, @measured.floor))

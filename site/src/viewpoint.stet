@@ -48,7 +48,7 @@ fn frame_for_flights() -> Frame {
   marked = release.earlier.flat_map(mark => mark.specks)
   flown = release.flying.balloons.flat_map(balloon => [balloon.burst(), balloon.landing()])
   typical = release.flying.steady.path + release.flying.steady.fall
-  points = logged + marked + flown + typical + [Point {}]
+  points = logged + marked + flown + typical + (survey.rest_of_fall else []) + [Point {}]
   Frame.around(points, meters(survey.measured.floor), meters(survey.measured.ceiling))
 }
 

@@ -8,6 +8,9 @@ pub type Pen = CanvasRenderingContext2D
 
 pub const slate = "#41506b"
 
+// This goes under a line, and a little wider, so that the line stands out over anything.
+pub const edging = "rgb(255 255 255 / 0.85)"
+
 pub fn size_of(element: HTMLElement) -> Pixel {
   Pixel { x: F64(element.client_width), y: F64(element.client_height) }
 }
@@ -44,6 +47,14 @@ pub fn line(pen: Pen, pixels: [Pixel], color: Str, width: F64 = 1.0, is_dashed: 
   pen.line_width = width
   pen.stroke()
   pen.restore()
+}
+
+// `arm` is the step from the middle to one of the four tips.
+pub fn cross(pen: Pen, middle: Pixel, arm: Pixel, color: Str) {
+  other = Pixel { x: -arm.y, y: arm.x }
+  strokes = [middle - arm, middle + arm, middle, middle - other, middle + other]
+  line(pen, strokes, edging, width: 5.0)
+  line(pen, strokes, color, width: 2.5)
 }
 
 pub fn shape(pen: Pen, pixels: [Pixel], color: Str) {

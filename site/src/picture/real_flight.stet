@@ -1,6 +1,7 @@
 // Paints the flight that the log recorded.
 import browser
-import ../rules/path { point_of }
+import ../rules/descent
+import ../rules/path { Point, point_of }
 import ../rules/track { Pair }
 import ./brush { Pen }
 import ./camera { Camera, Pixel }
@@ -24,8 +25,17 @@ pub fn paint(pen: Pen, eye: Camera, pairs: [Pair]) {
       brush.line(pen, [end, eye.see(point_of(next.from))], red, is_dashed: true)
     }
 
-    brush.line(pen, stretch, "rgb(255 255 255 / 0.85)", width: 4.5)
+    brush.line(pen, stretch, brush.edging, width: 4.5)
     brush.line(pen, stretch, red, width: 2.5)
     stretch.clear()
   }
+}
+
+// The fall after the signal was lost, with a cross where it should land.
+pub fn paint_rest(pen: Pen, eye: Camera, rest: [Point]) {
+  landing = rest[rest.size - 1]
+  way = descent.trail_to(rest, landing.height).map(point => eye.see(point))
+  brush.line(pen, way, brush.edging, width: 4.5)
+  brush.line(pen, way, red, width: 2.5, is_dashed: true)
+  brush.cross(pen, eye.see(landing), Pixel { x: 5.0, y: 5.0 }, red)
 }
