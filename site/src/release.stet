@@ -1,4 +1,5 @@
 // The flock that's in the air, and the clock that moves it and the ribbons.
+import ./picture/brush
 import ./rules/flock { ClimbRate, FallRate, Plan }
 import ./rules/marks { Mark }
 import ./survey
@@ -17,6 +18,7 @@ pub var seconds = 0.0
 live launch = survey.log.launch()
 pub live flying = flock.release(survey.measured, @launch, @plan)
 pub live search_radius = @flying.search_radius()
+pub live search_circle = brush.circle.map(step => @flying.steady.landing() + step * @search_radius)
 live duration = @flying.duration()
 
 // The milliseconds since the first balloon left.

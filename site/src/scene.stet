@@ -48,13 +48,15 @@ pub view Scene() {
   }
 
   task paint_flight {
-    restart on viewpoint.eye, survey.log, survey.rest_of_fall, release.earlier
+    restart on viewpoint.eye, survey.log, survey.rest_of_fall, release.flying, release.earlier
 
     await next_draw()
     pen = pen_for(document.element("canvas#flight")) else return
     real_flight.paint(pen, viewpoint.eye, survey.log.pairs)
     if survey.rest_of_fall is some(rest) { real_flight.paint_rest(pen, viewpoint.eye, rest) }
     ground.paint_labels(pen, viewpoint.eye)
+    typical = release.flying.steady.landing()
+    balloons.paint_search_circle(pen, viewpoint.eye, typical, release.search_circle)
     balloons.label_marks(pen, viewpoint.eye, release.earlier)
   }
 

@@ -4,6 +4,7 @@ import ./pages { open_page, small_log, text_of, use_log }
 with test_tabs
 
 const red = TestColor { r: 214, g: 52, b: 31, a: 255 }
+const blue = TestColor { r: 10, g: 102, b: 214, a: 255 }
 
 // Shows the end of a flight at twice the log's climb rate, which drifts half as far. It falls
 // for 31.0 s at 8 m/s north and 64.8 s at 3 m/s east, and so lands 494 m east and 648 m north.
@@ -136,4 +137,29 @@ test "after a lost signal, a dashed red line leads to a mark where the real ball
   )
   expect way.has(red) and way.any(color => color.g > 200)
   expect color_on_map(tab, "#flight", 608.0, 792.0) == red
+}
+
+test "the circle is around the typical landing, and has the radius that the page gives" {
+  tab = open_finished_flight()
+  tab.click("Map")
+  wait(2s)
+  radius = text_of(tab, ".outcome dd:last-child").strip_suffix(" m")?.to_float()
+    else panic("it's in meters")
+  expect color_on_map(tab, "#flight", 494.0, 648.0) == blue
+  expect color_on_map(tab, "#flight", 494.3 - radius, 648.0) == blue
+  expect color_on_map(tab, "#flight", 494.3, 648.0 + radius) == blue
+  expect color_on_map(tab, "#flight", 494.0, 648.0 + radius / 2.0).a == 0
+}
+
+// The log falls to as far below the launch as it rose above it.
+test "the ground is drawn at the launch's height, even if the log goes lower" {
+  tab = open_finished_flight(log: "0,1000,0,0\n200,2000,0,0\n600,0,0,0")
+  tab.click("Side")
+  wait(2s)
+  box = tab.bounding_box(css(".scene"))
+  (x, middle, half) = (box.width / 2.0, box.height / 2.0 + 23.0, (box.height - 106.0) * 0.457)
+  expect tab.color_at(css("#flight"), x, middle) == blue
+  expect tab.color_at(css("#ground"), x, middle).a == 255
+  expect tab.color_at(css("#ground"), x, middle + half).a == 0
+  expect tab.color_at(css("#flock"), x, middle + 12.0).a == 0
 }

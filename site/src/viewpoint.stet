@@ -48,8 +48,13 @@ fn frame_for_flights() -> Frame {
   marked = release.earlier.flat_map(mark => mark.specks)
   flown = release.flying.balloons.flat_map(balloon => [balloon.burst(), balloon.landing()])
   typical = release.flying.steady.path + release.flying.steady.fall
-  points = logged + marked + flown + typical + (survey.rest_of_fall else []) + [Point {}]
-  Frame.around(points, meters(survey.measured.floor), meters(survey.measured.ceiling))
+  searched = release.search_circle + (survey.rest_of_fall else [])
+  Frame.around(
+    logged + marked + flown + typical + searched + [Point {}],
+    meters(survey.measured.floor),
+    meters(release.flying.ground),
+    meters(survey.measured.ceiling),
+  )
 }
 
 pub fn resize(to: Pixel) { @size = to }

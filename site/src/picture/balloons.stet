@@ -9,6 +9,7 @@ import ./brush { Pen }
 import ./camera { Camera, Pixel }
 
 const ink = "#0c0e14"
+const search_blue = "#0a66d6"
 
 pub fn paint(pen: Pen, eye: Camera, flying: Flock, time: Int) {
   // Each trail is faint, so the ink is darkest where most balloons went.
@@ -25,6 +26,14 @@ pub fn paint(pen: Pen, eye: Camera, flying: Flock, time: Int) {
 
   // A balloon that has landed is only a speck. They go on last, so that nothing hides them.
   paint_stain(pen, eye, flying.places_at(time, :landed), "rgb(12 14 20 / 0.6)")
+}
+
+pub fn paint_search_circle(pen: Pen, eye: Camera, center: Point, rim: [Point]) {
+  ring = rim.map(point => eye.see(point))
+  brush.line(pen, ring, brush.edging, width: 3.5)
+  brush.line(pen, ring, search_blue, width: 2.0)
+  brush.dots(pen, [eye.see(center)], 4.0, brush.edging)
+  brush.dots(pen, [eye.see(center)], 2.75, search_blue)
 }
 
 pub fn paint_marks(pen: Pen, eye: Camera, earlier: [Mark]) {

@@ -23,11 +23,12 @@ pub fn Orbit.dragged(self, right: F64, down: F64) -> Orbit {
   Orbit { facing, tilt: (@tilt + down * 0.3).clamp(0.0, 90.0) }
 }
 
-// The part of the sky that's in view, in meters.
-pub data Frame { east: F64, north: F64, radius: F64, floor: F64, ceiling: F64 }
+// The part of the sky that's in view, in meters. The ground is above the floor if the log goes
+// lower than the launch.
+pub data Frame { east: F64, north: F64, radius: F64, floor: F64, ground: F64, ceiling: F64 }
 pub Frame is vector
 
-pub fn Frame.around(points: [Point], floor: F64, ceiling: F64) -> Frame {
+pub fn Frame.around(points: [Point], floor: F64, ground: F64, ceiling: F64) -> Frame {
   middle = Point {
     east: midrange(points.map(point => point.east)),
     north: midrange(points.map(point => point.north)),
@@ -36,12 +37,19 @@ pub fn Frame.around(points: [Point], floor: F64, ceiling: F64) -> Frame {
   // A flight through still air goes straight up, and still needs some ground under it.
   var reach = (ceiling - floor) / 20.0
   for point in points { reach = max(reach, (point - middle).distance()) }
-  Frame { east: middle.east, north: middle.north, radius: reach / flight_radius, floor, ceiling }
+  Frame {
+    east: middle.east,
+    north: middle.north,
+    radius: reach / flight_radius,
+    floor,
+    ground,
+    ceiling,
+  }
 }
 
 fn midrange(numbers: [F64]) -> F64 { ((numbers.min() else 0.0) + (numbers.max() else 0.0)) / 2.0 }
 
-pub fn Frame.center(self) -> Point { Point { east: @east, north: @north, height: @floor } }
+pub fn Frame.center(self) -> Point { Point { east: @east, north: @north, height: @ground } }
 
 // `steepness` goes from 0 at the side to 1 overhead. `eastward`, `northward` and `upward` are where
 // a meter's step each way goes on the canvas.
@@ -84,10 +92,10 @@ pub fn Camera.see(self, point: Point) -> Pixel {
 
 // The spot on the ground that's straight below a point.
 pub fn Camera.see_below(self, point: Point) -> Pixel {
-  @see(Point { ..point, height: @frame.floor })
+  @see(Point { ..point, height: @frame.ground })
 }
 
-// How many pixels there are between the ground and the ceiling. From overhead there are none.
+// How many pixels there are between the floor and the ceiling. From overhead there are none.
 pub fn Camera.tallness(self) -> F64 { -@upward.y * (@frame.ceiling - @frame.floor) }
 
 // The round numbers from `low` to `high`, at most `count` steps' worth, for a scale.

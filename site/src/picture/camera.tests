@@ -1,7 +1,11 @@
 const flight = [Point {}, Point { east: 9000.0, north: -2000.0, height: 3000.0 }]
 
 fn camera_at(facing: F64, tilt: F64) -> Camera {
-  Camera(Frame.around(flight, 0.0, 3000.0), Orbit { facing, tilt }, Pixel { x: 800.0, y: 600.0 })
+  Camera(
+    Frame.around(flight, 0.0, 0.0, 3000.0),
+    Orbit { facing, tilt },
+    Pixel { x: 800.0, y: 600.0 },
+  )
 }
 
 test "from overhead it's a map, with north up, east to the right and one scale" {
@@ -25,7 +29,7 @@ test "no drag takes the flight off the canvas" (right: i16, down: i16) {
 }
 
 test "a flight that goes straight up still has ground" {
-  expect Frame.around([Point {}], 0.0, 1000.0).radius > 0.0
+  expect Frame.around([Point {}], 0.0, 0.0, 1000.0).radius > 0.0
 }
 
 test "ticks are round numbers" {

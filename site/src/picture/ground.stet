@@ -7,7 +7,7 @@ import ./camera { Camera, Pixel, ticks }
 
 const pencil = "rgb(120 105 75 / 0.3)"
 
-// With fewer pixels than this between the ground and the ceiling, heights can't be made out.
+// With fewer pixels than this between the floor and the ceiling, heights can't be made out.
 const least_tallness = 120.0
 
 pub fn paint(pen: Pen, eye: Camera) {
@@ -67,8 +67,8 @@ fn paint_compass(pen: Pen, eye: Camera) {
 // A dashed lid at the highest reading. From overhead it would only hide the ground's rim.
 pub fn paint_ceiling(pen: Pen, eye: Camera, height: Int) {
   if eye.tallness() < least_tallness { return }
-  rim = ring(eye, eye.frame.center(), eye.frame.radius)
-    .map(pixel => pixel - Pixel { y: eye.tallness() })
+  middle = Point { ..eye.frame.center(), height: eye.frame.ceiling }
+  rim = brush.circle.map(step => eye.see(middle + step * eye.frame.radius))
   brush.shape(pen, rim, "rgb(255 255 255 / 0.14)")
   brush.line(pen, rim, "rgb(65 80 107 / 0.4)", is_dashed: true)
   back = rim.min_by(pixel => pixel.y.to_int_clamped()) else panic("a ring has points")
@@ -80,7 +80,7 @@ pub fn paint_ceiling(pen: Pen, eye: Camera, height: Int) {
 fn paint_mast(pen: Pen, eye: Camera) {
   rim = ring(eye, eye.frame.center(), eye.frame.radius)
   x = rim.map(pixel => pixel.x).min() else panic("a ring has points")
-  foot = Pixel { x, y: eye.see(eye.frame.center()).y }
+  foot = Pixel { x, y: eye.see(Point { ..eye.frame.center(), height: eye.frame.floor }).y }
   brush.line(pen, [foot, foot - Pixel { y: eye.tallness() }], "rgb(65 80 107 / 0.45)")
 
   has_room_outside = x > 56.0
