@@ -45,7 +45,7 @@ test "the figures say where the flock bursts and lands" {
   expect tab.is_visible("The real balloon, in red, climbed at 5.0 m/s.")
 }
 
-test "the map shows the log, the sheets and the flock where each belongs" {
+test "the map shows the log and the flock where each belongs, with pale trails and no sheets" {
   tab = open_finished_flight()
   tab.click("Map")
   wait(2s)
@@ -54,14 +54,13 @@ test "the map shows the log, the sheets and the flock where each belongs" {
   expect color_on_map(tab, "#flight", 300.0, 400.0).a == 0
 
   // The flock goes 300 m east, then 648 m north, then 194 m east, and no further.
-  expect color_on_map(tab, "#flock", 300.0, 200.0).a > 20
+  expect 10 < color_on_map(tab, "#flock", 300.0, 200.0).a < 40
   expect color_on_map(tab, "#flock", 494.0, 648.0).a > 200
   expect color_on_map(tab, "#flock", 600.0, 648.0).a == 0
   expect color_on_map(tab, "#flock", 150.0, 200.0).a == 0
 
-  expect color_on_map(tab, "#winds", 150.0, 0.0).a > 0
-  expect color_on_map(tab, "#winds", 600.0, 400.0).a > 0
-  expect color_on_map(tab, "#winds", 0.0, 700.0).a == 0
+  expect color_on_map(tab, "#winds", 150.0, 0.0).a == 0
+  expect color_on_map(tab, "#winds", 600.0, 400.0).a == 0
 }
 
 test "an earlier flock's mark is where that flock landed" {
@@ -94,16 +93,33 @@ test "odd skies are drawn without a panic" {
   expect text_of(tab, "#arrived") == "1,000 of 1,000 landed"
 }
 
-test "picking out the upper layer fades the lower one's sheet, and not its own" {
+test "on the map, picking out a layer shows just its own sheet" {
   tab = open_finished_flight()
   tab.click("Map")
   wait(2s)
-  lower = color_on_map(tab, "#winds", 150.0, 0.0)
-  upper = color_on_map(tab, "#winds", 600.0, 400.0)
+  for is_upper in [false, true] {
+    tab.press_in(css(".chart"), "up")
+    wait(500ms)
+    expect (color_on_map(tab, "#winds", 150.0, 0.0).a > 0) == not is_upper
+    expect (color_on_map(tab, "#winds", 600.0, 400.0).a > 0) == is_upper
+    expect color_on_map(tab, "#winds", 0.0, 700.0).a == 0
+  }
+}
+
+test "picking out the upper layer fades the lower one's sheet, and not its own" {
+  tab = open_finished_flight()
+  tab.click("Side")
+  wait(2s)
+  box = tab.bounding_box(css(".scene"))
+  (x, middle, half) = (box.width / 2.0, box.height / 2.0 + 23.0, (box.height - 106.0) * 0.457)
+
+  // The sheets are a third and five sixths of the way up.
+  (low, high) = (middle + half / 3.0 + 10.0, middle - half * 2.0 / 3.0)
+  (lower, upper) = (tab.color_at(css("#winds"), x, low), tab.color_at(css("#winds"), x, high))
   tab.point_at(css(".chart"), 100.0, 80.0)
   wait(500ms)
-  expect color_on_map(tab, "#winds", 150.0, 0.0).a < lower.a / 2
-  expect color_on_map(tab, "#winds", 600.0, 400.0) == upper
+  expect tab.color_at(css("#winds"), x, low).a < lower.a / 2
+  expect tab.color_at(css("#winds"), x, high) == upper and upper.a > 0
 }
 
 test "from the side, the flock turns at the ceiling, and its specks are on the ground" {
@@ -162,4 +178,48 @@ test "the ground is drawn at the launch's height, even if the log goes lower" {
   expect tab.color_at(css("#ground"), x, middle).a == 255
   expect tab.color_at(css("#ground"), x, middle + half).a == 0
   expect tab.color_at(css("#flock"), x, middle + 12.0).a == 0
+}
+
+// The pixels on a short slant through a place on the map, which is given in the ground's radius.
+fn colors_near(tab: BrowserTab, canvas: Str, right: F64, down: F64) -> List<TestColor> {
+  box = tab.bounding_box(css(".scene"))
+  radius = min(box.width / 2.3, (box.height - 106.0) / 2.0)
+  (x, y) = (box.width / 2.0 + right * radius, box.height / 2.0 + 23.0 + down * radius)
+  List.filled_by(7, at => tab.color_at(css(canvas), x + F64(at - 3), y + F64(at - 3)))
+}
+
+test "the jet stream's landings, circle and track are plain on the map, on a phone too" {
+  set_time_limit(120s)
+  tab = open_page()
+  tab.resize(each(1280, 390), 844)
+  tab.type("Flight log", "jet_stream")
+  tab.type("Progress of the flight", "500")
+  tab.click("Map")
+  wait(2s)
+  expect text_of(tab, "#arrived") == "1,000 of 1,000 landed"
+
+  // The track, the circle's center, some specks and the circle's rim are in a row.
+  expect colors_near(tab, "#flight", 0.0, 0.097).has(red)
+  expect colors_near(tab, "#flight", 0.4, 0.094).has(blue)
+  expect colors_near(tab, "#flock", 0.44, 0.1).any(color => color.a > 150)
+  expect colors_near(tab, "#flight", 0.52, 0.094).has(blue)
+  for right in [0.0, 0.3, 0.4, 0.5] {
+    expect colors_near(tab, "#winds", right, 0.094).all(color => color.a == 0)
+  }
+
+  // The trails that lead there are far paler than a speck.
+  expect colors_near(tab, "#flock", 0.25, 0.16).all(color => 0 < color.a < 40)
+}
+
+test "rising balloons are black, and falling ones are amber" {
+  tab = open_finished_flight()
+  tab.click("Map")
+  tab.type("Progress of the flight", "275")
+  wait(2s)
+
+  // The last are still rising at 300 m east and 250 m north, and the first falling at 550 m north.
+  rising = colors_near(tab, "#flock", 0.0, 0.2)
+  falling = colors_near(tab, "#flock", 0.0, -0.2)
+  expect rising.any(color => color.a == 255 and color.r < 40)
+  expect rising.all(color => color.r <= color.b) and falling.any(color => color.r > color.b + 150)
 }

@@ -20,6 +20,9 @@ pub fn paint(pen: Pen, eye: Camera, flying: Flock, time: Int) {
     pen.stroke()
   }
 
+  // On the map the trails run over the landings, so they're washed pale.
+  brush.fade(pen, eye.size, 0.85 * eye.flatness())
+
   size = (min(eye.size.x, eye.size.y) / 330.0).clamp(1.4, 3.2)
   paint_balloons(pen, flying.places_at(time, :rising).map(place => eye.see(place)), size)
   paint_parachutes(pen, flying.places_at(time, :falling).map(place => eye.see(place)), size)

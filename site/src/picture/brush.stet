@@ -33,6 +33,15 @@ pub fn fresh_pen(canvas: HTMLCanvasElement, size: Pixel) -> Pen? {
   pen
 }
 
+// Rubs out this share of all that has been painted so far.
+pub fn fade(pen: Pen, size: Pixel, share: F64) {
+  pen.save()
+  pen.global_composite_operation = :destination_out
+  pen.fill_style = "rgb(0 0 0 / {share.to_fixed(2)})"
+  pen.fill_rect(0, 0, size.x, size.y)
+  pen.restore()
+}
+
 // Starts a new path through these pixels.
 pub fn outline(pen: Pen, pixels: [Pixel]) {
   pen.begin_path()

@@ -98,6 +98,9 @@ pub fn Camera.see_below(self, point: Point) -> Pixel {
 // How many pixels there are between the floor and the ceiling. From overhead there are none.
 pub fn Camera.tallness(self) -> F64 { -@upward.y * (@frame.ceiling - @frame.floor) }
 
+// How much this is a map. It's 0 up to a tilt of 45°, and grows to 1 overhead.
+pub fn Camera.flatness(self) -> F64 { max(2.0 * @steepness * @steepness - 1.0, 0.0) }
+
 // The round numbers from `low` to `high`, at most `count` steps' worth, for a scale.
 pub fn ticks(low: F64, high: F64, count: Int) -> List<F64> {
   least = (high - low) / F64(count)

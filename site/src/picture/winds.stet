@@ -10,14 +10,18 @@ const sheet_radius = 0.5
 
 // The camera is never below a sheet, so painting from the ground up puts the nearest on top.
 pub fn paint(pen: Pen, eye: Camera, stack: [Sheet], chosen: Size?, seconds: F64) {
+  // On the map the sheets would pile into a tangle, so all but the chosen one fade away.
+  others = (if chosen is none { 1.0 } else { 0.15 }) * (1.0 - eye.flatness())
   for sheet in stack {
-    pen.global_alpha = if chosen is none or chosen == sheet.layer { 1.0 } else { 0.15 }
+    opacity = if chosen == sheet.layer { 1.0 } else { others }
+    if opacity == 0.0 { continue }
+    pen.global_alpha = opacity
     paint_sheet(pen, eye, sheet, chosen == sheet.layer, seconds)
   }
 }
 
 fn paint_sheet(pen: Pen, eye: Camera, sheet: Sheet, is_chosen: Bool, seconds: F64) {
-  // From overhead the sheets pile up and would hide the map, so they shrink and grow clearer.
+  // From overhead a sheet would hide the map, so it shrinks and grows clearer.
   overhead = eye.steepness * eye.steepness
   oval = sheet.oval(eye.frame.radius * sheet_radius * (1.0 - 0.45 * overhead))
   rim = brush.circle.map(step => eye.see(oval.at(step)))
