@@ -3,11 +3,13 @@ import browser
 import extra/gestures
 import ./picture/balloons
 import ./picture/brush { Pen }
+import ./picture/camera { Pixel }
 import ./picture/ground
 import ./picture/real_flight
 import ./picture/sheets { sheets_of }
 import ./picture/winds
 import ./release
+import ./rules/path { point_of }
 import ./survey
 import ./viewpoint
 
@@ -54,10 +56,11 @@ pub view Scene() {
     pen = pen_for(document.element("canvas#flight")) else return
     real_flight.paint(pen, viewpoint.eye, survey.log.pairs)
     if survey.rest_of_fall is some(rest) { real_flight.paint_rest(pen, viewpoint.eye, rest) }
-    ground.paint_labels(pen, viewpoint.eye)
+    busy = busy_pixels()
+    ground.paint_labels(pen, viewpoint.eye, busy)
     typical = release.flying.steady.landing()
     balloons.paint_search_circle(pen, viewpoint.eye, typical, release.search_circle)
-    balloons.label_marks(pen, viewpoint.eye, release.earlier)
+    balloons.label_marks(pen, viewpoint.eye, release.earlier, busy)
   }
 
   <div
@@ -80,6 +83,13 @@ pub view Scene() {
     <canvas id="flock"></canvas>
     <canvas id="flight"></canvas>
   </div>
+}
+
+// What no label should hide.
+fn busy_pixels() -> List<Pixel> {
+  specks = release.flying.landings() + release.earlier.flat_map(mark => mark.specks)
+  track = survey.log.pairs.map(pair => point_of(pair.to)) + (survey.rest_of_fall else [])
+  (specks + release.search_circle + track).map(point => viewpoint.eye.see(point))
 }
 
 fn pen_for(canvas: HTMLCanvasElement) -> Pen? { brush.fresh_pen(canvas, viewpoint.eye.size) }

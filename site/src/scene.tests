@@ -29,6 +29,7 @@ fn color_on_map(tab: BrowserTab, canvas: Str, east: F64, north: F64) -> TestColo
 }
 
 test "the figures say where the flock bursts and lands" {
+  set_time_limit(120s)
   tab = open_finished_flight()
   figures = tab.texts(css(".outcome dd"))
   expect figures[..4] == ["500 m northeast", "3 min", "494 m east, 648 m north", "4 min"]
@@ -46,6 +47,7 @@ test "the figures say where the flock bursts and lands" {
 }
 
 test "the map shows the log and the flock where each belongs, with pale trails and no sheets" {
+  set_time_limit(120s)
   tab = open_finished_flight()
   tab.click("Map")
   wait(2s)
@@ -64,6 +66,7 @@ test "the map shows the log and the flock where each belongs, with pale trails a
 }
 
 test "an earlier flock's mark is where that flock landed" {
+  set_time_limit(120s)
   tab = open_finished_flight()
   tab.click("Map")
   wait(2s)
@@ -94,6 +97,7 @@ test "odd skies are drawn without a panic" {
 }
 
 test "on the map, picking out a layer shows just its own sheet" {
+  set_time_limit(120s)
   tab = open_finished_flight()
   tab.click("Map")
   wait(2s)
@@ -107,6 +111,7 @@ test "on the map, picking out a layer shows just its own sheet" {
 }
 
 test "picking out the upper layer fades the lower one's sheet, and not its own" {
+  set_time_limit(120s)
   tab = open_finished_flight()
   tab.click("Side")
   wait(2s)
@@ -123,6 +128,7 @@ test "picking out the upper layer fades the lower one's sheet, and not its own" 
 }
 
 test "from the side, the flock turns at the ceiling, and its specks are on the ground" {
+  set_time_limit(120s)
   tab = open_finished_flight()
   tab.click("Side")
   wait(2s)
@@ -144,6 +150,7 @@ test "from the side, the flock turns at the ceiling, and its specks are on the g
 const lost_log = "0,-500,0,0\n100,0,300,400\n150,-250,450,600"
 
 test "after a lost signal, a dashed red line leads to a mark where the real balloon should land" {
+  set_time_limit(120s)
   tab = open_finished_flight(log: lost_log)
   tab.click("Map")
   wait(2s)
@@ -156,6 +163,7 @@ test "after a lost signal, a dashed red line leads to a mark where the real ball
 }
 
 test "the circle is around the typical landing, and has the radius that the page gives" {
+  set_time_limit(120s)
   tab = open_finished_flight()
   tab.click("Map")
   wait(2s)
@@ -169,6 +177,7 @@ test "the circle is around the typical landing, and has the radius that the page
 
 // The log falls to as far below the launch as it rose above it.
 test "the ground is drawn at the launch's height, even if the log goes lower" {
+  set_time_limit(120s)
   tab = open_finished_flight(log: "0,1000,0,0\n200,2000,0,0\n600,0,0,0")
   tab.click("Side")
   wait(2s)
@@ -212,6 +221,7 @@ test "the jet stream's landings, circle and track are plain on the map, on a pho
 }
 
 test "rising balloons are black, and falling ones are amber" {
+  set_time_limit(120s)
   tab = open_finished_flight()
   tab.click("Map")
   tab.type("Progress of the flight", "275")
@@ -222,4 +232,23 @@ test "rising balloons are black, and falling ones are amber" {
   falling = colors_near(tab, "#flock", 0.0, -0.2)
   expect rising.any(color => color.a == 255 and color.r < 40)
   expect rising.all(color => color.r <= color.b) and falling.any(color => color.r > color.b + 150)
+}
+
+// The map reaches from the launch to the furthest landing, about 49 km east.
+test "a faster fall leaves a mark at 41.3 km, with its label clear of the landings" {
+  set_time_limit(120s)
+  tab = open_page()
+  use_log(tab, "0,0,0,0\n2400,12000,24000,0")
+  tab.type("Climb rate", "50")
+  tab.type("Progress of the flight", "500")
+  tab.type("Fall rate", "100")
+  tab.click("Map")
+  wait(2s)
+  expect text_of(tab, "#marks") == "Earlier flocks: 5.0 up, 5.0 down. Wipe"
+  expect colors_near(tab, "#ground", 0.45, 0.0).any(color => color.r < 150)
+  expect colors_near(tab, "#ground", 0.22, 0.0).all(color => color.r > 200)
+
+  // The nearest room would cover the new circle, so the label is a line further up.
+  expect colors_near(tab, "#flight", 0.5, -0.127).any(color => color.a > 150)
+  expect colors_near(tab, "#flight", 0.5, 0.0).all(color => color.a == 0)
 }

@@ -7,6 +7,7 @@ import ../rules/path { Point }
 import ../rules/words
 import ./brush { Pen }
 import ./camera { Camera, Pixel }
+import ./labels
 
 const ink = "#0c0e14"
 const search_blue = "#0a66d6"
@@ -43,14 +44,16 @@ pub fn paint_marks(pen: Pen, eye: Camera, earlier: [Mark]) {
   for mark in earlier { paint_stain(pen, eye, mark.specks, "rgb(45 70 130 / 0.16)") }
 }
 
-// Labels take turns above and below, since marks often lie in a row.
-pub fn label_marks(pen: Pen, eye: Camera, earlier: [Mark]) {
-  for at, mark in earlier.sorted_by(each => each.climb_rate) {
-    spot = eye.see_below(mark.center)
-    step = Pixel { y: if at % 2 == 0 { -1.0 } else { 1.0 } }
-    length = 20.0 + 14.0 * F64(at / 2)
-    brush.line(pen, [spot, spot + step * length], brush.slate)
-    brush.label(pen, words.rates(mark.climb_rate, mark.fall_rate), spot + step * (length + 8.0))
+pub fn label_marks(pen: Pen, eye: Camera, earlier: [Mark], busy: [Pixel]) {
+  centers = earlier.map(mark => eye.see(mark.center))
+  spots = labels.beside_marks(centers, busy, eye.size)
+  for at, spot in spots {
+    edge = Pixel { y: (centers[at].y - spot.y).sign() * labels.line_height / 2.0 }
+    brush.line(pen, [centers[at], spot + edge], brush.slate)
+  }
+
+  for at, mark in earlier {
+    brush.label(pen, words.rates(mark.climb_rate, mark.fall_rate), spots[at])
   }
 }
 

@@ -4,6 +4,7 @@ import ../rules/path { Point }
 import ../rules/words
 import ./brush { Pen }
 import ./camera { Camera, Pixel, ticks }
+import ./labels
 
 const pencil = "rgb(120 105 75 / 0.3)"
 
@@ -22,12 +23,12 @@ pub fn paint(pen: Pen, eye: Camera) {
 }
 
 // These go over everything else, so that no sheet hides them.
-pub fn paint_labels(pen: Pen, eye: Camera) {
+pub fn paint_labels(pen: Pen, eye: Camera, busy: [Pixel]) {
   launch = eye.see_below(Point {})
   brush.dots(pen, [launch], 3.0, brush.slate)
   brush.label(pen, "Launch", launch + Pixel { x: -8.0, y: 4.0 }, align: :right)
   paint_compass(pen, eye)
-  if eye.steepness > 0.15 { label_rings(pen, eye) }
+  if eye.steepness > 0.15 { label_rings(pen, eye, busy) }
   if eye.tallness() >= least_tallness { paint_mast(pen, eye) }
 }
 
@@ -40,13 +41,15 @@ fn ring_distances(eye: Camera) -> List<F64> {
   ticks(0.0, furthest, if eye.size.x < 500.0 { 3 } else { 5 }).filter(each => each > 0.0)
 }
 
-// Each label goes on the near side of its ring, where the flights seldom are.
-fn label_rings(pen: Pen, eye: Camera) {
+// Each label goes on the near side of its ring, clear of the busy pixels.
+fn label_rings(pen: Pen, eye: Camera, busy: [Pixel]) {
   for distance in ring_distances(eye) {
     spots = brush.circle.map(step => step * distance)
     inside = spots.filter(spot => (spot - eye.frame.center()).distance() < eye.frame.radius * 0.86)
-    nearest = inside.max_by(spot => eye.see_below(spot).y.to_int_clamped()) else continue
-    brush.label(pen, words.tick(distance), eye.see_below(nearest), color: "#766846")
+    pixels = inside.map(spot => eye.see_below(spot)).sorted_by(pixel => -pixel.y.to_int_clamped())
+    width = pen.measure_text(words.tick(distance)).width
+    nearest = pixels.first_where(pixel => not labels.covers(pixel, width, busy)) else continue
+    brush.label(pen, words.tick(distance), nearest, color: "#766846")
   }
 }
 
