@@ -110,3 +110,13 @@ canvas { position: absolute; inset: 0; width: 100%; height: 100% }
   .stage { display: contents }
   .scene { background: var(--sky) }
 }
+
+/* On a phone the table of layers closes up and wraps, so that it needn't scroll sideways. */
+@media (max-width: 42rem) {
+  .data-table.layers {
+    th, td { padding-inline: 0.25rem; font-size: 0.8125rem; white-space: normal }
+    th button { height: auto; margin: 0; padding-inline: 0 }
+    th button { font-size: inherit; text-align: inherit; white-space: inherit }
+    th:not([aria-sort$="ending"]) svg { display: none }
+  }
+}

@@ -82,7 +82,7 @@ view LayerTable() {
   live rows = report.layer_rows(survey.measured)
   live table = data_table.table(@rows, row => "{row.number}", @columns, default_sort: "-number")
 
-  <data_table.Table table={@table} label="The layers" cards={false}>
+  <data_table.Table table={@table} label="The layers" cards={false} class="layers">
     view cell(row, field) {
       match field {
         "bottom" => "{words.whole_meters(row.bottom)}"

@@ -48,3 +48,16 @@ test "the method gives the limits on a pair's speed in meters a second" {
   expect method.contains("slower than 0.3 m/s or faster than 200 m/s.")
   expect method.contains("reached at over 30 m/s and left at over 30 m/s the opposite way.")
 }
+
+test "on a phone, the table of layers shows each wind's direction without scrolling sideways" {
+  set_time_limit(120s)
+  tab = open_page()
+  tab.type("Flight log", "jet_stream")
+  for width in [360, 390, 700] {
+    tab.resize(width, 844)
+    expect text_of(tab, "thead th:nth-child(5)") == "Toward"
+    expect row(tab, 3) == "8 | 15,396 | 15,859 | 18.4 | southeast (145°) | 2"
+    box = tab.bounding_box(css("table"))
+    expect box.x + box.width <= F64(width) and not tab.overflows_horizontally(css(".layers"))
+  }
+}
