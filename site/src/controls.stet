@@ -21,7 +21,7 @@ view FlockControls() {
     <Outcome/>
     if survey.rest_of_fall is some([.., landing]) {
       <p id="real-landing">
-        "The signal was lost on the way down. The real balloon should land "
+        "The signal seems to have been lost on the way down. The real balloon should land "
         <b>{words.east_and_north(landing)}</b>
       </p>
     }

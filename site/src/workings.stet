@@ -2,7 +2,10 @@
 import browser
 import extra/data_table { column }
 import widgets/tabs
+import ./rules/air { doubling_height }
+import ./rules/lost_signal { slowest_last_pair }
 import ./rules/path { meters }
+import ./rules/real_fall { fastest_fall, slowest_fall }
 import ./rules/report
 import ./rules/track { fastest_climb, fastest_speed, slowest_speed }
 import ./rules/words
@@ -64,10 +67,37 @@ view Method() {
       "It leaves from the reading that's nearest to the launch site in the lowest tenth of the "
       "climb, or from the site itself if the log has no climb. "
       "Each balloon climbs up to a fifth faster or slower than you ask. With gusts on, it crosses "
-      "each layer on the wind of one of that layer's pairs, and otherwise on their average. It stops "
-      "at the highest reading, so the specks on the ground aren't landing sites."
+      "each layer on the wind of one of that layer's pairs, and otherwise on their average."
     </p>
+    <FallMethod/>
   </div>
+}
+
+view FallMethod() {
+  <p>
+    <b>"The fall. "</b>
+    "Each balloon bursts at the highest reading, and falls under an amber parachute to the height "
+    "that it left from. The fall rate is its speed at height 0 and below. Higher up the air thins, "
+    "and the speed doubles with every {words.tick(doubling_height)}. The typical balloon falls at "
+    "just that rate, without gusts. The others fall up to a fifth faster or slower, whatever their "
+    "climb was, and draw their gusts afresh. Each speck is a landing, and the blue circle is the "
+    "smallest around the typical landing that holds nine in ten."
+  </p>
+  <p>
+    <b>"The real fall. "</b>
+    "It's timed from the last usable reading in the sky's highest tenth to the first later one in "
+    "its lowest tenth, or else to the last of all. There's no rate if that last one is in the highest "
+    "tenth, or if it would be under {words.plain(slowest_fall)} "
+    "or over {words.plain(fastest_fall)} m/s. "
+    "If there is one, and the log's last pair is usable, falls at {slowest_last_pair} m/s or more "
+    "and ends above the ground, the signal is taken to have been lost. A dashed red line then goes "
+    "on at that rate, without gusts, to a cross where the real balloon should land."
+  </p>
+  <p>
+    <b>"Before you search. "</b>
+    "The ground is taken as flat, and a landing on a hill can look like a lost signal. Another day "
+    "has other winds, and the circle only shows the spread in this log's."
+  </p>
 }
 
 view LayerTable() {

@@ -49,6 +49,14 @@ test "the method gives the limits on a pair's speed in meters a second" {
   expect method.contains("reached at over 30 m/s and left at over 30 m/s the opposite way.")
 }
 
+test "the method gives the fall's rules and their limits" {
+  method = text_of(open_page(), "#workings p")
+  expect method.contains("the speed doubles with every 12 km.")
+  expect method.contains("under 1 or over 30 m/s.") and method.contains("falls at 1 m/s or more")
+  expect method.contains("taken as flat, and a landing on a hill can look like a lost signal.")
+  expect method.contains("Another day has other winds")
+}
+
 test "on a phone, the table of layers shows each wind's direction without scrolling sideways" {
   set_time_limit(120s)
   tab = open_page()
