@@ -21,9 +21,7 @@ pub view Toolbar() {
       value={(release.progress * 500.0).round().to_int_clamped()}
       on.input={release.hold_at(F64(value) / 500.0)}
     />
-    <span id="arrived">
-      "{release.landed.with_commas()} of {flock_size.with_commas()} landed"
-    </span>
+    <span id="arrived">"{release.landed.with_commas()} of {flock_size.with_commas()} landed"</span>
     <div class="segmented" role="group" aria-label="View">
       for angle in Angle.all {
         <button

@@ -1,9 +1,11 @@
 // The paths that balloons fall along. Their corners run from the top down.
 import random { Rng }
 import ./air
-import ./legs { Leg }
+import ./drift { blows_in, is_fallen, is_on_the_way_down, place_after_falling }
+import ./legs { Leg, bands_of, lead_between }
 import ./path { Point, corners_wanted, meters }
 import ./track { Millimeters }
+import ./wind { Wind }
 
 // A fall curves as it slows, so its trail has a point at least this often, even within one layer.
 const bends_wanted = 12.0
@@ -16,14 +18,42 @@ pub spec fn comes_down(path: [Point], high: Millimeters, low: Millimeters) -> Bo
     and every corner in path { meters(low) <= corner.height <= meters(high) }
 }
 
-// `rate` is the fall rate, in millimeters a second.
-pub fn fall(from: Point, legs: [Leg], rate: F64, has_gusts: Bool, edit luck: Rng) -> List<Point> {
-  spacing = (from.height - (legs.first()?.bottom else from.height)) / corners_wanted
-  var corners: List<Point> = [from], east = from.east, north = from.north
-  for at, leg in reverse legs {
+// A fall from a place whose height is `top`. Its fall rate is in millimeters a second.
+pub data Drop { from: Point, top: Millimeters, ground: Millimeters, rate: F64 }
+
+pub fn fall(drop: Drop, legs: [Leg], has_gusts: Bool, edit luck: Rng) -> List<Point> {
+  proved require drop.from.height == meters(drop.top) and lead_between(legs, drop.ground, drop.top)
+  spec bands = bands_of(legs)
+  claim is_fallen(result, bands, drop, has_gusts)
+  claim comes_down(result, drop.top, drop.ground)
+
+  spacing = meters(drop.top - drop.ground) / corners_wanted
+  var corners: List<Point> = [drop.from], east = drop.from.east, north = drop.from.north
+
+  // Only the proof keeps the wind that each layer was crossed on.
+  spec var winds: List<Wind> = []
+  for crossed in 0..legs.size {
+    invariant winds.size == crossed
+      and every done, wind in winds { blows_in(wind, bands[bands.size - 1 - done], has_gusts) }
+    invariant identical(east, place_after_falling(winds, bands, drop).east)
+    invariant identical(north, place_after_falling(winds, bands, drop).north)
+    invariant every corner in corners { is_on_the_way_down(corner, winds, bands, drop) }
+    invariant if crossed == legs.size {
+      identical(corners[corners.size - 1], place_after_falling(winds, bands, drop))
+    }
+
+    at = legs.size - 1 - crossed
+    leg = legs[at]
     push = if has_gusts { leg.gust(edit luck) } else { leg.wind }
-    east += leg.fall_depth * F64(push.east) / rate
-    north += leg.fall_depth * F64(push.north) / rate
+    spec earlier = winds
+    spec winds = winds + [push]
+    prove winds[..crossed] == earlier and winds[..crossed + 1] == winds
+    east += leg.fall_depth * F64(push.east) / drop.rate
+    north += leg.fall_depth * F64(push.north) / drop.rate
+    prove identical(
+      Point { east, north, height: leg.bottom },
+      place_after_falling(winds, bands, drop),
+    )
     if at == 0 or corners[corners.size - 1].height - legs[at - 1].bottom > spacing {
       corners.push(Point { east, north, height: leg.bottom })
     }
@@ -59,6 +89,12 @@ fn between(above: Point, below: Point, height: F64) -> Point {
 // Points to draw a fall by, from its start down to this height.
 pub fn trail_to(path: [Point], height: F64) -> List<Point> {
   require path.size > 0
+  spec top = path[0].height
+  spec bottom = path[path.size - 1].height
+  claim result.size > 0 and identical(result[result.size - 1], at_height(path, height))
+  claim if bottom <= height <= top and every corner in path { corner.height <= top } {
+    every point in result { height <= point.height <= top }
+  }
 
   spacing = (path[0].height - path[path.size - 1].height) / bends_wanted
   var points = List<Point>()
@@ -67,7 +103,7 @@ pub fn trail_to(path: [Point], height: F64) -> List<Point> {
     if above.height <= height { break }
     points.push(above)
     var bend = above.height - spacing
-    while bend > max(below.height, height) {
+    while max(below.height, height) < bend < above.height {
       points.push(between(above, below, bend))
       bend -= spacing
     }

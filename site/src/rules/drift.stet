@@ -1,8 +1,10 @@
 // Where a sky's winds ought to carry a balloon. None of this runs. The flock is proved to match it.
+import ./air
+import ./descent { Drop }
 import ./layer { Layer }
 import ./path { Point, meters, point_of }
 import ./sky { Sky }
-import ./track { Reading }
+import ./track { Millimeters, Reading }
 import ./wind { Wind }
 
 pub spec fn layers_above(sky: Sky, height: Int) -> [Layer] {
@@ -90,4 +92,38 @@ pub proof fn no_drift_without_wind(winds: [Wind], bands: [Layer], launch: Readin
 proof fn calm_adds_nothing(from: F64, depth: F64, rate: F64) {
   require depth.abs() <= 1e10 and 1.0 <= rate <= 1e6
   claim if from == from { from + depth * 0.0 / rate == from }
+}
+
+// Where a balloon is once it has fallen through the highest layers on these winds, one to a layer.
+// The time that it spends in each is the fall depth of the part that it crosses, over its rate.
+pub spec fn place_after_falling(winds: [Wind], bands: [Layer], drop: Drop) -> Point {
+  require winds.size <= bands.size
+
+  wind = winds.last() else return drop.from
+  band = bands[bands.size - winds.size]
+  above = place_after_falling(winds[..winds.size - 1], bands, drop)
+  (bottom, top) = (meters(max(band.bottom, drop.ground)), meters(min(band.top, drop.top)))
+  Point {
+    east: above.east + air.fall_depth(bottom, top) * F64(wind.east) / drop.rate,
+    north: above.north + air.fall_depth(bottom, top) * F64(wind.north) / drop.rate,
+    height: bottom,
+  }
+}
+
+pub spec fn is_on_the_way_down(corner: Point, winds: [Wind], bands: [Layer], drop: Drop) -> Bool {
+  require winds.size <= bands.size
+
+  any count in 0..=winds.size {
+    identical(corner, place_after_falling(winds[..count], bands, drop))
+  }
+}
+
+// Whether one wind from each layer accounts for the whole of a fall, from its start to its landing.
+pub spec fn is_fallen(path: [Point], bands: [Layer], drop: Drop, has_gusts: Bool) -> Bool {
+  path.size > 0 and identical(path[0], drop.from) and any winds: List<Wind> {
+    winds.size == bands.size
+      and (every at, wind in winds { blows_in(wind, bands[bands.size - 1 - at], has_gusts) })
+      and (every corner in path { is_on_the_way_down(corner, winds, bands, drop) })
+      and identical(path[path.size - 1], place_after_falling(winds, bands, drop))
+  }
 }

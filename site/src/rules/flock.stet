@@ -1,9 +1,11 @@
 // The imaginary balloons, and where a sky would carry them.
 import random { Rng }
 import ./air
-import ./descent { comes_down }
-import ./drift { blows_in, is_flown, is_on_the_way, layers_above, place_after }
-import ./legs { Leg, bands_of, legs_between }
+import ./descent { Drop, comes_down }
+import ./drift {
+  blows_in, is_fallen, is_flown, is_on_the_way, layers_above, layers_between, place_after,
+}
+import ./legs { Leg, bands_of, lead_between, legs_between }
 import ./path { Point, corners_wanted, meters, point_of, spans }
 import ./sky { Sky, no_gaps_or_overlaps }
 import ./track { Millimeters, Reading }
@@ -79,9 +81,21 @@ pub fn release(sky: Sky, launch: Reading, plan: Plan) -> Flock {
     is_flown(balloon.path, bands, launch, F64(balloon.rate), plan.has_gusts)
   }
 
-  legs = legs_between(sky, launch.height, sky.ceiling)
+  // The same goes for the fall, from where each one burst down to the launch's height.
+  claim result.steady.fall_rate == plan.fall_rate * 100
+  claim every balloon in result.balloons {
+    plan.fall_rate * 80 <= balloon.fall_rate <= plan.fall_rate * 120
+  }
+
+  claim falls_through(result.steady, sky, launch.height, false)
+  claim every balloon in result.balloons {
+    falls_through(balloon, sky, launch.height, plan.has_gusts)
+  }
+
+  (ground, top) = (launch.height, sky.ceiling)
+  legs = legs_above(sky, ground)
   planned_rate = plan.climb_rate * 100
-  release_time = release_share * F64(sky.ceiling - launch.height) * 1000.0 / F64(planned_rate)
+  release_time = release_share * F64(top - ground) * 1000.0 / F64(planned_rate)
 
   // Rates and gusts have their own numbers each way, so that a change of layers leaves each
   // balloon's rates alone, and its fall owes nothing to its luck on the way up.
@@ -93,15 +107,23 @@ pub fn release(sky: Sky, launch: Reading, plan: Plan) -> Flock {
     fall_rate = varied_rate(plan.fall_rate, edit parachutes)
     delay = (release_time * F64(number) / F64(flock_size)).to_int_clamped()
     up = fly(launch, legs, rate, plan.has_gusts, edit gusts)
-    down = descent.fall(up[up.size - 1], legs, F64(fall_rate), plan.has_gusts, edit fall_gusts)
+    drop = Drop { from: up[up.size - 1], top, ground, rate: F64(fall_rate) }
+    down = descent.fall(drop, legs, plan.has_gusts, edit fall_gusts)
     balloons.push(Balloon { rate, fall_rate, delay, path: up, fall: down })
   }
 
   fall_rate = plan.fall_rate * 100
   up = fly(launch, legs, planned_rate, false, edit gusts)
-  down = descent.fall(up[up.size - 1], legs, F64(fall_rate), false, edit fall_gusts)
+  drop = Drop { from: up[up.size - 1], top, ground, rate: F64(fall_rate) }
+  down = descent.fall(drop, legs, false, edit fall_gusts)
   steady = Balloon { rate: planned_rate, fall_rate, delay: 0, path: up, fall: down }
-  Flock { plan, ground: launch.height, ceiling: sky.ceiling, steady, balloons }
+  Flock { plan, ground, ceiling: top, steady, balloons }
+}
+
+spec fn falls_through(balloon: Balloon, sky: Sky, ground: Millimeters, has_gusts: Bool) -> Bool {
+  from = balloon.path[balloon.path.size - 1]
+  drop = Drop { from, top: sky.ceiling, ground, rate: F64(balloon.fall_rate) }
+  is_fallen(balloon.fall, layers_between(sky, ground, sky.ceiling), drop, has_gusts)
 }
 
 fn varied_rate(planned: Int, edit luck: Rng) -> Int {
@@ -124,6 +146,17 @@ spec fn start_at(legs: [Leg], height: Millimeters) -> Bool {
     identical(leg.depth, meters(leg.band.top - max(leg.band.bottom, height)))
       and identical(leg.top, meters(leg.band.top))
   }
+}
+
+fn legs_above(sky: Sky, height: Millimeters) -> List<Leg> {
+  proved require sky.floor <= height <= sky.ceiling
+  claim identical(bands_of(result), layers_above(sky, height)) and start_at(result, height)
+  claim identical(bands_of(result), layers_between(sky, height, sky.ceiling))
+  claim lead_between(result, height, sky.ceiling)
+
+  proof no_gaps_or_overlaps(sky, height)
+  prove every each in sky.layers { each.bottom < each.top <= sky.ceiling }
+  legs_between(sky, height, sky.ceiling)
 }
 
 fn fly(launch: Reading, legs: [Leg], rate: Int, has_gusts: Bool, edit luck: Rng) -> List<Point> {
@@ -173,8 +206,8 @@ fn fly(launch: Reading, legs: [Leg], rate: Int, has_gusts: Bool, edit luck: Rng)
 // What a balloon is doing, this many milliseconds after the first one left.
 fn Flock.stage_of(self, balloon: Balloon, time: Int) -> Stage {
   flown = time - balloon.delay
-  if flown < 0 { return :waiting }
   if flown >= @flight_time(balloon) { return :landed }
+  if flown < 0 { return :waiting }
   if flown <= @climb_time(balloon) { :rising } else { :falling }
 }
 
@@ -193,6 +226,27 @@ pub fn Flock.height_of(self, balloon: Balloon, time: Int) -> Int {
       height = air.height_after(meters(@ceiling), depth)
       (height * 1000.0).round().to_int_clamped(@ground, @ceiling)
     }
+  }
+}
+
+// A balloon never goes back to an earlier stage, or sinks before it has burst at the ceiling.
+pub proof fn it_rises_once_and_falls_once(
+  flock: Flock,
+  balloon: Balloon,
+  earlier: Int,
+  later: Int,
+) {
+  require earlier <= later
+
+  claim Int(flock.stage_of(balloon, earlier)) <= Int(flock.stage_of(balloon, later))
+  claim if flock.stage_of(balloon, later) is :waiting | :rising {
+    flock.height_of(balloon, earlier) <= flock.height_of(balloon, later)
+  }
+
+  claim if later == earlier + 1
+      and flock.stage_of(balloon, earlier) is not :falling
+      and flock.stage_of(balloon, later) is :falling {
+    flock.height_of(balloon, earlier) == flock.ceiling
   }
 }
 
@@ -271,6 +325,8 @@ pub fn Flock.flight_time(self, balloon: Balloon) -> Int {
 
 // When the last balloon lands.
 pub fn Flock.duration(self) -> Int {
+  claim every balloon in @balloons { @stage_of(balloon, result) is :landed }
+
   @balloons.map(balloon => balloon.delay + @flight_time(balloon)).max()
     else panic("it has balloons")
 }
@@ -286,6 +342,36 @@ pub fn Flock.landings(self) -> List<Point> {
 
 // The radius of the smallest circle around the steady balloon's landing that holds nine in ten.
 pub fn Flock.search_radius(self) -> F64 {
-  distances = @landings().map(landing => (landing - @steady.landing()).distance()).sorted()
-  distances[flock_size * 9 / 10 - 1]
+  claim is_nth_least(result, @misses(), 900)
+
+  nth_least(@misses(), flock_size * 9 / 10)
+}
+
+// How far each landing is from the steady balloon's.
+fn Flock.misses(self) -> List<F64> {
+  @landings().map(landing => (landing - @steady.landing()).distance())
+}
+
+// No smaller radius has this many of the distances within it, so long as they're all numbers.
+spec fn is_nth_least(radius: F64, distances: [F64], rank: Int) -> Bool {
+  if distances.any(each => each.is_nan()) { return true }
+  distances.count(each => each < radius) < rank <= distances.count(each => each <= radius)
+}
+
+fn nth_least(distances: [F64], rank: Int) -> F64 {
+  require 1 <= rank <= distances.size
+  claim is_nth_least(result, distances, rank)
+
+  ordered = distances.sorted()
+  found = ordered[rank - 1]
+  prove ordered == ordered[..rank] + ordered[rank..] or ordered.any(each => each.is_nan())
+  prove if not distances.any(each => each.is_nan()) {
+    ordered[..rank].count(each => each <= found) == rank
+  }
+
+  prove if not distances.any(each => each.is_nan()) {
+    ordered[rank - 1..].count(each => each < found) == 0
+  }
+
+  found
 }

@@ -50,8 +50,26 @@ pub fn legs_between(sky: Sky, low: Millimeters, high: Millimeters) -> List<Leg> 
   claim identical(bands_of(result), layers_between(sky, low, high))
   claim lead_between(result, low, high)
 
+  proof no_gaps_or_overlaps(sky, low)
   var legs = List<Leg>()
-  for each in sky.layers {
+  for at, each in sky.layers {
+    spec reached = if at == 0 { sky.floor } else { sky.layers[at - 1].top }
+
+    invariant if legs.is_empty() { min(reached, high) <= low }
+    invariant if legs.size > 0 {
+      legs[0].bottom == meters(low)
+        and legs[legs.size - 1].top == meters(min(reached, high))
+        and low < reached
+    }
+
+    invariant every leg in legs { meters(low) <= leg.bottom <= meters(high) }
+    invariant every leg in legs { meters(low) <= leg.top <= meters(high) }
+    invariant every leg in legs { is_cut_to(leg, low, high) }
+
+    proof path.meters_keep_their_order(low, max(each.bottom, low))
+    proof path.meters_keep_their_order(max(each.bottom, low), high)
+    proof path.meters_keep_their_order(low, min(each.top, high))
+    proof path.meters_keep_their_order(min(each.top, high), high)
     if each.top > low and each.bottom < high { legs.push(leg_through(each, low, high)) }
   }
 
