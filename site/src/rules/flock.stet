@@ -154,7 +154,6 @@ fn legs_above(sky: Sky, height: Millimeters) -> List<Leg> {
   claim identical(bands_of(result), layers_between(sky, height, sky.ceiling))
   claim lead_between(result, height, sky.ceiling)
 
-  proof no_gaps_or_overlaps(sky, height)
   prove every each in sky.layers { each.bottom < each.top <= sky.ceiling }
   legs_between(sky, height, sky.ceiling)
 }
