@@ -7,10 +7,6 @@ import ./sky { Sky }
 import ./track { Millimeters, Reading }
 import ./wind { Wind }
 
-pub spec fn layers_above(sky: Sky, height: Int) -> [Layer] {
-  sky.layers.filter(band => band.top > height)
-}
-
 pub spec fn layers_between(sky: Sky, low: Int, high: Int) -> [Layer] {
   sky.layers.filter(band => band.top > low and band.bottom < high)
 }
@@ -24,68 +20,59 @@ pub spec fn blows_in(wind: Wind, band: Layer, has_gusts: Bool) -> Bool {
   }
 }
 
+// A climb from the launch to the height `top`. Its rate is in millimeters a second.
+pub data Rise { launch: Reading, top: Millimeters, rate: F64 }
+
 // Where a balloon is once it has crossed the lowest layers on these winds, one to a layer. The time
 // that it spends in each is the depth that it climbs there, over its rate.
-pub spec fn place_after(winds: [Wind], bands: [Layer], launch: Reading, rate: F64) -> Point {
+pub spec fn place_after(winds: [Wind], bands: [Layer], rise: Rise) -> Point {
   require winds.size <= bands.size
 
-  wind = winds.last() else return point_of(launch)
+  wind = winds.last() else return point_of(rise.launch)
   band = bands[winds.size - 1]
-  below = place_after(winds[..winds.size - 1], bands, launch, rate)
-  depth = meters(band.top - max(band.bottom, launch.height))
+  below = place_after(winds[..winds.size - 1], bands, rise)
+  depth = meters(min(band.top, rise.top) - max(band.bottom, rise.launch.height))
   Point {
-    east: below.east + depth * F64(wind.east) / rate,
-    north: below.north + depth * F64(wind.north) / rate,
-    height: meters(band.top),
+    east: below.east + depth * F64(wind.east) / rise.rate,
+    north: below.north + depth * F64(wind.north) / rise.rate,
+    height: meters(min(band.top, rise.top)),
   }
 }
 
-pub spec fn is_on_the_way(
-  corner: Point,
-  winds: [Wind],
-  bands: [Layer],
-  launch: Reading,
-  rate: F64,
-) -> Bool {
+pub spec fn is_on_the_way(corner: Point, winds: [Wind], bands: [Layer], rise: Rise) -> Bool {
   require winds.size <= bands.size
 
   any count in 0..=winds.size {
-    identical(corner, place_after(winds[..count], bands, launch, rate))
+    identical(corner, place_after(winds[..count], bands, rise))
   }
 }
 
 // Whether one wind from each layer accounts for the whole of a path, from the launch to its end.
-pub spec fn is_flown(
-  path: [Point],
-  bands: [Layer],
-  launch: Reading,
-  rate: F64,
-  has_gusts: Bool,
-) -> Bool {
-  path.size > 0 and identical(path[0], point_of(launch)) and any winds: List<Wind> {
+pub spec fn is_flown(path: [Point], bands: [Layer], rise: Rise, has_gusts: Bool) -> Bool {
+  path.size > 0 and identical(path[0], point_of(rise.launch)) and any winds: List<Wind> {
     winds.size == bands.size
       and (every at, wind in winds { blows_in(wind, bands[at], has_gusts) })
-      and (every corner in path { is_on_the_way(corner, winds, bands, launch, rate) })
-      and identical(path[path.size - 1], place_after(winds, bands, launch, rate))
+      and (every corner in path { is_on_the_way(corner, winds, bands, rise) })
+      and identical(path[path.size - 1], place_after(winds, bands, rise))
   }
 }
 
 // No drift is made up. A balloon only moves east or west if some wind does, and so for north and
 // south.
-pub proof fn no_drift_without_wind(winds: [Wind], bands: [Layer], launch: Reading, rate: F64) {
-  require winds.size <= bands.size and 1.0 <= rate <= 1e6
+pub proof fn no_drift_without_wind(winds: [Wind], bands: [Layer], rise: Rise) {
+  require winds.size <= bands.size and 1.0 <= rise.rate <= 1e6
 
-  spec place = place_after(winds, bands, launch, rate)
-  claim if every wind in winds { wind.east == 0 } { place.east == meters(launch.east) }
-  claim if every wind in winds { wind.north == 0 } { place.north == meters(launch.north) }
+  spec place = place_after(winds, bands, rise)
+  claim if every wind in winds { wind.east == 0 } { place.east == meters(rise.launch.east) }
+  claim if every wind in winds { wind.north == 0 } { place.north == meters(rise.launch.north) }
 
   if winds.size > 0 {
     (lower, band) = (winds[..winds.size - 1], bands[winds.size - 1])
-    no_drift_without_wind(lower, bands, launch, rate)
-    below = place_after(lower, bands, launch, rate)
-    depth = meters(band.top - max(band.bottom, launch.height))
-    calm_adds_nothing(below.east, depth, rate)
-    calm_adds_nothing(below.north, depth, rate)
+    no_drift_without_wind(lower, bands, rise)
+    below = place_after(lower, bands, rise)
+    depth = meters(min(band.top, rise.top) - max(band.bottom, rise.launch.height))
+    calm_adds_nothing(below.east, depth, rise.rate)
+    calm_adds_nothing(below.north, depth, rise.rate)
   }
 }
 

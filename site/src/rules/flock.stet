@@ -1,13 +1,12 @@
 // The imaginary balloons, and where a sky would carry them.
 import random { Rng }
 import ./air
+import ./burst
 import ./descent { Drop, comes_down }
-import ./drift {
-  blows_in, is_fallen, is_flown, is_on_the_way, layers_above, layers_between, place_after,
-}
+import ./drift { Rise, blows_in, is_fallen, is_flown, is_on_the_way, layers_between, place_after }
 import ./legs { Leg, bands_of, lead_between, legs_between }
 import ./path { Point, corners_wanted, meters, point_of, spans }
-import ./sky { Sky, no_gaps_or_overlaps }
+import ./sky { Sky }
 import ./track { Millimeters, Reading }
 import ./wind { Wind }
 
@@ -29,6 +28,7 @@ pub type FallRate = Int where 20 <= it <= 150
 pub data Plan {
   climb_rate: ClimbRate,
   fall_rate: FallRate = 50,
+  burst_height: Millimeters? = none,
   has_gusts: Bool = true,
   seed: Int = 0,
 }
@@ -44,29 +44,41 @@ pub fn Balloon.landing(self) -> Point { @fall[@fall.size - 1] }
 pub type Stage = waiting | rising | falling | landed
 
 // `steady` is a balloon that climbs and falls at just the planned rates, on each layer's average
-// wind. The ground is the height that they all leave from.
+// wind. The ground is the height that they all leave from, and the top is where they all burst.
 pub type Flock {
   pub readonly plan: Plan,
   pub readonly ground: Millimeters,
-  pub readonly ceiling: Millimeters,
+  pub readonly top: Millimeters,
   pub readonly steady: Balloon,
   pub readonly balloons: List<Balloon>,
 }
-  claim @ground <= @ceiling and @balloons.size == 1000
-  claim is_round_trip(@steady, @ground, @ceiling)
-  claim every balloon in @balloons { is_round_trip(balloon, @ground, @ceiling) }
+  claim @ground <= @top and @balloons.size == 1000
+  claim is_round_trip(@steady, @ground, @top)
+  claim every balloon in @balloons { is_round_trip(balloon, @ground, @top) }
 
-// It goes from the ground all the way to the highest reading, and from that very spot back down to
-// the ground. It's never outside those heights.
-spec fn is_round_trip(balloon: Balloon, ground: Millimeters, ceiling: Millimeters) -> Bool {
-  spans(balloon.path, ground, ceiling)
+// It goes from the ground all the way to the top, and from that very spot back down to the ground.
+// It's never outside those heights.
+spec fn is_round_trip(balloon: Balloon, ground: Millimeters, top: Millimeters) -> Bool {
+  spans(balloon.path, ground, top)
     and identical(balloon.fall[0], balloon.path[balloon.path.size - 1])
-    and comes_down(balloon.fall, ceiling, ground)
+    and comes_down(balloon.fall, top, ground)
 }
 
 pub fn release(sky: Sky, launch: Reading, plan: Plan) -> Flock {
   require sky.floor <= launch.height <= sky.ceiling
-  claim result.ground == launch.height and result.ceiling == sky.ceiling
+  claim result.ground == launch.height
+
+  // It bursts at the planned height if that's above the launch and was measured, and otherwise at
+  // the highest reading.
+  claim if plan.burst_height is some(height) and launch.height < height <= sky.ceiling {
+    result.top == height
+  } else {
+    result.top == sky.ceiling
+  }
+
+  // Whatever is planned, no balloon meets a wind that wasn't measured, or bursts without rising.
+  claim result.top <= sky.ceiling
+  claim if launch.height < sky.ceiling { result.ground < result.top }
 
   // The steady balloon climbs at the planned rate, and the others within a fifth of it.
   claim result.steady.rate == plan.climb_rate * 100
@@ -74,11 +86,10 @@ pub fn release(sky: Sky, launch: Reading, plan: Plan) -> Flock {
     plan.climb_rate * 80 <= balloon.rate <= plan.climb_rate * 120
   }
 
-  // Each balloon goes just where the winds of the layers above the launch would take it.
-  spec bands = layers_above(sky, launch.height)
-  claim is_flown(result.steady.path, bands, launch, F64(result.steady.rate), false)
+  // Each balloon goes just where the winds of the layers from the launch to the top would take it.
+  claim rises_through(result.steady, sky, launch, result.top, false)
   claim every balloon in result.balloons {
-    is_flown(balloon.path, bands, launch, F64(balloon.rate), plan.has_gusts)
+    rises_through(balloon, sky, launch, result.top, plan.has_gusts)
   }
 
   // The same goes for the fall, from where each one burst down to the launch's height.
@@ -87,13 +98,14 @@ pub fn release(sky: Sky, launch: Reading, plan: Plan) -> Flock {
     plan.fall_rate * 80 <= balloon.fall_rate <= plan.fall_rate * 120
   }
 
-  claim falls_through(result.steady, sky, launch.height, false)
+  claim falls_through(result.steady, sky, result.top, launch.height, false)
   claim every balloon in result.balloons {
-    falls_through(balloon, sky, launch.height, plan.has_gusts)
+    falls_through(balloon, sky, result.top, launch.height, plan.has_gusts)
   }
 
-  (ground, top) = (launch.height, sky.ceiling)
-  legs = legs_above(sky, ground)
+  ground = launch.height
+  top = burst.top_for(plan.burst_height, ground, sky.ceiling)
+  legs = legs_between(sky, ground, top)
   planned_rate = plan.climb_rate * 100
   release_time = release_share * F64(top - ground) * 1000.0 / F64(planned_rate)
 
@@ -106,24 +118,41 @@ pub fn release(sky: Sky, launch: Reading, plan: Plan) -> Flock {
     rate = varied_rate(plan.climb_rate, edit fills)
     fall_rate = varied_rate(plan.fall_rate, edit parachutes)
     delay = (release_time * F64(number) / F64(flock_size)).to_int_clamped()
-    up = fly(launch, legs, rate, plan.has_gusts, edit gusts)
+    up = fly(Rise { launch, top, rate: F64(rate) }, legs, plan.has_gusts, edit gusts)
     drop = Drop { from: up[up.size - 1], top, ground, rate: F64(fall_rate) }
     down = descent.fall(drop, legs, plan.has_gusts, edit fall_gusts)
     balloons.push(Balloon { rate, fall_rate, delay, path: up, fall: down })
   }
 
   fall_rate = plan.fall_rate * 100
-  up = fly(launch, legs, planned_rate, false, edit gusts)
+  up = fly(Rise { launch, top, rate: F64(planned_rate) }, legs, false, edit gusts)
   drop = Drop { from: up[up.size - 1], top, ground, rate: F64(fall_rate) }
   down = descent.fall(drop, legs, false, edit fall_gusts)
   steady = Balloon { rate: planned_rate, fall_rate, delay: 0, path: up, fall: down }
-  Flock { plan, ground, ceiling: top, steady, balloons }
+  Flock { plan, ground, top, steady, balloons }
 }
 
-spec fn falls_through(balloon: Balloon, sky: Sky, ground: Millimeters, has_gusts: Bool) -> Bool {
+spec fn rises_through(
+  balloon: Balloon,
+  sky: Sky,
+  launch: Reading,
+  top: Millimeters,
+  has_gusts: Bool,
+) -> Bool {
+  rise = Rise { launch, top, rate: F64(balloon.rate) }
+  is_flown(balloon.path, layers_between(sky, launch.height, top), rise, has_gusts)
+}
+
+spec fn falls_through(
+  balloon: Balloon,
+  sky: Sky,
+  top: Millimeters,
+  ground: Millimeters,
+  has_gusts: Bool,
+) -> Bool {
   from = balloon.path[balloon.path.size - 1]
-  drop = Drop { from, top: sky.ceiling, ground, rate: F64(balloon.fall_rate) }
-  is_fallen(balloon.fall, layers_between(sky, ground, sky.ceiling), drop, has_gusts)
+  drop = Drop { from, top, ground, rate: F64(balloon.fall_rate) }
+  is_fallen(balloon.fall, layers_between(sky, ground, top), drop, has_gusts)
 }
 
 fn varied_rate(planned: Int, edit luck: Rng) -> Int {
@@ -140,35 +169,17 @@ fn varied_rate(planned: Int, edit luck: Rng) -> Int {
   rate.to_int_clamped()
 }
 
-// A launch partway up a layer leaves only the rest of it to climb.
-spec fn start_at(legs: [Leg], height: Millimeters) -> Bool {
-  every leg in legs {
-    identical(leg.depth, meters(leg.band.top - max(leg.band.bottom, height)))
-      and identical(leg.top, meters(leg.band.top))
-  }
-}
-
-fn legs_above(sky: Sky, height: Millimeters) -> List<Leg> {
-  proved require sky.floor <= height <= sky.ceiling
-  claim identical(bands_of(result), layers_above(sky, height)) and start_at(result, height)
-  claim identical(bands_of(result), layers_between(sky, height, sky.ceiling))
-  claim lead_between(result, height, sky.ceiling)
-
-  prove every each in sky.layers { each.bottom < each.top <= sky.ceiling }
-  legs_between(sky, height, sky.ceiling)
-}
-
-fn fly(launch: Reading, legs: [Leg], rate: Int, has_gusts: Bool, edit luck: Rng) -> List<Point> {
-  proved require start_at(legs, launch.height)
+fn fly(rise: Rise, legs: [Leg], has_gusts: Bool, edit luck: Rng) -> List<Point> {
+  proved require lead_between(legs, rise.launch.height, rise.top)
   spec bands = bands_of(legs)
-  claim is_flown(result, bands, launch, F64(rate), has_gusts)
-  claim result.size > 0 and result[0].height == meters(launch.height)
-  claim identical(result[result.size - 1].height, legs.last()?.top else meters(launch.height))
+  claim is_flown(result, bands, rise, has_gusts)
+  claim result.size > 0 and result[0].height == meters(rise.launch.height)
+  claim identical(result[result.size - 1].height, legs.last()?.top else meters(rise.launch.height))
   claim every corner in result[1..] {
     any leg in legs { identical(corner.height, leg.top) }
   }
 
-  start = point_of(launch)
+  start = point_of(rise.launch)
   spacing = ((legs.last()?.top else start.height) - start.height) / corners_wanted
   var corners: List<Point> = [start], east = start.east, north = start.north
 
@@ -177,23 +188,20 @@ fn fly(launch: Reading, legs: [Leg], rate: Int, has_gusts: Bool, edit luck: Rng)
   for at, leg in legs {
     invariant winds.size == at
       and every done, wind in winds { blows_in(wind, bands[done], has_gusts) }
-    invariant identical(east, place_after(winds, bands, launch, F64(rate)).east)
-    invariant identical(north, place_after(winds, bands, launch, F64(rate)).north)
-    invariant every corner in corners { is_on_the_way(corner, winds, bands, launch, F64(rate)) }
+    invariant identical(east, place_after(winds, bands, rise).east)
+    invariant identical(north, place_after(winds, bands, rise).north)
+    invariant every corner in corners { is_on_the_way(corner, winds, bands, rise) }
     invariant if at == legs.size {
-      identical(corners[corners.size - 1], place_after(winds, bands, launch, F64(rate)))
+      identical(corners[corners.size - 1], place_after(winds, bands, rise))
     }
 
     push = if has_gusts { leg.gust(edit luck) } else { leg.wind }
     spec earlier = winds
     spec winds = winds + [push]
     prove winds[..at] == earlier and winds[..at + 1] == winds
-    east += leg.depth * F64(push.east) / F64(rate)
-    north += leg.depth * F64(push.north) / F64(rate)
-    prove identical(
-      Point { east, north, height: leg.top },
-      place_after(winds, bands, launch, F64(rate)),
-    )
+    east += leg.depth * F64(push.east) / rise.rate
+    north += leg.depth * F64(push.north) / rise.rate
+    prove identical(Point { east, north, height: leg.top }, place_after(winds, bands, rise))
     if at + 1 == legs.size or legs[at + 1].top - corners[corners.size - 1].height > spacing {
       corners.push(Point { east, north, height: leg.top })
     }
@@ -210,25 +218,24 @@ fn Flock.stage_of(self, balloon: Balloon, time: Int) -> Stage {
   if flown <= @climb_time(balloon) { :rising } else { :falling }
 }
 
-// A balloon bursts at the ceiling, since no wind is known that could take it further.
 pub fn Flock.height_of(self, balloon: Balloon, time: Int) -> Int {
-  claim @ground <= result <= @ceiling
+  claim @ground <= result <= @top
 
   flown = time - balloon.delay
   match @stage_of(balloon, time) {
     :waiting | :landed => @ground
-    :rising => min(@ground + flown * balloon.rate / 1000, @ceiling)
+    :rising => min(@ground + flown * balloon.rate / 1000, @top)
     :falling => {
       depth = meters(balloon.fall_rate) * F64(flown - @climb_time(balloon)) / 1000.0
 
       // Only rounding could take this past either end.
-      height = air.height_after(meters(@ceiling), depth)
-      (height * 1000.0).round().to_int_clamped(@ground, @ceiling)
+      height = air.height_after(meters(@top), depth)
+      (height * 1000.0).round().to_int_clamped(@ground, @top)
     }
   }
 }
 
-// A balloon never goes back to an earlier stage, or sinks before it has burst at the ceiling.
+// A balloon never goes back to an earlier stage, or sinks before it has burst at the top.
 pub proof fn it_rises_once_and_falls_once(
   flock: Flock,
   balloon: Balloon,
@@ -245,20 +252,20 @@ pub proof fn it_rises_once_and_falls_once(
   claim if later == earlier + 1
       and flock.stage_of(balloon, earlier) is not :falling
       and flock.stage_of(balloon, later) is :falling {
-    flock.height_of(balloon, earlier) == flock.ceiling
+    flock.height_of(balloon, earlier) == flock.top
   }
 }
 
 pub fn Flock.position_of(self, balloon: Balloon, time: Int) -> Point {
-  proved require is_round_trip(balloon, @ground, @ceiling)
+  proved require is_round_trip(balloon, @ground, @top)
   claim result.height == meters(@height_of(balloon, time))
-  claim meters(@ground) <= result.height <= meters(@ceiling)
+  claim meters(@ground) <= result.height <= meters(@top)
 
   // Once it has landed it drifts no further, however long the others take.
   claim if @stage_of(balloon, time) is :landed { identical(result, balloon.landing()) }
 
   proof path.meters_keep_their_order(@ground, @height_of(balloon, time))
-  proof path.meters_keep_their_order(@height_of(balloon, time), @ceiling)
+  proof path.meters_keep_their_order(@height_of(balloon, time), @top)
   height = meters(@height_of(balloon, time))
   match @stage_of(balloon, time) {
     :waiting | :rising => path.at_height(balloon.path, height)
@@ -268,8 +275,8 @@ pub fn Flock.position_of(self, balloon: Balloon, time: Int) -> Point {
 
 // The way that a balloon has flown, which ends where it is now.
 pub fn Flock.trail_of(self, balloon: Balloon, time: Int) -> List<Point> {
-  proved require is_round_trip(balloon, @ground, @ceiling)
-  claim every point in result { meters(@ground) <= point.height <= meters(@ceiling) }
+  proved require is_round_trip(balloon, @ground, @top)
+  claim every point in result { meters(@ground) <= point.height <= meters(@top) }
   claim result.size > 0 and identical(result[result.size - 1], @position_of(balloon, time))
 
   head = @position_of(balloon, time)
@@ -284,7 +291,7 @@ pub fn Flock.trail_of(self, balloon: Balloon, time: Int) -> List<Point> {
 pub fn Flock.trails_at(self, time: Int) -> List<List<Point>> {
   claim result.size == @balloons.count(balloon => balloon.delay <= time)
   claim every trail in result {
-    every point in trail { meters(@ground) <= point.height <= meters(@ceiling) }
+    every point in trail { meters(@ground) <= point.height <= meters(@top) }
   }
 
   var trails = List<List<Point>>()
@@ -309,16 +316,16 @@ pub fn Flock.landed_by(self, time: Int) -> Int {
   @balloons.count(balloon => @stage_of(balloon, time) is :landed)
 }
 
-// The milliseconds that a balloon takes from its own release to the ceiling.
+// The milliseconds that a balloon takes from its own release to its burst.
 pub fn Flock.climb_time(self, balloon: Balloon) -> Int {
-  claim (result - 1) * balloon.rate < (@ceiling - @ground) * 1000 <= result * balloon.rate
+  claim (result - 1) * balloon.rate < (@top - @ground) * 1000 <= result * balloon.rate
 
-  ((@ceiling - @ground) * 1000).ceil_div(balloon.rate)
+  ((@top - @ground) * 1000).ceil_div(balloon.rate)
 }
 
 // The milliseconds that a balloon takes from its own release to its landing.
 pub fn Flock.flight_time(self, balloon: Balloon) -> Int {
-  seconds = air.fall_depth(meters(@ground), meters(@ceiling)) / meters(balloon.fall_rate)
+  seconds = air.fall_depth(meters(@ground), meters(@top)) / meters(balloon.fall_rate)
   @climb_time(balloon) + (seconds * 1000.0).ceil().to_int_clamped()
 }
 

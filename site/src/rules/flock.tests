@@ -193,6 +193,8 @@ test "each balloon is shown at one stage, and only those on the ground count as 
   expect flock.places_at(time, :falling).all(place => place.height > 0.0)
 }
 
+type Climb = Int where 1 <= it <= 1800
+
 // The log starts with a drive up to the launch, whose layer no balloon should reach. There are at
 // most six layers of 300 m above it, so each has a corner.
 test "second by second, a balloon rises once and falls once with the wind where it is" (
@@ -202,6 +204,7 @@ test "second by second, a balloon rises once and falls once with the wind where 
   climb_rate: ClimbRate,
   fall_rate: FallRate,
   number: u8,
+  burst_above_launch: Climb?,
 ) {
   launch = reading(100, ground, 0, 0)
   var readings: List<Reading> = [reading(0, Int(ground) - 20, -9000, 0), launch]
@@ -216,11 +219,12 @@ test "second by second, a balloon rises once and falls once with the wind where 
   }
 
   sky = Sky(usable_pairs(readings), 0)
-  flock = release(sky, launch, Plan { climb_rate, fall_rate, has_gusts: false })
+  burst_height: Millimeters? = burst_above_launch.map(climb => launch.height + climb * 1000)
+  flock = release(sky, launch, Plan { climb_rate, fall_rate, burst_height, has_gusts: false })
   balloon = Balloon { ..flock.balloons[number], delay: 0 }
   (burst, landing) = (flock.climb_time(balloon), flock.flight_time(balloon))
   expect flock.position_of(balloon, 0) == point_of(launch)
-  expect flock.height_of(balloon, burst) == sky.ceiling
+  expect flock.height_of(balloon, burst) == min(burst_height else sky.ceiling, sky.ceiling)
   expect flock.position_of(balloon, landing).height == F64(ground)
 
   for from in 0..landing by 1000 {
@@ -259,4 +263,34 @@ test "a sky at any height has trails that can be drawn" {
   flock = release(Sky(usable_pairs(readings), 0), readings[0], calm_plan)
   trail = flock.trail_of(flock.steady, flock.duration())
   expect trail.all(point => point.distance().is_finite()) and trail.last() == flock.steady.landing()
+}
+
+test "a burst partway through a layer meets only the wind below it, each way" {
+  readings = [reading(0, 0, 0, 0), reading(2400, 12_000, 24_000, 0)]
+  plan = Plan { climb_rate: 50, burst_height: 6_000_000 }
+  flock = release(Sky(usable_pairs(readings), 60), readings[0], plan)
+  expect flock.steady.burst() == Point { east: 12_000.0, height: 6000.0 }
+  expect flock.steady.landing().east.is_near(22_141.3, 0.1)
+  expect flock.balloons.all(balloon => balloon.burst().height == 6000.0)
+  expect flock.landings().all(landing => 18_400.0 < landing.east < 27_700.0)
+
+  // They leave over 840 s, which is seven tenths of this shorter climb.
+  expect flock.trails_at(419_999).size == 500
+}
+
+test "a burst on a boundary meets none of the layer above" {
+  readings = [
+    reading(0, 0, 0, 0), reading(2400, 12_000, 24_000, 0), reading(4800, 24_000, 24_000, -24_000),
+  ]
+  plan = Plan { climb_rate: 50, burst_height: 12_000_000 }
+  flock = release(Sky(usable_pairs(readings), 60), readings[0], plan)
+  expect flock.trails_at(flock.duration()).all(trail => trail.all(point => point.north == 0.0))
+}
+
+test "a burst height that isn't above the launch and below the highest reading changes nothing" {
+  sky = Sky(usable_pairs(climb_through([30, 2, 10])), 0)
+  (launch, plan) = (reading(0, 750, 40, 7), Plan { climb_rate: 50 })
+  height: Millimeters = each(-1000, 749_000, 750_000, 1_500_000, 1_500_001, 30_000_000)
+  expect release(sky, launch, Plan { ..plan, burst_height: height }).balloons
+    == release(sky, launch, plan).balloons
 }
