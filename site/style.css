@@ -46,6 +46,18 @@ h2 { margin: 0; font: 500 1.6rem var(--font-heading) }
   input { width: 100%; accent-color: var(--ink) }
 }
 
+.burst {
+  display: grid;
+  grid-template-columns: 1fr 8rem;
+  align-items: center;
+  gap: 0.25rem;
+
+  input { text-align: end }
+
+  /* The note always takes the same room, or a click that leaves the field could miss its button. */
+  small { grid-column: 1 / -1; min-height: 2lh }
+}
+
 #marks { min-height: 3lh }
 .log-choice { display: grid; grid-template-columns: minmax(0, 1fr) auto; gap: 0.5rem }
 

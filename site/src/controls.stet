@@ -1,6 +1,8 @@
-// The panel beside the sky, where people choose a log, a tolerance and the two rates.
+// The panel beside the sky, where people choose a log, a tolerance, the two rates and a burst
+// height.
 import ./editor
 import ./release
+import ./rules/burst { Problem }
 import ./rules/flock { flock_size }
 import ./rules/samples { Sample }
 import ./rules/words
@@ -18,6 +20,7 @@ view FlockControls() {
   <section>
     <ClimbSlider/>
     <FallSlider/>
+    <BurstField/>
     <Outcome/>
     if survey.rest_of_fall is some([.., landing]) {
       <p id="real-landing">
@@ -83,6 +86,46 @@ view FallSlider() {
       <small>"The real balloon's fall rate was {real.to_fixed(1)} m/s."</small>
     }
   </div>
+}
+
+view BurstField() {
+  <div class="burst">
+    <label for="burst-height">"Burst height"</label>
+    <div class="input">
+      <input
+        id="burst-height"
+        inputmode="numeric"
+        autocomplete="off"
+        aria-describedby="burst-note"
+        aria-invalid={release.burst_verdict is :refused(_)}
+        value={release.burst_entry}
+        on.change={release.enter_burst_height(value)}
+      />
+      <span>"m"</span>
+    </div>
+    <small id="burst-note" role="status">
+      if release.burst_verdict is :refused(problem) {
+        <span class="danger">"{reason_for(problem)} The flock bursts at {burst_in_use()}."</span>
+      } else {
+        "In whole meters, measured as the log's heights are. Empty means the highest reading."
+      }
+    </small>
+  </div>
+}
+
+fn reason_for(problem: Problem) -> Text {
+  // This is rounded down, or it could be the very height that was refused.
+  highest = survey.measured.ceiling.floor_div(1000) * 1000
+  match problem {
+    :not_whole_meters => "Write whole meters, as in 18000 or 18,000."
+    :too_low => "It must be above the launch, at {words.height(release.flying.ground)}."
+    :too_high => "No wind is known above {words.height(highest)}."
+  }
+}
+
+fn burst_in_use() -> Text {
+  top = release.flying.top
+  if top == survey.measured.ceiling { "the highest reading" } else { words.height(top) }
 }
 
 // This always takes the same room, or the slider below would jump as it was being dragged.

@@ -1,4 +1,4 @@
-import test_tabs { BrowserTab, css }
+import test_tabs { BrowserTab, css, wait }
 import ./pages { open_page, text_of, use_log }
 
 with test_tabs
@@ -193,4 +193,197 @@ test "the real fall is timed from the edge of the highest tenth" {
 test "a log that ends on the edge of the highest tenth has no real fall" {
   tab = open_log("0,0,0,0 / 2400,12000,24000,0 / 3000,10800,30000,0")
   expect real_fall_rate(tab) == "" and real_landing(tab) == ""
+}
+
+const one_layer = "0,0,0,0 / 2400,12000,24000,0"
+const two_layers = "0,0,0,0 / 2400,12000,24000,0 / 4800,24000,24000,-24000"
+const uphill_launch = "0,1000,-20000,0 / 1000,1200,0,0 / 3160,12000,0,21600"
+const flight_to_6000 = "12.0 km east | 20 min | 22.1 km east, 0 m north | 37 min"
+const flight_to_12000 = "24.0 km east | 40 min | 41.3 km east, 0 m north | 1 h 09 min"
+const flight_to_18000 = "26.8 km southeast | 1 h 00 min | 41.3 km east, 17.1 km south | 1 h 37 min"
+const no_marks = "Try another rate to compare where they land."
+
+fn enter_burst(tab: BrowserTab, entry: Str) {
+  tab.type("Burst height", entry)
+  tab.press("enter")
+}
+
+fn burst_problem(tab: BrowserTab) -> Text { text_of(tab, "#burst-note .danger") }
+
+fn change_log(tab: BrowserTab, rows: Str) {
+  tab.click("Edit your log")
+  tab.type("Readings", rows.replace(" / ", "\n"))
+  tab.click("Use this log")
+}
+
+// The figures were read from the page before it had the field.
+test "the burst height starts empty, and the flock then bursts at the highest reading" {
+  tab = open_page()
+  expect tab.value("Burst height") == "" and burst_problem(tab) == ""
+  expect text_of(tab, ".outcome dd")
+    == "55.2 km east | 2 h 23 min | 77.6 km east, 11.5 km north | 3 h 11 min | 12.6 km"
+}
+
+test "a burst height moves the burst and the landing, until the field is emptied" {
+  tab = open_log(one_layer)
+  enter_burst(tab, "6000")
+  expect typical_flight(tab) == flight_to_6000
+
+  // Rates vary by 8.3%, which over drifts of 12.0 and 10.1 km comes to 1.3 km. Nine in ten are
+  // within 1.65 times that, give or take luck.
+  radius = text_of(tab, ".outcome dd:last-child").strip_suffix(" km")?.to_float()
+    else panic("it's in kilometers")
+  expect radius.is_near(2.15, 0.2)
+  enter_burst(tab, "")
+  expect typical_flight(tab) == flight_to_12000
+}
+
+test "a burst halfway up a layer doesn't cut that layer in the table" {
+  tab = open_log(two_layers)
+  enter_burst(tab, "18,000")
+  expect typical_flight(tab) == flight_to_18000
+  expect text_of(tab, "tbody tr > *")
+    == "2 | 12,000 | 24,000 | 10.0 | south (180°) | 1 | 1 | 0 | 12,000 | 10.0 | east (90°) | 1"
+}
+
+test "the burst height outlasts a change of tolerance" {
+  tab = open_log(two_layers)
+  enter_burst(tab, "12000")
+  expect typical_flight(tab) == flight_to_12000
+  tab.type("Tolerance", "200")
+  expect tab.value("Burst height") == "12000" and text_of(tab, "#layer-count") == "1 layer"
+  expect tab.texts(css(".outcome dd"))[2] == "20.7 km east, 20.7 km south"
+}
+
+test "the burst height is measured as the log's heights are, and not from the launch" {
+  tab = open_log(uphill_launch)
+  enter_burst(tab, "6000")
+  expect typical_flight(tab) == "9.6 km north | 16 min | 0 m east, 17.4 km north | 29 min"
+}
+
+test "the burst height doesn't change the real balloon's rates or its landing" {
+  tab = open_log("{two_layers} / 5341,12000,24000,-29410")
+  enter_burst(tab, "6000")
+  expect typical_flight(tab) == flight_to_6000
+  expect real_rate(tab) == "The real balloon, in red, climbed at 5.0 m/s."
+  expect real_fall_rate(tab) == "The real balloon's fall rate was 8.0 m/s."
+  expect real_landing(tab) == "34.8 km east, 29.4 km south"
+}
+
+// The flock is paused before its end, where a fresh one would be shown.
+fn open_marked_flock() -> BrowserTab {
+  tab = open_log(one_layer)
+  enter_burst(tab, "6000")
+  tab.type("Progress of the flight", "500")
+  tab.type("Fall rate", "100")
+  tab.type("Progress of the flight", "400")
+  tab
+}
+
+fn flock_and_marks(tab: BrowserTab) -> Text { text_of(tab, ".outcome dd, #marks, #arrived") }
+
+test "only a change of burst height wipes the marks and releases a fresh flock" {
+  set_time_limit(120s)
+  tab = open_marked_flock()
+  expect typical_flight(tab) == "12.0 km east | 20 min | 17.1 km east, 0 m north | 28 min"
+  expect text_of(tab, "#marks") == "Earlier flocks: 5.0 up, 5.0 down. Wipe"
+  before = flock_and_marks(tab)
+  enter_burst(tab, "6,000")
+  expect flock_and_marks(tab) == before and burst_problem(tab) == ""
+  enter_burst(tab, "high")
+  expect flock_and_marks(tab) == before and tab.value("Burst height") == "high"
+  expect burst_problem(tab)
+    == "Write whole meters, as in 18000 or 18,000. The flock bursts at 6,000 m."
+
+  tab.click("Play")
+  enter_burst(tab, each("9000", ""))
+  expect burst_problem(tab) == "" and text_of(tab, "#marks") == no_marks
+  expect text_of(tab, "#arrived") == "0 of 1,000 landed"
+}
+
+test "a height outside the log is refused, and the flock and the marks stay" {
+  set_time_limit(120s)
+  tab = open_marked_flock()
+  before = flock_and_marks(tab)
+  for (entry, why) in [
+    ("12001", "No wind is known above 12,000 m."),
+    ("0", "It must be above the launch, at 0 m."),
+  ] {
+    enter_burst(tab, entry)
+    expect burst_problem(tab) == "{why} The flock bursts at 6,000 m."
+    expect tab.attribute("Burst height", "aria-invalid") == "true"
+    expect flock_and_marks(tab) == before
+  }
+
+  enter_burst(tab, "6000")
+  expect burst_problem(tab) == "" and flock_and_marks(tab) == before
+}
+
+test "the sentence doesn't give a refused height as the highest that's known" {
+  tab = open_log("0,0,0,0 / 2400,11999.6,24000,0")
+  enter_burst(tab, "12000")
+  expect burst_problem(tab)
+    == "No wind is known above 11,999 m. The flock bursts at the highest reading."
+}
+
+test "the burst height outlasts another log, but not a reload" {
+  set_time_limit(120s)
+  tab = open_log(one_layer)
+  enter_burst(tab, "6000")
+  change_log(tab, two_layers)
+  expect tab.value("Burst height") == "6000" and typical_flight(tab) == flight_to_6000
+  tab.reload()
+  expect tab.value("Burst height") == ""
+  tab.type("Climb rate", "50")
+  expect typical_burst(tab) == "33.9 km southeast"
+}
+
+test "in a log that the burst height doesn't fit, the flock bursts at the highest reading" {
+  set_time_limit(120s)
+  (entry, rows, why, burst) = each(
+    ("18000", one_layer, "No wind is known above 12,000 m.", "24.0 km east"),
+    ("1100", uphill_launch, "It must be above the launch, at 1,200 m.", "21.6 km north"),
+  )
+  tab = open_log(two_layers)
+  enter_burst(tab, entry)
+  flight = typical_flight(tab)
+  change_log(tab, rows)
+  expect tab.value("Burst height") == entry and typical_burst(tab) == burst
+  expect burst_problem(tab) == "{why} The flock bursts at the highest reading."
+  change_log(tab, two_layers)
+  expect typical_flight(tab) == flight and burst_problem(tab) == ""
+}
+
+test "a refused height takes effect once a log is opened that it fits" {
+  set_time_limit(120s)
+  tab = open_log(one_layer)
+  enter_burst(tab, "6000")
+  enter_burst(tab, "18000")
+  expect typical_flight(tab) == flight_to_6000
+  change_log(tab, two_layers)
+  expect typical_flight(tab) == flight_to_18000 and burst_problem(tab) == ""
+}
+
+test "Tab reaches the burst height after the fall rate, and an entry waits until it's left" {
+  tab = open_log(one_layer)
+  tab.focus("Fall rate")
+  tab.press("tab")
+  expect tab.is_focused("Burst height")
+  tab.type("Burst height", "6000")
+  wait(1s)
+  expect tab.value("Burst height") == "6000" and typical_flight(tab) == flight_to_12000
+  tab.press("tab")
+  expect typical_flight(tab) == flight_to_6000
+}
+
+test "the burst height fits a phone, and its sentence doesn't move the button below" {
+  set_time_limit(120s)
+  tab = open_log(uphill_launch)
+  tab.resize(each(320, 1280), 844)
+  gap = tab.bounding_box("Release 1,000 more").y - tab.bounding_box("Burst height").y
+  for entry in ["high", "1000", "30000"] {
+    enter_burst(tab, entry)
+    expect burst_problem(tab) != "" and not tab.overflows_horizontally(css("html"))
+    expect tab.bounding_box("Release 1,000 more").y - tab.bounding_box("Burst height").y == gap
+  }
 }

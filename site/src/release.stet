@@ -1,5 +1,6 @@
 // The flock that's in the air, and the clock that moves it and the ribbons.
 import ./picture/brush
+import ./rules/burst
 import ./rules/flock { ClimbRate, FallRate, Plan }
 import ./rules/marks { Mark }
 import ./survey
@@ -11,11 +12,15 @@ pub var plan = Plan { climb_rate: 35 }
 pub var earlier = List<Mark>()
 pub var is_paused = prefers_stillness()
 
+// What was last entered as the burst height. The plan has the last entry that could be used.
+pub var burst_entry = ""
+
 // How much of the flight has been played, from 0 to 1, and how long the ribbons have streamed.
 pub var progress = if prefers_stillness() { 1.0 } else { 0.0 }
 pub var seconds = 0.0
 
 live launch = survey.log.launch()
+pub live burst_verdict = burst.judge(@burst_entry, @launch.height, survey.measured.ceiling)
 pub live flying = flock.release(survey.measured, @launch, @plan)
 pub live search_radius = @flying.search_radius()
 pub live search_circle = brush.circle.map(step => @flying.steady.landing() + step * @search_radius)
@@ -43,6 +48,8 @@ task keep_time {
 task start_over {
   restart on survey.log
 
+  // A height that was refused for the last log may fit this one.
+  use_burst_entry()
   rewind()
 }
 
@@ -105,6 +112,20 @@ pub fn set_fall_rate(rate: FallRate) {
   leave_mark()
   again()
   @plan.fall_rate = rate
+}
+
+pub fn enter_burst_height(entry: Str) {
+  @burst_entry = entry
+  use_burst_entry()
+}
+
+// A mark doesn't give its burst height, so it can't be compared with a flock that has another.
+fn use_burst_entry() {
+  :usable(height) = @burst_verdict else return
+  if height == @plan.burst_height { return }
+  wipe_marks()
+  again()
+  @plan.burst_height = height
 }
 
 pub fn set_gusts(has_gusts: Bool) {

@@ -69,17 +69,29 @@ view Method() {
       "Each balloon climbs up to a fifth faster or slower than you ask. With gusts on, it crosses "
       "each layer on the wind of one of that layer's pairs, and otherwise on their average."
     </p>
+    <BurstMethod/>
     <FallMethod/>
   </div>
+}
+
+view BurstMethod() {
+  <p>
+    <b>"The burst. "</b>
+    "Every balloon bursts at the burst height, even partway through a layer, or at the highest "
+    "reading if you leave that empty. It's measured as the log's heights are. It has to be above the "
+    "launch, and no higher than the highest reading, since no wind is known beyond that. If you open "
+    "a log that it doesn't fit, the flock bursts at that log's highest reading. It changes only the "
+    "flock, and not the layers or the real balloon."
+  </p>
 }
 
 view FallMethod() {
   <p>
     <b>"The fall. "</b>
-    "Each balloon bursts at the highest reading, and falls under an amber parachute to the height "
-    "that it left from. The fall rate is its speed at height 0 and below. Higher up the air thins, "
-    "and the speed doubles with every {words.tick(doubling_height)}. The typical balloon falls at "
-    "just that rate, without gusts. The others fall up to a fifth faster or slower, whatever their "
+    "Once it has burst, each balloon falls under an amber parachute to the height that it left "
+    "from. The fall rate is its speed at height 0 and below. Higher up the air thins, and the "
+    "speed doubles with every {words.tick(doubling_height)}. The typical balloon falls at just "
+    "that rate, without gusts. The others fall up to a fifth faster or slower, whatever their "
     "climb was, and draw their gusts afresh. Each speck is a landing, and the blue circle is the "
     "smallest around the typical landing that holds nine in ten."
   </p>
