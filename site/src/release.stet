@@ -26,6 +26,9 @@ pub live search_radius = @flying.search_radius()
 pub live search_circle = brush.circle.map(step => @flying.steady.landing() + step * @search_radius)
 live duration = @flying.duration()
 
+// The sheets are stretched to this, and not to the flock's path, so no burst height moves them.
+pub live whole_climb = flock.whole_climb(survey.measured, @launch, @plan.climb_rate)
+
 // The milliseconds since the first balloon left.
 pub live time = (@progress * F64(@duration)).round().to_int_clamped()
 pub live landed = @flying.landed_by(@time)

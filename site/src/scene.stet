@@ -17,7 +17,7 @@ import ./viewpoint
 const key_step = 25.0
 
 live stack = sheets_of(survey.measured, chosen: survey.chosen)
-  .map(sheet => sheet.reaching(release.flying.steady.path))
+  .map(sheet => sheet.reaching(release.whole_climb))
 
 pub view Scene() {
   var pointers = gestures.Pointers()

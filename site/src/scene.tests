@@ -252,3 +252,31 @@ test "a faster fall leaves a mark at 41.3 km, with its label clear of the landin
   expect colors_near(tab, "#flight", 0.5, -0.127).any(color => color.a > 150)
   expect colors_near(tab, "#flight", 0.5, 0.0).all(color => color.a == 0)
 }
+
+// Both flocks and their circles are within the span of the log's track, so the view stays put.
+test "a lower burst turns the flock there, and leaves the sheets as they were" {
+  set_time_limit(120s)
+  tab = open_finished_flight(log: "0,0,0,0\n200,1000,600,100\n300,1500,700,900")
+  tab.click("Side")
+  wait(2s)
+  box = tab.bounding_box(css(".scene"))
+  (middle, half) = (box.height / 2.0 + 23.0, (box.height - 106.0) * 0.457)
+  (lower, upper) = (middle + half / 3.0, middle - half * 2.0 / 3.0)
+  sheets = row_of(tab, "#winds", lower) + row_of(tab, "#winds", upper)
+  expect sheets.any(color => color.a > 0) and row_of(tab, "#flock", upper).any(color => color.a > 0)
+
+  // That's halfway up. The burst is 400 m south of the ground's middle, so it shows 14 px lower.
+  tab.type("Burst height", "750")
+  tab.press("enter")
+  wait(2s)
+  expect row_of(tab, "#flock", middle + 24.0).any(color => color.a > 0)
+  expect row_of(tab, "#flock", middle + 8.0).all(color => color.a == 0)
+  expect row_of(tab, "#flock", upper).all(color => color.a == 0)
+  expect row_of(tab, "#winds", lower) + row_of(tab, "#winds", upper) == sheets
+}
+
+// Pixels from across the middle of the scene, at one level.
+fn row_of(tab: BrowserTab, canvas: Str, y: F64) -> List<TestColor> {
+  center = tab.bounding_box(css(".scene")).width / 2.0
+  List.filled_by(25, at => tab.color_at(css(canvas), center + F64(at - 12) * 12.0, y))
+}

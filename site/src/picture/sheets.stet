@@ -12,7 +12,7 @@ const ribbon_joints = 10
 
 // `spot` is where the real balloon crossed the middle of the layer. `share` is the layer's part of
 // the sky's depth, and `pace` is its speed as a part of the fastest layer's. `reach` is the step
-// from `spot` to where the flock crosses.
+// from `spot` to where the flock crosses, or would if it went so high.
 pub data Sheet {
   layer: Size,
   wind: Wind,

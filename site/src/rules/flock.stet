@@ -132,6 +132,16 @@ pub fn release(sky: Sky, launch: Reading, plan: Plan) -> Flock {
   Flock { plan, ground, top, steady, balloons }
 }
 
+// The way that the steady balloon would climb if it went on to the highest reading.
+pub fn whole_climb(sky: Sky, launch: Reading, climb_rate: ClimbRate) -> List<Point> {
+  require sky.floor <= launch.height <= sky.ceiling
+
+  // Without gusts, no luck is drawn.
+  var luck = random.new(0)
+  rise = Rise { launch, top: sky.ceiling, rate: F64(climb_rate * 100) }
+  fly(rise, legs_between(sky, launch.height, sky.ceiling), false, edit luck)
+}
+
 spec fn rises_through(
   balloon: Balloon,
   sky: Sky,

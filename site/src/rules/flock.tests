@@ -294,3 +294,11 @@ test "a burst height that isn't above the launch and below the highest reading c
   expect release(sky, launch, Plan { ..plan, burst_height: height }).balloons
     == release(sky, launch, plan).balloons
 }
+
+test "the whole climb is the path of a steady balloon that has no burst height" (
+  climb_rate: ClimbRate,
+) {
+  (sky, launch) = (Sky(usable_pairs(climb_through([30, 2, 10])), 0), reading(0, 750, 40, 7))
+  expect whole_climb(sky, launch, climb_rate)
+    == release(sky, launch, Plan { climb_rate }).steady.path
+}
