@@ -8,6 +8,21 @@ pub type Verdict = usable(Millimeters?) | refused(Problem)
 
 // A balloon has to rise before it bursts, and no wind is known above the highest reading.
 pub fn judge(entry: Str, ground: Millimeters, ceiling: Millimeters) -> Verdict {
+  claim (result == :usable(none)) == entry.trim().is_empty()
+  claim if result is :usable(some(_)) { number_in(entry) is not none }
+  claim if number_in(entry) is some(asked) {
+    match result {
+      :usable(chosen) =>
+        chosen is some(height) and height == asked * 1000 and ground < height <= ceiling
+      :refused(:too_low) => asked * 1000 <= ground
+      :refused(:too_high) => asked * 1000 > ceiling
+      :refused(:not_whole_meters) => false
+    }
+  }
+
+  // A height that's accepted is never quietly swapped for another.
+  claim if result is :usable(some(height)) { top_for(height, ground, ceiling) == height }
+
   written = entry.trim()
   if written.is_empty() { return :usable(none) }
   if not is_whole_number(written) { return :refused(:not_whole_meters) }
@@ -18,6 +33,10 @@ pub fn judge(entry: Str, ground: Millimeters, ceiling: Millimeters) -> Verdict {
   if number <= ground.floor_div(1000) { return :refused(:too_low) }
   if number > ceiling.floor_div(1000) { return :refused(:too_high) }
   :usable(number * 1000)
+}
+
+spec fn number_in(entry: Str) -> Int? {
+  if is_whole_number(entry.trim()) { entry.trim().replace(",", "").to_int() } else { none }
 }
 
 // Commas may only part the thousands. In 6000,5 or 0,500 one is a decimal mark.

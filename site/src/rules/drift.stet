@@ -42,9 +42,7 @@ pub spec fn place_after(winds: [Wind], bands: [Layer], rise: Rise) -> Point {
 pub spec fn is_on_the_way(corner: Point, winds: [Wind], bands: [Layer], rise: Rise) -> Bool {
   require winds.size <= bands.size
 
-  any count in 0..=winds.size {
-    identical(corner, place_after(winds[..count], bands, rise))
-  }
+  any count in 0..=winds.size { identical(corner, place_after(winds[..count], bands, rise)) }
 }
 
 // Whether one wind from each layer accounts for the whole of a path, from the launch to its end.

@@ -135,6 +135,7 @@ pub fn release(sky: Sky, launch: Reading, plan: Plan) -> Flock {
 // The way that the steady balloon would climb if it went on to the highest reading.
 pub fn whole_climb(sky: Sky, launch: Reading, climb_rate: ClimbRate) -> List<Point> {
   require sky.floor <= launch.height <= sky.ceiling
+  claim spans(result, launch.height, sky.ceiling)
 
   // Without gusts, no luck is drawn.
   var luck = random.new(0)
