@@ -227,8 +227,15 @@ test "second by second, a balloon rises once and falls once with the wind where 
   expect flock.height_of(balloon, burst) == min(burst_height else sky.ceiling, sky.ceiling)
   expect flock.position_of(balloon, landing).height == F64(ground)
 
-  for from in 0..landing by 1000 {
-    to = min(from + 1000, landing)
+  // A step ends at the burst, or it could go into a layer and come back out unseen.
+  var times: List<Int> = [burst, landing]
+  for time in 0..landing by 1000 {
+    if time != burst { times.push(time) }
+  }
+
+  times.sort()
+  for next in 1..times.size {
+    (from, to) = (times[next - 1], times[next])
     (before, after) = (flock.position_of(balloon, from), flock.position_of(balloon, to))
     (step, seconds) = (after - before, F64(to - from) / 1000.0)
     thinness = 2.0.pow(max(before.height + after.height, 0.0) / 2.0 / 12_000.0)
@@ -276,6 +283,12 @@ test "a burst partway through a layer meets only the wind below it, each way" {
 
   // They leave over 840 s, which is seven tenths of this shorter climb.
   expect flock.trails_at(419_999).size == 500
+}
+
+test "a burst one meter into a layer drifts with it for just that meter, each way" {
+  flock = flock_through([0, 10], Plan { ..calm_plan, burst_height: 501_000 })
+  expect flock.steady.burst() == Point { east: 2.0, height: 501.0 }
+  expect flock.steady.landing().east.is_near(2.0 + 1.943, 0.001)
 }
 
 test "a burst on a boundary meets none of the layer above" {
