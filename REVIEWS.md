@@ -96,3 +96,78 @@ search. The accepted limits on a lost signal and on long, noisy logs aren't list
 - **Should the page say when a log couldn't be saved?** With storage full, it only asks on leaving. Drop
   another file and press "Use this log", and the unsaved one is gone without a question, as a saved one
   would be. README.md says that it "asks before a reload or a file loses readings that aren't saved".
+
+## 2027-01-08, second review, at a3c4a64
+
+Two more bugs were found. The code hasn't changed since the review above, so its four are still open.
+Everything here was seen in Chromium, with that review's notation and settings.
+
+### What was tried
+
+- 40 random flights up and down, some shuffled, below sea level or in Unix time. The real climb and fall
+  rates, and the downloaded layers' span, winds and counts, all matched a separate model.
+- About 90 logs, for comments, titles, quotation marks, separators, dates, gaps in the signal, wrong
+  positions and extreme sizes. None made the page panic.
+- Dropping files: in a second tab, over a draft, empty, too large, and in other encodings.
+- Typing a burst height key by key during a flight, dragging a slider while paused, pointing at the chart,
+  changing the log or the tolerance under a filtered or paged table, dark mode, and a phone on its side.
+- A smooth log of 2.9 MB. It opened in about 6 s, and a slider answered in 0.4 s.
+
+### Bugs, worst first
+
+**5. Some headings after a # are ignored, and the columns and units are guessed.**
+
+- Input: `# time,x,y,z / 0,0,0,0 / 2400,24000,0,12000`, where z is the height.
+- Right: a refusal. Without the #, the page says "No column is headed “height”", and README.md says that
+  "the headings may start with #". Under `# time,east,north,height` the rows land 41.3 km east.
+- Seen: the eastward drift is taken for the height. The top is **24,000 m**, and the flock lands
+  **37.0 km north**. There's no warning, and no line is said to be left out.
+- The same happens under `# t (s),E (m),N (m),alt (ft)`, and under `# time east north height`. It also
+  happens under `# time, east, north, altitude 1, temp`, with a fifth cell in each row, though that names
+  all four columns.
+- The units go too. `# t (s),alt (ft),x (km),y (km) / 0,0,0,0 / 2400,40000,24,0` lands **111 m east**,
+  where those units give 41.9 km.
+
+**6. A dropped file replaces another tab's saved log without the warning.**
+
+- Input: with nothing saved, open the page in two tabs. In the first, use `0,0,0,0 / 2400,12000,24000,0`,
+  and close that tab. On the second, drop a file of `0,0,0,0 / 1200,6000,0,6000`, and press "Use this log".
+- Right: "This will replace a different log that's saved in this browser", with "Show that one", as when
+  the second tab already has a log of its own. README.md says, "If another tab has saved a log, the
+  dialog shows it or warns you."
+- Seen: the first log only flashes by while the file is read, and the dialog then shows the file with no
+  such warning. That tab's button still said "Use your own", as if nothing were saved. After a reload
+  only the second log is there, and **the first is lost**.
+
+Bug 3 has two more inputs. With the rows `0,0,0,0 / 2400,40000,24,0`, the units `s,ft,km,km` are ignored
+if a line such as `# pad B` comes between them and the headings. Just above the headings, they're dropped
+with no warning at all. Both land 111 m east in place of 41.9 km.
+
+### For the owner to decide
+
+These follow README.md's rules, or come from a log that could be read two ways. The page warns of none.
+
+- **Should the real fall be timed across a gap that hides the burst?** This isn't among the limits on a
+  lost signal that were accepted. `0,0,0,0 / 3600,18000,36000,0 / 6844,15000,68440,0 / 7836,6000,78360,0`
+  is silent above 18 km. The rest of the climb is timed as a fall, which gives 1.4 m/s, and the real
+  balloon "should land" 113.5 km east. Add the burst, `6000,30000,60000,0`, and it's 5.0 m/s and 88.5 km.
+- **Should one long pair outweigh winds that were measured closely?** Log a climb at 5 m/s once a minute,
+  with 10 m/s toward the east up to 6,000 m, and toward the north up to 12,000 m. It lands 22.1 km east,
+  19.2 km north, within 2.8 km. Add a line for finding it at just that spot, `4131,0,22140,19170`, and
+  the landing moves 7 km away, to 17.1 km east, 24.2 km north, within 7.9 km.
+- **Should a column of dates be read?** Under `date,time,height,east,north`, take a test on the evening
+  before, `2027-01-07,19:00:00,0,0,0`, and then `2027-01-08,10:00:00,0,0,0 /
+  2027-01-08,10:20:00,6000,12000,0 / 2027-01-08,10:40:00,12000,24000,0`. The test is put after the flight,
+  which lands 19.1 km east in place of 41.3. README.md names the 12-hour limit, but not that dates are ignored.
+- **Should lines that vanish inside quotation marks be counted?** Ditto marks in a column of notes join
+  lines, as CSV allows. `0,0,0,0,clear / 600,3000,6000,0,cloud / 1200,6000,12000,0," / 2400,12000,24000,0,"`
+  loses its top reading, and lands 22.1 km east in place of 41.3. No line is said to be left out.
+- **Should figures above the headings count as a reading?** Put `mass,lift,chute,flight / 1200,1500,90,3`
+  above the headings of `0,0,0,0 / 600,3000,6000,0 / 1800,9000,18000,0 / 2400,12000,24000,0`, and it lands
+  87.6 km east in place of 41.3.
+- **Should degrees be refused under these headings?** README.md says that latitude and longitude aren't
+  read. But `time,altitude,latitude north,longitude east / 0,0,52.0,0.1 / 2400,12000,52.0,0.45` is read as
+  meters, and lands 52 m north.
+- **Should one drag of a slider push out the mark that it began with?** While paused, which is how the
+  page starts with reduced motion, drag the climb rate from 3.5 to 7.0. The four marks are for rates that
+  were only passed, from 5.0 to 6.6, and the one for 3.5 is gone.
