@@ -1,5 +1,6 @@
 import random
-import ./helpers { log_text, reading }
+import ./helpers { landing_of, layers_of, log_of, log_text, reading }
+import ./wind { Wind }
 
 const two_readings = [reading(0, 0, 0, 0), reading(90, 1524, 500, -250)]
 
@@ -369,4 +370,21 @@ test "the flock leaves from the launch site, whatever the drive there and home" 
   })
 
   expect parse(log_text(readings)).launch().line == there.size + 1
+}
+
+const usual_headings = "time,height,east,north"
+
+test "a time before the launch keeps its minus sign" {
+  log = log_of(
+    "{usual_headings} / -0:30:00,0,0,0 / 0:00:00,0,0,0 / 0:10:00,3000,6000,0 / 0:20:00,6000,12000,0"
+  )
+  expect layers_of(log) == [(0, 6000, Wind { east: 10_000, north: 0 })]
+  expect log.fall_rate() is none and landing_of(log) == "22.1 km east, 0 m north"
+}
+
+test "a countdown pushes out no reading from after the launch" {
+  wait = "-1:30:00,0,0,0 / -0:02:00,0,0,0 / -0:01:00,0,0,0"
+  log = log_of("{usual_headings} / {wait} / 0:00:00,0,0,0 / 0:01:00,300,600,0 / 0:02:00,600,1200,0")
+  expect log.readings.map(each => each.time / 1000) == [-5400, -120, -60, 0, 60, 120]
+  expect log.skipped.is_empty() and landing_of(log) == "2.4 km east, 0 m north"
 }

@@ -1,4 +1,9 @@
+import ./flight_log { FlightLog }
+import ./flock { Plan }
+import ./sky { Sky }
 import ./track { Reading }
+import ./wind { Wind }
+import ./words
 
 // A reading in seconds and meters.
 pub fn reading(time: Int, height: Int, east: Int, north: Int) -> Reading {
@@ -17,4 +22,18 @@ pub fn log_text(readings: [Reading]) -> Text {
   })
 
   lines.join("\n")
+}
+
+// Reads a log whose rows have " / " between them.
+pub fn log_of(rows: Str) -> FlightLog { flight_log.parse(rows.replace(" / ", "\n")) }
+
+// Each layer's bottom and top in meters, and its wind, at a tolerance of 6 m/s.
+pub fn layers_of(log: FlightLog) -> List<(Int, Int, Wind)> {
+  Sky(log.pairs, 60).layers.map(each => (each.bottom / 1000, each.top / 1000, each.wind))
+}
+
+// Where a typical balloon lands at that tolerance, if both its rates are 5 m/s.
+pub fn landing_of(log: FlightLog) -> Text {
+  flying = flock.release(Sky(log.pairs, 60), log.launch(), Plan { climb_rate: 50 })
+  words.east_and_north(flying.steady.landing())
 }
