@@ -388,3 +388,40 @@ test "a countdown pushes out no reading from after the launch" {
   expect log.readings.map(each => each.time / 1000) == [-5400, -120, -60, 0, 60, 120]
   expect log.skipped.is_empty() and landing_of(log) == "2.4 km east, 0 m north"
 }
+
+// Later times could be past midnight, and have tests of their own.
+type FromLaunch = Int where -100 * 3_600_000 <= it <= 11 * 3_600_000
+
+fn as_seconds(time: Int) -> Text { "{time.abs() / 1000}.{(time.abs() % 1000).zero_pad(3)}" }
+
+fn as_clock(time: Int) -> Text {
+  minutes = time.abs() / 60_000
+  "{minutes / 60}:{(minutes % 60).zero_pad(2)}:{as_seconds(time % 60_000).pad_start(6, '0')}"
+}
+
+test "a time from the launch is read as it's written, in any form and after any other" (
+  times: [(FromLaunch, Bool)],
+  writes_plus: Bool,
+) {
+  var text = "", written = List<Int>()
+  for (time, is_clock) in times + [(0, true), (60_000, true)] {
+    sign = if time < 0 { "-" } else if writes_plus { "+" } else { "" }
+    text += "{sign}{if is_clock { as_clock(time) } else { as_seconds(time) }},{time},0,0\n"
+    if not written.has(time) { written.push(time) }
+  }
+
+  log = parse("time,height (cm),east,north\n{text}")
+  expect log.readings.map(each => (Int(each.time), each.height / 10))
+    == written.sorted().map(time => (time, time))
+  expect log.skipped.is_empty()
+}
+
+test "a minus sign anywhere else in a time isn't dropped" {
+  time = each("--0:00:30", "-+0:00:30", "+-0:00:30", "0:-00:30", "0:01:-00", "-0:-00:30")
+  expect parse("{log_text(two_readings)}\n{time},150,0,0").skipped.map(each => each.line) == [3]
+}
+
+test "a bad line isn't taken for headings, with or without a sign on its time" {
+  sign = each("", "-", "+")
+  expect readings_in("{sign}0:30:00,nan,nan,nan\n{log_text(two_readings)}") == two_readings
+}
