@@ -138,9 +138,12 @@ fn Row.could_be_headings(self) -> Bool {
     and not (@is_comment() and @cells.any(cell => columns.states_an_amount(cell)))
 }
 
-// How many cells are numbers, or start as a time or a date does.
-fn Row.figures(self) -> Int {
-  @cells.count(cell => (cell.size > 0 and cell[0].is_digit()) or cell.to_float() is not none)
+fn Row.figures(self) -> Int { @cells.count(cell => is_figure(cell)) }
+
+// Whether a cell is a number, or starts as a time or a date does.
+fn is_figure(cell: Str) -> Bool {
+  unsigned = cell.trim_prefix("-").trim_prefix("+")
+  (unsigned.size > 0 and unsigned[0].is_digit()) or cell.to_float() is not none
 }
 
 type Layout { width: Size, time: Column, height: Column, east: Column, north: Column }
@@ -167,7 +170,7 @@ pub fn parse(text: Str) -> FlightLog fails Problem {
       continue
     }
 
-    book.add(reading)
+    book.add(reading, row.cells[layout.time.at].starts_with("-"))
   }
 
   FlightLog(book, skipped)
@@ -292,12 +295,18 @@ fn Row.length(self, column: Column) -> Millimeters? { Millimeters.of(try @amount
 fn Row.time(self, column: Column, calendar: Days) -> Milliseconds? {
   cell = try @cells.get(column.at)
   if time.parse(cell) is some(moment) { return Milliseconds.of(moment.ms()) }
-  on_clock = clock_time(cell) else return Milliseconds.of(try @amount(column))
+  if cell.strip_prefix("-") is some(rest) and clock_time(rest) is some(before_launch) {
+    return Milliseconds.of(-before_launch)
+  }
+
+  on_clock = clock_time(cell.trim_prefix("+")) else return Milliseconds.of(try @amount(column))
   Milliseconds.of(calendar.place(on_clock))
 }
 
-// Reads h:mm:ss. A time with only two parts is refused, since it could be hours or minutes.
+// Reads h:mm:ss, with no sign. A time with only two parts is refused, since it could be hours or
+// minutes.
 fn clock_time(cell: Str) -> Int? {
+  if cell.has('-') or cell.starts_with("+") { return none }
   [hour, minute, second] = cell.split(':').list() else return none
   (hours, minutes, seconds) = (try hour.to_int(), try minute.to_int(), try second.to_float())
   if not (0 <= hours < 10_000 and 0 <= minutes < 60 and 0.0 <= seconds < 60.0) { return none }

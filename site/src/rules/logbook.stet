@@ -16,7 +16,8 @@ pub type Logbook {
 
 pub fn Logbook.new() -> Logbook { Logbook { calendar: Days() } }
 
-pub fn Logbook.add(edit self, reading: Reading) {
+// A time with a minus sign is counted from the launch, so it says nothing of what day it is.
+pub fn Logbook.add(edit self, reading: Reading, has_minus_sign: Bool) {
   // A reading with the time of an earlier one is counted, and changes nothing else.
   claim if any earlier in old @readings { earlier.time == reading.time } {
     identical(self, Logbook { ..old self, shared_time_count: old @shared_time_count + 1 })
@@ -30,6 +31,6 @@ pub fn Logbook.add(edit self, reading: Reading) {
   }
 
   @times.add(reading.time)
-  @calendar.follow(reading.time)
+  if not has_minus_sign { @calendar.follow(reading.time) }
   @readings.push(reading)
 }
