@@ -425,3 +425,19 @@ test "a bad line isn't taken for headings, with or without a sign on its time" {
   sign = each("", "-", "+")
   expect readings_in("{sign}0:30:00,nan,nan,nan\n{log_text(two_readings)}") == two_readings
 }
+
+const east_then_up = "0,0,0,0 / 2400,24000,0,12000"
+
+test "headings after a # aren't passed over for naming too few columns, or for having no commas" {
+  expect log_of("# time,x,y,z / {east_then_up}") fails Problem.missing_column(:height)
+  expect log_of("# time east north height / {east_then_up}") fails Problem.shared_column
+  expect log_of(
+    "# t (s),alt (ft),x (km),y (km) / 0,0,0,0 / 2400,40000,24,0"
+  ) fails Problem.missing_column(:time)
+}
+
+test "headings after a # are followed, though one has a number" {
+  log = log_of("# time, east, north, altitude 1, temp / 0,0,0,0,15 / 2400,24000,0,12000,-50")
+  expect layers_of(log) == [(0, 12_000, Wind { east: 10_000, north: 0 })]
+  expect landing_of(log) == "41.3 km east, 0 m north"
+}
