@@ -441,3 +441,47 @@ test "headings after a # are followed, though one has a number" {
   expect layers_of(log) == [(0, 12_000, Wind { east: 10_000, north: 0 })]
   expect landing_of(log) == "41.3 km east, 0 m north"
 }
+
+// The readings, or else why there are none.
+fn outcome_of(text: Str) -> (List<Reading>, Text) {
+  readings = readings_in(text) catch problem { return ([], problem.message()) }
+  (readings, "")
+}
+
+// For each column, some names that are understood and some that aren't.
+const spellings: List<List<Text>> = [
+  ["time", "time (min)", "Elapsed_s", "t", "t (s)", "T [min]"],
+  ["height", "altitude 1", "alt (ft)", "GPS altitude", "z", "up (ft)", "elevation"],
+  ["east", "east 2 (km)", "distance east", "x", "E (m)", "dx", "lon"],
+  ["north", "northing_km", "distance north", "y", "y (km)", "dy", "lat"],
+]
+
+test "headings are followed or refused alike, with or without a #" (
+  picks: (u8, u8, u8, u8),
+  above: [Preamble],
+  has_spare: Bool,
+  seed: Int,
+) {
+  var table = List<(Text, Int)>()
+  for at, pick in [picks.0, picks.1, picks.2, picks.3] {
+    table.push((spellings[at][pick % spellings[at].size], [90, 1524, 5, -2][at]))
+  }
+
+  if has_spare { table.push(("temp", 21)) }
+  var luck = random.new(seed)
+  luck.shuffle(edit table)
+
+  // The summary names all four columns, so it would be the headings, and has a test of its own.
+  title = above.filter(each => each != :summary).map(each => "{each.line}\n").join("")
+  headings = table.map(column => column.0).join(each(",", ", "))
+  rows = "{table.map(_ => "0").join(",")}\n{table.map(column => "{column.1}").join(",")}"
+  expect outcome_of("{title}{each("#", "# ")}{headings}\n{rows}")
+    == outcome_of("{title}{headings}\n{rows}")
+}
+
+test "headings that aren't split as the readings are get refused alike, with or without a #" {
+  names = each("time east north height", "time x y z", "t alt x y", "east north alt time temp")
+  headings = names.replace(" ", each(" ", "\t", "; ", " | "))
+  rows = "0,0,0,0,0\n90,500,-250,1524,0\n180,1000,-500,3048,0"
+  expect outcome_of("# {headings}\n{rows}") == outcome_of("{headings}\n{rows}")
+}
