@@ -44,6 +44,12 @@ table is_other_unit(word: Str) -> Bool {
   else                                  => false
 }
 
+// Words that headings have besides the names and the units above.
+table is_shorthand(word: Str) -> Bool {
+  "lat" or "lon" or "latitude" or "longitude" or "msl" or "amsl" or "asl" or "agl" => true
+  else => false
+}
+
 // These would otherwise leave a stray "s" or "m", or be lost.
 const respellings = [
   ("'s", ""), ("’s", ""), ("m.s.l", "msl"), ("a.s.l", "asl"), ("0.", "0"), ("µ", "u"), ("μ", "u"),
@@ -86,6 +92,25 @@ pub fn count_named(headings: [Text]) -> Int {
 
 pub fn states_an_amount(cell: Text) -> Bool {
   count_named([cell]) > 0 and cell.cut('(').0.words().list().any(word => word[0].is_digit())
+}
+
+// Whether a cell, or what it has in brackets, is written as a heading is. That takes over two
+// thirds of its words, which "time x y z temp" has and "wind north-east" hasn't.
+pub fn is_like_a_heading(cell: Str) -> Bool {
+  alike = cell.replace("[", "(")
+  alike.split('(').list().any(part => {
+    words = words_of(part)
+    3 * words.count(word => is_heading_word(word)) > 2 * words.size
+  })
+}
+
+fn is_heading_word(word: Str) -> Bool {
+  (word.size == 1 and not word[0].is_digit())
+    or quantity_named(word) is not none
+    or millimeters_in(word) is not none
+    or milliseconds_in(word) is not none
+    or is_other_unit(word)
+    or is_shorthand(word)
 }
 
 type Unit = unstated | known(scale: F64) | unknown

@@ -132,10 +132,17 @@ fn Row.is_comment(self) -> Bool { @cells[0].starts_with("#") }
 fn Row.filled(self) -> Int { @cells.count(cell => not cell.is_empty()) }
 fn Row.looks_like_a_reading(self) -> Bool { @figures() >= 4 and not @is_comment() }
 
-// A comment such as "max height 30 km" is a remark, however many columns it mentions.
-fn Row.could_be_headings(self) -> Bool {
-  @filled() - @figures() >= 4
-    and not (@is_comment() and @cells.any(cell => columns.states_an_amount(cell)))
+fn Row.has_room_for_headings(self) -> Bool { @filled() - @figures() >= 4 }
+fn Row.could_be_headings(self) -> Bool { @has_room_for_headings() and not @is_remark() }
+fn Row.is_like_headings(self) -> Bool { @cells.any(cell => columns.is_like_a_heading(cell)) }
+
+// A comment that's written as headings are isn't a remark, and neither is a list of columns. But
+// "max height 30 km" is no part of such a list.
+fn Row.is_remark(self) -> Bool {
+  if not @is_comment() or @is_like_headings() { return false }
+  not @has_room_for_headings()
+    or columns.count_named(@cells) < 2
+    or @cells.any(cell => columns.states_an_amount(cell))
 }
 
 fn Row.figures(self) -> Int { @cells.count(cell => is_figure(cell)) }
@@ -216,7 +223,9 @@ fn find_headings(rows: [Row]) -> Row? {
 
   likeliest = found else return unknown_headings(rows)
   if not likeliest.is_comment() or units_under(likeliest, rows) is not none { return likeliest }
-  below = rows[rows.partition_point(row => row.line <= likeliest.line)..]
+  below = rows.filter(
+    row => row.line > likeliest.line and (not row.is_comment() or row.could_be_headings())
+  )
   unknown_headings(below) else likeliest
 }
 
@@ -224,7 +233,7 @@ fn find_headings(rows: [Row]) -> Row? {
 fn unknown_headings(rows: [Row]) -> Row? {
   end = rows.find_where(row => row.looks_like_a_reading()) else rows.size
   rows[..end].last_where(row => {
-    not row.is_comment()
+    not row.is_remark()
       and row.figures() == 0
       and (row.filled() >= 4 or columns.count_named(row.cells) > 0)
   })

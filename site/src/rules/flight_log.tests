@@ -485,3 +485,25 @@ test "headings that aren't split as the readings are get refused alike, with or 
   rows = "0,0,0,0,0\n90,500,-250,1524,0\n180,1000,-500,3048,0"
   expect outcome_of("# {headings}\n{rows}") == outcome_of("{headings}\n{rows}")
 }
+
+fn is_remark(line: Str) -> Bool { rows_of(line)[0].is_remark() }
+
+test is_remark {
+  // Over two thirds of a cell's words have to be heading words, or of those in a bracket.
+  "# wind north-east"                      => true
+  "# time x y temp"                        => false
+  "# pad B"                                => true
+  "# Zeit,Ost,Nord,Hoehe"                  => true
+  "# Zeit [s],Ost,Nord,Hoehe"              => false
+
+  // Or else it has to have four cells, name two columns and give no figure for them.
+  "# GPS time, GPS alt, one way, other"    => false
+  "# GPS time, GPS alt, one way"           => true
+  "# GPS time, GPS fix, one way, other"    => true
+  "# GPS time, max alt 30, one way, other" => true
+}
+
+test "a note under headings that start with # doesn't take their place" {
+  text = "# {usual_headings}\n# height is above sea level (m)\n{log_text(two_readings)}"
+  expect readings_in(text) == two_readings
+}
