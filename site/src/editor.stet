@@ -14,7 +14,8 @@ const largest_log = 3_000_000
 const too_large = "That's over 3 MB. Keep fewer readings or columns."
 const skipped_lines_shown = 3
 
-type Verdict = usable(FlightLog) | refused(why: Text)
+// A log may be refused just because it has no headings, and the columns were guessed wrongly.
+type Verdict = usable(FlightLog) | refused(why: Text, were_columns_guessed: Bool)
 
 pub var is_open = false
 
@@ -37,8 +38,11 @@ task guard_unsaved_work {
 }
 
 fn judge(text: Str) -> Verdict {
-  if text.size > largest_log { return :refused(too_large) }
-  log = flight_log.parse(text) catch problem { return :refused(problem.message()) }
+  if text.size > largest_log { return :refused(too_large, false) }
+  log = flight_log.parse(text) catch problem {
+    return :refused(problem.message(), problem is :no_pairs(_, false))
+  }
+
   :usable(log)
 }
 
@@ -84,7 +88,7 @@ fn finish() {
 }
 
 fn use_draft() {
-  if @verdict is :refused(_) { return }
+  if @verdict is not :usable(_) { return }
   survey.open_own(@draft)
   finish()
 }
@@ -110,7 +114,10 @@ pub view Editor() {
           if not @file_trouble.is_empty() { <p class="danger">{@file_trouble}</p> }
           match @verdict {
             :usable(log) => <Summary log={log}/>
-            :refused(why) => <p class="danger">{why}</p>
+            :refused(why, were_columns_guessed) => {
+              <p class="danger">{why}</p>
+              if were_columns_guessed { <NoHeadings/> }
+            }
           }
           if @is_another_saved {
             <p class="warning">
@@ -130,7 +137,7 @@ pub view Editor() {
             "Open a file"
           </uploads.FileButton>
           <button type="button" class="end" on.click={finish()}>"Cancel"</button>
-          <button class="primary" disabled={@verdict is :refused(_)}>"Use this log"</button>
+          <button class="primary" disabled={@verdict is not :usable(_)}>"Use this log"</button>
         </footer>
       </form>
     </uploads.DropZone>
@@ -145,10 +152,18 @@ view Summary(log: FlightLog) {
   <p>
     "{log.readings.size.with_noun("reading", "readings")}, in flight for {words.duration(lasted)}, up to {words.height(highest)}."
   </p>
+  if not log.has_headings { <NoHeadings/> }
   for skipped in log.skipped[..min(log.skipped.size, skipped_lines_shown)] {
     <p class="warning">"Line {skipped.line} is left out: {skipped.reason}."</p>
   }
   if log.skipped.size > skipped_lines_shown {
     <p class="warning">"In all, {log.skipped.size.with_commas()} lines are left out."</p>
   }
+}
+
+view NoHeadings() {
+  <p class="warning">
+    "No headings were found, so the columns are taken as time, height, east and north, in seconds "
+    "and meters."
+  </p>
 }

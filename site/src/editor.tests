@@ -41,6 +41,34 @@ test "the dialog says what it makes of the text, and refuses a log that has no w
   expect tab.is_disabled("Use this log")
 }
 
+const no_headings =
+  "No headings were found, so the columns are taken as time, height, east and north, "
+    + "in seconds and meters."
+
+test "the dialog says what it assumed whenever it finds no headings, even of a log that it refuses" {
+  tab = open_paused()
+  tab.click("Use your own")
+  (rows, summary) =
+    ("0,0,0,0\n2400,12000,24000,0", "2 readings, in flight for 40 min, up to 12,000 m.")
+  no_wind = "No wind can be measured. That takes two readings of a balloon going up or down."
+  for (text, verdict) in [
+    ("time,height,east,north\n{rows}", "{summary}"),
+    ("# time,height,east,north\n{rows}", "{summary}"),
+    ("time,height,east,north\n0,0,0,0", "{no_wind}"),
+    ("# time,x,y,z\n{rows}", "No column is headed “height”."),
+    ("0,0,0,0\n2400,0,0,12000", "{no_wind} | {no_headings}"),
+    ("{rows}", "{summary} | {no_headings}"),
+    ("# Cold, clear, dry, wind north-east\n{rows}", "{summary} | {no_headings}"),
+  ] {
+    tab.type("Readings", text)
+    expect text_of(tab, "#verdict p") == verdict
+  }
+
+  tab.click("Use this log")
+  tab.type("Climb rate", "50")
+  expect tab.texts(css(".outcome dd"))[2] == "41.3 km east, 0 m north"
+}
+
 test "Escape keeps a draft, and Cancel throws it away" {
   tab = open_page()
   use_log(tab, small_log)

@@ -20,6 +20,7 @@ pub type FlightLog {
   pub readonly skipped: List<SkippedLine>,
   pub readonly stuck_count: Size,
   pub readonly shared_time_count: Size,
+  pub readonly has_headings: Bool,
 }
   claim @pairs.size > 0
   // No wind is measured from a stuck fix.
@@ -36,7 +37,7 @@ pub type FlightLog {
     }
   }
 
-fn FlightLog.new(book: Logbook, skipped: [SkippedLine]) -> FlightLog fails Problem {
+fn FlightLog.new(book: Logbook, skipped: [SkippedLine], has_headings: Bool) -> FlightLog fails Problem {
   spec wanted = those_not_stuck(in_order_of_time(book.readings))
 
   // Only stuck fixes are left out, and only a log with no usable pair is refused.
@@ -49,9 +50,10 @@ fn FlightLog.new(book: Logbook, skipped: [SkippedLine]) -> FlightLog fails Probl
 
   readings = without_stuck_fixes(in_order_of_time(book.readings))
   pairs = usable_pairs(readings)
-  if pairs.is_empty() { fail Problem.no_pairs(skipped) }
+  if pairs.is_empty() { fail Problem.no_pairs(skipped, has_headings) }
   stuck_count = book.readings.size - readings.size
-  FlightLog { readings, pairs, skipped, stuck_count, shared_time_count: book.shared_time_count }
+  shared_time_count = book.shared_time_count
+  FlightLog { readings, pairs, skipped, stuck_count, shared_time_count, has_headings }
 }
 
 fn in_order_of_time(readings: [Reading]) -> List<Reading> {
@@ -108,7 +110,7 @@ pub type Problem =
   | repeated_column(Quantity)
   | shared_column
   | unknown_unit(Quantity)
-  | no_pairs(skipped: List<SkippedLine>)
+  | no_pairs(skipped: List<SkippedLine>, has_headings: Bool)
 
 pub fn Problem.message(self) -> Text {
   match self {
@@ -120,8 +122,8 @@ pub fn Problem.message(self) -> Text {
     :shared_column => "Time, height, east and north each need a column of their own."
     :unknown_unit(:time) => "The unit of “time” isn't known. Use ms, s, min or h."
     :unknown_unit(quantity) => "The unit of “{quantity.name}” isn't known. Use m, km, ft or mi."
-    :no_pairs([first, ..]) => "No wind can be measured. On line {first.line}, {first.reason}."
-    :no_pairs(_) =>
+    :no_pairs([first, ..], _) => "No wind can be measured. On line {first.line}, {first.reason}."
+    :no_pairs(_, _) =>
       "No wind can be measured. That takes two readings of a balloon going up or down."
   }
 }
@@ -180,7 +182,7 @@ pub fn parse(text: Str) -> FlightLog fails Problem {
     book.add(reading, row.cells[layout.time.at].starts_with("-"))
   }
 
-  FlightLog(book, skipped)
+  FlightLog(book, skipped, headings is not none)
 }
 
 // Leaves out blank rows.
