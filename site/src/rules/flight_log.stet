@@ -37,7 +37,8 @@ pub type FlightLog {
     }
   }
 
-fn FlightLog.new(book: Logbook, skipped: [SkippedLine], has_headings: Bool) -> FlightLog fails Problem {
+fn FlightLog.new(book: Logbook, skipped: [SkippedLine], has_headings: Bool) -> FlightLog
+    fails Problem {
   spec wanted = those_not_stuck(in_order_of_time(book.readings))
 
   // Only stuck fixes are left out, and only a log with no usable pair is refused.

@@ -507,3 +507,31 @@ test "a note under headings that start with # doesn't take their place" {
   text = "# {usual_headings}\n# height is above sea level (m)\n{log_text(two_readings)}"
   expect readings_in(text) == two_readings
 }
+
+const feet_by_the_clock = "10:00:00,0,0,0 / 10:20:00,20000,12000,0 / 10:40:00,40000,24000,0"
+const feet_and_km = "0,0,0,0 / 2400,40000,24,0"
+
+test "a row of units is followed, though they're several words or come after a comment" {
+  rows = each("UTC,ft MSL,, / {feet_by_the_clock}", "# pad B / s,ft,km,km / {feet_and_km}")
+  log = log_of("{usual_headings} / {rows}")
+  expect layers_of(log) == [(0, 12_192, Wind { east: 10_000, north: 0 })]
+  expect log.skipped.is_empty() and landing_of(log) == "41.9 km east, 0 m north"
+}
+
+test "a row of units that aren't known is refused" {
+  expect log_of("{usual_headings} / UTC,,nmi,nmi / {feet_by_the_clock}") fails Problem.unknown_unit(
+    :east
+  )
+  expect log_of("{usual_headings} / min,1000 ft,km,km / {feet_and_km}") fails Problem.unknown_unit(
+    :height
+  )
+}
+
+test "a row of units above the headings is refused" {
+  expect log_of("s,ft,km,km / {usual_headings} / {feet_and_km}") fails _
+}
+
+test "a bad first reading isn't taken for units" {
+  log = log_of("{usual_headings} / ERR,no fix,, / 0,0,0,0 / 2400,12000,24000,0")
+  expect log.skipped.map(each => each.line) == [2] and landing_of(log) == "41.3 km east, 0 m north"
+}
