@@ -535,3 +535,68 @@ test "a bad first reading isn't taken for units" {
   log = log_of("{usual_headings} / ERR,no fix,, / 0,0,0,0 / 2400,12000,24000,0")
   expect log.skipped.map(each => each.line) == [2] and landing_of(log) == "41.3 km east, 0 m north"
 }
+
+const time_units: List<Text> = [
+  "",
+  "s",
+  "min",
+  "(h)",
+  "UTC",
+  "hh:mm:ss",
+  "minutes since launch",
+  "10 ms",
+  "days",
+]
+
+const length_units: List<Text> = [
+  "", "m", "ft", "ft MSL", "[km]", "nmi", "1000 ft", "m/s", "statute miles", "in feet", "furlongs",
+]
+
+// The row of these units, and the headings that have them in brackets.
+fn both_ways(units: [Text]) -> (Text, Text) {
+  headings = List.filled_by(4, at => {
+    name = Quantity.all[at].name
+    if units[at].is_empty() { "{name}" } else { "{name} ({units[at]})" }
+  })
+
+  (units.join(","), headings.join(","))
+}
+
+test "units in their own row count as they would in brackets" (
+  when: u8,
+  lengths: (u8, u8, u8),
+  between: [Bool],
+) {
+  units = [time_units[when % time_units.size]]
+    + [lengths.0, lengths.1, lengths.2].map(pick => length_units[pick % length_units.size])
+
+  // By itself, a word that isn't known could as well be a bad reading.
+  if units.all(unit => unit is "" | "furlongs") { return }
+  (row, bracketed) = both_ways(units)
+  notes = between.map(is_blank => if is_blank { "\n" } else { "# pad B, 5 m from the gate\n" })
+  rows = each("0,0,0,0\n900,1500,2,1", "10:00:00,0,0,0\n10:15:00,1500,2,1")
+  expect outcome_of("{usual_headings}\n{notes.join("")}{row}\n{rows}")
+    == outcome_of("{bracketed}\n{rows}")
+}
+
+test "wherever else units come before the readings, they're followed or the log is refused" (
+  when: u8,
+  lengths: (u8, u8, u8),
+) {
+  // Out of their usual place, the last three could as well be a title or a remark.
+  units = [time_units[when % 4]]
+    + [lengths.0, lengths.1, lengths.2].map(pick => length_units[pick % (length_units.size - 3)])
+  (row, bracketed) = both_ways(units)
+  top = each(
+    "{row}\n{usual_headings}",
+    "# {row}\n# pad B\n{usual_headings}",
+    "# {usual_headings}\n{row}",
+    "# {usual_headings}\n# {row}",
+    "{usual_headings}\nERR,no fix,,\n{row}",
+    "{usual_headings}\nUTC,,,\n{row}",
+    "{row}",
+  )
+  rows = "10:00:00,0,0,0\n10:15:00,1500,2,1"
+  (readings, refusal) = outcome_of("{top}\n{rows}")
+  expect not refusal.is_empty() or readings == outcome_of("{bracketed}\n{rows}").0
+}
