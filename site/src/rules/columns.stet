@@ -107,10 +107,13 @@ pub fn is_like_a_heading(cell: Str) -> Bool {
 fn is_heading_word(word: Str) -> Bool {
   (word.size == 1 and not word[0].is_digit())
     or quantity_named(word) is not none
-    or millimeters_in(word) is not none
-    or milliseconds_in(word) is not none
-    or is_other_unit(word)
+    or is_unit(word)
     or is_shorthand(word)
+}
+
+// Whether a word shows that there's a unit, known or not.
+fn is_unit(word: Str) -> Bool {
+  millimeters_in(word) is not none or milliseconds_in(word) is not none or is_other_unit(word)
 }
 
 type Unit = unstated | known(scale: F64) | unknown
@@ -148,17 +151,20 @@ fn unit_in(quantity: Quantity, words: [Text]) -> Unit {
   unit
 }
 
-// Whether a row under the headings gives their units.
-pub fn are_units(cells: [Text]) -> Bool {
-  cells.any(cell => {
-    [word] = words_of(cell) else return false
-    millimeters_in(word) is not none or milliseconds_in(word) is not none
-  })
+// By itself, 1000 is a figure and not a unit.
+pub fn mentions_a_unit(cell: Str) -> Bool {
+  words_of(cell).any(word => word is "utc" | "gmt" or (is_unit(word) and word != "1000"))
 }
+
+pub fn starts_with_a_unit(cell: Str) -> Bool {
+  words_of(cell).first() is some(word) and mentions_a_unit(word)
+}
+
+pub fn is_one_word(cell: Str) -> Bool { words_of(cell).size == 1 }
 
 pub fn with_units(headings: [Text], units: [Text]) -> List<Text> {
   List.filled_by(headings.size, at => {
-    unit = units.get(at) else ""
+    unit = (units.get(at) else "").trim_prefix("#").trim()
     if unit.is_empty() { headings[at] } else { "{headings[at]} ({unit})" }
   })
 }

@@ -111,6 +111,7 @@ pub type Problem =
   | repeated_column(Quantity)
   | shared_column
   | unknown_unit(Quantity)
+  | stray_units(line: Size)
   | no_pairs(skipped: List<SkippedLine>, has_headings: Bool)
 
 pub fn Problem.message(self) -> Text {
@@ -123,6 +124,8 @@ pub fn Problem.message(self) -> Text {
     :shared_column => "Time, height, east and north each need a column of their own."
     :unknown_unit(:time) => "The unit of “time” isn't known. Use ms, s, min or h."
     :unknown_unit(quantity) => "The unit of “{quantity.name}” isn't known. Use m, km, ft or mi."
+    :stray_units(line) =>
+      "Line {line} looks like units. Put those in one row, just under the headings."
     :no_pairs([first, ..], _) => "No wind can be measured. On line {first.line}, {first.reason}."
     :no_pairs(_, _) =>
       "No wind can be measured. That takes two readings of a balloon going up or down."
@@ -156,6 +159,26 @@ fn is_figure(cell: Str) -> Bool {
   (unsigned.size > 0 and unsigned[0].is_digit()) or cell.to_float() is not none
 }
 
+// A row gives units if it mentions one, and isn't a bad reading, which has a bare figure in one of
+// the four columns. Several words that aren't split into cells are only a note.
+fn Row.gives_units(self, headings: [Text]) -> Bool {
+  if @is_remark() or (@cells.size == 1 and not columns.is_one_word(@cells[0])) { return false }
+  @cells.any(cell => columns.mentions_a_unit(cell))
+    and not columns.all_named(headings).any(column => {
+      @cells.get(column.at) is some(cell) and is_figure(cell) and not columns.mentions_a_unit(cell)
+    })
+}
+
+// Out of its place, a row has to be written as headings are too, or a title such as "Flight to
+// 30 km" would count. It does no harm if it only repeats the headings' own units.
+fn Row.has_stray_units(self, headings: [Text]) -> Bool {
+  @is_like_headings()
+    and @gives_units(headings)
+    and columns.all_named(columns.with_units(headings, @cells)) != columns.all_named(headings)
+}
+
+const plain_headings: List<Text> = ["time", "height", "east", "north"]
+
 type Layout { width: Size, time: Column, height: Column, east: Column, north: Column }
   // No column is read as two things.
   claim @time.at != @height.at and @time.at != @east.at and @time.at != @north.at
@@ -166,14 +189,17 @@ pub fn parse(text: Str) -> FlightLog fails Problem {
   first = rows.first_where(row => not row.is_comment()) else fail Problem.empty
   headings = find_headings(rows)
   units = if headings is some(row) { units_under(row, rows) } else { none }
-  layout = match headings {
-    some(row) => layout_under(columns.with_units(row.cells, units?.cells else []))
-    none => plain_layout(first.cells)
-  }
+  names = columns.with_units(headings?.cells else plain_headings, units?.cells else [])
+  layout = if headings is none { plain_layout(first.cells) } else { layout_under(names) }
 
   var book = Logbook(), skipped = List<SkippedLine>()
   for row in rows {
-    if row.is_comment() or row.line == headings?.line or row.line == units?.line { continue }
+    if row.line == headings?.line or row.line == units?.line { continue }
+    if book.readings.is_empty() and row.has_stray_units(names) {
+      fail Problem.stray_units(row.line)
+    }
+
+    if row.is_comment() { continue }
     reading = layout.reading_in(row, book.calendar) catch SkippedLine(line) {
       is_title = row.line < (headings?.line else 0) and book.readings.is_empty()
       if not is_title { skipped.push(line) }
@@ -225,7 +251,14 @@ fn find_headings(rows: [Row]) -> Row? {
   }
 
   likeliest = found else return unknown_headings(rows)
-  if not likeliest.is_comment() or units_under(likeliest, rows) is not none { return likeliest }
+  if not likeliest.is_comment() { return likeliest }
+
+  // Under a comment, "s,m,m,m" is its units, but "t (s),x (m),y (m),z (m)" is the real headings.
+  if units_under(likeliest, rows) is some(units)
+      and units.cells.any(cell => columns.starts_with_a_unit(cell)) {
+    return likeliest
+  }
+
   below = rows.filter(
     row => row.line > likeliest.line and (not row.is_comment() or row.could_be_headings())
   )
@@ -243,8 +276,11 @@ fn unknown_headings(rows: [Row]) -> Row? {
 }
 
 fn units_under(headings: Row, rows: [Row]) -> Row? {
-  next = try rows.first_where(row => row.line > headings.line)
-  if next.figures() == 0 and columns.are_units(next.cells) { next } else { none }
+  next = try rows.first_where(row => {
+    row.line > headings.line and (not row.is_comment() or row.gives_units(headings.cells))
+  })
+
+  if next.gives_units(headings.cells) { next } else { none }
 }
 
 fn layout_under(headings: [Text]) -> Layout {
@@ -258,7 +294,7 @@ fn layout_under(headings: [Text]) -> Layout {
 }
 
 fn plain_layout(first_row: [Text]) -> Layout {
-  Layout { ..layout_under(["time", "height", "east", "north"]), width: max(first_row.size, 4) }
+  Layout { ..layout_under(plain_headings), width: max(first_row.size, 4) }
 }
 
 fn only_column(quantity: Quantity, headings: [Text]) -> Column {

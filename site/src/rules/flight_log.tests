@@ -528,7 +528,7 @@ test "a row of units that aren't known is refused" {
 }
 
 test "a row of units above the headings is refused" {
-  expect log_of("s,ft,km,km / {usual_headings} / {feet_and_km}") fails _
+  expect log_of("s,ft,km,km / {usual_headings} / {feet_and_km}") fails Problem.stray_units(1)
 }
 
 test "a bad first reading isn't taken for units" {
@@ -599,4 +599,31 @@ test "wherever else units come before the readings, they're followed or the log 
   rows = "10:00:00,0,0,0\n10:15:00,1500,2,1"
   (readings, refusal) = outcome_of("{top}\n{rows}")
   expect not refusal.is_empty() or readings == outcome_of("{bracketed}\n{rows}").0
+}
+
+test "a row is a bad reading if it has a bare figure in one of the four columns" {
+  bad = each("10:00:00,no fix for 5 min,,", "ERR,150 m,0,0", "-0:01:00,5 ft,,", "s ft km km")
+  log = parse("{usual_headings}\n{bad}\n{log_text(two_readings)}")
+  expect log.skipped.map(each => each.line) == [2] and log.pairs[0].to.height == 1_524_000
+}
+
+test "a figure in another column doesn't hide a row of units, and a note doesn't make one" {
+  text = each(
+    "{usual_headings},gain\nmin,ft,km,km,1\n0,0,0,0,2\n1.5,5000,0.5,-0.25,2",
+    "{usual_headings},note\n0,0,0,0,5 m from the gate\n90,1524,500,-250,",
+  )
+  expect readings_in(text) == two_readings
+  expect parse("{usual_headings}\n1000,1000,1000,1000\n1100,1500,0,0").readings.size == 2
+}
+
+test "a title that mentions a unit isn't refused, and nor are headings that come twice" {
+  headings = "time (s),height (m),east (m),north (m)"
+  title = each("Flight to 30 km,,,", "Altitude (ft),35", "Time zone,UTC", "# wind (m/s)", headings)
+  expect readings_in("{title}\n{headings}\n{log_text(two_readings)}") == two_readings
+}
+
+test "headings under a comment aren't taken for its units" {
+  expect log_of(
+    "# We logged time, height, east, north / t (s),x (m),y (m),z (m) / {east_then_up}"
+  ) fails Problem.missing_column(:time)
 }
