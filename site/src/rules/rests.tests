@@ -1,0 +1,65 @@
+import ./flight_log { parse }
+import ./helpers { landing_of, layers_of, log_of, log_text, reading }
+import ./lost_signal
+import ./report
+import ./sky { Sky }
+import ./wind { Wind }
+
+const eastward = Wind { east: 5000, north: 0 }
+
+test "a wait with a flickering height doesn't weaken the wind far above" {
+  wait = List.filled_by(1800, second => reading(second, second % 2, 0, 0))
+  climb = List.filled_by(2401, second => reading(1800 + second, 5 * second, 5 * second, 0))
+  log = parse(log_text(wait + climb))
+  expect (log.pairs.size, log.readings.size - 1) == (2396, 4200)
+  expect layers_of(log) == [(20, 12_000, eastward)]
+  expect log.climb_rate() == 5.0 and landing_of(log) == "20.6 km east, 0 m north"
+
+  without_wait = parse(log_text(climb))
+  expect (without_wait.pairs.size, landing_of(without_wait)) == (2400, "20.7 km east, 0 m north")
+}
+
+test "an hour on a hill is neither a wind nor a lost signal" {
+  climb = List.filled_by(241, k => reading(10 * k, 50 * k, 50 * k, 0))
+  fall = List.filled_by(115, k => reading(2400 + 10 * k, 12_000 - 100 * k, 12_000 + 50 * k, 0))
+  hill = List.filled_by(361, k => reading(3540 + 10 * k, 600 + 8 * (k % 2), 17_700, 0))
+  log = parse(log_text(climb + fall[1..] + hill[1..]))
+  expect (log.pairs.size, log.readings.size - 1) == (354, 714)
+  expect layers_of(log) == [(0, 12_000, eastward)]
+  expect landing_of(log) == "20.7 km east, 0 m north"
+  expect lost_signal.rest_of_fall(log, Sky(log.pairs, 60)) is none
+}
+
+test "a slow climb in calm air keeps all of its pairs" {
+  expect parse(log_text(List.filled_by(601, second => reading(second, second, 0, 0)))).pairs.size
+    == 600
+}
+
+// What the table says of each pair, if the log ends with a climb to 3,000 m.
+fn statuses(rows: Str) -> Text {
+  log = log_of("{rows} / 720,3000,6000,0")
+  report.pair_rows(log.readings, Sky(log.pairs, 60)).map(row => copy row.status).join(", ")
+}
+
+test statuses {
+  // Exactly 30 m is within, in a straight line, and exactly two minutes is long enough.
+  "0,0,0,0 / 60,30,0,0 / 120,0,0,0"             => "Barely moving, Barely moving, Used"
+  "0,0,0,0 / 60,31,0,0 / 120,0,0,0"             => "Used, Used, Used"
+  "0,0,0,0 / 60,30,0,0 / 119,0,0,0"             => "Used, Used, Used"
+  "0,0,0,0 / 60,20,-20,10 / 120,0,0,0"          => "Barely moving, Barely moving, Used"
+  "0,0,0,0 / 60,20,-20,10.001 / 120,0,0,0"      => "Used, Used, Used"
+
+  // A pair keeps any other reason that it has.
+  "0,0,0,0 / 60,0,30,0 / 120,9,0,0"             => "No change in height, Barely moving, Used"
+  "0,0,0,0 / 0.5,20,0,0 / 1,0,0,0 / 120,9,0,0"  => "Bad height, Bad height, Barely moving, Used"
+
+  // A shared time is left out first, and so is a stuck fix, even one that would have ended a run.
+  "0,0,0,0 / 60,30,0,0 / 60,99,0,0 / 120,0,0,0" => "Barely moving, Barely moving, Used"
+  "0,0,0,0 / 20,25,0,0 / 120,25,0,0"            => "Used, Used"
+  "0,0,0,0 / 20,25,0,0 / 60,25,0,0 / 120,0,0,0" => "Barely moving, Barely moving, Used"
+}
+
+test "a rest leaves no layer of its own" {
+  expect layers_of(log_of("0,0,0,0 / 60,30,0,0 / 120,0,0,0 / 720,3000,6000,0"))
+    == [(0, 3000, Wind { east: 10_000, north: 0 })]
+}
