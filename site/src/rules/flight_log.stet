@@ -6,6 +6,7 @@ import ./columns { Column, Quantity }
 import ./days { Days }
 import ./logbook { Logbook }
 import ./real_fall
+import ./rests
 import ./stuck_fixes { has_no_stuck_fix, those_not_stuck, without_stuck_fixes }
 import ./track { Millimeters, Milliseconds, Pair, Reading, usable_pairs }
 
@@ -34,6 +35,14 @@ pub type FlightLog {
   claim every at, reading in @readings {
     if track.has_bad_height(@readings, at) {
       every pair in @pairs { pair.from != reading and pair.to != reading }
+    }
+  }
+  // No moment of a rest counts toward any wind.
+  claim every first in 0..@readings.size {
+    every last in 0..@readings.size {
+      not rests.is_rest(@readings, first, last) or every pair in @pairs {
+        pair.to.time <= @readings[first].time or @readings[last].time <= pair.from.time
+      }
     }
   }
 

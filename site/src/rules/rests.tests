@@ -3,6 +3,7 @@ import ./helpers { landing_of, layers_of, log_of, log_text, reading }
 import ./lost_signal
 import ./report
 import ./sky { Sky }
+import ./track { flaw_between }
 import ./wind { Wind }
 
 const eastward = Wind { east: 5000, north: 0 }
@@ -62,4 +63,35 @@ test statuses {
 test "a rest leaves no layer of its own" {
   expect layers_of(log_of("0,0,0,0 / 60,30,0,0 / 120,0,0,0 / 720,3000,6000,0"))
     == [(0, 3000, Wind { east: 10_000, north: 0 })]
+}
+
+// The gaps and places are such that runs often end just at two minutes, or stray just 30 m.
+type Gap = Int where 1 <= it <= 6
+type Offset = Int where 0 <= it <= 3
+data Fix { gap: Gap, up: Offset, east: Offset, north: Offset }
+
+test "the pairs that are used are the flawless ones that aren't in a rest" (fixes: [Fix]) {
+  var logged: List<Reading> = [reading(-100, 500, 0, 0), reading(0, 0, 0, 0)], second = 0
+  scale = each(5, 20)
+  for fix in fixes {
+    second += fix.gap * scale
+    logged.push(reading(second, fix.up * 10, fix.east * 10, fix.north * 10))
+  }
+
+  log = parse(log_text(logged))
+  var wanted = List.filled_by(log.readings.size - 1, at => {
+    flaw_between(log.readings[at], log.readings[at + 1]) is none
+  })
+
+  for first, start in log.readings {
+    last = log.readings.find_where(each => each.time - start.time >= 120_000) else continue
+    is_resting = log.readings[first..last + 1].all(each => {
+      offsets = [each.height - start.height, each.east - start.east, each.north - start.north]
+      offsets.sum(offset => offset * offset) <= 30_000 * 30_000
+    })
+
+    if is_resting { wanted[first..last].fill(false) }
+  }
+
+  expect log.readings[1..].map(end => log.pairs.any(pair => pair.to == end)) == wanted
 }

@@ -32,7 +32,7 @@ pub table Flaw | reason: Str {
 }
 
 // The square of the straight distance between two readings.
-spec fn squared_gap(from: Reading, to: Reading) -> Int {
+pub spec fn squared_gap(from: Reading, to: Reading) -> Int {
   (up, east, north) = (to.height - from.height, to.east - from.east, to.north - from.north)
   up * up + east * east + north * north
 }
