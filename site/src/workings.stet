@@ -7,6 +7,7 @@ import ./rules/lost_signal { slowest_last_pair }
 import ./rules/path { meters }
 import ./rules/real_fall { fastest_fall, slowest_fall }
 import ./rules/report
+import ./rules/rests { furthest_wander, shortest_rest }
 import ./rules/track { fastest_climb, fastest_speed, slowest_speed }
 import ./rules/words
 import ./survey
@@ -56,6 +57,7 @@ view Method() {
       "Of readings with the same time, only the first is kept. "
       "If the tracker repeats a position while it's rising or falling, the repeats are left out."
     </p>
+    <RestMethod/>
     <p>
       <b>"Layers. "</b>
       "Each usable pair starts as a thin layer. Neighbors then merge, the most alike first, until no "
@@ -72,6 +74,19 @@ view Method() {
     <BurstMethod/>
     <FallMethod/>
   </div>
+}
+
+view RestMethod() {
+  live reach = words.height(furthest_wander)
+  live wait = words.duration(shortest_rest)
+
+  <p>
+    <b>"Rests. "</b>
+    "A tracker on the ground measures no wind. Take the readings from any one to the first that's at "
+    "least {@wait} later. If all are within {@reach} of where they began, in a straight line, their "
+    "pairs are set aside as barely moving. That can lose up to {@reach} of the flight at each end, or "
+    "a balloon that hangs still. A shorter wait, or a fix that wanders further, still counts as wind."
+  </p>
 }
 
 view BurstMethod() {

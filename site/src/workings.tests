@@ -49,6 +49,20 @@ test "the method gives the limits on a pair's speed in meters a second" {
   expect method.contains("reached at over 30 m/s and left at over 30 m/s the opposite way.")
 }
 
+test "the pairs of a rest are listed as barely moving, and the method gives the rule and its limits" {
+  tab = open_page()
+  use_log(tab, "0,0,0,0\n60,30,0,0\n120,0,0,0\n720,3000,6000,0")
+  expect text_of(tab, "#usable") == "1 of 3 pairs of readings are usable. See the numbers"
+  expect text_of(tab, "tbody tr > *") == "1 | 0 | 3,000 | 10.0 | east (90°) | 1"
+  tab.click("Pairs of readings")
+  expect text_of(tab, "tbody tr > :last-child") == "Barely moving | Barely moving | Used"
+
+  method = text_of(tab, "#workings p")
+  expect method.contains("at least 2 min later. If all are within 30 m of where they began")
+  expect method.contains("lose up to 30 m of the flight at each end")
+  expect method.contains("A shorter wait, or a fix that wanders further, still counts as wind.")
+}
+
 test "the method gives the fall's rules and their limits" {
   method = text_of(open_page(), "#workings p")
   expect method.contains("the speed doubles with every 12 km.")

@@ -1,5 +1,6 @@
 import ./flight_log { parse }
 import ./helpers { log_text, reading }
+import ./rests { pairs_at_rest }
 import ./track { flaw_at }
 
 fn rate_in(rows: Str) -> F64? { parse(rows.replace(" / ", "\n")).climb_rate() }
@@ -55,10 +56,11 @@ test "there's a rate up to exactly 30 m/s, and none over it" {
 
 // The rule as README.md words it, which takes each reading once.
 fn plain_rate(readings: [Reading]) -> F64? {
+  at_rest = pairs_at_rest(readings)
   var counted = List<Reading>()
   for at, each in readings {
-    ends_a_pair = at > 0 and flaw_at(readings, at) is none
-    starts_a_pair = at + 1 < readings.size and flaw_at(readings, at + 1) is none
+    ends_a_pair = at > 0 and flaw_at(readings, at, at_rest[at]) is none
+    starts_a_pair = at + 1 < readings.size and flaw_at(readings, at + 1, at_rest[at + 1]) is none
     if ends_a_pair or starts_a_pair { counted.push(each) }
   }
 

@@ -1,8 +1,9 @@
 // The rows of the two tables, which show what became of every pair of readings.
 import csv
 import fields { Fields }
+import ./rests { pairs_at_rest }
 import ./sky { Sky }
-import ./track { Pair, Reading, flaw_at, is_usable }
+import ./track { Flaw, Pair, Reading, flaw_at, is_in_order, is_usable }
 import ./path { meters }
 import ./words
 
@@ -40,6 +41,7 @@ pub fn layer_rows(sky: Sky) -> List<LayerRow> {
 }
 
 pub fn pair_rows(readings: [Reading], sky: Sky) -> List<PairRow> {
+  proved require is_in_order(readings)
   claim result.size == readings.size - 1
 
   // Just the usable pairs are listed with a layer, and it's the one that holds their middle height.
@@ -53,13 +55,16 @@ pub fn pair_rows(readings: [Reading], sky: Sky) -> List<PairRow> {
     }
   }
 
-  List.filled_by(readings.size - 1, at => pair_row(at + 1, readings, sky))
+  at_rest = pairs_at_rest(readings)
+  List.filled_by(readings.size - 1, at => {
+    pair_row(at + 1, readings, flaw_at(readings, at + 1, at_rest[at + 1]), sky)
+  })
 }
 
-fn pair_row(number: Int, readings: [Reading], sky: Sky) -> PairRow {
+fn pair_row(number: Int, readings: [Reading], flaw: Flaw?, sky: Sky) -> PairRow {
   (from, to) = (readings[number - 1], readings[number])
   row = PairRow { number, lines: "{from.line} and {to.line}", from: from.height, to: to.height }
-  if flaw_at(readings, number) is some(flaw) { return PairRow { ..row, status: flaw.reason } }
+  if flaw is some(found) { return PairRow { ..row, status: found.reason } }
   pair = Pair { from, to }
   at = sky.layer_at(pair.middle()) else panic("every usable pair is in a layer")
   PairRow { ..row, speed: pair.wind().speed(), toward: words.heading(pair.wind()), layer: at + 1 }

@@ -95,3 +95,22 @@ test "the pairs that are used are the flawless ones that aren't in a rest" (fixe
 
   expect log.readings[1..].map(end => log.pairs.any(pair => pair.to == end)) == wanted
 }
+
+test "a rest doesn't change which fixes are stuck" {
+  // The repeat is reached by a pair that's later found to be in a rest.
+  log = log_of("0,0,0,0 / 10,20,0,0 / 20,20,0,0 / 120,5,0,0 / 720,3000,6000,0")
+  expect (log.stuck_count, log.pairs.map(pair => pair.from.line)) == (1, [4])
+}
+
+test "finding the rests in the longest log is quick, however close its readings are" {
+  set_time_limit(30s)
+
+  // A spike every 100 s leaves no rest at all, and none leaves one long one.
+  (gap, spike) = (each(2, 100, 1000), each(0, 40_000))
+  readings = List.filled_by(150_000, at => {
+    height = at % 2 * 1000 + if at * gap % 100_000 == 99_000 { spike } else { 0 }
+    Reading { time: at * gap, height, east: 0, north: 0 }
+  })
+
+  expect pairs_at_rest(readings)[1..].all(is_resting => is_resting == (spike == 0))
+}

@@ -1,4 +1,5 @@
 // A balloon's readings, and the pairs of them that measure a wind.
+import ./rests { is_at_rest, pairs_at_rest }
 import ./wind { Wind }
 
 // These limits are far beyond any flight, and are here so that sums can't overflow.
@@ -73,19 +74,26 @@ pub spec fn is_usable(readings: [Reading], end: Int) -> Bool {
     and is_plausible(readings[end - 1], readings[end])
     and not has_bad_height(readings, end - 1)
     and not has_bad_height(readings, end)
+    and not is_at_rest(readings, end)
 }
 
-// The flaw of the pair that ends at `end`. It's only a bad height if the pair has no other.
-pub fn flaw_at(readings: [Reading], end: Int) -> Flaw? {
+// The flaw of the pair that ends at `end`. One that the pair shows by itself comes first, then a
+// bad height, and then a rest. `is_resting` comes from `pairs_at_rest`, which finds them all at
+// once.
+pub fn flaw_at(readings: [Reading], end: Int, is_resting: Bool) -> Flaw? {
   require 1 <= end < readings.size
+  proved require is_resting == is_at_rest(readings, end)
+
+  spec is_beside_bad_height = has_bad_height(readings, end - 1) or has_bad_height(readings, end)
+  spec otherwise = if is_beside_bad_height { Flaw.bad_height } else { Flaw.resting }
   claim (result is none) == is_usable(readings, end)
   claim if result is some(flaw) {
-    flaw == (flaw_between(readings[end - 1], readings[end]) else Flaw.bad_height)
+    flaw == (flaw_between(readings[end - 1], readings[end]) else otherwise)
   }
 
   if flaw_between(readings[end - 1], readings[end]) is some(flaw) { return flaw }
   if is_spike_or_dip(readings, end - 1) or is_spike_or_dip(readings, end) { return :bad_height }
-  none
+  if is_resting { :resting } else { none }
 }
 
 fn is_spike_or_dip(readings: [Reading], at: Int) -> Bool {
@@ -217,8 +225,9 @@ pub spec fn follow_one_another(pairs: [Pair]) -> Bool {
 
 // Every two readings in a row that have no flaw, in the log's order.
 pub fn usable_pairs(readings: [Reading]) -> List<Pair> {
+  proved require is_in_order(readings)
   claim are_the_usable_pairs(result, readings)
-  claim if is_in_order(readings) { follow_one_another(result) }
+  claim follow_one_another(result)
   claim every pair in result { readings.has(pair.from) and readings.has(pair.to) }
   claim every pair in result { flaw_between(pair.from, pair.to) is none }
   claim result.size == range_list(1, readings.size).count(at => is_usable(readings, at))
@@ -226,12 +235,13 @@ pub fn usable_pairs(readings: [Reading]) -> List<Pair> {
     not is_usable(readings, at) or result.has(Pair { from: readings[at - 1], to: readings[at] })
   }
 
+  at_rest = pairs_at_rest(readings)
   var pairs = List<Pair>()
   for at in 1..readings.size {
     invariant end_at(pairs, usable_ends(readings, at), readings)
 
     (from, to) = (readings[at - 1], readings[at])
-    if flaw_at(readings, at) is none { pairs.push(Pair { from, to }) }
+    if flaw_at(readings, at, at_rest[at]) is none { pairs.push(Pair { from, to }) }
   }
 
   pairs

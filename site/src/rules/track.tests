@@ -49,7 +49,7 @@ test "a pair exactly on a limit is usable in any direction, and a millimeter bey
 fn flaws_of(heights: [Int]) -> Text {
   readings =
     List.filled_by(heights.size, at => Reading { ..reading(at, 0, at, 0), height: heights[at] })
-  List.filled_by(heights.size - 1, at => flaw_at(readings, at + 1)?.name else "-").join(" ")
+  List.filled_by(heights.size - 1, at => flaw_at(readings, at + 1, false)?.name else "-").join(" ")
 }
 
 test flaws_of {
