@@ -140,6 +140,29 @@ test "a tab with an old copy of the log warns of the newer one, and can show it"
   expect not second.has_text(css("#verdict"), other_log_warning)
 }
 
+test "a file that's dropped on a tab with no log warns of the one that another tab saved" {
+  set_time_limit(120s)
+  (saved, dropped) = ("0,0,0,0\n2400,12000,24000,0", "0,0,0,0\n1200,6000,0,6000")
+  (first, second) = (open_paused(), open_paused())
+  use_log(first, saved)
+  first.close()
+  second.add_file("flight.csv", "text/csv", dropped.bytes)
+  second.drop_files(css("h1"), ["flight.csv"])
+  expect second.value("Readings") == dropped
+  expect second.has_text(css("#verdict"), other_log_warning)
+
+  for agrees in [false, true] {
+    second.set_allowed(:dialogs, agrees)
+    second.click("Show that one")
+    expect second.value("Readings") == if agrees { saved } else { dropped }
+  }
+
+  second.click("Cancel")
+  second.reload()
+  expect second.value("Flight log") == ""
+  expect text_of(second, "tbody tr > *") == "1 | 0 | 12,000 | 10.0 | east (90°) | 1"
+}
+
 test "a saved log that can't be read is offered for mending" {
   tab = open_paused()
   tab.store(:local, "log", `"nonsense"`)
