@@ -1,3 +1,4 @@
+import json
 import test_tabs { BrowserTab, css }
 import ./pages { open_page, small_log, text_of, use_log }
 
@@ -161,6 +162,40 @@ test "a file that's dropped on a tab with no log warns of the one that another t
   second.reload()
   expect second.value("Flight log") == ""
   expect text_of(second, "tbody tr > *") == "1 | 0 | 12,000 | 10.0 | east (90°) | 1"
+}
+
+type Arrival = typed | dropped | typed_after_showing | dropped_after_showing
+
+test "however a draft comes, there's a warning just when it would replace another tab's log" {
+  set_time_limit(180s)
+  (has_own, was_open) = (each(false, true), each(false, true))
+  tab = open_paused()
+  if has_own { use_log(tab, small_log) }
+  tab.add_file("flight.csv", "text/csv", small_log.bytes)
+
+  for round, arrival in Arrival.all {
+    // The page hears this as another tab's save.
+    theirs = "{longer_log}\n500,{2500 + round},600,2400"
+    if was_open { tab.click(css(".log-choice button")) }
+    tab.store(:local, "log", json.encode(theirs))
+    if not was_open { tab.click(css(".log-choice button")) }
+
+    if arrival is :typed_after_showing | :dropped_after_showing {
+      if tab.value("Readings") != theirs { tab.click("Show that one") }
+      expect tab.value("Readings") == theirs
+      expect not tab.has_text(css("#verdict"), other_log_warning)
+    }
+
+    if arrival is :typed | :typed_after_showing {
+      tab.type("Readings", small_log)
+    } else {
+      tab.drop_files(css("dialog h2"), ["flight.csv"])
+    }
+
+    expect tab.value("Readings") == small_log and tab.has_text(css("#verdict"), other_log_warning)
+    tab.click("Cancel")
+    expect tab.stored(:local, "log") == json.encode(theirs)
+  }
 }
 
 test "a saved log that can't be read is offered for mending" {
