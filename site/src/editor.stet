@@ -27,9 +27,10 @@ var file_trouble = ""
 live is_changed = @draft != @draft_began_as
 live verdict = judge(@draft)
 
+// Having been shown another tab's log is no warning, since a file or a paste can take its place.
 live is_another_saved = not survey.saved_text.is_empty()
   and survey.saved_text != survey.own_text
-  and survey.saved_text != @draft_began_as
+  and survey.saved_text != @draft
 
 task guard_unsaved_work {
   run while @is_changed or survey.is_unsaved
