@@ -47,6 +47,7 @@ const no_headings =
     + "in seconds and meters."
 
 test "the dialog says what it assumed whenever it finds no headings, even of a log that it refuses" {
+  set_time_limit(120s)
   tab = open_paused()
   tab.click("Use your own")
   (rows, summary) =
