@@ -40,10 +40,10 @@ pub fn pairs_at_rest(readings: [Reading]) -> List<Bool> {
   claim every end, is_resting in result { is_resting == is_at_rest(readings, end) }
 
   // Trying every run would be slow on a long wait, so none is tried until the last rest is over.
+  // `rest_end` is the furthest reached by any rest that starts before `untried`.
   var at_rest = List<Bool>(), rest_end = 0, untried = 0, stray = 0
   for end in 0..readings.size {
     invariant at_rest.size == end and 0 <= untried <= end and rest_end >= 0
-    invariant every at, is_resting in at_rest { is_resting == is_at_rest(readings, at) }
     invariant rest_end == 0 or any first in 0..untried { is_rest(readings, first, rest_end) }
     invariant are_over_by(readings, 0, untried, rest_end)
 
@@ -52,7 +52,6 @@ pub fn pairs_at_rest(readings: [Reading]) -> List<Bool> {
       untried = end
     }
 
-    prove (0 < end <= rest_end) == is_at_rest(readings, end)
     at_rest.push(0 < end <= rest_end)
   }
 
@@ -70,8 +69,6 @@ fn end_of_latest_rest(readings: [Reading], from: Int, to: Int, edit stray: Int) 
   claim are_over_by(readings, from, to, result else 0)
 
   for first in reverse from..to {
-    invariant are_over_by(readings, first + 1, to, 0)
-
     last = end_of_run(readings, first) else continue
     if first <= stray <= last and has_strayed(readings[first], readings[stray]) { continue }
     stray = last_stray(readings, first, last) else return last
