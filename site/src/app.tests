@@ -1,5 +1,5 @@
 import test_tabs { css, wait }
-import ./pages { glimpse, open_page, text_of }
+import ./pages { glimpse, no_marks, open_page, open_paused, outcome, text_of, typical_burst }
 
 with test_tabs
 
@@ -18,7 +18,7 @@ test "the sliders change the flock and the layers" {
   tab.type("Climb rate", "10")
   tab.type("Tolerance", "20")
   expect tab.texts(css(".slider b")) == ["1.0 m/s", "5.0 m/s", "2.0 m/s"]
-  expect tab.texts(css(".outcome dd"))[1] == "50 min"
+  expect outcome(tab)[1] == "50 min"
   expect tab.texts(css("#layer-count")) == ["5 layers"]
   tab.type("Tolerance", "200")
   expect tab.texts(css("#layer-count")) == ["1 layer"]
@@ -35,8 +35,7 @@ test "a flock flies until all have landed, and a new climb rate releases a fresh
 }
 
 test "Pause holds the ribbons and the flock, and Play lets them go on" {
-  tab = open_page()
-  tab.click("Pause")
+  tab = open_paused()
   wait(500ms)
   (ribbons, progress) = (glimpse(tab, "#winds"), tab.value("Progress of the flight"))
   wait(1s)
@@ -91,7 +90,7 @@ test "the arrow keys turn the sky and turn it back" {
 test "only a flock that has landed leaves a mark, which lasts as long as its sky" {
   tab = open_page()
   tab.type("Climb rate", "20")
-  expect text_of(tab, "#marks") == "Try another rate to compare where they land."
+  expect text_of(tab, "#marks") == no_marks
   tab.type("Progress of the flight", "500")
   tab.type("Climb rate", "50")
   tab.type("Climb rate", "80")
@@ -102,7 +101,7 @@ test "only a flock that has landed leaves a mark, which lasts as long as its sky
     else => tab.type("Flight log", "jet_stream")
   }
 
-  expect text_of(tab, "#marks") == "Try another rate to compare where they land."
+  expect text_of(tab, "#marks") == no_marks
 }
 
 test "a new fall rate releases a fresh flock too, and one that's still falling leaves no mark" {
@@ -112,7 +111,7 @@ test "a new fall rate releases a fresh flock too, and one that's still falling l
   tab.type("Progress of the flight", "230")
   expect text_of(tab, "#arrived") == "0 of 1,000 landed"
   tab.type("Fall rate", "70")
-  expect text_of(tab, "#marks") == "Try another rate to compare where they land."
+  expect text_of(tab, "#marks") == no_marks
   tab.type("Progress of the flight", "300")
   tab.click("Play")
   tab.type("Fall rate", "100")
@@ -155,7 +154,7 @@ test "a log with a jittery reading every second for three hours can be explored"
   expect text_of(tab, "#layer-count") == "1 layer"
   tab.type("Tolerance", "0")
   expect text_of(tab, "#layer-count") == "10,800 layers"
-  expect tab.texts(css(".outcome dd"))[0] == "54.0 km east"
+  expect typical_burst(tab) == "54.0 km east"
 }
 
 test "nothing that's clicked or typed at random makes it panic" {
@@ -177,8 +176,7 @@ test "Tab goes all the way round each screen, with Escape first in a field that 
   set_time_limit(120s)
   (opener, start) =
     each(("Layers", "Play"), ("Pairs of readings", "Play"), ("Use your own", "Cancel"))
-  tab = open_page()
-  tab.click("Pause")
+  tab = open_paused()
   tab.click(opener)
   tab.focus(start)
   for _ in 0..60 {

@@ -1,24 +1,41 @@
 import test_tabs { BrowserTab, css, wait }
-import ./pages { open_page, text_of, use_log }
+import ./pages {
+  change_log, enter_burst, no_marks, one_layer, open_log, open_page, real_climb_rate,
+  real_fall_rate, real_landing, search_radius, text_of, typical_burst, typical_flight,
+  typical_landing,
+}
 
 with test_tabs
 
-// Opens a log whose rows have " / " between them, and climbs through it at 5 m/s.
-fn open_log(rows: Str) -> BrowserTab {
-  tab = open_page()
-  use_log(tab, rows.replace(" / ", "\n"))
-  tab.type("Climb rate", "50")
+// The climb goes on to 24,000 m, in a wind of 10 m/s toward the south.
+const two_layers = "{one_layer} / 4800,24000,24000,-24000"
+
+// A drive leads up to a launch at 1,200 m. The wind is 10 m/s toward the north.
+const uphill_launch = "0,1000,-20000,0 / 1000,1200,0,0 / 3160,12000,0,21600"
+
+// The typical flight through `two_layers` at 5 m/s each way, for three burst heights.
+const flight_to_6000 = "12.0 km east | 20 min | 22.1 km east, 0 m north | 37 min"
+const flight_to_12000 = "24.0 km east | 40 min | 41.3 km east, 0 m north | 1 h 09 min"
+const flight_to_18000 = "26.8 km southeast | 1 h 00 min | 41.3 km east, 17.1 km south | 1 h 37 min"
+
+// The flock is paused before its end, where a fresh one would be shown.
+fn open_marked_flock() -> BrowserTab {
+  tab = open_log(one_layer)
+  enter_burst(tab, "6000")
+  tab.type("Progress of the flight", "500")
+  tab.type("Fall rate", "100")
+  tab.type("Progress of the flight", "400")
   tab
 }
 
-fn typical_burst(tab: BrowserTab) -> Text { tab.texts(css(".outcome dd"))[0] }
-fn real_rate(tab: BrowserTab) -> Text { text_of(tab, "#climb-rate + small") }
+fn flock_and_marks(tab: BrowserTab) -> Text { text_of(tab, ".outcome dd, #marks, #arrived") }
+fn burst_problem(tab: BrowserTab) -> Text { text_of(tab, "#burst-note .danger") }
 
 test "a stuck fix on the way up is left out, and makes no wind of its own" {
   tab = open_log("0,0,0,0 / 60,300,600,0 / 120,300,600,0 / 180,900,1800,0 / 240,1200,2400,0")
   expect typical_burst(tab) == "2.4 km east"
   expect text_of(tab, "tbody tr > *") == "1 | 0 | 1,200 | 10.0 | east (90°) | 3"
-  expect real_rate(tab) == "The real balloon, in red, climbed at 5.0 m/s."
+  expect real_climb_rate(tab) == "The real balloon, in red, climbed at 5.0 m/s."
   expect text_of(tab, "#usable")
     == "3 of 3 pairs of readings are usable. 1 repeated position was left out. See the numbers"
   tab.click("Pairs of readings")
@@ -31,7 +48,7 @@ test "several stuck fixes on the way down are all left out" {
   )
   expect typical_burst(tab) == "3.0 km north"
   expect text_of(tab, "tbody tr > *") == "1 | 0 | 1,500 | 10.0 | north (0°) | 3"
-  expect real_rate(tab) == ""
+  expect real_climb_rate(tab) == ""
   expect text_of(tab, "#usable")
     == "3 of 3 pairs of readings are usable. 2 repeated positions were left out. See the numbers"
 }
@@ -39,7 +56,7 @@ test "several stuck fixes on the way down are all left out" {
 test "a wait at the start isn't a stuck fix" {
   tab = open_log("0,0,0,0 / 600,0,0,0 / 660,300,600,0 / 720,600,1200,0")
   expect typical_burst(tab) == "1.2 km east"
-  expect real_rate(tab) == "The real balloon, in red, climbed at 5.0 m/s."
+  expect real_climb_rate(tab) == "The real balloon, in red, climbed at 5.0 m/s."
   expect text_of(tab, "#usable") == "2 of 3 pairs of readings are usable. See the numbers"
 }
 
@@ -55,14 +72,14 @@ test "the real climb rate is that of the climb itself" {
     // The two middle readings are exactly on the edges of the tenths.
     ("0,0,0,0 / 100,100,1000,0 / 300,900,3000,0 / 1300,1000,13000,0", "4.0"),
   )
-  expect real_rate(open_log(rows)) == "The real balloon, in red, climbed at {rate} m/s."
+  expect real_climb_rate(open_log(rows)) == "The real balloon, in red, climbed at {rate} m/s."
 }
 
 test "readings that share a time don't halve the wind" {
   tab = open_log("0,0,0,0 / 0,150,300,0 / 60,300,600,0 / 60,450,900,0 / 120,600,1200,0")
   expect text_of(tab, "tbody tr > *") == "1 | 0 | 600 | 10.0 | east (90°) | 2"
   expect typical_burst(tab) == "1.2 km east"
-  expect real_rate(tab) == "The real balloon, in red, climbed at 5.0 m/s."
+  expect real_climb_rate(tab) == "The real balloon, in red, climbed at 5.0 m/s."
   expect text_of(tab, "#usable")
     == "2 of 2 pairs of readings are usable. 2 readings were left out for sharing a time. See the numbers"
   tab.click("Pairs of readings")
@@ -88,7 +105,7 @@ test "one bad height invents no wind, whether it's too high or too low" {
   tab = open_log(rows)
   expect text_of(tab, "tbody tr > *") == "1 | {heights} | 10.0 | east (90°) | 2"
   expect typical_burst(tab) == "2.4 km east"
-  expect real_rate(tab) == "The real balloon, in red, climbed at 5.0 m/s."
+  expect real_climb_rate(tab) == "The real balloon, in red, climbed at 5.0 m/s."
   expect text_of(tab, "#usable") == "2 of 4 pairs of readings are usable. See the numbers"
   tab.click("Pairs of readings")
   expect text_of(tab, "tbody tr > :last-child") == "Used | Bad height | Bad height | Used"
@@ -97,7 +114,7 @@ test "one bad height invents no wind, whether it's too high or too low" {
 test "a top that's reached at exactly 30 m/s isn't a bad height" {
   tab = open_log("0,0,0,0 / 100,3000,1000,0 / 150,0,1500,0")
   expect typical_burst(tab) == "6.0 km east"
-  expect real_rate(tab) == "The real balloon, in red, climbed at 30.0 m/s."
+  expect real_climb_rate(tab) == "The real balloon, in red, climbed at 30.0 m/s."
   expect text_of(tab, "#usable") == "2 of 2 pairs of readings are usable. See the numbers"
 }
 
@@ -110,7 +127,7 @@ test "after a drive to the launch, the flock leaves from the launch" {
 
 test "after a fall, picking the tracker up doesn't start the flock where it landed" {
   tab = open_log("0,1500,0,0 / 100,1000,1000,0 / 300,0,3000,0 / 400,2,3100,0")
-  expect real_rate(tab) == ""
+  expect real_climb_rate(tab) == ""
   expect typical_burst(tab) == "3.0 km east"
 }
 
@@ -123,10 +140,8 @@ test "a jump in the climb gives no real climb rate" {
   tab = open_log("0,0,0,0 / 10,50,0,0 / 11,950,0,0 / 21,1000,0,0")
   expect text_of(tab, "tbody tr > *") == "1 | 0 | 1,000 | 0.0 | nowhere (calm) | 2"
   expect typical_burst(tab) == "overhead"
-  expect real_rate(tab) == ""
+  expect real_climb_rate(tab) == ""
 }
-
-fn typical_flight(tab: BrowserTab) -> Text { tab.texts(css(".outcome dd"))[..4].join(" | ") }
 
 test "the fall rate starts at 5.0, and runs from 2.0 to 15.0" {
   tab = open_page()
@@ -135,15 +150,15 @@ test "the fall rate starts at 5.0, and runs from 2.0 to 15.0" {
 }
 
 test "a faster fall moves the landing, and not the burst" {
-  tab = open_log("0,0,0,0 / 2400,12000,24000,0")
-  expect typical_flight(tab) == "24.0 km east | 40 min | 41.3 km east, 0 m north | 1 h 09 min"
+  tab = open_log(one_layer)
+  expect typical_flight(tab) == flight_to_12000
   expect real_fall_rate(tab) == ""
   tab.type("Fall rate", "100")
   expect typical_flight(tab) == "24.0 km east | 40 min | 32.7 km east, 0 m north | 54 min"
 }
 
 test "the upper layer is fallen through in half the time, and merging doesn't change the whole" {
-  tab = open_log("0,0,0,0 / 2400,12000,24000,0 / 4800,24000,24000,-24000")
+  tab = open_log(two_layers)
   expect typical_flight(tab)
     == "33.9 km southeast | 1 h 20 min | 41.3 km east, 32.7 km south | 2 h 03 min"
   tab.type("Tolerance", "200")
@@ -152,31 +167,26 @@ test "the upper layer is fallen through in half the time, and merging doesn't ch
 }
 
 test "after a drive uphill to the launch, the flock lands at the launch's height" {
-  tab = open_log("0,1000,-20000,0 / 1000,1200,0,0 / 3160,12000,0,21600")
+  tab = open_log(uphill_launch)
   expect typical_flight(tab) == "21.6 km north | 36 min | 0 m east, 36.6 km north | 1 h 01 min"
 }
 
-fn real_fall_rate(tab: BrowserTab) -> Text { text_of(tab, "#fall-rate + small") }
-fn real_landing(tab: BrowserTab) -> Text { text_of(tab, "#real-landing b") }
-
 test "at the real fall rate, a typical balloon lands where the real one did" {
-  tab = open_log("0,0,0,0 / 2400,12000,24000,0 / 4564,0,45640,0")
+  tab = open_log("{one_layer} / 4564,0,45640,0")
   expect real_fall_rate(tab) == "The real balloon's fall rate was 4.0 m/s."
   expect real_landing(tab) == ""
   tab.type("Fall rate", "40")
-  expect tab.texts(css(".outcome dd"))[2] == "45.6 km east, 0 m north"
+  expect typical_landing(tab) == "45.6 km east, 0 m north"
 }
 
 test "being carried off a hill is no part of the fall" {
-  tab = open_log("0,0,0,0 / 2400,12000,24000,0 / 3899,1200,38990,0 / 4499,1150,39600,0")
+  tab = open_log("{one_layer} / 3899,1200,38990,0 / 4499,1150,39600,0")
   expect real_fall_rate(tab) == "The real balloon's fall rate was 5.0 m/s."
   expect real_landing(tab) == ""
 }
 
 test "after a lost signal, the real balloon should land in one place whatever the rates are" {
-  tab = open_log(
-    "0,0,0,0 / 2400,12000,24000,0 / 4800,24000,24000,-24000 / 5341,12000,24000,-29410 / 5401,12000,24000,-29410"
-  )
+  tab = open_log("{two_layers} / 5341,12000,24000,-29410 / 5401,12000,24000,-29410")
   expect real_fall_rate(tab) == "The real balloon's fall rate was 8.0 m/s."
   expect real_landing(tab) == "34.8 km east, 29.4 km south"
   tab.type("Climb rate", "20")
@@ -185,35 +195,14 @@ test "after a lost signal, the real balloon should land in one place whatever th
 }
 
 test "the real fall is timed from the edge of the highest tenth" {
-  tab = open_log("0,0,0,0 / 2400,12000,24000,0 / 3000,10800,30000,0 / 3600,6000,36000,0")
+  tab = open_log("{one_layer} / 3000,10800,30000,0 / 3600,6000,36000,0")
   expect real_fall_rate(tab) == "The real balloon's fall rate was 4.9 m/s."
   expect real_landing(tab) == "46.3 km east, 0 m north"
 }
 
 test "a log that ends on the edge of the highest tenth has no real fall" {
-  tab = open_log("0,0,0,0 / 2400,12000,24000,0 / 3000,10800,30000,0")
+  tab = open_log("{one_layer} / 3000,10800,30000,0")
   expect real_fall_rate(tab) == "" and real_landing(tab) == ""
-}
-
-const one_layer = "0,0,0,0 / 2400,12000,24000,0"
-const two_layers = "0,0,0,0 / 2400,12000,24000,0 / 4800,24000,24000,-24000"
-const uphill_launch = "0,1000,-20000,0 / 1000,1200,0,0 / 3160,12000,0,21600"
-const flight_to_6000 = "12.0 km east | 20 min | 22.1 km east, 0 m north | 37 min"
-const flight_to_12000 = "24.0 km east | 40 min | 41.3 km east, 0 m north | 1 h 09 min"
-const flight_to_18000 = "26.8 km southeast | 1 h 00 min | 41.3 km east, 17.1 km south | 1 h 37 min"
-const no_marks = "Try another rate to compare where they land."
-
-fn enter_burst(tab: BrowserTab, entry: Str) {
-  tab.type("Burst height", entry)
-  tab.press("enter")
-}
-
-fn burst_problem(tab: BrowserTab) -> Text { text_of(tab, "#burst-note .danger") }
-
-fn change_log(tab: BrowserTab, rows: Str) {
-  tab.click("Edit your log")
-  tab.type("Readings", rows.replace(" / ", "\n"))
-  tab.click("Use this log")
 }
 
 // The figures were read from the page before it had the field.
@@ -231,9 +220,7 @@ test "a burst height moves the burst and the landing, until the field is emptied
 
   // Rates vary by 8.3%, which over drifts of 12.0 and 10.1 km comes to 1.3 km. Nine in ten are
   // within 1.65 times that, give or take luck.
-  radius = text_of(tab, ".outcome dd:last-child").strip_suffix(" km")?.to_float()
-    else panic("it's in kilometers")
-  expect radius.is_near(2.15, 0.2)
+  expect search_radius(tab, "km").is_near(2.15, 0.2)
   enter_burst(tab, "")
   expect typical_flight(tab) == flight_to_12000
 }
@@ -252,7 +239,7 @@ test "the burst height outlasts a change of tolerance" {
   expect typical_flight(tab) == flight_to_12000
   tab.type("Tolerance", "200")
   expect tab.value("Burst height") == "12000" and text_of(tab, "#layer-count") == "1 layer"
-  expect tab.texts(css(".outcome dd"))[2] == "20.7 km east, 20.7 km south"
+  expect typical_landing(tab) == "20.7 km east, 20.7 km south"
 }
 
 test "the burst height is measured as the log's heights are, and not from the launch" {
@@ -265,22 +252,10 @@ test "the burst height doesn't change the real balloon's rates or its landing" {
   tab = open_log("{two_layers} / 5341,12000,24000,-29410")
   enter_burst(tab, "6000")
   expect typical_flight(tab) == flight_to_6000
-  expect real_rate(tab) == "The real balloon, in red, climbed at 5.0 m/s."
+  expect real_climb_rate(tab) == "The real balloon, in red, climbed at 5.0 m/s."
   expect real_fall_rate(tab) == "The real balloon's fall rate was 8.0 m/s."
   expect real_landing(tab) == "34.8 km east, 29.4 km south"
 }
-
-// The flock is paused before its end, where a fresh one would be shown.
-fn open_marked_flock() -> BrowserTab {
-  tab = open_log(one_layer)
-  enter_burst(tab, "6000")
-  tab.type("Progress of the flight", "500")
-  tab.type("Fall rate", "100")
-  tab.type("Progress of the flight", "400")
-  tab
-}
-
-fn flock_and_marks(tab: BrowserTab) -> Text { text_of(tab, ".outcome dd, #marks, #arrived") }
 
 test "only a change of burst height wipes the marks and releases a fresh flock" {
   set_time_limit(120s)

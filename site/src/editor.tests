@@ -1,8 +1,15 @@
 import json
-import test_tabs { BrowserTab, css }
-import ./pages { open_page, small_log, text_of, use_log }
+import test_tabs { css }
+import ./pages { open_page, open_paused, small_log, text_of, typical_landing, use_log }
 
 with test_tabs
+
+const longer_log = "{small_log}\n400,2000,600,1600"
+const other_log_warning = "This will replace a different log that's saved in this browser."
+
+const no_headings =
+  "No headings were found, so the columns are taken as time, height, east and north, "
+    + "in seconds and meters."
 
 test "a pasted log is used, and is still there after a sample and a reload" {
   tab = open_page()
@@ -42,10 +49,6 @@ test "the dialog says what it makes of the text, and refuses a log that has no w
   expect tab.is_disabled("Use this log")
 }
 
-const no_headings =
-  "No headings were found, so the columns are taken as time, height, east and north, "
-    + "in seconds and meters."
-
 test "the dialog says what it assumed whenever it finds no headings, even of a log that it refuses" {
   set_time_limit(120s)
   tab = open_paused()
@@ -68,7 +71,7 @@ test "the dialog says what it assumed whenever it finds no headings, even of a l
 
   tab.click("Use this log")
   tab.type("Climb rate", "50")
-  expect tab.texts(css(".outcome dd"))[2] == "41.3 km east, 0 m north"
+  expect typical_landing(tab) == "41.3 km east, 0 m north"
 }
 
 test "Escape keeps a draft, and Cancel throws it away" {
@@ -93,16 +96,6 @@ test "a file that's dropped on the page opens in the dialog, if it's text" {
   tab.drop_files(css("dialog h2"), ["flight.xlsx"])
   expect tab.is_visible("flight.xlsx isn't plain text. Save it as CSV in UTF-8.")
   expect tab.value("Readings") == small_log
-}
-
-const longer_log = "{small_log}\n400,2000,600,1600"
-const other_log_warning = "This will replace a different log that's saved in this browser."
-
-// Painting takes most of a test's time, and these don't look at the sky.
-fn open_paused() -> BrowserTab {
-  tab = open_page()
-  tab.click("Pause")
-  tab
 }
 
 test "the browser asks before a reload loses a draft, but not once it's used or canceled" {

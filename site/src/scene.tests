@@ -1,5 +1,7 @@
 import test_tabs { BrowserTab, TestColor, css, wait }
-import ./pages { open_page, small_log, text_of, use_log }
+import ./pages {
+  enter_burst, one_layer, open_log, open_page, outcome, search_radius, small_log, text_of, use_log,
+}
 
 with test_tabs
 
@@ -31,18 +33,17 @@ fn color_on_map(tab: BrowserTab, canvas: Str, east: F64, north: F64) -> TestColo
 test "the figures say where the flock bursts and lands" {
   set_time_limit(120s)
   tab = open_finished_flight()
-  figures = tab.texts(css(".outcome dd"))
+  figures = outcome(tab)
   expect figures[..4] == ["500 m northeast", "3 min", "494 m east, 648 m north", "4 min"]
 
   // Rates vary by 8.3%, which over drifts of 500 and 315 m comes to 49 m. Nine in ten are within
   // 1.65 times that, give or take luck.
-  radius = figures[4].strip_suffix(" m")?.to_float() else panic("it's in meters")
-  expect radius.is_near(81.0, 5.0)
+  expect search_radius(tab, "m").is_near(81.0, 5.0)
 
   tab.click("Gusts")
-  expect tab.texts(css(".outcome dd"))[4] != figures[4]
+  expect outcome(tab)[4] != figures[4]
   tab.type("Climb rate", "25")
-  expect tab.texts(css(".outcome dd"))[..2] == ["2.0 km northeast", "10 min"]
+  expect outcome(tab)[..2] == ["2.0 km northeast", "10 min"]
   expect tab.is_visible("The real balloon, in red, climbed at 5.0 m/s.")
 }
 
@@ -167,8 +168,7 @@ test "the circle is around the typical landing, and has the radius that the page
   tab = open_finished_flight()
   tab.click("Map")
   wait(2s)
-  radius = text_of(tab, ".outcome dd:last-child").strip_suffix(" m")?.to_float()
-    else panic("it's in meters")
+  radius = search_radius(tab, "m")
   expect color_on_map(tab, "#flight", 494.0, 648.0) == blue
   expect color_on_map(tab, "#flight", 494.3 - radius, 648.0) == blue
   expect color_on_map(tab, "#flight", 494.3, 648.0 + radius) == blue
@@ -237,9 +237,7 @@ test "rising balloons are black, and falling ones are amber" {
 // The map reaches from the launch to the furthest landing, about 49 km east.
 test "a faster fall leaves a mark at 41.3 km, with its label clear of the landings" {
   set_time_limit(120s)
-  tab = open_page()
-  use_log(tab, "0,0,0,0\n2400,12000,24000,0")
-  tab.type("Climb rate", "50")
+  tab = open_log(one_layer)
   tab.type("Progress of the flight", "500")
   tab.type("Fall rate", "100")
   tab.click("Map")
@@ -266,8 +264,7 @@ test "a lower burst turns the flock there, and leaves the sheets as they were" {
   expect sheets.any(color => color.a > 0) and row_of(tab, "#flock", upper).any(color => color.a > 0)
 
   // That's halfway up. The burst is 400 m south of the ground's middle, so it shows 14 px lower.
-  tab.type("Burst height", "750")
-  tab.press("enter")
+  enter_burst(tab, "750")
   wait(2s)
   expect row_of(tab, "#flock", middle + 24.0).any(color => color.a > 0)
   expect row_of(tab, "#flock", middle + 8.0).all(color => color.a == 0)

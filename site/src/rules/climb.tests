@@ -1,9 +1,9 @@
 import ./flight_log { parse }
-import ./helpers { log_text, reading }
+import ./helpers { log_of, log_text, reading }
 import ./rests { pairs_at_rest }
 import ./track { flaw_at }
 
-fn rate_in(rows: Str) -> F64? { parse(rows.replace(" / ", "\n")).climb_rate() }
+fn rate_in(rows: Str) -> F64? { log_of(rows).climb_rate() }
 
 test "a reading on a tenth's edge is in it, and one a millimeter outside isn't" {
   expect rate_in("0,0,0,0 / 100,100,1000,0 / 300,900,3000,0 / 1000,1000,9000,0") == 4.0
@@ -97,7 +97,7 @@ test "a log's rate is the one that the rule gives when it's followed plainly" (f
   expect log.climb_rate() == plain_rate(log.readings)
 }
 
-fn launch_line(rows: Str) -> Int { parse(rows.replace(" / ", "\n")).launch().line }
+fn launch_line(rows: Str) -> Int { log_of(rows).launch().line }
 
 test launch_line {
   // The edge of the lowest tenth is in it, and a millimeter higher isn't.

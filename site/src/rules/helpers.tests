@@ -24,8 +24,9 @@ pub fn log_text(readings: [Reading]) -> Text {
   lines.join("\n")
 }
 
-// Reads a log whose rows have " / " between them.
-pub fn log_of(rows: Str) -> FlightLog { flight_log.parse(rows.replace(" / ", "\n")) }
+// Tests write a log on one line, with " / " between its rows.
+pub fn as_lines(rows: Str) -> Text { rows.replace(" / ", "\n") }
+pub fn log_of(rows: Str) -> FlightLog { flight_log.parse(as_lines(rows)) }
 
 // Each layer's bottom and top in meters, and its wind, at a tolerance of 6 m/s.
 pub fn layers_of(log: FlightLog) -> List<(Int, Int, Wind)> {

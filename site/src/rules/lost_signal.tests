@@ -1,7 +1,8 @@
+import ./helpers { log_of }
 import ./words
 
 fn rest_after(rows: Str) -> List<Point>? {
-  log = flight_log.parse(rows.replace(" / ", "\n"))
+  log = log_of(rows)
   rest_of_fall(log, Sky(log.pairs, 60))
 }
 

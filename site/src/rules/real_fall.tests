@@ -1,6 +1,6 @@
-import ./flight_log { parse }
+import ./helpers { log_of }
 
-fn rate_in(rows: Str) -> F64? { parse(rows.replace(" / ", "\n")).fall_rate() }
+fn rate_in(rows: Str) -> F64? { log_of(rows).fall_rate() }
 
 // These skies are below height 0, where the fall rate is just the speed.
 test "the fall is timed between the readings that its rule gives" {

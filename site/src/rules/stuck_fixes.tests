@@ -1,6 +1,6 @@
 import ./flight_log { parse }
 import ./flock { Plan }
-import ./helpers { log_text, reading }
+import ./helpers { log_of, log_text, reading }
 import ./report
 import ./sky { Sky }
 import ./wind { Tolerance, Wind }
@@ -29,9 +29,7 @@ test "a steady wind is measured truly, wherever the fix sticks in flight" (
   expect pairs.sum(pair => pair.duration()) == fixed * 1000
 }
 
-fn lines_kept(rows: Str) -> List<Int> {
-  parse(rows.replace(" / ", "\n")).readings.map(each => each.line)
-}
+fn lines_kept(rows: Str) -> List<Int> { log_of(rows).readings.map(each => each.line) }
 
 test lines_kept {
   // It has to have risen or fallen at 1 m/s, however fast it drifted.
