@@ -1,5 +1,9 @@
 import test_tabs { css, wait }
-import ./pages { glimpse, no_marks, open_page, open_paused, outcome, text_of, typical_burst }
+import ./pages {
+  glimpse, no_marks, open_page, open_paused, outcome, real_climb_rate, real_fall_rate, real_landing,
+  text_of, typical_burst, typical_landing,
+}
+import ./rules/helpers { as_lines }
 
 with test_tabs
 
@@ -187,4 +191,31 @@ test "Tab goes all the way round each screen, with Escape first in a field that 
   }
 
   expect tab.is_focused(start)
+}
+
+test "one log meets many rules, from the dialog to the landing" {
+  set_time_limit(120s)
+  rows = "# time;height;east;north / ;ft;km;km / "
+    + "-0:04:00;1000;0;0 / -0:03:00;1090;0;0 / -0:02:00;1000;0;0 / 0:00:00;1000;0;0 / "
+    + "0:20:00;21000;7,2;0 / 0:21:00;21000;7,2;0 / "
+    + "0:40:00;41000;7,2;-14,4 / 0:40:00;41500;7,2;-15 / 0:50:00;21000;7,2;-21,6"
+  tab = open_paused()
+  tab.click("Use your own")
+  tab.type("Readings", as_lines(rows))
+  expect text_of(tab, "#verdict p") == "7 readings, in flight for 50 min, up to 12,497 m."
+
+  tab.click("Use this log")
+  expect text_of(tab, "#usable")
+    == "3 of 6 pairs of readings are usable. 1 reading was left out for sharing a time. "
+      + "1 repeated position was left out. See the numbers"
+  expect text_of(tab, "tbody tr > *")
+    == "2 | 6,401 | 12,497 | 12.0 | south (180°) | 2 | 1 | 305 | 6,401 | 6.0 | east (90°) | 1"
+  expect real_climb_rate(tab) == "The real balloon, in red, climbed at 5.1 m/s."
+  expect real_fall_rate(tab) == "The real balloon's fall rate was 5.9 m/s."
+  expect real_landing(tab) == "12.3 km east, 21.6 km south"
+  expect typical_landing(tab) == "16.5 km east, 29.4 km south"
+
+  tab.click("Pairs of readings")
+  expect text_of(tab, "tbody tr > :last-child")
+    == "Barely moving | Barely moving | Barely moving | Used | Used | Used"
 }

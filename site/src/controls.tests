@@ -1,8 +1,8 @@
 import test_tabs { BrowserTab, css, wait }
 import ./pages {
-  change_log, enter_burst, no_marks, one_layer, open_log, open_page, real_climb_rate,
-  real_fall_rate, real_landing, search_radius, text_of, typical_burst, typical_flight,
-  typical_landing,
+  change_log, enter_burst, no_marks, one_layer, open_log, open_page, open_paused, outcome,
+  real_climb_rate, real_fall_rate, real_landing, search_radius, text_of, typical_burst,
+  typical_flight, typical_landing,
 }
 
 with test_tabs
@@ -361,4 +361,26 @@ test "the burst height fits a phone, and its sentence doesn't move the button be
     expect burst_problem(tab) != "" and not tab.overflows_horizontally(css("html"))
     expect tab.bounding_box("Release 1,000 more").y - tab.bounding_box("Burst height").y == gap
   }
+}
+
+test "each sample has its own flight and search radius" {
+  set_time_limit(120s)
+  tab = open_paused()
+  tab.type("Flight log", "jet_stream")
+  expect outcome(tab)
+    == ["130.5 km east", "1 h 55 min", "181.8 km east, 30.4 km south", "2 h 38 min", "20.7 km"]
+  tab.type("Flight log", "sea_breeze")
+  expect outcome(tab) == ["3.9 km east", "14 min", "6.0 km east, 2.0 km north", "24 min", "720 m"]
+}
+
+// The radii depend on each flock's luck, so they were read from the page.
+test "a fresh flock or a lack of gusts changes the search radius, and not the typical landing" {
+  set_time_limit(120s)
+  tab = open_page()
+  landing = "77.6 km east, 11.5 km north"
+  expect (typical_landing(tab), search_radius(tab, "km")) == (landing, 12.6)
+  tab.click("Release 1,000 more")
+  expect (typical_landing(tab), search_radius(tab, "km")) == (landing, 12.4)
+  tab.click("Gusts")
+  expect (typical_landing(tab), search_radius(tab, "km")) == (landing, 8.5)
 }

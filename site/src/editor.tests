@@ -1,6 +1,8 @@
 import json
 import test_tabs { css }
 import ./pages { open_page, open_paused, small_log, text_of, typical_landing, use_log }
+import ./rules/helpers { as_lines }
+import ./rules/samples { Sample }
 
 with test_tabs
 
@@ -47,6 +49,54 @@ test "the dialog says what it makes of the text, and refuses a log that has no w
   tab.type("Readings", "time,height,lat,lon")
   expect text_of(tab, "#verdict") == "No column is headed “east”."
   expect tab.is_disabled("Use this log")
+}
+
+test "the dialog gives the reasons for three bad lines, and counts them all" {
+  set_time_limit(120s)
+  tab = open_paused()
+  tab.click("Use your own")
+  start = "time,height,east,north / 0,0,0,0 / 60,lost,0,0"
+  later = "120,600,1200 / 3:00,900,1800,0 / 240,1,200,2400,0 / 300,1500,?,0 / 2400,12000,24000,0"
+  tab.type("Readings", as_lines("{start} / {later}"))
+  expect tab.texts(css("#verdict p")) == [
+    "2 readings, in flight for 40 min, up to 12,000 m.",
+    "Line 3 is left out: “lost” isn't a distance.",
+    "Line 4 is left out: “north” is missing.",
+    "Line 5 is left out: “3:00” isn't a time such as 90 or 10:01:30.",
+    "In all, 5 lines are left out.",
+  ]
+  tab.type("Readings", as_lines(start))
+  expect text_of(tab, "#verdict p")
+    == "No wind can be measured. On line 3, “lost” isn't a distance."
+}
+
+test "each way of refusing a log has its own sentence" {
+  set_time_limit(120s)
+  tab = open_paused()
+  tab.click("Use your own")
+  for (rows, sentence) in [
+    ("", "The log is empty."),
+    (
+      "time,east,north,height / # time,height,east,north / 0,0,0,0 / 60,300,600,0",
+      "Lines 1 and 2 both look like headings. Delete one.",
+    ),
+    (
+      "time,alt,height,east,north / 0,0,0,0,0",
+      "Several columns could be “height”. Rename all but one.",
+    ),
+    (
+      "time (days),height,east,north / 0,0,0,0",
+      "The unit of “time” isn't known. Use ms, s, min or h.",
+    ),
+    (
+      "s,ft,km,km / time,height,east,north / 0,0,0,0",
+      "Line 1 looks like units. Put those in one row, just under the headings.",
+    ),
+    ("0,0,0,0 / \"60,300,600,0", "Line 2 can't be split into cells. Check its quotation marks."),
+  ] {
+    tab.type("Readings", as_lines(rows))
+    expect text_of(tab, "#verdict p") == sentence and tab.is_disabled("Use this log")
+  }
 }
 
 test "the dialog says what it assumed whenever it finds no headings, even of a log that it refuses" {
@@ -96,6 +146,19 @@ test "a file that's dropped on the page opens in the dialog, if it's text" {
   tab.drop_files(css("dialog h2"), ["flight.xlsx"])
   expect tab.is_visible("flight.xlsx isn't plain text. Save it as CSV in UTF-8.")
   expect tab.value("Readings") == small_log
+}
+
+test "a file of over 3 MB is refused, and its sentence goes with the dialog" {
+  set_time_limit(120s)
+  too_large = "That's over 3 MB. Keep fewer readings or columns."
+  tab = open_paused()
+  tab.add_file("large.csv", "text/csv", "0".repeat(3_000_001).bytes)
+  tab.drop_files(css("h1"), ["large.csv"])
+  expect tab.value("Readings") == Sample.corkscrew.csv() and tab.is_visible(too_large)
+  tab.click("Cancel")
+  tab.click("Use your own")
+  expect tab.is_visible("Cancel") and not tab.is_visible(too_large)
+  expect tab.value("Flight log") == "corkscrew"
 }
 
 test "the browser asks before a reload loses a draft, but not once it's used or canceled" {
