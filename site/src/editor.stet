@@ -5,6 +5,7 @@ import uploads
 import extra/code_view
 import widgets/dialog
 import ./rules/flight_log { FlightLog }
+import ./rules/parsing/parser
 import ./rules/words
 import ./survey
 
@@ -40,7 +41,7 @@ task guard_unsaved_work {
 
 fn judge(text: Str) -> Verdict {
   if text.size > largest_log { return :refused(too_large, false) }
-  log = flight_log.parse(text) catch problem {
+  log = parser.parse(text) catch problem {
     return :refused(problem.message(), problem is :no_pairs(_, false))
   }
 

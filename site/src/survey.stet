@@ -2,6 +2,7 @@
 import storage
 import ./rules/flight_log { FlightLog }
 import ./rules/lost_signal
+import ./rules/parsing/parser
 import ./rules/samples { Sample }
 import ./rules/sky { Sky }
 import ./rules/wind { Tolerance }
@@ -25,9 +26,7 @@ pub var pointed_height: Int? = none
 
 pub live text = if @sample is some(made_up) { made_up.csv() } else { @own_text }
 
-pub live log: FlightLog = flight_log.parse(@text) catch _ {
-  panic("it was checked when it was opened")
-}
+pub live log: FlightLog = parser.parse(@text) catch _ { panic("it was checked when it was opened") }
 
 pub live measured = Sky(@log.pairs, @tolerance)
 
@@ -41,7 +40,7 @@ pub live chosen = if @pointed_height is some(height) {
 }
 
 fn is_usable(written: Str) -> Bool {
-  _ = flight_log.parse(written) catch _ { return false }
+  _ = parser.parse(written) catch _ { return false }
   true
 }
 

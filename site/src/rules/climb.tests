@@ -1,5 +1,5 @@
-import ./flight_log { parse }
 import ./helpers { log_of, log_text, reading }
+import ./parsing/parser { parse }
 import ./rests { pairs_at_rest }
 import ./track { flaw_at }
 
@@ -97,6 +97,70 @@ test "a log's rate is the one that the rule gives when it's followed plainly" (f
   expect log.climb_rate() == plain_rate(log.readings)
 }
 
+// How far a logged height is from the true one, in meters.
+type Jitter = Int where -10 <= it <= 10
+type Rate = Int where 1 <= it <= 10
+
+test "a steady climb's rate is found through a wait, jitter, a float and the way home" (
+  rate: Rate,
+  wait: [Jitter],
+  jitters: [Jitter],
+  float: [Jitter],
+  way_home: [u8],
+) {
+  climb = List.filled_by(1001, second => {
+    second * rate + if jitters.is_empty() { 0 } else { jitters[second % jitters.size] }
+  })
+
+  heights = wait.map(off => Int(off))
+    + climb
+    + float.map(off => 1000 * rate + off)
+    + way_home.map(hill => Int(hill))
+  readings = List.filled_by(heights.size, second => reading(second, heights[second], second, 0))
+  found = parse(log_text(readings)).climb_rate() else panic("it climbed")
+
+  // Jitter can add or take 20 m, over a stretch of more than 700 s.
+  expect found.is_near(F64(rate), 20.0 / 700.0)
+}
+
+data Move { seconds_later: u8, height: u8, east: u8 }
+
+test "nothing after the top, and no higher, changes the climb rate" (
+  way_up: [Move],
+  later: [Move],
+) {
+  var readings = List<Reading>(), second = 0
+  for fix in way_up {
+    second += fix.seconds_later
+    readings.push(reading(second, fix.height, fix.east, 0))
+  }
+
+  second += 20
+  readings += [reading(second - 10, 250, 0, 0), reading(second, 300, 0, 0)]
+  at_the_top = parse(log_text(readings)).climb_rate()
+  for fix in later {
+    second += fix.seconds_later
+    readings.push(reading(second, 300 - Int(fix.height) * 2, fix.east, 0))
+  }
+
+  expect parse(log_text(readings)).climb_rate() == at_the_top
+}
+
+test "the launch and the climb rate leave out the wait on the ground, and the fall" {
+  log = parse("0,50,0,0\n600,50,3,0\n700,450,90,0\n750,0,200,0")
+  expect (log.launch().line, log.climb_rate()) == (2, 4.0)
+}
+
+test "a log of a fall has no climb rate, and its flock leaves from the launch site" {
+  log = parse("0,900,500,0\n100,200,800,0")
+  expect (log.launch(), log.climb_rate()) == (reading(0, 200, 0, 0), none)
+}
+
+test "the flock leaves from the climb's foot, or else from a fall's lowest height" {
+  expect parse("0,500,0,0\n60,200,9,0\n120,800,9,0\n180,100,9,0\n240,400,9,0").launch().line == 2
+  expect parse("0,900,500,0\n100,600,800,0\n200,200,900,0").launch() == reading(0, 200, 0, 0)
+}
+
 fn launch_line(rows: Str) -> Int { log_of(rows).launch().line }
 
 test launch_line {
@@ -111,4 +175,24 @@ test launch_line {
 
   // A bad height doesn't count, even at the launch site.
   "0,2000,9,0 / 30,2050,8,0 / 60,0,0,0 / 90,2300,0,0 / 200,3000,0,0" => 2
+}
+
+// A place on the road, in meters up and hundreds of meters from the launch site.
+data Stop { height: u8, east: i8, north: i8 } where east != 0 or north != 0
+
+test "the flock leaves from the launch site, whatever the drive there and home" (
+  there: [Stop],
+  pad: u8,
+  home: [Stop],
+) {
+  places = there.map(stop => (Int(stop.height), Int(stop.east), Int(stop.north)))
+    + [(Int(pad), 0, 0), (1500, 30, 0), (3000, 0, 0)]
+    + home.map(stop => (Int(stop.height), Int(stop.east), Int(stop.north)))
+    + [(0, 0, 0)]
+  readings = List.filled_by(places.size, at => {
+    (height, east, north) = places[at]
+    reading(at * 300, height, east * 100, north * 100)
+  })
+
+  expect parse(log_text(readings)).launch().line == there.size + 1
 }

@@ -1,5 +1,6 @@
 import ./flight_log { FlightLog }
 import ./flock { Plan }
+import ./parsing/parser { parse }
 import ./sky { Sky }
 import ./track { Reading }
 import ./wind { Wind }
@@ -26,7 +27,7 @@ pub fn log_text(readings: [Reading]) -> Text {
 
 // Tests write a log on one line, with " / " between its rows.
 pub fn as_lines(rows: Str) -> Text { rows.replace(" / ", "\n") }
-pub fn log_of(rows: Str) -> FlightLog { flight_log.parse(as_lines(rows)) }
+pub fn log_of(rows: Str) -> FlightLog { parse(as_lines(rows)) }
 
 // Each layer's bottom and top in meters, and its wind, at a tolerance of 6 m/s.
 pub fn layers_of(log: FlightLog) -> List<(Int, Int, Wind)> {
@@ -37,4 +38,9 @@ pub fn layers_of(log: FlightLog) -> List<(Int, Int, Wind)> {
 pub fn landing_of(log: FlightLog) -> Text {
   flying = flock.release(Sky(log.pairs, 60), log.launch(), Plan { climb_rate: 50 })
   words.east_and_north(flying.steady.landing())
+}
+
+// A line whose time is on a clock, and whose place is over the launch site.
+pub fn line_at(minute: Int, height: Int) -> Text {
+  "{minute / 60}:{(minute % 60).zero_pad(2)}:00,{height},0,0\n"
 }

@@ -1,6 +1,6 @@
-import ./flight_log { parse }
 import ./helpers { landing_of, layers_of, log_of, log_text, reading }
 import ./lost_signal
+import ./parsing/parser { parse }
 import ./report
 import ./sky { Sky }
 import ./track { flaw_between }

@@ -1,6 +1,6 @@
-import ./flight_log { parse }
 import ./flock { Plan }
 import ./helpers { log_of, log_text, reading }
+import ./parsing/parser { parse }
 import ./report
 import ./sky { Sky }
 import ./wind { Tolerance, Wind }
