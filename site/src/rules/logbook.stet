@@ -2,6 +2,9 @@
 import ./days { Days }
 import ./track { Milliseconds, Reading, have_distinct_times }
 
+// A time with a minus sign is counted from the launch, so it says nothing of what day it is.
+pub data Entry { reading: Reading, has_minus_sign: Bool }
+
 // `calendar` gives the next line's clock time its day.
 pub type Logbook {
   pub readonly readings: List<Reading> = [],
@@ -16,15 +19,15 @@ pub type Logbook {
 
 pub fn Logbook.new() -> Logbook { Logbook { calendar: Days() } }
 
-// A time with a minus sign is counted from the launch, so it says nothing of what day it is.
-pub fn Logbook.add(edit self, reading: Reading, has_minus_sign: Bool) {
+pub fn Logbook.add(edit self, entry: Entry) {
   // A reading with the time of an earlier one is counted, and changes nothing else.
-  claim if any earlier in old @readings { earlier.time == reading.time } {
+  claim if any earlier in old @readings { earlier.time == entry.reading.time } {
     identical(self, Logbook { ..old self, shared_time_count: old @shared_time_count + 1 })
   } else {
-    @readings == old @readings + [reading] and @shared_time_count == old @shared_time_count
+    @readings == old @readings + [entry.reading] and @shared_time_count == old @shared_time_count
   }
 
+  Entry { reading, has_minus_sign } = entry
   if @times.has(reading.time) {
     @shared_time_count += 1
     return
