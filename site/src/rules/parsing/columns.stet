@@ -1,7 +1,7 @@
 // Works out from a log's headings which column is which, and what units it's in.
 import ./problem { Problem }
 import ./vocabulary {
-  Quantity, is_other_unit, is_shorthand, millimeters_in, milliseconds_in, quantity_named, words_of,
+  Quantity, is_other_unit, millimeters_in, milliseconds_in, quantity_named, words_of,
 }
 
 // `scale` is how many millimeters or milliseconds the column's unit has. It's none if the heading
@@ -29,37 +29,6 @@ pub fn named(quantity: Quantity, headings: [Text]) -> List<Column> {
 
 pub fn all_named(headings: [Text]) -> List<Column> {
   Quantity.all.flat_map(quantity => named(quantity, headings))
-}
-
-// How many of the four quantities these headings name, counting only the first in each.
-pub fn count_named(headings: [Text]) -> Int {
-  Set.of(headings.filter_map(heading => words_of(heading).filter_map(quantity_named).first())).size
-}
-
-pub fn states_an_amount(cell: Text) -> Bool {
-  count_named([cell]) > 0 and cell.cut('(').0.words().list().any(word => word[0].is_digit())
-}
-
-// Whether a cell, or what it has in brackets, is written as a heading is. That takes over two
-// thirds of its words, which "time x y z temp" has and "wind north-east" hasn't.
-pub fn is_like_a_heading(cell: Str) -> Bool {
-  alike = cell.replace("[", "(")
-  alike.split('(').list().any(part => {
-    words = words_of(part)
-    3 * words.count(word => is_heading_word(word)) > 2 * words.size
-  })
-}
-
-fn is_heading_word(word: Str) -> Bool {
-  (word.size == 1 and not word[0].is_digit())
-    or quantity_named(word) is not none
-    or is_unit(word)
-    or is_shorthand(word)
-}
-
-// Whether a word shows that there's a unit, known or not.
-fn is_unit(word: Str) -> Bool {
-  millimeters_in(word) is not none or milliseconds_in(word) is not none or is_other_unit(word)
 }
 
 type Unit = unstated | known(scale: F64) | unknown
@@ -97,17 +66,7 @@ fn unit_in(quantity: Quantity, words: [Text]) -> Unit {
   unit
 }
 
-// By itself, 1000 is a figure and not a unit.
-pub fn mentions_a_unit(cell: Str) -> Bool {
-  words_of(cell).any(word => word is "utc" | "gmt" or (is_unit(word) and word != "1000"))
-}
-
-pub fn starts_with_a_unit(cell: Str) -> Bool {
-  words_of(cell).first() is some(word) and mentions_a_unit(word)
-}
-
-pub fn is_one_word(cell: Str) -> Bool { words_of(cell).size == 1 }
-
+// Each heading, with any unit from the cell under it in brackets.
 pub fn with_units(headings: [Text], units: [Text]) -> List<Text> {
   List.filled_by(headings.size, at => {
     unit = (units.get(at) else "").trim_prefix("#").trim()

@@ -6,8 +6,6 @@ pub data Row { line: Size, cells: List<Text> } where cells.size > 0
 
 pub fn Row.is_comment(self) -> Bool { @cells[0].starts_with("#") }
 
-pub fn Row.filled(self) -> Int { @cells.count(cell => not cell.is_empty()) }
-
 // A row that's too short has empty cells beyond its end.
 pub fn Row.cell(self, at: Size) -> Str { @cells.get(at) else "" }
 

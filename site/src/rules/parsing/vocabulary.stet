@@ -41,9 +41,21 @@ pub table is_other_unit(word: Str) -> Bool {
 }
 
 // Words that headings have besides the names and the units above.
-pub table is_shorthand(word: Str) -> Bool {
+table is_shorthand(word: Str) -> Bool {
   "lat" or "lon" or "latitude" or "longitude" or "msl" or "amsl" or "asl" or "agl" => true
   else => false
+}
+
+pub fn is_heading_word(word: Str) -> Bool {
+  (word.size == 1 and not word[0].is_digit())
+    or quantity_named(word) is not none
+    or is_unit(word)
+    or is_shorthand(word)
+}
+
+// Whether a word shows that there's a unit, known or not.
+pub fn is_unit(word: Str) -> Bool {
+  millimeters_in(word) is not none or milliseconds_in(word) is not none or is_other_unit(word)
 }
 
 // These would otherwise leave a stray "s" or "m", or be lost.
