@@ -6,17 +6,17 @@ import extra/code_view
 import widgets/dialog
 import ./rules/flight_log { FlightLog }
 import ./rules/parsing/parser
+import ./rules/parsing/problem { Problem }
 import ./rules/words
 import ./survey
 
 // The page works on the whole log at each move of a slider, and has to fit it in the browser's
 // storage. This is room for about a day of readings at one a second.
 const largest_log = 3_000_000
-const too_large = "That's over 3 MB. Keep fewer readings or columns."
+const too_large_sentence = "That's over 3 MB. Keep fewer readings or columns."
 const skipped_lines_shown = 3
 
-// A log may be refused just because it has no headings, and the columns were guessed wrongly.
-type Verdict = usable(FlightLog) | refused(why: Text, were_columns_guessed: Bool)
+type Verdict = usable(FlightLog) | refused(Problem) | too_large
 
 pub var is_open = false
 
@@ -40,11 +40,8 @@ task guard_unsaved_work {
 }
 
 fn judge(text: Str) -> Verdict {
-  if text.size > largest_log { return :refused(too_large, false) }
-  log = parser.parse(text) catch problem {
-    return :refused(problem.message(), problem is :no_pairs(_, false))
-  }
-
+  if text.size > largest_log { return :too_large }
+  log = parser.parse(text) catch problem { return :refused(problem) }
   :usable(log)
 }
 
@@ -75,7 +72,7 @@ pub action open_files(files: List<File>) {
   file = files.first() else return
   open()
   if Files.size(file) > largest_log {
-    @file_trouble = too_large
+    @file_trouble = too_large_sentence
   } else if await Files.read_text(file) is some(text) {
     if may_replace_draft() { @draft = text }
   } else {
@@ -116,10 +113,8 @@ pub view Editor() {
           if not @file_trouble.is_empty() { <p class="danger">{@file_trouble}</p> }
           match @verdict {
             :usable(log) => <Summary log={log}/>
-            :refused(why, were_columns_guessed) => {
-              <p class="danger">{why}</p>
-              if were_columns_guessed { <NoHeadings/> }
-            }
+            :refused(problem) => <Refusal problem={problem}/>
+            :too_large => <p class="danger">{too_large_sentence}</p>
           }
           if @is_another_saved {
             <p class="warning">
@@ -154,13 +149,19 @@ view Summary(log: FlightLog) {
   <p>
     "{log.readings.size.with_noun("reading", "readings")}, in flight for {words.duration(lasted)}, up to {words.height(highest)}."
   </p>
-  if not log.has_headings { <NoHeadings/> }
+  if log.headings is :missing { <NoHeadings/> }
   for skipped in log.skipped[..min(log.skipped.size, skipped_lines_shown)] {
     <p class="warning">"Line {skipped.line} is left out: {skipped.reason}."</p>
   }
   if log.skipped.size > skipped_lines_shown {
     <p class="warning">"In all, {log.skipped.size.with_commas()} lines are left out."</p>
   }
+}
+
+// A log may have no wind just because its columns were assumed wrongly.
+view Refusal(problem: Problem) {
+  <p class="danger">{problem.message()}</p>
+  if problem is :no_pairs(_, :missing) { <NoHeadings/> }
 }
 
 view NoHeadings() {

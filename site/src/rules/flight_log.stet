@@ -10,6 +10,9 @@ import ./track { Pair, Reading, usable_pairs }
 // A line that isn't a reading. It's left out, and the rest of the log is still used.
 pub data SkippedLine { key line: Size, reason: Text }
 
+// Where they're missing, the order of the columns and their units are assumed.
+pub type Headings = found | missing
+
 // Stuck fixes, and readings with an earlier line's time, aren't among the readings. They're only
 // counted.
 pub type FlightLog {
@@ -18,7 +21,7 @@ pub type FlightLog {
   pub readonly skipped: List<SkippedLine>,
   pub readonly stuck_count: Size,
   pub readonly shared_time_count: Size,
-  pub readonly has_headings: Bool,
+  pub readonly headings: Headings,
 }
   claim @pairs.size > 0
   // No wind is measured from a stuck fix.
@@ -43,7 +46,7 @@ pub type FlightLog {
     }
   }
 
-pub fn FlightLog.of(book: Logbook, skipped: [SkippedLine], has_headings: Bool) -> FlightLog? {
+pub fn FlightLog.of(book: Logbook, skipped: [SkippedLine], headings: Headings) -> FlightLog? {
   spec wanted = those_not_stuck(in_order_of_time(book.readings))
 
   // Only stuck fixes are left out, and only a log with no usable pair is refused.
@@ -59,7 +62,7 @@ pub fn FlightLog.of(book: Logbook, skipped: [SkippedLine], has_headings: Bool) -
   if pairs.is_empty() { return none }
   stuck_count = book.readings.size - readings.size
   shared_time_count = book.shared_time_count
-  FlightLog { readings, pairs, skipped, stuck_count, shared_time_count, has_headings }
+  FlightLog { readings, pairs, skipped, stuck_count, shared_time_count, headings }
 }
 
 fn in_order_of_time(readings: [Reading]) -> List<Reading> {

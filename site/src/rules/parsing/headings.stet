@@ -1,5 +1,6 @@
 // Guesses what each row of a log is. `Header.role_of` gives the answer. Below it come the searches
 // for the headings and the units, and then the tests of one row or one cell that they go by.
+import ../flight_log { Headings }
 import ./columns
 import ./problem { Problem }
 import ./rows { Row }
@@ -13,11 +14,7 @@ const assumed_headings: List<Text> = ["time", "height", "east", "north"]
 pub type Role = headings | units | stray_units | comment | title | reading
 
 // The lines of the headings and their units. `names` has each heading with its unit in brackets.
-pub type Header {
-  pub readonly names: List<Text>,
-  pub readonly headings_line: Size?,
-  units_line: Size?,
-}
+pub type Header { pub readonly names: List<Text>, headings_line: Size?, units_line: Size? }
 
 pub fn Header.new(rows: [Row]) -> Header {
   headings = find_headings(rows)
@@ -25,6 +22,10 @@ pub fn Header.new(rows: [Row]) -> Header {
   units = units_under(headings, rows)
   names = columns.with_units(headings.cells, units?.cells else [])
   Header { names, headings_line: headings.line, units_line: units?.line }
+}
+
+pub fn Header.headings(self) -> Headings {
+  if @headings_line is none { :missing } else { :found }
 }
 
 pub fn Header.role_of(self, row: Row, is_after_a_reading: Bool) -> Role {

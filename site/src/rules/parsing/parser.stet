@@ -10,10 +10,9 @@ pub fn parse(text: Str) -> FlightLog fails Problem {
   rows = rows_of(text)
   first = rows.first_where(row => not row.is_comment()) else fail Problem.empty
   header = Header(rows)
-  has_headings = header.headings_line is not none
 
   // With no headings, the first row shows how many cells the others may have.
-  width = if has_headings { header.names.size } else { max(first.cells.size, 4) }
+  width = if header.headings() is :found { header.names.size } else { max(first.cells.size, 4) }
   layout = Layout(header.names, width)
 
   var book = Logbook(), skipped = List<SkippedLine>()
@@ -33,5 +32,6 @@ pub fn parse(text: Str) -> FlightLog fails Problem {
     }
   }
 
-  FlightLog.of(book, skipped, has_headings) else fail Problem.no_pairs(skipped, has_headings)
+  FlightLog.of(book, skipped, header.headings())
+    else fail Problem.no_pairs(skipped, header.headings())
 }

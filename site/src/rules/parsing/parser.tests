@@ -39,9 +39,9 @@ test "a log that can't be used says why" {
   expect parse("t,x,y,z\n0,0,0,0\n60,9,9,300") fails Problem.missing_column(:time)
   expect parse("time,alt,height,east,north") fails Problem.repeated_column(:height)
   expect parse("time,height (hPa),east,north\n0,0,0,0") fails Problem.unknown_unit(:height)
-  expect parse("0,0,0,0") fails Problem.no_pairs([], false)
-  expect parse("0,0,0,0\n60,1,1,0") fails Problem.no_pairs([], false)
-  expect parse("0,0,0,0\n60,9999,0,0\n120,600,0,0") fails Problem.no_pairs([], false)
+  expect parse("0,0,0,0") fails Problem.no_pairs([], :missing)
+  expect parse("0,0,0,0\n60,1,1,0") fails Problem.no_pairs([], :missing)
+  expect parse("0,0,0,0\n60,9999,0,0\n120,600,0,0") fails Problem.no_pairs([], :missing)
 }
 
 test "what's written reads back, less any stuck fix" (heights: [u16], east: i16, north: i16) {

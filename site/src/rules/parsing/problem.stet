@@ -1,4 +1,4 @@
-import ../flight_log { SkippedLine }
+import ../flight_log { Headings, SkippedLine }
 import ./vocabulary { Quantity }
 
 // Why none of a log can be used.
@@ -11,7 +11,7 @@ pub type Problem =
   | shared_column
   | unknown_unit(Quantity)
   | stray_units(line: Size)
-  | no_pairs(skipped: List<SkippedLine>, has_headings: Bool)
+  | no_pairs(skipped: List<SkippedLine>, headings: Headings)
 
 pub fn Problem.message(self) -> Text {
   match self {
