@@ -22,7 +22,7 @@ view FlockControls() {
     <FallSlider/>
     <BurstField/>
     <Outcome/>
-    if survey.rest_of_fall is some([.., landing]) {
+    if survey.unlogged_fall is some([.., landing]) {
       <p id="real-landing">
         "The signal seems to have been lost on the way down. The real balloon should land "
         <b>{words.east_and_north(landing)}</b>
@@ -143,17 +143,17 @@ view Marks() {
 }
 
 view Outcome() {
-  live steady = release.flying.steady
+  live typical = release.flying.typical
 
   <dl class="outcome">
     <dt>"A typical balloon bursts"</dt>
-    <dd>{words.place(@steady.burst())}</dd>
+    <dd>{words.place(@typical.burst())}</dd>
     <dt>"after climbing for"</dt>
-    <dd>{words.duration(release.flying.climb_time(@steady))}</dd>
+    <dd>{words.duration(release.flying.climb_time(@typical))}</dd>
     <dt>"It lands"</dt>
-    <dd>{words.east_and_north(@steady.landing())}</dd>
+    <dd>{words.east_and_north(@typical.landing())}</dd>
     <dt>"after flying for"</dt>
-    <dd>{words.duration(release.flying.flight_time(@steady))}</dd>
+    <dd>{words.duration(release.flying.flight_time(@typical))}</dd>
     <dt>"Nine in ten land within"</dt>
     <dd>{words.distance(release.search_radius)}</dd>
   </dl>

@@ -23,7 +23,7 @@ live launch = survey.log.launch()
 pub live burst_verdict = burst.judge(@burst_entry, @launch.height, survey.measured.ceiling)
 pub live flying = flock.release(survey.measured, @launch, @plan)
 pub live search_radius = @flying.search_radius()
-pub live search_circle = brush.circle.map(step => @flying.steady.landing() + step * @search_radius)
+pub live search_circle = brush.circle.map(step => @flying.typical.landing() + step * @search_radius)
 live duration = @flying.duration()
 
 // The sheets are stretched to this, and not to the flock's path, so no burst height moves them.
@@ -98,7 +98,7 @@ fn leave_mark() {
   mark = Mark {
     climb_rate: @plan.climb_rate,
     fall_rate: @plan.fall_rate,
-    center: @flying.steady.landing(),
+    center: @flying.typical.landing(),
     specks: @flying.landings(),
   }
 

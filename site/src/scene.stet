@@ -50,15 +50,18 @@ pub view Scene() {
   }
 
   task paint_flight {
-    restart on viewpoint.eye, survey.log, survey.rest_of_fall, release.flying, release.earlier
+    restart on viewpoint.eye, survey.log, survey.unlogged_fall, release.flying, release.earlier
 
     await next_draw()
     pen = pen_for(document.element("canvas#flight")) else return
     real_flight.paint(pen, viewpoint.eye, survey.log.pairs)
-    if survey.rest_of_fall is some(rest) { real_flight.paint_rest(pen, viewpoint.eye, rest) }
+    if survey.unlogged_fall is some(fall) {
+      real_flight.paint_unlogged_fall(pen, viewpoint.eye, fall)
+    }
+
     busy = busy_pixels()
     ground.paint_labels(pen, viewpoint.eye, busy)
-    typical = release.flying.steady.landing()
+    typical = release.flying.typical.landing()
     balloons.paint_search_circle(pen, viewpoint.eye, typical, release.search_circle)
     balloons.label_marks(pen, viewpoint.eye, release.earlier, busy)
   }
@@ -88,7 +91,7 @@ pub view Scene() {
 // What no label should hide.
 fn busy_pixels() -> List<Pixel> {
   specks = release.flying.landings() + release.earlier.flat_map(mark => mark.specks)
-  track = survey.log.pairs.map(pair => point_of(pair.to)) + (survey.rest_of_fall else [])
+  track = survey.log.pairs.map(pair => point_of(pair.to)) + (survey.unlogged_fall else [])
   (specks + release.search_circle + track).map(point => viewpoint.eye.see(point))
 }
 

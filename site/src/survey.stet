@@ -31,7 +31,7 @@ pub live log: FlightLog = parser.parse(@text) catch _ { panic("it was checked wh
 pub live measured = Sky(@log.pairs, @tolerance)
 
 // If the signal was lost, this is the real balloon's way on to the ground.
-pub live rest_of_fall = lost_signal.rest_of_fall(@log, @measured)
+pub live unlogged_fall = lost_signal.unlogged_fall(@log, @measured)
 
 pub live chosen = if @pointed_height is some(height) {
   @measured.layer_at(max(height, @measured.floor))

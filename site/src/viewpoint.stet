@@ -47,8 +47,8 @@ fn frame_for_flights() -> Frame {
   logged = survey.log.pairs.flat_map(pair => [pair.from, pair.to]).map(point_of)
   marked = release.earlier.flat_map(mark => mark.specks)
   flown = release.flying.balloons.flat_map(balloon => [balloon.burst(), balloon.landing()])
-  typical = release.whole_climb + release.flying.steady.fall
-  searched = release.search_circle + (survey.rest_of_fall else [])
+  typical = release.whole_climb + release.flying.typical.fall
+  searched = release.search_circle + (survey.unlogged_fall else [])
   Frame.around(
     logged + marked + flown + typical + searched + [Point {}],
     meters(survey.measured.floor),

@@ -32,9 +32,9 @@ pub fn paint(pen: Pen, eye: Camera, pairs: [Pair]) {
 }
 
 // The fall after the signal was lost, with a cross where it should land.
-pub fn paint_rest(pen: Pen, eye: Camera, rest: [Point]) {
-  landing = rest[rest.size - 1]
-  way = descent.trail_to(rest, landing.height).map(point => eye.see(point))
+pub fn paint_unlogged_fall(pen: Pen, eye: Camera, fall: [Point]) {
+  landing = fall[fall.size - 1]
+  way = descent.trail_to(fall, landing.height).map(point => eye.see(point))
   brush.line(pen, way, brush.edging, width: 4.5)
   brush.line(pen, way, red, width: 2.5, is_dashed: true)
   brush.cross(pen, eye.see(landing), Pixel { x: 5.0, y: 5.0 }, red)

@@ -1,6 +1,6 @@
 // A log once its text has been read: its readings, its usable pairs, and what they say of the real
 // balloon.
-import ./climb
+import ./real_climb
 import ./logbook { Logbook }
 import ./real_fall
 import ./rests
@@ -74,20 +74,20 @@ fn in_order_of_time(readings: [Reading]) -> List<Reading> {
 
 // Where the flock leaves from. Only readings in a usable pair count.
 pub fn FlightLog.launch(self) -> Reading {
-  claim climb.is_launch_of(@paired_readings(), result)
+  claim real_climb.is_launch_of(@paired_readings(), result)
 
   // It's at a measured height, so the flock always starts within the sky.
   claim any pair in @pairs { result.height == pair.low() or result.height == pair.high() }
 
-  climb.launch_of(@paired_readings())
+  real_climb.launch_of(@paired_readings())
 }
 
 // In meters a second. Only readings in a usable pair count.
 pub fn FlightLog.climb_rate(self) -> F64? {
-  claim climb.is_rate_of(@paired_readings(), result)
+  claim real_climb.is_rate_of(@paired_readings(), result)
   claim if result is some(rate) { 0.0 < rate <= 30.0 + 1e-12 }
 
-  climb.rate_of(@paired_readings())
+  real_climb.rate_of(@paired_readings())
 }
 
 // In meters a second at height 0. Only readings in a usable pair count.

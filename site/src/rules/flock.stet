@@ -43,17 +43,17 @@ pub fn Balloon.landing(self) -> Point { @fall[@fall.size - 1] }
 
 pub type Stage = waiting | rising | falling | landed
 
-// `steady` is a balloon that climbs and falls at just the planned rates, on each layer's average
+// The typical balloon climbs and falls at just the planned rates, on each layer's average
 // wind. The ground is the height that they all leave from, and the top is where they all burst.
 pub type Flock {
   pub readonly plan: Plan,
   pub readonly ground: Millimeters,
   pub readonly top: Millimeters,
-  pub readonly steady: Balloon,
+  pub readonly typical: Balloon,
   pub readonly balloons: List<Balloon>,
 }
   claim @ground <= @top and @balloons.size == 1000
-  claim is_round_trip(@steady, @ground, @top)
+  claim is_round_trip(@typical, @ground, @top)
   claim every balloon in @balloons { is_round_trip(balloon, @ground, @top) }
 
 // It goes from the ground all the way to the top, and from that very spot back down to the ground.
@@ -80,25 +80,25 @@ pub fn release(sky: Sky, launch: Reading, plan: Plan) -> Flock {
   claim result.top <= sky.ceiling
   claim if launch.height < sky.ceiling { result.ground < result.top }
 
-  // The steady balloon climbs at the planned rate, and the others within a fifth of it.
-  claim result.steady.rate == plan.climb_rate * 100
+  // The typical balloon climbs at the planned rate, and the others within a fifth of it.
+  claim result.typical.rate == plan.climb_rate * 100
   claim every balloon in result.balloons {
     plan.climb_rate * 80 <= balloon.rate <= plan.climb_rate * 120
   }
 
   // Each balloon goes just where the winds of the layers from the launch to the top would take it.
-  claim rises_through(result.steady, sky, launch, result.top, false)
+  claim rises_through(result.typical, sky, launch, result.top, false)
   claim every balloon in result.balloons {
     rises_through(balloon, sky, launch, result.top, plan.has_gusts)
   }
 
   // The same goes for the fall, from where each one burst down to the launch's height.
-  claim result.steady.fall_rate == plan.fall_rate * 100
+  claim result.typical.fall_rate == plan.fall_rate * 100
   claim every balloon in result.balloons {
     plan.fall_rate * 80 <= balloon.fall_rate <= plan.fall_rate * 120
   }
 
-  claim falls_through(result.steady, sky, result.top, launch.height, false)
+  claim falls_through(result.typical, sky, result.top, launch.height, false)
   claim every balloon in result.balloons {
     falls_through(balloon, sky, result.top, launch.height, plan.has_gusts)
   }
@@ -128,11 +128,11 @@ pub fn release(sky: Sky, launch: Reading, plan: Plan) -> Flock {
   up = fly(Rise { launch, top, rate: F64(planned_rate) }, legs, false, edit gusts)
   drop = Drop { from: up[up.size - 1], top, ground, rate: F64(fall_rate) }
   down = descent.fall(drop, legs, false, edit fall_gusts)
-  steady = Balloon { rate: planned_rate, fall_rate, delay: 0, path: up, fall: down }
-  Flock { plan, ground, top, steady, balloons }
+  typical = Balloon { rate: planned_rate, fall_rate, delay: 0, path: up, fall: down }
+  Flock { plan, ground, top, typical, balloons }
 }
 
-// The way that the steady balloon would climb if it went on to the highest reading.
+// The way that the typical balloon would climb if it went on to the highest reading.
 pub fn whole_climb(sky: Sky, launch: Reading, climb_rate: ClimbRate) -> List<Point> {
   require sky.floor <= launch.height <= sky.ceiling
   claim spans(result, launch.height, sky.ceiling)
@@ -357,16 +357,16 @@ pub fn Flock.landings(self) -> List<Point> {
   @balloons.map(balloon => balloon.landing())
 }
 
-// The radius of the smallest circle around the steady balloon's landing that holds nine in ten.
+// The radius of the smallest circle around the typical balloon's landing that holds nine in ten.
 pub fn Flock.search_radius(self) -> F64 {
   claim is_nth_least(result, @misses(), 900)
 
   nth_least(@misses(), flock_size * 9 / 10)
 }
 
-// How far each landing is from the steady balloon's.
+// How far each landing is from the typical balloon's.
 fn Flock.misses(self) -> List<F64> {
-  @landings().map(landing => (landing - @steady.landing()).distance())
+  @landings().map(landing => (landing - @typical.landing()).distance())
 }
 
 // No smaller radius has this many of the distances within it, so long as they're all numbers.

@@ -9,27 +9,27 @@ fn flock_through(winds: [Int], plan: Plan, tolerance: Tolerance = 0) -> Flock {
   release(Sky(usable_pairs(readings), tolerance), readings[0], plan)
 }
 
-test "at the real climb rate, a steady balloon retraces the log" {
+test "at the real climb rate, the typical balloon retraces the log" {
   readings = [reading(0, 100, 0, 0), reading(100, 600, 300, -400), reading(300, 1600, -100, 800)]
   flock = release(Sky(usable_pairs(readings), 0), readings[0], calm_plan)
-  expect flock.steady.path == readings.map(point_of)
+  expect flock.typical.path == readings.map(point_of)
 }
 
 test "half the climb rate drifts twice as far, however the layers are merged" {
   flock = flock_through([2, 5, 20], Plan { climb_rate: 25 }, tolerance: each(0, 30, 200))
-  expect flock.steady.burst() == Point { east: 5400.0, height: 1500.0 }
-  expect flock.climb_time(flock.steady) == 600_000
+  expect flock.typical.burst() == Point { east: 5400.0, height: 1500.0 }
+  expect flock.climb_time(flock.typical) == 600_000
 }
 
 test "a launch partway up a layer meets only the wind above it" {
   sky = Sky(usable_pairs(climb_through([30, 2, 10])), 0)
   flock = release(sky, reading(0, 750, 40, 7), calm_plan)
-  expect flock.steady.burst() == Point { east: 40.0 + 100.0 + 1000.0, north: 7.0, height: 1500.0 }
+  expect flock.typical.burst() == Point { east: 40.0 + 100.0 + 1000.0, north: 7.0, height: 1500.0 }
 }
 
 test "a balloon waits for its turn, climbs, falls, and drifts no further once it has landed" {
   flock = flock_through([2, 10], calm_plan)
-  late = Balloon { ..flock.steady, delay: 50_000 }
+  late = Balloon { ..flock.typical, delay: 50_000 }
   expect flock.position_of(late, 20_000) == Point {}
   expect flock.position_of(late, 200_000) == Point { east: 700.0, height: 750.0 }
   expect flock.trail_of(late, 200_000).map(point => point.east) == [0.0, 200.0, 700.0]
@@ -65,7 +65,7 @@ test "each balloon climbs within a fifth of the planned rate, and drifts to matc
 
 test "the search circle is the smallest around the typical landing that holds 900" {
   flock = flock_through([2, 3, 10, 12, 20, 23], Plan { climb_rate: 50 }, tolerance: 30)
-  (center, radius) = (flock.steady.landing(), flock.search_radius())
+  (center, radius) = (flock.typical.landing(), flock.search_radius())
   gaps = flock.landings().map(spot => (spot.east - center.east).hypot(spot.north - center.north))
   expect gaps.count(gap => gap <= radius) == 900 and gaps.count(gap => gap < radius) == 899
 }
@@ -81,8 +81,8 @@ test "every gust is a wind that was measured, and a longer pair's comes up more 
 
 test "a path through hundreds of layers has few corners, but loses no drift" {
   flock = flock_through(List.filled_by(300, at => at % 2 * 10), calm_plan)
-  expect flock.steady.path.size < 100
-  expect flock.steady.burst() == Point { east: 150_000.0, height: 150_000.0 }
+  expect flock.typical.path.size < 100
+  expect flock.typical.burst() == Point { east: 150_000.0, height: 150_000.0 }
 }
 
 test "corners are at most a 48th of the climb apart, except at the two ends of a thick layer" {
@@ -90,13 +90,13 @@ test "corners are at most a 48th of the climb apart, except at the two ends of a
   heights = List.filled_by(65, at => at * 25) + List.filled_by(65, at => 3200 + at * 25)
   readings = List.filled_by(130, at => reading(heights[at] / 5, heights[at], at % 2 * 80, 0))
   flock = release(Sky(usable_pairs(readings), 0), readings[0], calm_plan)
-  expect flock.steady.path == readings.filter(each => each.height % 100_000 == 0).map(point_of)
+  expect flock.typical.path == readings.filter(each => each.height % 100_000 == 0).map(point_of)
 }
 
 test "between two corners, a balloon moves both east and north with that layer's wind" {
   readings = [reading(0, 100, 10, 20), reading(100, 600, 310, -380), reading(300, 1600, -90, 820)]
   flock = release(Sky(usable_pairs(readings), 0), readings[0], calm_plan)
-  expect flock.position_of(flock.steady, 150_000)
+  expect flock.position_of(flock.typical, 150_000)
     == Point { east: 210.0, north: -80.0, height: 850.0 }
 }
 
@@ -149,7 +149,7 @@ test "at its own rate, any steady climb ends where its log does" (
 
   // A layer's wind is cut to whole millimeters a second, so up to a millimeter is lost each second.
   end = readings[readings.size - 1]
-  (miss, allowed) = (flock.steady.burst() - point_of(end), meters(end.time / 1000))
+  (miss, allowed) = (flock.typical.burst() - point_of(end), meters(end.time / 1000))
   expect miss.east.abs() <= allowed and miss.north.abs() <= allowed and miss.height == 0.0
 }
 
@@ -165,7 +165,7 @@ test "each balloon falls within a fifth of the planned rate, whatever its climb 
 
 test "gusts are drawn afresh for the fall, and the typical balloon has none" {
   flock = flock_through([0, 2], Plan { climb_rate: 50 }, tolerance: 30)
-  expect (flock.steady.landing().east - flock.steady.burst().east).round() == 194.0
+  expect (flock.typical.landing().east - flock.typical.burst().east).round() == 194.0
 
   calms = flock.balloons.map(
     balloon => (balloon.burst().east == 0.0, balloon.landing().east == balloon.burst().east)
@@ -177,10 +177,10 @@ test "gusts are drawn afresh for the fall, and the typical balloon has none" {
 test "a fall slows within a layer, and drifts evenly with time" {
   readings = [reading(0, 0, 0, 0), reading(4800, 24_000, 48_000, 0)]
   flock = release(Sky(usable_pairs(readings), 0), readings[0], calm_plan)
-  halfway = flock.position_of(flock.steady, 4_800_000 + 865_617)
+  halfway = flock.position_of(flock.typical, 4_800_000 + 865_617)
   expect (halfway.height.round(), halfway.east.round()) == (12_000.0, 48_000.0 + 8656.0)
 
-  trail = flock.trail_of(flock.steady, flock.duration())
+  trail = flock.trail_of(flock.typical, flock.duration())
   expect trail.any(point => point.height == 12_000.0 and point.east.is_near(halfway.east, 0.1))
 }
 
@@ -258,26 +258,27 @@ test "second by second, a balloon rises once and falls once with the wind where 
 
 test "a fall through hundreds of layers has few corners, but loses no drift" {
   flock = flock_through(List.filled_by(300, at => at % 2 * 10), calm_plan)
-  expect flock.steady.fall.size < 100
+  expect flock.typical.fall.size < 100
 
   // The windy layers, each above a calm one, take 49.278% of the fall's 3,461.87 s.
-  expect (flock.steady.landing().east - 150_000.0).is_near(17_059.4, 0.1)
+  expect (flock.typical.landing().east - 150_000.0).is_near(17_059.4, 0.1)
 }
 
 test "a sky at any height has trails that can be drawn" {
   (low, high) = each((-1_000_000_000, 1_000_000_000), (900_000_000, 1_000_000_000))
   readings = [reading(0, low, 0, 0), reading(100_000_000, high, 1_000_000, 0)]
   flock = release(Sky(usable_pairs(readings), 0), readings[0], calm_plan)
-  trail = flock.trail_of(flock.steady, flock.duration())
-  expect trail.all(point => point.distance().is_finite()) and trail.last() == flock.steady.landing()
+  trail = flock.trail_of(flock.typical, flock.duration())
+  expect trail.all(point => point.distance().is_finite())
+    and trail.last() == flock.typical.landing()
 }
 
 test "a burst partway through a layer meets only the wind below it, each way" {
   readings = [reading(0, 0, 0, 0), reading(2400, 12_000, 24_000, 0)]
   plan = Plan { climb_rate: 50, burst_height: 6_000_000 }
   flock = release(Sky(usable_pairs(readings), 60), readings[0], plan)
-  expect flock.steady.burst() == Point { east: 12_000.0, height: 6000.0 }
-  expect flock.steady.landing().east.is_near(22_141.3, 0.1)
+  expect flock.typical.burst() == Point { east: 12_000.0, height: 6000.0 }
+  expect flock.typical.landing().east.is_near(22_141.3, 0.1)
   expect flock.balloons.all(balloon => balloon.burst().height == 6000.0)
   expect flock.landings().all(landing => 18_400.0 < landing.east < 27_700.0)
 
@@ -287,8 +288,8 @@ test "a burst partway through a layer meets only the wind below it, each way" {
 
 test "a burst one meter into a layer drifts with it for just that meter, each way" {
   flock = flock_through([0, 10], Plan { ..calm_plan, burst_height: 501_000 })
-  expect flock.steady.burst() == Point { east: 2.0, height: 501.0 }
-  expect flock.steady.landing().east.is_near(2.0 + 1.943, 0.001)
+  expect flock.typical.burst() == Point { east: 2.0, height: 501.0 }
+  expect flock.typical.landing().east.is_near(2.0 + 1.943, 0.001)
 }
 
 test "a burst on a boundary meets none of the layer above" {
@@ -308,10 +309,10 @@ test "a burst height that isn't above the launch and below the highest reading c
     == release(sky, launch, plan).balloons
 }
 
-test "the whole climb is the path of a steady balloon that has no burst height" (
+test "the whole climb is the path of the typical balloon that has no burst height" (
   climb_rate: ClimbRate,
 ) {
   (sky, launch) = (Sky(usable_pairs(climb_through([30, 2, 10])), 0), reading(0, 750, 40, 7))
   expect whole_climb(sky, launch, climb_rate)
-    == release(sky, launch, Plan { climb_rate }).steady.path
+    == release(sky, launch, Plan { climb_rate }).typical.path
 }

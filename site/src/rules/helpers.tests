@@ -37,7 +37,7 @@ pub fn layers_of(log: FlightLog) -> List<(Int, Int, Wind)> {
 // Where a typical balloon lands at that tolerance, if both its rates are 5 m/s.
 pub fn landing_of(log: FlightLog) -> Text {
   flying = flock.release(Sky(log.pairs, 60), log.launch(), Plan { climb_rate: 50 })
-  words.east_and_north(flying.steady.landing())
+  words.east_and_north(flying.typical.landing())
 }
 
 // A line whose time is on a clock, and whose place is over the launch site.

@@ -12,12 +12,12 @@ import ./track { is_usable }
 pub const slowest_last_pair = 1
 
 // The path from the last reading to the ground, or none if the signal wasn't lost.
-pub fn rest_of_fall(log: FlightLog, sky: Sky) -> List<Point>? {
+pub fn unlogged_fall(log: FlightLog, sky: Sky) -> List<Point>? {
   require every pair in log.pairs { sky.floor <= pair.low() and pair.high() <= sky.ceiling }
   claim (result is not none) == was_lost(log)
 
   // It goes just where the layers' own winds would take it, and is never below the ground.
-  claim if result is some(rest)
+  claim if result is some(fall)
       and log.fall_rate() is some(real)
       and log.readings.last() is some(end) {
     drop = Drop {
@@ -27,8 +27,8 @@ pub fn rest_of_fall(log: FlightLog, sky: Sky) -> List<Point>? {
       rate: real * 1000.0,
     }
 
-    is_fallen(rest, layers_between(sky, drop.ground, drop.top), drop, false)
-      and comes_down(rest, drop.top, drop.ground)
+    is_fallen(fall, layers_between(sky, drop.ground, drop.top), drop, false)
+      and comes_down(fall, drop.top, drop.ground)
   }
 
   rate = try log.fall_rate()

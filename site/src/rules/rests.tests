@@ -28,7 +28,7 @@ test "an hour on a hill is neither a wind nor a lost signal" {
   expect (log.pairs.size, log.readings.size - 1) == (354, 714)
   expect layers_of(log) == [(0, 12_000, eastward)]
   expect landing_of(log) == "20.7 km east, 0 m north"
-  expect lost_signal.rest_of_fall(log, Sky(log.pairs, 60)) is none
+  expect lost_signal.unlogged_fall(log, Sky(log.pairs, 60)) is none
 }
 
 test "a slow climb in calm air keeps all of its pairs" {
