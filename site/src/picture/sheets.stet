@@ -1,4 +1,5 @@
 // The shape of each layer's sheet, and of the ribbons that stream across it.
+import ../rules/ascent
 import ../rules/layer { Layer }
 import ../rules/path { Point, meters, point_of }
 import ../rules/sky { Sky }
@@ -56,12 +57,12 @@ fn crossing(band: Layer) -> Point {
       .min_by(each => (not each.is_climbing(), (each.middle() - band.middle()).abs()))
     else panic("a layer has a pair")
   ends = [pair.from, pair.to].sorted_by(reading => reading.height).map(point_of)
-  Point { ..path.at_height(ends, meters(band.middle())), height: meters(band.middle()) }
+  Point { ..ascent.at_height(ends, meters(band.middle())), height: meters(band.middle()) }
 }
 
 // Stretches a sheet, so that this path goes through it as well as the real one.
 pub fn Sheet.reaching(self, route: [Point]) -> Sheet {
-  Sheet { ..self, reach: Point { ..path.at_height(route, @spot.height) - @spot, height: 0.0 } }
+  Sheet { ..self, reach: Point { ..ascent.at_height(route, @spot.height) - @spot, height: 0.0 } }
 }
 
 // The hue says which way a wind blows, so winds that are alike look alike. A light one is grayer.

@@ -1,27 +1,16 @@
-// The paths that balloons fall along. Their corners run from the top down.
+// The paths that balloons fall along, whose corners run from the top down. ascent.stet mirrors this
+// for the climb.
 import random { Rng }
 import ./air
 import ./drift { blows_in, is_fallen, is_on_the_way_down, place_after_falling }
 import ./legs { Leg, bands_of, lead_between }
-import ./path { Point, corners_wanted, meters }
-import ./track { Millimeters }
+import ./path { Drop, Point, comes_down, corners_wanted, meters }
 import ./wind { Wind }
 
 // A fall curves as it slows, so its trail has a point at least this often, even within one layer.
 const bends_wanted = 12.0
 
-// Whether a path starts at one height, ends at the other, and is never outside them.
-pub spec fn comes_down(path: [Point], high: Millimeters, low: Millimeters) -> Bool {
-  path.size > 0
-    and path[0].height == meters(high)
-    and path[path.size - 1].height == meters(low)
-    and every corner in path { meters(low) <= corner.height <= meters(high) }
-}
-
-// A fall from a place whose height is `top`. Its fall rate is in millimeters a second.
-pub data Drop { from: Point, top: Millimeters, ground: Millimeters, rate: F64 }
-
-pub fn fall(drop: Drop, legs: [Leg], has_gusts: Bool, edit luck: Rng) -> List<Point> {
+pub fn fly(drop: Drop, legs: [Leg], has_gusts: Bool, edit luck: Rng) -> List<Point> {
   proved require drop.from.height == meters(drop.top) and lead_between(legs, drop.ground, drop.top)
   spec bands = bands_of(legs)
   claim is_fallen(result, bands, drop, has_gusts)

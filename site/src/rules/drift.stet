@@ -1,10 +1,8 @@
 // Where a sky's winds ought to carry a balloon. None of this runs. The flock is proved to match it.
 import ./air
-import ./descent { Drop }
 import ./layer { Layer }
-import ./path { Point, meters, point_of }
+import ./path { Drop, Point, Rise, meters, point_of }
 import ./sky { Sky }
-import ./track { Millimeters, Reading }
 import ./wind { Wind }
 
 pub spec fn layers_between(sky: Sky, low: Int, high: Int) -> [Layer] {
@@ -20,17 +18,14 @@ pub spec fn blows_in(wind: Wind, band: Layer, has_gusts: Bool) -> Bool {
   }
 }
 
-// A climb from the launch to the height `top`. Its rate is in millimeters a second.
-pub data Rise { launch: Reading, top: Millimeters, rate: F64 }
-
-// Where a balloon is once it has crossed the lowest layers on these winds, one to a layer. The time
-// that it spends in each is the depth that it climbs there, over its rate.
-pub spec fn place_after(winds: [Wind], bands: [Layer], rise: Rise) -> Point {
+// Where a balloon is once it has risen through the lowest layers on these winds, one to a layer.
+// The time that it spends in each is the depth that it climbs there, over its rate.
+pub spec fn place_after_rising(winds: [Wind], bands: [Layer], rise: Rise) -> Point {
   require winds.size <= bands.size
 
   wind = winds.last() else return point_of(rise.launch)
   band = bands[winds.size - 1]
-  below = place_after(winds[..winds.size - 1], bands, rise)
+  below = place_after_rising(winds[..winds.size - 1], bands, rise)
   depth = meters(min(band.top, rise.top) - max(band.bottom, rise.launch.height))
   Point {
     east: below.east + depth * F64(wind.east) / rise.rate,
@@ -39,19 +34,21 @@ pub spec fn place_after(winds: [Wind], bands: [Layer], rise: Rise) -> Point {
   }
 }
 
-pub spec fn is_on_the_way(corner: Point, winds: [Wind], bands: [Layer], rise: Rise) -> Bool {
+pub spec fn is_on_the_way_up(corner: Point, winds: [Wind], bands: [Layer], rise: Rise) -> Bool {
   require winds.size <= bands.size
 
-  any count in 0..=winds.size { identical(corner, place_after(winds[..count], bands, rise)) }
+  any count in 0..=winds.size {
+    identical(corner, place_after_rising(winds[..count], bands, rise))
+  }
 }
 
-// Whether one wind from each layer accounts for the whole of a path, from the launch to its end.
-pub spec fn is_flown(path: [Point], bands: [Layer], rise: Rise, has_gusts: Bool) -> Bool {
+// Whether one wind from each layer accounts for the whole of a climb, from the launch to its end.
+pub spec fn is_risen(path: [Point], bands: [Layer], rise: Rise, has_gusts: Bool) -> Bool {
   path.size > 0 and identical(path[0], point_of(rise.launch)) and any winds: List<Wind> {
     winds.size == bands.size
       and (every at, wind in winds { blows_in(wind, bands[at], has_gusts) })
-      and (every corner in path { is_on_the_way(corner, winds, bands, rise) })
-      and identical(path[path.size - 1], place_after(winds, bands, rise))
+      and (every corner in path { is_on_the_way_up(corner, winds, bands, rise) })
+      and identical(path[path.size - 1], place_after_rising(winds, bands, rise))
   }
 }
 
@@ -60,14 +57,14 @@ pub spec fn is_flown(path: [Point], bands: [Layer], rise: Rise, has_gusts: Bool)
 pub proof fn no_drift_without_wind(winds: [Wind], bands: [Layer], rise: Rise) {
   require winds.size <= bands.size and 1.0 <= rise.rate <= 1e6
 
-  spec place = place_after(winds, bands, rise)
+  spec place = place_after_rising(winds, bands, rise)
   claim if every wind in winds { wind.east == 0 } { place.east == meters(rise.launch.east) }
   claim if every wind in winds { wind.north == 0 } { place.north == meters(rise.launch.north) }
 
   if winds.size > 0 {
     (lower, band) = (winds[..winds.size - 1], bands[winds.size - 1])
     no_drift_without_wind(lower, bands, rise)
-    below = place_after(lower, bands, rise)
+    below = place_after_rising(lower, bands, rise)
     depth = meters(min(band.top, rise.top) - max(band.bottom, rise.launch.height))
     calm_adds_nothing(below.east, depth, rise.rate)
     calm_adds_nothing(below.north, depth, rise.rate)

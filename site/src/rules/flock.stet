@@ -1,14 +1,14 @@
 // The imaginary balloons, and where a sky would carry them.
 import random { Rng }
 import ./air
+import ./ascent
 import ./burst
-import ./descent { Drop, comes_down }
-import ./drift { Rise, blows_in, is_fallen, is_flown, is_on_the_way, layers_between, place_after }
-import ./legs { Leg, bands_of, lead_between, legs_between }
-import ./path { Point, corners_wanted, meters, point_of, spans }
+import ./descent
+import ./drift { is_fallen, is_risen, layers_between }
+import ./legs { legs_between }
+import ./path { Drop, Point, Rise, comes_down, goes_up, meters }
 import ./sky { Sky }
 import ./track { Millimeters, Reading }
-import ./wind { Wind }
 
 pub const flock_size = 1000
 
@@ -33,12 +33,16 @@ pub data Plan {
   seed: Int = 0,
 }
 
-// `rate` and `path` are those of the climb. Rates are in millimeters a second, and `delay` is in
-// milliseconds.
-pub data Balloon { rate: Int, fall_rate: Int, delay: Int, path: List<Point>, fall: List<Point> }
-  where rate > 0 and fall_rate > 0 and path.size > 0 and fall.size > 0
+// Rates are in millimeters a second, and `delay` is in milliseconds. `climb` and `fall` are paths.
+pub data Balloon {
+  climb_rate: Int,
+  fall_rate: Int,
+  delay: Int,
+  climb: List<Point>,
+  fall: List<Point>,
+} where climb_rate > 0 and fall_rate > 0 and climb.size > 0 and fall.size > 0
 
-pub fn Balloon.burst(self) -> Point { @path[@path.size - 1] }
+pub fn Balloon.burst(self) -> Point { @climb[@climb.size - 1] }
 pub fn Balloon.landing(self) -> Point { @fall[@fall.size - 1] }
 
 pub type Stage = waiting | rising | falling | landed
@@ -59,8 +63,8 @@ pub type Flock {
 // It goes from the ground all the way to the top, and from that very spot back down to the ground.
 // It's never outside those heights.
 spec fn is_round_trip(balloon: Balloon, ground: Millimeters, top: Millimeters) -> Bool {
-  spans(balloon.path, ground, top)
-    and identical(balloon.fall[0], balloon.path[balloon.path.size - 1])
+  goes_up(balloon.climb, ground, top)
+    and identical(balloon.fall[0], balloon.climb[balloon.climb.size - 1])
     and comes_down(balloon.fall, top, ground)
 }
 
@@ -81,9 +85,9 @@ pub fn release(sky: Sky, launch: Reading, plan: Plan) -> Flock {
   claim if launch.height < sky.ceiling { result.ground < result.top }
 
   // The typical balloon climbs at the planned rate, and the others within a fifth of it.
-  claim result.typical.rate == plan.climb_rate * 100
+  claim result.typical.climb_rate == plan.climb_rate * 100
   claim every balloon in result.balloons {
-    plan.climb_rate * 80 <= balloon.rate <= plan.climb_rate * 120
+    plan.climb_rate * 80 <= balloon.climb_rate <= plan.climb_rate * 120
   }
 
   // Each balloon goes just where the winds of the layers from the launch to the top would take it.
@@ -115,32 +119,32 @@ pub fn release(sky: Sky, launch: Reading, plan: Plan) -> Flock {
   var parachutes = random.stream(plan.seed, 2), fall_gusts = random.stream(plan.seed, 3)
   var balloons = List<Balloon>()
   for number in 0..flock_size {
-    rate = varied_rate(plan.climb_rate, edit fills)
+    climb_rate = varied_rate(plan.climb_rate, edit fills)
     fall_rate = varied_rate(plan.fall_rate, edit parachutes)
     delay = (release_time * F64(number) / F64(flock_size)).to_int_clamped()
-    up = fly(Rise { launch, top, rate: F64(rate) }, legs, plan.has_gusts, edit gusts)
+    up = ascent.fly(Rise { launch, top, rate: F64(climb_rate) }, legs, plan.has_gusts, edit gusts)
     drop = Drop { from: up[up.size - 1], top, ground, rate: F64(fall_rate) }
-    down = descent.fall(drop, legs, plan.has_gusts, edit fall_gusts)
-    balloons.push(Balloon { rate, fall_rate, delay, path: up, fall: down })
+    down = descent.fly(drop, legs, plan.has_gusts, edit fall_gusts)
+    balloons.push(Balloon { climb_rate, fall_rate, delay, climb: up, fall: down })
   }
 
   fall_rate = plan.fall_rate * 100
-  up = fly(Rise { launch, top, rate: F64(planned_rate) }, legs, false, edit gusts)
+  up = ascent.fly(Rise { launch, top, rate: F64(planned_rate) }, legs, false, edit gusts)
   drop = Drop { from: up[up.size - 1], top, ground, rate: F64(fall_rate) }
-  down = descent.fall(drop, legs, false, edit fall_gusts)
-  typical = Balloon { rate: planned_rate, fall_rate, delay: 0, path: up, fall: down }
+  down = descent.fly(drop, legs, false, edit fall_gusts)
+  typical = Balloon { climb_rate: planned_rate, fall_rate, delay: 0, climb: up, fall: down }
   Flock { plan, ground, top, typical, balloons }
 }
 
 // The way that the typical balloon would climb if it went on to the highest reading.
 pub fn whole_climb(sky: Sky, launch: Reading, climb_rate: ClimbRate) -> List<Point> {
   require sky.floor <= launch.height <= sky.ceiling
-  claim spans(result, launch.height, sky.ceiling)
+  claim goes_up(result, launch.height, sky.ceiling)
 
   // Without gusts, no luck is drawn.
   var luck = random.new(0)
   rise = Rise { launch, top: sky.ceiling, rate: F64(climb_rate * 100) }
-  fly(rise, legs_between(sky, launch.height, sky.ceiling), false, edit luck)
+  ascent.fly(rise, legs_between(sky, launch.height, sky.ceiling), false, edit luck)
 }
 
 spec fn rises_through(
@@ -150,8 +154,8 @@ spec fn rises_through(
   top: Millimeters,
   has_gusts: Bool,
 ) -> Bool {
-  rise = Rise { launch, top, rate: F64(balloon.rate) }
-  is_flown(balloon.path, layers_between(sky, launch.height, top), rise, has_gusts)
+  rise = Rise { launch, top, rate: F64(balloon.climb_rate) }
+  is_risen(balloon.climb, layers_between(sky, launch.height, top), rise, has_gusts)
 }
 
 spec fn falls_through(
@@ -161,7 +165,7 @@ spec fn falls_through(
   ground: Millimeters,
   has_gusts: Bool,
 ) -> Bool {
-  from = balloon.path[balloon.path.size - 1]
+  from = balloon.climb[balloon.climb.size - 1]
   drop = Drop { from, top, ground, rate: F64(balloon.fall_rate) }
   is_fallen(balloon.fall, layers_between(sky, ground, top), drop, has_gusts)
 }
@@ -180,47 +184,6 @@ fn varied_rate(planned: Int, edit luck: Rng) -> Int {
   rate.to_int_clamped()
 }
 
-fn fly(rise: Rise, legs: [Leg], has_gusts: Bool, edit luck: Rng) -> List<Point> {
-  proved require lead_between(legs, rise.launch.height, rise.top)
-  spec bands = bands_of(legs)
-  claim is_flown(result, bands, rise, has_gusts)
-  claim result.size > 0 and result[0].height == meters(rise.launch.height)
-  claim identical(result[result.size - 1].height, legs.last()?.top else meters(rise.launch.height))
-  claim every corner in result[1..] {
-    any leg in legs { identical(corner.height, leg.top) }
-  }
-
-  start = point_of(rise.launch)
-  spacing = ((legs.last()?.top else start.height) - start.height) / corners_wanted
-  var corners: List<Point> = [start], east = start.east, north = start.north
-
-  // Only the proof keeps the wind that each layer was crossed on.
-  spec var winds: List<Wind> = []
-  for at, leg in legs {
-    invariant winds.size == at
-      and every done, wind in winds { blows_in(wind, bands[done], has_gusts) }
-    invariant identical(east, place_after(winds, bands, rise).east)
-    invariant identical(north, place_after(winds, bands, rise).north)
-    invariant every corner in corners { is_on_the_way(corner, winds, bands, rise) }
-    invariant if at == legs.size {
-      identical(corners[corners.size - 1], place_after(winds, bands, rise))
-    }
-
-    push = if has_gusts { leg.gust(edit luck) } else { leg.wind }
-    spec earlier = winds
-    spec winds = winds + [push]
-    prove winds[..at] == earlier and winds[..at + 1] == winds
-    east += leg.depth * F64(push.east) / rise.rate
-    north += leg.depth * F64(push.north) / rise.rate
-    prove identical(Point { east, north, height: leg.top }, place_after(winds, bands, rise))
-    if at + 1 == legs.size or legs[at + 1].top - corners[corners.size - 1].height > spacing {
-      corners.push(Point { east, north, height: leg.top })
-    }
-  }
-
-  corners
-}
-
 // What a balloon is doing, this many milliseconds after the first one left.
 fn Flock.stage_of(self, balloon: Balloon, time: Int) -> Stage {
   flown = time - balloon.delay
@@ -235,7 +198,7 @@ pub fn Flock.height_of(self, balloon: Balloon, time: Int) -> Int {
   flown = time - balloon.delay
   match @stage_of(balloon, time) {
     :waiting | :landed => @ground
-    :rising => min(@ground + flown * balloon.rate / 1000, @top)
+    :rising => min(@ground + flown * balloon.climb_rate / 1000, @top)
     :falling => {
       depth = meters(balloon.fall_rate) * F64(flown - @climb_time(balloon)) / 1000.0
 
@@ -279,7 +242,7 @@ pub fn Flock.position_of(self, balloon: Balloon, time: Int) -> Point {
   proof path.meters_keep_their_order(@height_of(balloon, time), @top)
   height = meters(@height_of(balloon, time))
   match @stage_of(balloon, time) {
-    :waiting | :rising => path.at_height(balloon.path, height)
+    :waiting | :rising => ascent.at_height(balloon.climb, height)
     :falling | :landed => descent.at_height(balloon.fall, height)
   }
 }
@@ -290,11 +253,10 @@ pub fn Flock.trail_of(self, balloon: Balloon, time: Int) -> List<Point> {
   claim every point in result { meters(@ground) <= point.height <= meters(@top) }
   claim result.size > 0 and identical(result[result.size - 1], @position_of(balloon, time))
 
-  head = @position_of(balloon, time)
+  height = meters(@height_of(balloon, time))
   match @stage_of(balloon, time) {
-    :waiting | :rising => balloon.path.filter(corner => corner.height < head.height) + [head]
-    :falling | :landed =>
-      balloon.path + descent.trail_to(balloon.fall, meters(@height_of(balloon, time)))
+    :waiting | :rising => ascent.trail_to(balloon.climb, height)
+    :falling | :landed => balloon.climb + descent.trail_to(balloon.fall, height)
   }
 }
 
@@ -329,9 +291,9 @@ pub fn Flock.landed_by(self, time: Int) -> Int {
 
 // The milliseconds that a balloon takes from its own release to its burst.
 pub fn Flock.climb_time(self, balloon: Balloon) -> Int {
-  claim (result - 1) * balloon.rate < (@top - @ground) * 1000 <= result * balloon.rate
+  claim (result - 1) * balloon.climb_rate < (@top - @ground) * 1000 <= result * balloon.climb_rate
 
-  ((@top - @ground) * 1000).ceil_div(balloon.rate)
+  ((@top - @ground) * 1000).ceil_div(balloon.climb_rate)
 }
 
 // The milliseconds that a balloon takes from its own release to its landing.

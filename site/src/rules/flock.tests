@@ -1,4 +1,5 @@
 import ./helpers { climb_through, reading }
+import ./path { point_of }
 import ./track { usable_pairs }
 import ./wind { Tolerance }
 
@@ -12,7 +13,7 @@ fn flock_through(winds: [Int], plan: Plan, tolerance: Tolerance = 0) -> Flock {
 test "at the real climb rate, the typical balloon retraces the log" {
   readings = [reading(0, 100, 0, 0), reading(100, 600, 300, -400), reading(300, 1600, -100, 800)]
   flock = release(Sky(usable_pairs(readings), 0), readings[0], calm_plan)
-  expect flock.typical.path == readings.map(point_of)
+  expect flock.typical.climb == readings.map(point_of)
 }
 
 test "half the climb rate drifts twice as far, however the layers are merged" {
@@ -57,8 +58,10 @@ test "the flight is over just as the last balloon lands" {
 
 test "each balloon climbs within a fifth of the planned rate, and drifts to match" {
   flock = flock_through([2, 10], calm_plan)
-  expect flock.balloons.all(balloon => 4000 <= balloon.rate <= 6000)
-  expect flock.balloons.all(balloon => balloon.burst().east.is_near(6e6 / F64(balloon.rate), 0.001))
+  expect flock.balloons.all(balloon => 4000 <= balloon.climb_rate <= 6000)
+  expect flock.balloons.all(
+    balloon => balloon.burst().east.is_near(6e6 / F64(balloon.climb_rate), 0.001)
+  )
   drifts = flock.balloons.map(balloon => balloon.burst().east).sorted()
   expect drifts[50] < 1100.0 and drifts[949] > 1350.0
 }
@@ -73,15 +76,16 @@ test "the search circle is the smallest around the typical landing that holds 90
 test "every gust is a wind that was measured, and a longer pair's comes up more often" {
   readings = [reading(0, 0, 0, 0), reading(300, 1500, 600, 0), reading(400, 2000, 1000, 0)]
   flock = release(Sky(usable_pairs(readings), 30), readings[0], Plan { climb_rate: 50 })
-  winds =
-    flock.balloons.map(balloon => (balloon.burst().east * F64(balloon.rate) / 2e6).round_to(6))
+  winds = flock.balloons.map(
+    balloon => (balloon.burst().east * F64(balloon.climb_rate) / 2e6).round_to(6)
+  )
   expect winds.all(speed => speed == 2.0 or speed == 4.0)
   expect 700 < winds.count(speed => speed == 2.0) < 800
 }
 
 test "a path through hundreds of layers has few corners, but loses no drift" {
   flock = flock_through(List.filled_by(300, at => at % 2 * 10), calm_plan)
-  expect flock.typical.path.size < 100
+  expect flock.typical.climb.size < 100
   expect flock.typical.burst() == Point { east: 150_000.0, height: 150_000.0 }
 }
 
@@ -90,7 +94,7 @@ test "corners are at most a 48th of the climb apart, except at the two ends of a
   heights = List.filled_by(65, at => at * 25) + List.filled_by(65, at => 3200 + at * 25)
   readings = List.filled_by(130, at => reading(heights[at] / 5, heights[at], at % 2 * 80, 0))
   flock = release(Sky(usable_pairs(readings), 0), readings[0], calm_plan)
-  expect flock.typical.path == readings.filter(each => each.height % 100_000 == 0).map(point_of)
+  expect flock.typical.climb == readings.filter(each => each.height % 100_000 == 0).map(point_of)
 }
 
 test "between two corners, a balloon moves both east and north with that layer's wind" {
@@ -100,19 +104,19 @@ test "between two corners, a balloon moves both east and north with that layer's
     == Point { east: 210.0, north: -80.0, height: 850.0 }
 }
 
-fn rates_of(flock: Flock) -> List<Int> { flock.balloons.map(balloon => balloon.rate) }
+fn climb_rates_of(flock: Flock) -> List<Int> { flock.balloons.map(balloon => balloon.climb_rate) }
 fn fall_rates_of(flock: Flock) -> List<Int> { flock.balloons.map(balloon => balloon.fall_rate) }
 
 test "a change of layers or of gusts leaves each balloon's rates alone" {
   gusty = flock_through([2, 4], Plan { climb_rate: 50 }, tolerance: 30)
-  expect rates_of(gusty) == rates_of(flock_through([2, 4], calm_plan))
+  expect climb_rates_of(gusty) == climb_rates_of(flock_through([2, 4], calm_plan))
   expect fall_rates_of(gusty) == fall_rates_of(flock_through([2, 4], calm_plan))
 }
 
 test "a fresh flock has new rates, and new gusts too" {
   flocks = [0, 1].map(seed => flock_through([0, 2], Plan { climb_rate: 50, seed }, tolerance: 30))
   becalmed = flocks.map(flock => flock.balloons.map(each => each.burst().east == 0.0))
-  expect rates_of(flocks[0]) != rates_of(flocks[1])
+  expect climb_rates_of(flocks[0]) != climb_rates_of(flocks[1])
   expect fall_rates_of(flocks[0]) != fall_rates_of(flocks[1])
   expect becalmed[0] != becalmed[1]
 }
@@ -160,7 +164,9 @@ test "each balloon falls within a fifth of the planned rate, whatever its climb 
 
   rates = fall_rates_of(flock).sorted()
   expect 4000 <= rates[0] < 4200 and 5800 < rates[999] <= 6000
-  expect 450 < flock.balloons.count(each => (each.rate < 5000) == (each.fall_rate < 5000)) < 550
+  expect 450
+    < flock.balloons.count(each => (each.climb_rate < 5000) == (each.fall_rate < 5000))
+    < 550
 }
 
 test "gusts are drawn afresh for the fall, and the typical balloon has none" {
@@ -239,7 +245,8 @@ test "second by second, a balloon rises once and falls once with the wind where 
     (before, after) = (flock.position_of(balloon, from), flock.position_of(balloon, to))
     (step, seconds) = (after - before, F64(to - from) / 1000.0)
     thinness = 2.0.pow(max(before.height + after.height, 0.0) / 2.0 / 12_000.0)
-    (rise, drop) = (meters(balloon.rate) * seconds, meters(balloon.fall_rate) * thinness * seconds)
+    (rise, drop) =
+      (meters(balloon.climb_rate) * seconds, meters(balloon.fall_rate) * thinness * seconds)
 
     // The burst and the landing are timed to a millisecond, which at these speeds is under 0.2 m.
     expect step.distance() <= 182.0 * seconds + 0.2 and -drop - 0.2 <= step.height <= rise + 0.2
@@ -314,5 +321,5 @@ test "the whole climb is the path of the typical balloon that has no burst heigh
 ) {
   (sky, launch) = (Sky(usable_pairs(climb_through([30, 2, 10])), 0), reading(0, 750, 40, 7))
   expect whole_climb(sky, launch, climb_rate)
-    == release(sky, launch, Plan { climb_rate }).typical.path
+    == release(sky, launch, Plan { climb_rate }).typical.climb
 }

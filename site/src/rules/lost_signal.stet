@@ -1,10 +1,10 @@
 // Trackers often lose their signal on the way down. This carries the real balloon on from there.
 import random
-import ./descent { Drop, comes_down }
+import ./descent
 import ./drift { is_fallen, layers_between }
 import ./flight_log { FlightLog }
 import ./legs { legs_between }
-import ./path { Point, point_of }
+import ./path { Drop, Point, comes_down, point_of }
 import ./sky { Sky }
 import ./track { is_usable }
 
@@ -39,7 +39,7 @@ pub fn unlogged_fall(log: FlightLog, sky: Sky) -> List<Point>? {
   // Without gusts, no luck is drawn.
   var luck = random.new(0)
   drop = Drop { from: point_of(last.to), top: last.to.height, ground, rate: rate * 1000.0 }
-  descent.fall(drop, legs_between(sky, ground, drop.top), false, edit luck)
+  descent.fly(drop, legs_between(sky, ground, drop.top), false, edit luck)
 }
 
 // There's a real fall rate, and the log's last pair is usable, falls at 1 m/s or more and ends

@@ -1,4 +1,4 @@
-// Places in the sky, and the paths that balloons climb along.
+// Places in the sky, and the paths between them. A path is a list of its corners.
 import ./track { Millimeters, Reading }
 
 // A path has a corner at least this often, however many thin layers it crosses in between.
@@ -25,27 +25,24 @@ pub fn Point.distance(self) -> F64 { @east.hypot(@north) }
 // In degrees clockwise from north.
 pub fn Point.bearing(self) -> F64 { @east.atan2(@north).to_degrees().floor_mod(360.0) }
 
-// Whether a path starts at one height, ends at the other, and is never outside them.
-pub spec fn spans(path: [Point], low: Millimeters, high: Millimeters) -> Bool {
+// A climb from the launch to the height `top`. Its rate is in millimeters a second.
+pub data Rise { launch: Reading, top: Millimeters, rate: F64 }
+
+// A fall from a place whose height is `top`. Its fall rate is in millimeters a second.
+pub data Drop { from: Point, top: Millimeters, ground: Millimeters, rate: F64 }
+
+// Whether a path starts at the low height, ends at the high one, and is never outside them.
+pub spec fn goes_up(path: [Point], low: Millimeters, high: Millimeters) -> Bool {
   path.size > 0
     and path[0].height == meters(low)
     and path[path.size - 1].height == meters(high)
     and every corner in path { meters(low) <= corner.height <= meters(high) }
 }
 
-// Where a rising path passes this height. It's never carried on beyond either of its ends.
-pub fn at_height(path: [Point], height: F64) -> Point {
-  require path.size > 0
-  spec is_on_it = path[0].height <= height <= path[path.size - 1].height
-  claim if is_on_it { result.height == height }
-  claim if every corner in path { corner.height <= height } {
-    identical(result, path[path.size - 1])
-  }
-
-  next = path.partition_point(point => point.height <= height)
-  if next == 0 { return path[0] }
-  if next == path.size { return path[next - 1] }
-  (below, above) = (path[next - 1], path[next])
-  share = (height - below.height) / (above.height - below.height)
-  Point { ..below + (above - below) * share, height }
+// Whether a path starts at the high height, ends at the low one, and is never outside them.
+pub spec fn comes_down(path: [Point], high: Millimeters, low: Millimeters) -> Bool {
+  path.size > 0
+    and path[0].height == meters(high)
+    and path[path.size - 1].height == meters(low)
+    and every corner in path { meters(low) <= corner.height <= meters(high) }
 }
