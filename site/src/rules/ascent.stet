@@ -1,14 +1,15 @@
 // The paths that balloons climb along, whose corners run from the ground up. descent.stet mirrors
 // this for the fall.
-import random { Rng }
 import ./drift { blows_in, is_on_the_way_up, is_risen, place_after_rising }
-import ./legs { Leg, bands_of, lead_between }
+import ./legs { Gusts, Leg, bands_of, lead_between }
 import ./path { Point, Rise, corners_wanted, meters, point_of }
 import ./wind { Wind }
 
-pub fn fly(rise: Rise, legs: [Leg], has_gusts: Bool, edit luck: Rng) -> List<Point> {
+pub fn fly(rise: Rise, legs: [Leg], edit gusts: Gusts) -> List<Point> {
   proved require lead_between(legs, rise.launch.height, rise.top)
   spec bands = bands_of(legs)
+  spec has_gusts = (old gusts) is not :off
+  claim (gusts is not :off) == has_gusts
   claim is_risen(result, bands, rise, has_gusts)
   claim result.size > 0 and result[0].height == meters(rise.launch.height)
   claim identical(result[result.size - 1].height, legs.last()?.top else meters(rise.launch.height))
@@ -23,6 +24,7 @@ pub fn fly(rise: Rise, legs: [Leg], has_gusts: Bool, edit luck: Rng) -> List<Poi
   // Only the proof keeps the wind that each layer was crossed on.
   spec var winds: List<Wind> = []
   for at, leg in legs {
+    invariant (gusts is not :off) == has_gusts
     invariant winds.size == at
       and every done, wind in winds { blows_in(wind, bands[done], has_gusts) }
     invariant identical(east, place_after_rising(winds, bands, rise).east)
@@ -32,7 +34,7 @@ pub fn fly(rise: Rise, legs: [Leg], has_gusts: Bool, edit luck: Rng) -> List<Poi
       identical(corners[corners.size - 1], place_after_rising(winds, bands, rise))
     }
 
-    push = if has_gusts { leg.gust(edit luck) } else { leg.wind }
+    push = if edit gusts is :on(luck, _) { leg.gust(edit luck) } else { leg.wind }
     spec earlier = winds
     spec winds = winds + [push]
     prove winds[..at] == earlier and winds[..at + 1] == winds

@@ -1,18 +1,19 @@
 // The paths that balloons fall along, whose corners run from the top down. ascent.stet mirrors this
 // for the climb.
-import random { Rng }
 import ./air
 import ./drift { blows_in, is_fallen, is_on_the_way_down, place_after_falling }
-import ./legs { Leg, bands_of, lead_between }
+import ./legs { Gusts, Leg, bands_of, lead_between }
 import ./path { Drop, Point, comes_down, corners_wanted, meters }
 import ./wind { Wind }
 
 // A fall curves as it slows, so its trail has a point at least this often, even within one layer.
 const bends_wanted = 12.0
 
-pub fn fly(drop: Drop, legs: [Leg], has_gusts: Bool, edit luck: Rng) -> List<Point> {
+pub fn fly(drop: Drop, legs: [Leg], edit gusts: Gusts) -> List<Point> {
   proved require drop.from.height == meters(drop.top) and lead_between(legs, drop.ground, drop.top)
   spec bands = bands_of(legs)
+  spec has_gusts = (old gusts) is not :off
+  claim (gusts is not :off) == has_gusts
   claim is_fallen(result, bands, drop, has_gusts)
   claim comes_down(result, drop.top, drop.ground)
 
@@ -22,6 +23,7 @@ pub fn fly(drop: Drop, legs: [Leg], has_gusts: Bool, edit luck: Rng) -> List<Poi
   // Only the proof keeps the wind that each layer was crossed on.
   spec var winds: List<Wind> = []
   for crossed in 0..legs.size {
+    invariant (gusts is not :off) == has_gusts
     invariant winds.size == crossed
       and every done, wind in winds { blows_in(wind, bands[bands.size - 1 - done], has_gusts) }
     invariant identical(east, place_after_falling(winds, bands, drop).east)
@@ -33,7 +35,7 @@ pub fn fly(drop: Drop, legs: [Leg], has_gusts: Bool, edit luck: Rng) -> List<Poi
 
     at = legs.size - 1 - crossed
     leg = legs[at]
-    push = if has_gusts { leg.gust(edit luck) } else { leg.wind }
+    push = if edit gusts is :on(_, luck) { leg.gust(edit luck) } else { leg.wind }
     spec earlier = winds
     spec winds = winds + [push]
     prove winds[..crossed] == earlier and winds[..crossed + 1] == winds

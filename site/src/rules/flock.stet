@@ -5,7 +5,7 @@ import ./ascent
 import ./burst
 import ./descent
 import ./drift { is_fallen, is_risen, layers_between }
-import ./legs { legs_between }
+import ./legs { Gusts, Leg, legs_between }
 import ./path { Drop, Point, Rise, comes_down, goes_up, meters }
 import ./sky { Sky }
 import ./track { Millimeters, Reading }
@@ -109,31 +109,51 @@ pub fn release(sky: Sky, launch: Reading, plan: Plan) -> Flock {
 
   ground = launch.height
   top = burst.top_for(plan.burst_height, ground, sky.ceiling)
-  legs = legs_between(sky, ground, top)
-  planned_rate = plan.climb_rate * 100
-  release_time = release_share * F64(top - ground) * 1000.0 / F64(planned_rate)
+  course = Course { launch, top, legs: legs_between(sky, ground, top) }
+  release_time = release_share * F64(top - ground) * 1000.0 / F64(plan.climb_rate * 100)
 
   // Rates and gusts have their own numbers each way, so that a change of layers leaves each
   // balloon's rates alone, and its fall owes nothing to its luck on the way up.
-  var fills = random.stream(plan.seed, 0), gusts = random.stream(plan.seed, 1)
-  var parachutes = random.stream(plan.seed, 2), fall_gusts = random.stream(plan.seed, 3)
+  var fills = random.stream(plan.seed, 0), parachutes = random.stream(plan.seed, 2)
+  var gusts: Gusts = if plan.has_gusts {
+    :on(random.stream(plan.seed, 1), random.stream(plan.seed, 3))
+  } else {
+    :off
+  }
+
   var balloons = List<Balloon>()
   for number in 0..flock_size {
     climb_rate = varied_rate(plan.climb_rate, edit fills)
     fall_rate = varied_rate(plan.fall_rate, edit parachutes)
     delay = (release_time * F64(number) / F64(flock_size)).to_int_clamped()
-    up = ascent.fly(Rise { launch, top, rate: F64(climb_rate) }, legs, plan.has_gusts, edit gusts)
-    drop = Drop { from: up[up.size - 1], top, ground, rate: F64(fall_rate) }
-    down = descent.fly(drop, legs, plan.has_gusts, edit fall_gusts)
-    balloons.push(Balloon { climb_rate, fall_rate, delay, climb: up, fall: down })
+    balloons.push(course.round_trip(climb_rate, fall_rate, delay, edit gusts))
   }
 
-  fall_rate = plan.fall_rate * 100
-  up = ascent.fly(Rise { launch, top, rate: F64(planned_rate) }, legs, false, edit gusts)
-  drop = Drop { from: up[up.size - 1], top, ground, rate: F64(fall_rate) }
-  down = descent.fly(drop, legs, false, edit fall_gusts)
-  typical = Balloon { climb_rate: planned_rate, fall_rate, delay: 0, climb: up, fall: down }
+  var no_gusts = Gusts.off
+  typical = course.round_trip(plan.climb_rate * 100, plan.fall_rate * 100, 0, edit no_gusts)
   Flock { plan, ground, top, typical, balloons }
+}
+
+// The way that all of a flock's balloons go: up through the legs to the top, and back down.
+data Course { launch: Reading, top: Millimeters, legs: List<Leg> }
+
+fn Course.round_trip(
+  self,
+  climb_rate: Int,
+  fall_rate: Int,
+  delay: Int,
+  edit gusts: Gusts,
+) -> Balloon {
+  climb = ascent.fly(Rise { launch: @launch, top: @top, rate: F64(climb_rate) }, @legs, edit gusts)
+  drop = Drop {
+    from: climb[climb.size - 1],
+    top: @top,
+    ground: @launch.height,
+    rate: F64(fall_rate),
+  }
+
+  fall = descent.fly(drop, @legs, edit gusts)
+  Balloon { climb_rate, fall_rate, delay, climb, fall }
 }
 
 // The way that the typical balloon would climb if it went on to the highest reading.
@@ -141,10 +161,9 @@ pub fn whole_climb(sky: Sky, launch: Reading, climb_rate: ClimbRate) -> List<Poi
   require sky.floor <= launch.height <= sky.ceiling
   claim goes_up(result, launch.height, sky.ceiling)
 
-  // Without gusts, no luck is drawn.
-  var luck = random.new(0)
+  var no_gusts = Gusts.off
   rise = Rise { launch, top: sky.ceiling, rate: F64(climb_rate * 100) }
-  ascent.fly(rise, legs_between(sky, launch.height, sky.ceiling), false, edit luck)
+  ascent.fly(rise, legs_between(sky, launch.height, sky.ceiling), edit no_gusts)
 }
 
 spec fn rises_through(

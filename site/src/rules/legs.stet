@@ -8,6 +8,9 @@ import ./sky { Sky, no_gaps_or_overlaps }
 import ./track { Millimeters }
 import ./wind { Wind }
 
+// Gusts are picked by luck, of which the way up and the way down each have their own.
+pub type Gusts = off | on(up: Rng, down: Rng)
+
 // The way through one layer. `gusts` has its pairs' winds, and `times` the running total of their
 // durations.
 pub type Leg {

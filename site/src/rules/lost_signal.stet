@@ -1,9 +1,8 @@
 // Trackers often lose their signal on the way down. This carries the real balloon on from there.
-import random
 import ./descent
 import ./drift { is_fallen, layers_between }
 import ./flight_log { FlightLog }
-import ./legs { legs_between }
+import ./legs { Gusts, legs_between }
 import ./path { Drop, Point, comes_down, point_of }
 import ./sky { Sky }
 import ./track { is_usable }
@@ -36,10 +35,9 @@ pub fn unlogged_fall(log: FlightLog, sky: Sky) -> List<Point>? {
   is_falling = last.from.height - last.to.height >= slowest_last_pair * last.duration()
   if not (log.readings.last() == last.to and is_falling and last.to.height > ground) { return none }
 
-  // Without gusts, no luck is drawn.
-  var luck = random.new(0)
+  var no_gusts = Gusts.off
   drop = Drop { from: point_of(last.to), top: last.to.height, ground, rate: rate * 1000.0 }
-  descent.fly(drop, legs_between(sky, ground, drop.top), false, edit luck)
+  descent.fly(drop, legs_between(sky, ground, drop.top), edit no_gusts)
 }
 
 // There's a real fall rate, and the log's last pair is usable, falls at 1 m/s or more and ends
