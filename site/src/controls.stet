@@ -5,6 +5,7 @@ import ./release
 import ./rules/burst { Problem }
 import ./rules/flock { flock_size }
 import ./rules/samples { Sample }
+import ./rules/timeline
 import ./rules/words
 import ./survey
 
@@ -149,11 +150,11 @@ view Outcome() {
     <dt>"A typical balloon bursts"</dt>
     <dd>{words.place(@typical.burst())}</dd>
     <dt>"after climbing for"</dt>
-    <dd>{words.duration(release.flying.climb_time(@typical))}</dd>
+    <dd>{words.duration(timeline.climb_time(release.flying, @typical))}</dd>
     <dt>"It lands"</dt>
     <dd>{words.east_and_north(@typical.landing())}</dd>
     <dt>"after flying for"</dt>
-    <dd>{words.duration(release.flying.flight_time(@typical))}</dd>
+    <dd>{words.duration(timeline.flight_time(release.flying, @typical))}</dd>
     <dt>"Nine in ten land within"</dt>
     <dd>{words.distance(release.search_radius)}</dd>
   </dl>

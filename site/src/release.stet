@@ -3,6 +3,8 @@ import ./picture/brush
 import ./rules/burst
 import ./rules/flock { ClimbRate, FallRate, Plan }
 import ./rules/marks { Mark }
+import ./rules/search
+import ./rules/timeline
 import ./survey
 
 // However long a flight would really take, it's played in this many seconds.
@@ -22,16 +24,16 @@ pub var seconds = 0.0
 live launch = survey.log.launch()
 pub live burst_verdict = burst.judge(@burst_entry, @launch.height, survey.measured.ceiling)
 pub live flying = flock.release(survey.measured, @launch, @plan)
-pub live search_radius = @flying.search_radius()
+pub live search_radius = search.radius_for(@flying)
 pub live search_circle = brush.circle.map(step => @flying.typical.landing() + step * @search_radius)
-live duration = @flying.duration()
+live duration = timeline.duration(@flying)
 
 // The sheets are stretched to this, and not to the flock's path, so no burst height moves them.
 pub live whole_climb = flock.whole_climb(survey.measured, @launch, @plan.climb_rate)
 
 // The milliseconds since the first balloon left.
 pub live time = (@progress * F64(@duration)).round().to_int_clamped()
-pub live landed = @flying.landed_by(@time)
+pub live landed = timeline.landed_by(@flying, @time)
 
 task keep_time {
   run while not @is_paused

@@ -4,6 +4,7 @@ import math { pi }
 import ../rules/flock { Flock }
 import ../rules/marks { Mark }
 import ../rules/path { Point }
+import ../rules/timeline
 import ../rules/words
 import ./brush { Pen }
 import ./camera { Camera, Pixel }
@@ -16,7 +17,7 @@ pub fn paint(pen: Pen, eye: Camera, flying: Flock, time: Int) {
   // Each trail is faint, so the ink is darkest where most balloons went.
   pen.line_width = 0.5
   pen.stroke_style = "rgb(12 14 20 / 0.045)"
-  for trail in flying.trails_at(time) {
+  for trail in timeline.trails_at(flying, time) {
     brush.outline(pen, trail.map(point => eye.see(point)))
     pen.stroke()
   }
@@ -25,11 +26,15 @@ pub fn paint(pen: Pen, eye: Camera, flying: Flock, time: Int) {
   brush.fade(pen, eye.size, 0.85 * eye.flatness())
 
   size = (min(eye.size.x, eye.size.y) / 330.0).clamp(1.4, 3.2)
-  paint_balloons(pen, flying.places_at(time, :rising).map(place => eye.see(place)), size)
-  paint_parachutes(pen, flying.places_at(time, :falling).map(place => eye.see(place)), size)
+  paint_balloons(pen, timeline.places_at(flying, time, :rising).map(place => eye.see(place)), size)
+  paint_parachutes(
+    pen,
+    timeline.places_at(flying, time, :falling).map(place => eye.see(place)),
+    size,
+  )
 
   // A balloon that has landed is only a speck. They go on last, so that nothing hides them.
-  paint_stain(pen, eye, flying.places_at(time, :landed), "rgb(12 14 20 / 0.6)")
+  paint_stain(pen, eye, timeline.places_at(flying, time, :landed), "rgb(12 14 20 / 0.6)")
 }
 
 pub fn paint_search_circle(pen: Pen, eye: Camera, center: Point, rim: [Point]) {

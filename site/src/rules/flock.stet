@@ -1,6 +1,5 @@
 // The imaginary balloons, and where a sky would carry them.
 import random { Rng }
-import ./air
 import ./ascent
 import ./burst
 import ./descent
@@ -45,8 +44,6 @@ pub data Balloon {
 pub fn Balloon.burst(self) -> Point { @climb[@climb.size - 1] }
 pub fn Balloon.landing(self) -> Point { @fall[@fall.size - 1] }
 
-pub type Stage = waiting | rising | falling | landed
-
 // The typical balloon climbs and falls at just the planned rates, on each layer's average
 // wind. The ground is the height that they all leave from, and the top is where they all burst.
 pub type Flock {
@@ -62,7 +59,7 @@ pub type Flock {
 
 // It goes from the ground all the way to the top, and from that very spot back down to the ground.
 // It's never outside those heights.
-spec fn is_round_trip(balloon: Balloon, ground: Millimeters, top: Millimeters) -> Bool {
+pub spec fn is_round_trip(balloon: Balloon, ground: Millimeters, top: Millimeters) -> Bool {
   goes_up(balloon.climb, ground, top)
     and identical(balloon.fall[0], balloon.climb[balloon.climb.size - 1])
     and comes_down(balloon.fall, top, ground)
@@ -203,132 +200,6 @@ fn varied_rate(planned: Int, edit luck: Rng) -> Int {
   rate.to_int_clamped()
 }
 
-// What a balloon is doing, this many milliseconds after the first one left.
-fn Flock.stage_of(self, balloon: Balloon, time: Int) -> Stage {
-  flown = time - balloon.delay
-  if flown >= @flight_time(balloon) { return :landed }
-  if flown < 0 { return :waiting }
-  if flown <= @climb_time(balloon) { :rising } else { :falling }
-}
-
-pub fn Flock.height_of(self, balloon: Balloon, time: Int) -> Int {
-  claim @ground <= result <= @top
-
-  flown = time - balloon.delay
-  match @stage_of(balloon, time) {
-    :waiting | :landed => @ground
-    :rising => min(@ground + flown * balloon.climb_rate / 1000, @top)
-    :falling => {
-      depth = meters(balloon.fall_rate) * F64(flown - @climb_time(balloon)) / 1000.0
-
-      // Only rounding could take this past either end.
-      height = air.height_after(meters(@top), depth)
-      (height * 1000.0).round().to_int_clamped(@ground, @top)
-    }
-  }
-}
-
-// A balloon never goes back to an earlier stage, or sinks before it has burst at the top.
-pub proof fn it_rises_once_and_falls_once(
-  flock: Flock,
-  balloon: Balloon,
-  earlier: Int,
-  later: Int,
-) {
-  require earlier <= later
-
-  claim Int(flock.stage_of(balloon, earlier)) <= Int(flock.stage_of(balloon, later))
-  claim if flock.stage_of(balloon, later) is :waiting | :rising {
-    flock.height_of(balloon, earlier) <= flock.height_of(balloon, later)
-  }
-
-  claim if later == earlier + 1
-      and flock.stage_of(balloon, earlier) is not :falling
-      and flock.stage_of(balloon, later) is :falling {
-    flock.height_of(balloon, earlier) == flock.top
-  }
-}
-
-pub fn Flock.position_of(self, balloon: Balloon, time: Int) -> Point {
-  proved require is_round_trip(balloon, @ground, @top)
-  claim result.height == meters(@height_of(balloon, time))
-  claim meters(@ground) <= result.height <= meters(@top)
-
-  // Once it has landed it drifts no further, however long the others take.
-  claim if @stage_of(balloon, time) is :landed { identical(result, balloon.landing()) }
-
-  proof path.meters_keep_their_order(@ground, @height_of(balloon, time))
-  proof path.meters_keep_their_order(@height_of(balloon, time), @top)
-  height = meters(@height_of(balloon, time))
-  match @stage_of(balloon, time) {
-    :waiting | :rising => ascent.at_height(balloon.climb, height)
-    :falling | :landed => descent.at_height(balloon.fall, height)
-  }
-}
-
-// The way that a balloon has flown, which ends where it is now.
-pub fn Flock.trail_of(self, balloon: Balloon, time: Int) -> List<Point> {
-  proved require is_round_trip(balloon, @ground, @top)
-  claim every point in result { meters(@ground) <= point.height <= meters(@top) }
-  claim result.size > 0 and identical(result[result.size - 1], @position_of(balloon, time))
-
-  height = meters(@height_of(balloon, time))
-  match @stage_of(balloon, time) {
-    :waiting | :rising => ascent.trail_to(balloon.climb, height)
-    :falling | :landed => balloon.climb + descent.trail_to(balloon.fall, height)
-  }
-}
-
-// The trails of the balloons that have left.
-pub fn Flock.trails_at(self, time: Int) -> List<List<Point>> {
-  claim result.size == @balloons.count(balloon => balloon.delay <= time)
-  claim every trail in result {
-    every point in trail { meters(@ground) <= point.height <= meters(@top) }
-  }
-
-  var trails = List<List<Point>>()
-  for balloon in @balloons {
-    if balloon.delay <= time { trails.push(@trail_of(balloon, time)) }
-  }
-
-  trails
-}
-
-// Where the balloons that are at one stage have got to.
-pub fn Flock.places_at(self, time: Int, stage: Stage) -> List<Point> {
-  var places = List<Point>()
-  for balloon in @balloons {
-    if @stage_of(balloon, time) == stage { places.push(@position_of(balloon, time)) }
-  }
-
-  places
-}
-
-pub fn Flock.landed_by(self, time: Int) -> Int {
-  @balloons.count(balloon => @stage_of(balloon, time) is :landed)
-}
-
-// The milliseconds that a balloon takes from its own release to its burst.
-pub fn Flock.climb_time(self, balloon: Balloon) -> Int {
-  claim (result - 1) * balloon.climb_rate < (@top - @ground) * 1000 <= result * balloon.climb_rate
-
-  ((@top - @ground) * 1000).ceil_div(balloon.climb_rate)
-}
-
-// The milliseconds that a balloon takes from its own release to its landing.
-pub fn Flock.flight_time(self, balloon: Balloon) -> Int {
-  seconds = air.fall_depth(meters(@ground), meters(@top)) / meters(balloon.fall_rate)
-  @climb_time(balloon) + (seconds * 1000.0).ceil().to_int_clamped()
-}
-
-// When the last balloon lands.
-pub fn Flock.duration(self) -> Int {
-  claim every balloon in @balloons { @stage_of(balloon, result) is :landed }
-
-  @balloons.map(balloon => balloon.delay + @flight_time(balloon)).max()
-    else panic("it has balloons")
-}
-
 pub fn Flock.landings(self) -> List<Point> {
   claim result.size == 1000
   claim every at, landing in result {
@@ -336,40 +207,4 @@ pub fn Flock.landings(self) -> List<Point> {
   }
 
   @balloons.map(balloon => balloon.landing())
-}
-
-// The radius of the smallest circle around the typical balloon's landing that holds nine in ten.
-pub fn Flock.search_radius(self) -> F64 {
-  claim is_nth_least(result, @misses(), 900)
-
-  nth_least(@misses(), flock_size * 9 / 10)
-}
-
-// How far each landing is from the typical balloon's.
-fn Flock.misses(self) -> List<F64> {
-  @landings().map(landing => (landing - @typical.landing()).distance())
-}
-
-// No smaller radius has this many of the distances within it, so long as they're all numbers.
-spec fn is_nth_least(radius: F64, distances: [F64], rank: Int) -> Bool {
-  if distances.any(each => each.is_nan()) { return true }
-  distances.count(each => each < radius) < rank <= distances.count(each => each <= radius)
-}
-
-fn nth_least(distances: [F64], rank: Int) -> F64 {
-  require 1 <= rank <= distances.size
-  claim is_nth_least(result, distances, rank)
-
-  ordered = distances.sorted()
-  found = ordered[rank - 1]
-  prove ordered == ordered[..rank] + ordered[rank..] or ordered.any(each => each.is_nan())
-  prove if not distances.any(each => each.is_nan()) {
-    ordered[..rank].count(each => each <= found) == rank
-  }
-
-  prove if not distances.any(each => each.is_nan()) {
-    ordered[rank - 1..].count(each => each < found) == 0
-  }
-
-  found
 }

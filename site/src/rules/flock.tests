@@ -1,14 +1,8 @@
-import ./helpers { climb_through, reading }
-import ./path { point_of }
+import ./helpers { Stretch, calm_plan, climb_through, flock_through, reading }
+import ./path { meters, point_of }
+import ./timeline { climb_time, duration, trails_at }
 import ./track { usable_pairs }
 import ./wind { Tolerance }
-
-const calm_plan = Plan { climb_rate: 50, has_gusts: false }
-
-fn flock_through(winds: [Int], plan: Plan, tolerance: Tolerance = 0) -> Flock {
-  readings = climb_through(winds)
-  release(Sky(usable_pairs(readings), tolerance), readings[0], plan)
-}
 
 test "at the real climb rate, the typical balloon retraces the log" {
   readings = [reading(0, 100, 0, 0), reading(100, 600, 300, -400), reading(300, 1600, -100, 800)]
@@ -19,41 +13,13 @@ test "at the real climb rate, the typical balloon retraces the log" {
 test "half the climb rate drifts twice as far, however the layers are merged" {
   flock = flock_through([2, 5, 20], Plan { climb_rate: 25 }, tolerance: each(0, 30, 200))
   expect flock.typical.burst() == Point { east: 5400.0, height: 1500.0 }
-  expect flock.climb_time(flock.typical) == 600_000
+  expect climb_time(flock, flock.typical) == 600_000
 }
 
 test "a launch partway up a layer meets only the wind above it" {
   sky = Sky(usable_pairs(climb_through([30, 2, 10])), 0)
   flock = release(sky, reading(0, 750, 40, 7), calm_plan)
   expect flock.typical.burst() == Point { east: 40.0 + 100.0 + 1000.0, north: 7.0, height: 1500.0 }
-}
-
-test "a balloon waits for its turn, climbs, falls, and drifts no further once it has landed" {
-  flock = flock_through([2, 10], calm_plan)
-  late = Balloon { ..flock.typical, delay: 50_000 }
-  expect flock.position_of(late, 20_000) == Point {}
-  expect flock.position_of(late, 200_000) == Point { east: 700.0, height: 750.0 }
-  expect flock.trail_of(late, 200_000).map(point => point.east) == [0.0, 200.0, 700.0]
-  expect flock.position_of(late, 250_000) == Point { east: 1200.0, height: 1000.0 }
-
-  // It falls for 95.8 s at 10 m/s east, and then for 98.6 s at 2.
-  landed = flock.position_of(late, each(444_400, 9_000_000))
-  expect landed == late.landing() and (landed.east.round(), landed.height) == (2355.0, 0.0)
-}
-
-test "a balloon has a trail once it has left, and the trails finish at the landings" {
-  flock = flock_through([2, 10], calm_plan)
-
-  // They leave over 140 s, which is seven tenths of the climb.
-  expect [0, 69_999, 140_000].map(time => Int(flock.trails_at(time).size)) == [1, 500, 1000]
-  expect flock.trails_at(flock.duration()).map(trail => trail[trail.size - 1]) == flock.landings()
-}
-
-test "the flight is over just as the last balloon lands" {
-  flock = flock_through([2, 10], Plan { climb_rate: each(10, 37, 100) })
-  expect flock.landed_by(0) == 0
-  expect flock.landed_by(flock.duration() - 1) < 1000
-  expect flock.landed_by(flock.duration()) == 1000
 }
 
 test "each balloon climbs within a fifth of the planned rate, and drifts to match" {
@@ -64,13 +30,6 @@ test "each balloon climbs within a fifth of the planned rate, and drifts to matc
   )
   drifts = flock.balloons.map(balloon => balloon.burst().east).sorted()
   expect drifts[50] < 1100.0 and drifts[949] > 1350.0
-}
-
-test "the search circle is the smallest around the typical landing that holds 900" {
-  flock = flock_through([2, 3, 10, 12, 20, 23], Plan { climb_rate: 50 }, tolerance: 30)
-  (center, radius) = (flock.typical.landing(), flock.search_radius())
-  gaps = flock.landings().map(spot => (spot.east - center.east).hypot(spot.north - center.north))
-  expect gaps.count(gap => gap <= radius) == 900 and gaps.count(gap => gap < radius) == 899
 }
 
 test "every gust is a wind that was measured, and a longer pair's comes up more often" {
@@ -97,13 +56,6 @@ test "corners are at most a 48th of the climb apart, except at the two ends of a
   expect flock.typical.climb == readings.filter(each => each.height % 100_000 == 0).map(point_of)
 }
 
-test "between two corners, a balloon moves both east and north with that layer's wind" {
-  readings = [reading(0, 100, 10, 20), reading(100, 600, 310, -380), reading(300, 1600, -90, 820)]
-  flock = release(Sky(usable_pairs(readings), 0), readings[0], calm_plan)
-  expect flock.position_of(flock.typical, 150_000)
-    == Point { east: 210.0, north: -80.0, height: 850.0 }
-}
-
 fn climb_rates_of(flock: Flock) -> List<Int> { flock.balloons.map(balloon => balloon.climb_rate) }
 fn fall_rates_of(flock: Flock) -> List<Int> { flock.balloons.map(balloon => balloon.fall_rate) }
 
@@ -125,12 +77,8 @@ test "a launch at the very top goes nowhere" {
   sky = Sky(usable_pairs(climb_through([2, 10])), 0)
   flock = release(sky, reading(0, 1000, 40, 7), Plan { climb_rate: 50 })
   expect flock.landings().all(end => end == Point { east: 40.0, north: 7.0, height: 1000.0 })
-  expect flock.duration() == 0
+  expect duration(flock) == 0
 }
-
-// The winds are in meters a second.
-type Seconds = Int where 1 <= it <= 300
-data Stretch { seconds: Seconds, east: i8, north: i8 }
 
 test "at its own rate, any steady climb ends where its log does" (
   first: Stretch,
@@ -180,104 +128,12 @@ test "gusts are drawn afresh for the fall, and the typical balloon has none" {
   expect 200 < calms.count(calm => calm == wanted) < 300
 }
 
-test "a fall slows within a layer, and drifts evenly with time" {
-  readings = [reading(0, 0, 0, 0), reading(4800, 24_000, 48_000, 0)]
-  flock = release(Sky(usable_pairs(readings), 0), readings[0], calm_plan)
-  halfway = flock.position_of(flock.typical, 4_800_000 + 865_617)
-  expect (halfway.height.round(), halfway.east.round()) == (12_000.0, 48_000.0 + 8656.0)
-
-  trail = flock.trail_of(flock.typical, flock.duration())
-  expect trail.any(point => point.height == 12_000.0 and point.east.is_near(halfway.east, 0.1))
-}
-
-test "each balloon is shown at one stage, and only those on the ground count as landed" {
-  flock = flock_through([2, 10], calm_plan)
-  time = each(100_000, 300_000, 450_000)
-  expect Stage.all.sum(stage => flock.places_at(time, stage).size) == 1000
-  landed = flock.places_at(time, :landed)
-  expect landed.size == flock.landed_by(time) and landed.all(place => flock.landings().has(place))
-  expect flock.places_at(time, :falling).all(place => place.height > 0.0)
-}
-
-type Climb = Int where 1 <= it <= 1800
-
-// The log starts with a drive up to the launch, whose layer no balloon should reach. There are at
-// most six layers of 300 m above it, so each has a corner.
-test "second by second, a balloon rises once and falls once with the wind where it is" (
-  ground: i16,
-  first: Stretch,
-  others: [Stretch],
-  climb_rate: ClimbRate,
-  fall_rate: FallRate,
-  number: u8,
-  burst_above_launch: Climb?,
-) {
-  launch = reading(100, ground, 0, 0)
-  var readings: List<Reading> = [reading(0, Int(ground) - 20, -9000, 0), launch]
-  for stretch in [first] + others[..min(others.size, 5)] {
-    (last, time) = (readings[readings.size - 1], (10 + stretch.seconds) * 1000)
-    readings.push(Reading {
-      time: last.time + time,
-      height: last.height + 300_000,
-      east: last.east + time * Int(stretch.east),
-      north: last.north + time * Int(stretch.north),
-    })
-  }
-
-  sky = Sky(usable_pairs(readings), 0)
-  burst_height: Millimeters? = burst_above_launch.map(climb => launch.height + climb * 1000)
-  flock = release(sky, launch, Plan { climb_rate, fall_rate, burst_height, has_gusts: false })
-  balloon = Balloon { ..flock.balloons[number], delay: 0 }
-  (burst, landing) = (flock.climb_time(balloon), flock.flight_time(balloon))
-  expect flock.position_of(balloon, 0) == point_of(launch)
-  expect flock.height_of(balloon, burst) == min(burst_height else sky.ceiling, sky.ceiling)
-  expect flock.position_of(balloon, landing).height == F64(ground)
-
-  // A step ends at the burst, or it could go into a layer and come back out unseen.
-  var times: List<Int> = [burst, landing]
-  for time in 0..landing by 1000 {
-    if time != burst { times.push(time) }
-  }
-
-  times.sort()
-  for next in 1..times.size {
-    (from, to) = (times[next - 1], times[next])
-    (before, after) = (flock.position_of(balloon, from), flock.position_of(balloon, to))
-    (step, seconds) = (after - before, F64(to - from) / 1000.0)
-    thinness = 2.0.pow(max(before.height + after.height, 0.0) / 2.0 / 12_000.0)
-    (rise, drop) =
-      (meters(balloon.climb_rate) * seconds, meters(balloon.fall_rate) * thinness * seconds)
-
-    // The burst and the landing are timed to a millisecond, which at these speeds is under 0.2 m.
-    expect step.distance() <= 182.0 * seconds + 0.2 and -drop - 0.2 <= step.height <= rise + 0.2
-    if to <= burst { expect step.height > 0.0 and step.height.is_near(rise, 0.2) }
-    if from >= burst {
-      expect step.height <= 0.0 and step.height.is_near(-drop, 0.2)
-    }
-
-    at = sky.layer_at(flock.height_of(balloon, from)) else panic("it's within the sky")
-    if at == sky.layer_at(flock.height_of(balloon, to)) and step.height != 0.0 {
-      expect step.east.is_near(meters(sky.layers[at].wind.east) * seconds, 0.2)
-      expect step.north.is_near(meters(sky.layers[at].wind.north) * seconds, 0.2)
-    }
-  }
-}
-
 test "a fall through hundreds of layers has few corners, but loses no drift" {
   flock = flock_through(List.filled_by(300, at => at % 2 * 10), calm_plan)
   expect flock.typical.fall.size < 100
 
   // The windy layers, each above a calm one, take 49.278% of the fall's 3,461.87 s.
   expect (flock.typical.landing().east - 150_000.0).is_near(17_059.4, 0.1)
-}
-
-test "a sky at any height has trails that can be drawn" {
-  (low, high) = each((-1_000_000_000, 1_000_000_000), (900_000_000, 1_000_000_000))
-  readings = [reading(0, low, 0, 0), reading(100_000_000, high, 1_000_000, 0)]
-  flock = release(Sky(usable_pairs(readings), 0), readings[0], calm_plan)
-  trail = flock.trail_of(flock.typical, flock.duration())
-  expect trail.all(point => point.distance().is_finite())
-    and trail.last() == flock.typical.landing()
 }
 
 test "a burst partway through a layer meets only the wind below it, each way" {
@@ -290,7 +146,7 @@ test "a burst partway through a layer meets only the wind below it, each way" {
   expect flock.landings().all(landing => 18_400.0 < landing.east < 27_700.0)
 
   // They leave over 840 s, which is seven tenths of this shorter climb.
-  expect flock.trails_at(419_999).size == 500
+  expect trails_at(flock, 419_999).size == 500
 }
 
 test "a burst one meter into a layer drifts with it for just that meter, each way" {
@@ -305,7 +161,7 @@ test "a burst on a boundary meets none of the layer above" {
   ]
   plan = Plan { climb_rate: 50, burst_height: 12_000_000 }
   flock = release(Sky(usable_pairs(readings), 60), readings[0], plan)
-  expect flock.trails_at(flock.duration()).all(trail => trail.all(point => point.north == 0.0))
+  expect trails_at(flock, duration(flock)).all(trail => trail.all(point => point.north == 0.0))
 }
 
 test "a burst height that isn't above the launch and below the highest reading changes nothing" {

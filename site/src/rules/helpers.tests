@@ -1,9 +1,9 @@
 import ./flight_log { FlightLog }
-import ./flock { Plan }
+import ./flock { Flock, Plan }
 import ./parsing/parser { parse }
 import ./sky { Sky }
-import ./track { Reading }
-import ./wind { Wind }
+import ./track { Reading, usable_pairs }
+import ./wind { Tolerance, Wind }
 import ./words
 
 // A reading in seconds and meters.
@@ -15,6 +15,18 @@ pub fn reading(time: Int, height: Int, east: Int, north: Int) -> Reading {
 pub fn climb_through(winds: [Int]) -> List<Reading> {
   List.filled_by(winds.size + 1, at => reading(at * 100, at * 500, winds[..at].sum() * 100, 0))
 }
+
+pub const calm_plan = Plan { climb_rate: 50, has_gusts: false }
+
+pub fn flock_through(winds: [Int], plan: Plan, tolerance: Tolerance = 0) -> Flock {
+  readings = climb_through(winds)
+  flock.release(Sky(usable_pairs(readings), tolerance), readings[0], plan)
+}
+
+pub type Seconds = Int where 1 <= it <= 300
+
+// Part of a generated climb. The winds are in meters a second.
+pub data Stretch { seconds: Seconds, east: i8, north: i8 }
 
 // The readings as a log, in whole seconds and meters.
 pub fn log_text(readings: [Reading]) -> Text {
