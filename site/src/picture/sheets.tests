@@ -1,5 +1,5 @@
 import ../rules/helpers { climb_through, reading }
-import ../rules/track { usable_pairs }
+import ../rules/pairing { usable_pairs }
 
 test "each layer's sheet is centered on the flight, halfway up the layer" {
   found = sheets_of(Sky(usable_pairs(climb_through([2, 4, 12])), 20))

@@ -2,10 +2,11 @@
 // balloon.
 import ./real_climb
 import ./logbook { Logbook }
+import ./pairing { usable_pairs }
 import ./real_fall
 import ./rests
 import ./stuck_fixes { has_no_stuck_fix, those_not_stuck, without_stuck_fixes }
-import ./track { Pair, Reading, usable_pairs }
+import ./track { Pair, Reading }
 
 // A line that isn't a reading. It's left out, and the rest of the log is still used.
 pub data SkippedLine { key line: Size, reason: Text }
@@ -27,13 +28,13 @@ pub type FlightLog {
   // No wind is measured from a stuck fix.
   claim has_no_stuck_fix(@readings)
   claim every pair in @pairs { @readings.has(pair.from) and @readings.has(pair.to) }
-  claim track.are_the_usable_pairs(@pairs, @readings)
-  claim track.is_in_order(@readings) and track.follow_one_another(@pairs)
+  claim pairing.are_the_usable_pairs(@pairs, @readings)
+  claim track.is_in_order(@readings) and pairing.follow_one_another(@pairs)
   // Time passes between any two readings, so no drift is lost for want of it.
   claim track.have_distinct_times(@readings)
   // A bad height is never a measured one.
   claim every at, reading in @readings {
-    if track.has_bad_height(@readings, at) {
+    if pairing.has_bad_height(@readings, at) {
       every pair in @pairs { pair.from != reading and pair.to != reading }
     }
   }
@@ -50,7 +51,7 @@ pub fn FlightLog.of(book: Logbook, skipped: [SkippedLine], headings: Headings) -
   spec wanted = those_not_stuck(in_order_of_time(book.readings))
 
   // Only stuck fixes are left out, and only a log with no usable pair is refused.
-  claim (result is not none) == any at in 1..wanted.size { track.is_usable(wanted, at) }
+  claim (result is not none) == any at in 1..wanted.size { pairing.is_usable(wanted, at) }
   claim if result is some(log) {
     log.readings == wanted
       and log.stuck_count == book.readings.size - wanted.size

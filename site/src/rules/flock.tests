@@ -1,7 +1,7 @@
 import ./helpers { Stretch, calm_plan, climb_through, flock_through, reading }
+import ./pairing { usable_pairs }
 import ./path { meters, point_of }
 import ./timeline { climb_time, duration, trails_at }
-import ./track { usable_pairs }
 import ./wind { Tolerance }
 
 test "at the real climb rate, the typical balloon retraces the log" {

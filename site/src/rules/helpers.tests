@@ -1,8 +1,9 @@
 import ./flight_log { FlightLog }
 import ./flock { Flock, Plan }
+import ./pairing { usable_pairs }
 import ./parsing/parser { parse }
 import ./sky { Sky }
-import ./track { Reading, usable_pairs }
+import ./track { Reading }
 import ./wind { Tolerance, Wind }
 import ./words
 

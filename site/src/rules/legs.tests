@@ -1,5 +1,5 @@
 import ./helpers { climb_through }
-import ./track { usable_pairs }
+import ./pairing { usable_pairs }
 
 fn heights_between(low: Millimeters, high: Millimeters) -> List<(F64, F64)> {
   sky = Sky(usable_pairs(climb_through([2, 5, 20, 9])), 0)

@@ -3,9 +3,9 @@ import ./descent
 import ./drift { is_fallen, layers_between }
 import ./flight_log { FlightLog }
 import ./legs { Gusts, legs_between }
+import ./pairing { is_usable }
 import ./path { Drop, Point, comes_down, point_of }
 import ./sky { Sky }
-import ./track { is_usable }
 
 // In meters a second. Any slower, and the tracker may already have landed.
 pub const slowest_last_pair = 1

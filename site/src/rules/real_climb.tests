@@ -1,7 +1,6 @@
 import ./helpers { log_of, log_text, reading }
+import ./pairing { flaws_in }
 import ./parsing/parser { parse }
-import ./rests { pairs_at_rest }
-import ./track { flaw_at }
 
 fn rate_in(rows: Str) -> F64? { log_of(rows).climb_rate() }
 
@@ -56,11 +55,11 @@ test "there's a rate up to exactly 30 m/s, and none over it" {
 
 // The rule as README.md words it, which takes each reading once.
 fn plain_rate(readings: [Reading]) -> F64? {
-  at_rest = pairs_at_rest(readings)
+  flaws = flaws_in(readings)
   var counted = List<Reading>()
   for at, each in readings {
-    ends_a_pair = at > 0 and flaw_at(readings, at, at_rest[at]) is none
-    starts_a_pair = at + 1 < readings.size and flaw_at(readings, at + 1, at_rest[at + 1]) is none
+    ends_a_pair = at > 0 and flaws[at - 1] is none
+    starts_a_pair = at + 1 < readings.size and flaws[at] is none
     if ends_a_pair or starts_a_pair { counted.push(each) }
   }
 

@@ -1,10 +1,10 @@
 // The rows of the two tables, which show what became of every pair of readings.
 import csv
 import fields { Fields }
-import ./rests { pairs_at_rest }
-import ./sky { Sky }
-import ./track { Flaw, Pair, Reading, flaw_at, is_in_order, is_usable }
+import ./pairing { flaws_in, is_usable }
 import ./path { meters }
+import ./sky { Sky }
+import ./track { Flaw, Pair, Reading, is_in_order }
 import ./words
 
 // Heights are in millimeters, and speeds in meters a second. Layers are numbered from 1.
@@ -55,10 +55,8 @@ pub fn pair_rows(readings: [Reading], sky: Sky) -> List<PairRow> {
     }
   }
 
-  at_rest = pairs_at_rest(readings)
-  List.filled_by(readings.size - 1, at => {
-    pair_row(at + 1, readings, flaw_at(readings, at + 1, at_rest[at + 1]), sky)
-  })
+  flaws = flaws_in(readings)
+  List.filled_by(readings.size - 1, at => pair_row(at + 1, readings, flaws[at], sky))
 }
 
 fn pair_row(number: Int, readings: [Reading], flaw: Flaw?, sky: Sky) -> PairRow {

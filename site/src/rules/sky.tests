@@ -1,6 +1,7 @@
 import random
 import ./helpers { climb_through, reading }
-import ./track { Reading, usable_pairs }
+import ./pairing { usable_pairs }
+import ./track { Reading }
 
 fn bands(readings: [Reading], tolerance: Tolerance = 0) -> List<(Int, Int)> {
   Sky(usable_pairs(readings), tolerance).layers.map(each => (each.bottom / 1000, each.top / 1000))

@@ -1,8 +1,9 @@
 import ./flock { ClimbRate, FallRate, Plan, release }
 import ./helpers { Stretch, calm_plan, flock_through, reading }
+import ./pairing { usable_pairs }
 import ./path { point_of }
 import ./sky { Sky }
-import ./track { Millimeters, Reading, usable_pairs }
+import ./track { Millimeters, Reading }
 
 test "a balloon waits for its turn, climbs, falls, and drifts no further once it has landed" {
   flock = flock_through([2, 10], calm_plan)

@@ -1,4 +1,5 @@
 import ./helpers { reading }
+import ./pairing { usable_pairs }
 
 test "a pair measures the drift between its readings, going up or down" {
   pairs = usable_pairs([reading(0, 100, 0, 0), reading(60, 400, 120, -60), reading(70, 300, 90, 0)])
@@ -20,17 +21,6 @@ test "the slowest and the fastest speeds are still usable" {
   expect flaw_between(reading(10, 100, 0, 0), reading(20, each(103, 2100), 0, 0)) is none
 }
 
-test "a bad fix spoils only the two pairs that it's in" {
-  heights = [0, 300, 99_999, 900, 1200]
-  pairs = usable_pairs(List.filled_by(5, at => reading(at * 60, heights[at], 0, 0)))
-  expect pairs.map(pair => pair.middle()) == [150_000, 1_050_000]
-}
-
-test "fewer than two readings make no pair" {
-  expect usable_pairs([]).is_empty()
-  expect usable_pairs([reading(0, 0, 0, 0)]).is_empty()
-}
-
 test "a pair exactly on a limit is usable in any direction, and a millimeter beyond it isn't" {
   // The last number is the length of the arrow that the first three make.
   (east, north, up, length) = each((1, 2, 2, 3), (2, -3, 6, 7), (-4, 4, 7, 9), (-8, -9, 12, 17))
@@ -43,32 +33,4 @@ test "a pair exactly on a limit is usable in any direction, and a millimeter bey
     expect flaw_between(start, Reading { ..slow, height: slow.height - 1 }) == Flaw.resting
     expect flaw_between(start, Reading { ..fast, height: fast.height + 1 }) == Flaw.jump
   }
-}
-
-// The heights are in millimeters, a second apart. A usable pair is a dash.
-fn flaws_of(heights: [Int]) -> Text {
-  readings =
-    List.filled_by(heights.size, at => Reading { ..reading(at, 0, at, 0), height: heights[at] })
-  List.filled_by(heights.size - 1, at => flaw_at(readings, at + 1, false)?.name else "-").join(" ")
-}
-
-test flaws_of {
-  // Both sides have to be over 30 m/s, for a spike or a dip.
-  [0, 30_001, 0]                      => "bad_height bad_height"
-  [1, 30_001, 0]                      => "- -"
-  [0, 30_001, 1]                      => "- -"
-  [0, -30_001, 0]                     => "bad_height bad_height"
-  [-1, -30_001, 0]                    => "- -"
-  [0, -30_001, -1]                    => "- -"
-
-  // A fast fall goes the same way on both sides, and the first and last readings have only one.
-  [120_000, 60_000, 0]                => "- -"
-  [90_000, 0, 5000, -90_000]          => "- - -"
-
-  // A reading is judged by its neighbors even if they're bad. Two in a row hide each other.
-  [0, 90_000, 10_000, 90_000, 95_000] => "bad_height bad_height bad_height -"
-  [0, 90_000, 95_000, 15_000]         => "- - -"
-
-  // A pair keeps any other reason that it has.
-  [0, 210_000, 20_000]                => "jump bad_height"
 }
