@@ -16,7 +16,7 @@ const largest_log = 3_000_000
 const too_large_sentence = "That's over 3 MB. Keep fewer readings or columns."
 const skipped_lines_shown = 3
 
-type Verdict = usable(FlightLog) | refused(Problem) | too_large
+type Verdict = accepted(FlightLog) | refused(Problem) | too_large
 
 pub var is_open = false
 
@@ -42,7 +42,7 @@ task guard_unsaved_work {
 fn judge(text: Str) -> Verdict {
   if text.size > largest_log { return :too_large }
   log = parser.parse(text) catch problem { return :refused(problem) }
-  :usable(log)
+  :accepted(log)
 }
 
 pub fn open() {
@@ -87,7 +87,7 @@ fn finish() {
 }
 
 fn use_draft() {
-  if @verdict is not :usable(_) { return }
+  if @verdict is not :accepted(_) { return }
   survey.open_own(@draft)
   finish()
 }
@@ -112,7 +112,7 @@ pub view Editor() {
         <div id="verdict" role="status">
           if not @file_trouble.is_empty() { <p class="danger">{@file_trouble}</p> }
           match @verdict {
-            :usable(log) => <Summary log={log}/>
+            :accepted(log) => <Summary log={log}/>
             :refused(problem) => <Refusal problem={problem}/>
             :too_large => <p class="danger">{too_large_sentence}</p>
           }
@@ -134,7 +134,7 @@ pub view Editor() {
             "Open a file"
           </uploads.FileButton>
           <button type="button" class="end" on.click={finish()}>"Cancel"</button>
-          <button class="primary" disabled={@verdict is not :usable(_)}>"Use this log"</button>
+          <button class="primary" disabled={@verdict is not :accepted(_)}>"Use this log"</button>
         </footer>
       </form>
     </uploads.DropZone>

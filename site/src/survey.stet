@@ -14,11 +14,11 @@ pub live saved_text = @saved.value
 
 // This is a copy of what's saved, so that a log can be used even if it couldn't be saved, and so
 // that each tab can have its own. It's empty until there is one.
-pub var own_text: Text = if is_usable(@saved.value) { @saved.value } else { "" }
+pub var own_text: Text = if can_be_opened(@saved.value) { @saved.value } else { "" }
 pub live is_unsaved = not @own_text.is_empty() and (@saved.has_failed or @own_text != @saved_text)
 
 // This is none while the person's own log is open.
-pub var sample: Sample? = if is_usable(@saved.value) { none } else { :corkscrew }
+pub var sample: Sample? = if can_be_opened(@saved.value) { none } else { :corkscrew }
 pub var tolerance: Tolerance = 60
 
 // The height that's being pointed at, in millimeters.
@@ -39,7 +39,7 @@ pub live chosen = if @pointed_height is some(height) {
   none
 }
 
-fn is_usable(written: Str) -> Bool {
+fn can_be_opened(written: Str) -> Bool {
   _ = parser.parse(written) catch _ { return false }
   true
 }

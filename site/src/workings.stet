@@ -8,7 +8,7 @@ import ./rules/path { meters }
 import ./rules/real_fall { fastest_fall, slowest_fall }
 import ./rules/report
 import ./rules/rests { furthest_wander, shortest_rest }
-import ./rules/track { fastest_climb, fastest_speed, slowest_speed }
+import ./rules/track { fastest_climb_m_per_s, fastest_mm_per_s, slowest_mm_per_s }
 import ./rules/words
 import ./survey
 
@@ -50,10 +50,10 @@ view Method() {
       <b>"Drift. "</b>
       "A balloon moves with the air, so two readings in a row measure the wind between them, going "
       "up or down. A pair is set aside if its height didn't change, or if it moved "
-      "slower than {words.plain(meters(slowest_speed))} m/s "
-      "or faster than {words.plain(meters(fastest_speed))} m/s. "
-      "So are both pairs of a bad height, which is one that's reached at over {fastest_climb} m/s "
-      "and left at over {fastest_climb} m/s the opposite way. "
+      "slower than {words.plain(meters(slowest_mm_per_s))} m/s "
+      "or faster than {words.plain(meters(fastest_mm_per_s))} m/s. "
+      "So are both pairs of a bad height, which is one that's reached at "
+      "over {fastest_climb_m_per_s} m/s and left at over {fastest_climb_m_per_s} m/s the opposite way. "
       "Of readings with the same time, only the first is kept. "
       "If the tracker repeats a position while it's rising or falling, the repeats are left out."
     </p>

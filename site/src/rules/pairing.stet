@@ -1,7 +1,9 @@
 // Which pairs of a log's readings are usable. Bad heights and rests take more than two readings to
 // find, so they're brought in here.
 import ./rests { is_at_rest, pairs_at_rest }
-import ./track { Flaw, Pair, Reading, fastest_climb, flaw_between, is_in_order, is_plausible }
+import ./track {
+  Flaw, Pair, Reading, fastest_climb_m_per_s, flaw_between, is_in_order, is_plausible,
+}
 
 // The height changed at over 30 m/s into this reading, and at over 30 m/s the other way out of it.
 pub spec fn has_bad_height(readings: [Reading], at: Int) -> Bool {
@@ -63,7 +65,7 @@ fn is_spike_or_dip(readings: [Reading], at: Int) -> Bool {
 
 // Whether one reading is higher than the other by more than a balloon could rise between them.
 fn is_far_above(upper: Reading, lower: Reading) -> Bool {
-  upper.height - lower.height > fastest_climb * (upper.time - lower.time).abs()
+  upper.height - lower.height > fastest_climb_m_per_s * (upper.time - lower.time).abs()
 }
 
 // The positions before `end` of the readings that make a usable pair with the one before.

@@ -1,6 +1,6 @@
 // Where the real balloon's climb began, and how fast it was. Only the middle of the climb is timed,
 // from end to end, so that a wait, a float, the way home and jitter in between are all left out.
-import ./track { Millimeters, Reading, fastest_climb, is_in_order, squared }
+import ./track { Millimeters, Reading, fastest_climb_m_per_s, is_in_order, squared }
 
 // Positions in a list of readings. The climb is timed between `from` and `to`.
 data Climb { bottom: Size, from: Size, to: Size, top: Size }
@@ -16,7 +16,7 @@ pub fn rate_of(readings: [Reading]) -> F64? {
   climb = try find_climb(readings)
   (from, to) = (readings[climb.from], readings[climb.to])
   (gained, taken) = (to.height - from.height, to.time - from.time)
-  if gained > fastest_climb * taken { return none }
+  if gained > fastest_climb_m_per_s * taken { return none }
   F64(gained) / F64(taken)
 }
 

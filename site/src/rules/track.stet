@@ -7,11 +7,11 @@ pub type Milliseconds = Int where -10_000_000_000_000 <= it <= 10_000_000_000_00
 
 // No wind or parachute is as fast as the first, so it takes a bad fix. Below the second, a tracker
 // is lying on the ground while its fix wanders.
-pub const fastest_speed = 200_000
-pub const slowest_speed = 300
+pub const fastest_mm_per_s = 200_000
+pub const slowest_mm_per_s = 300
 
 // No balloon rises faster, though one that has burst may fall faster.
-pub const fastest_climb = 30
+pub const fastest_climb_m_per_s = 30
 
 // `line` is where the reading stands in the log.
 pub data Reading {
@@ -80,8 +80,8 @@ pub fn flaw_between(from: Reading, to: Reading) -> Flaw? {
     + squared(to.east - from.east)
     + squared(to.north - from.north)
   time = squared(to.time - from.time)
-  if gap * squared(1000) > time * squared(fastest_speed) { return :jump }
-  if gap * squared(1000) < time * squared(slowest_speed) { return :resting }
+  if gap * squared(1000) > time * squared(fastest_mm_per_s) { return :jump }
+  if gap * squared(1000) < time * squared(slowest_mm_per_s) { return :resting }
   if to.height == from.height { return :level }
   none
 }
