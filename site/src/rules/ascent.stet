@@ -69,6 +69,12 @@ pub fn at_height(path: [Point], height: F64) -> Point {
 // Points to draw a climb by, from its start up to this height.
 pub fn trail_to(path: [Point], height: F64) -> List<Point> {
   require path.size > 0
+  spec bottom = path[0].height
+  spec top = path[path.size - 1].height
+  claim result.size > 0 and identical(result[result.size - 1], at_height(path, height))
+  claim if bottom <= height <= top and every corner in path { bottom <= corner.height } {
+    every point in result { bottom <= point.height <= height }
+  }
 
   head = at_height(path, height)
   path.filter(corner => corner.height < head.height) + [head]

@@ -4,7 +4,7 @@ import ./ascent
 import ./burst
 import ./descent
 import ./drift { is_fallen, is_risen, layers_between }
-import ./legs { Gusts, Leg, legs_between }
+import ./legs { Gusts, Leg, lead_between, legs_between }
 import ./path { Drop, Point, Rise, comes_down, goes_up, meters }
 import ./sky { Sky }
 import ./track { Millimeters, Reading }
@@ -120,6 +120,8 @@ pub fn release(sky: Sky, launch: Reading, plan: Plan) -> Flock {
 
   var balloons = List<Balloon>()
   for number in 0..flock_size {
+    invariant (gusts is not :off) == plan.has_gusts
+
     climb_rate = varied_rate(plan.climb_rate, edit fills)
     fall_rate = varied_rate(plan.fall_rate, edit parachutes)
     delay = (release_time * F64(number) / F64(flock_size)).to_int_clamped()
@@ -132,7 +134,8 @@ pub fn release(sky: Sky, launch: Reading, plan: Plan) -> Flock {
 }
 
 // The way that all of a flock's balloons go: up through the legs to the top, and back down.
-data Course { launch: Reading, top: Millimeters, legs: List<Leg> }
+type Course { launch: Reading, top: Millimeters, legs: List<Leg> }
+  claim lead_between(@legs, @launch.height, @top)
 
 fn Course.round_trip(
   self,
