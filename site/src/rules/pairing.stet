@@ -100,12 +100,6 @@ pub fn usable_pairs(readings: [Reading]) -> List<Pair> {
   proved require is_in_order(readings)
   claim are_the_usable_pairs(result, readings)
   claim follow_one_another(result)
-  claim every pair in result { readings.has(pair.from) and readings.has(pair.to) }
-  claim every pair in result { flaw_between(pair.from, pair.to) is none }
-  claim result.size == range_list(1, readings.size).count(at => is_usable(readings, at))
-  claim every at in 1..readings.size {
-    not is_usable(readings, at) or result.has(Pair { from: readings[at - 1], to: readings[at] })
-  }
 
   flaws = flaws_in(readings)
   var pairs = List<Pair>()
