@@ -8,6 +8,72 @@ with test_tabs
 const red = TestColor { r: 214, g: 52, b: 31, a: 255 }
 const blue = TestColor { r: 10, g: 102, b: 214, a: 255 }
 
+// It should land 600 m east and 800 m north, so a map that fits that has the small log's scale.
+const lost_log = "0,-500,0,0\n100,0,300,400\n150,-250,450,600"
+
+// The scene's geometry is worked out here by hand, and not taken from camera.stet, so that a slip
+// there shows. The scene is a drum whose ground has a radius of 1. This many pixels above and below
+// it are kept for words.
+const top_margin = 76.0
+const bottom_margin = 30.0
+
+// The drum is 2 wide, and leaves a little room at each side.
+const width_in_radii = 2.3
+
+// The flights are fitted within this share of the ground's radius.
+const flight_reach = 0.66
+
+// At the side view's tilt of 5°, the drum's height of 1.85 shows as 1.843, and its two rims add
+// 0.174. So the heights get 91.4% of the room.
+const side_height_in_radii = 1.843
+const side_share_of_room = 0.914
+
+// The part of the scene between its margins, in pixels. `x` and `y` are its center.
+data Room { x: F64, y: F64, width: F64, height: F64 }
+
+fn room_in(tab: BrowserTab) -> Room {
+  box = tab.bounding_box(css(".scene"))
+  height = box.height - top_margin - bottom_margin
+  Room { x: box.width / 2.0, y: top_margin + height / 2.0, width: box.width, height }
+}
+
+// In pixels. The sky's floor is `half` below `middle`, and its ceiling is as far above. `radius` is
+// the ground's.
+data SideView { x: F64, middle: F64, half: F64, radius: F64 }
+
+fn side_view(tab: BrowserTab) -> SideView {
+  room = room_in(tab)
+  tall = room.height * side_share_of_room
+  SideView { x: room.x, middle: room.y, half: tall / 2.0, radius: tall / side_height_in_radii }
+}
+
+// The pixel of a place on the map, which is given from its center in the ground's radius.
+fn pixel_on_map(tab: BrowserTab, right: F64, down: F64) -> (F64, F64) {
+  room = room_in(tab)
+  radius = min(room.width / width_in_radii, room.height / 2.0)
+  (room.x + right * radius, room.y + down * radius)
+}
+
+// The small log's map is centered on the middle of its track, 300 m east and 400 m north, whose
+// ends are 500 m from there.
+fn color_on_map(tab: BrowserTab, canvas: Str, east: F64, north: F64) -> TestColor {
+  scale = flight_reach / 500.0
+  (x, y) = pixel_on_map(tab, (east - 300.0) * scale, (400.0 - north) * scale)
+  tab.color_at(css(canvas), x, y)
+}
+
+// The pixels on a short slant through a place on the map.
+fn colors_near(tab: BrowserTab, canvas: Str, right: F64, down: F64) -> List<TestColor> {
+  (x, y) = pixel_on_map(tab, right, down)
+  List.filled_by(7, at => tab.color_at(css(canvas), x + F64(at - 3), y + F64(at - 3)))
+}
+
+// Pixels from across the middle of the scene, at one level.
+fn row_of(tab: BrowserTab, canvas: Str, y: F64) -> List<TestColor> {
+  center = room_in(tab).x
+  List.filled_by(25, at => tab.color_at(css(canvas), center + F64(at - 12) * 12.0, y))
+}
+
 // Shows the end of a flight at twice the log's climb rate, which drifts half as far. It falls
 // for 31.0 s at 8 m/s north and 64.8 s at 3 m/s east, and so lands 494 m east and 648 m north.
 fn open_finished_flight(log: Str = small_log) -> BrowserTab {
@@ -18,16 +84,6 @@ fn open_finished_flight(log: Str = small_log) -> BrowserTab {
   tab.click("Gusts")
   tab.type("Progress of the flight", "500")
   tab
-}
-
-// The map is centered on the middle of the log's track, 300 m east and 400 m north, whose ends are
-// 500 m away and 0.66 of the way to the rim.
-fn color_on_map(tab: BrowserTab, canvas: Str, east: F64, north: F64) -> TestColor {
-  box = tab.bounding_box(css(".scene"))
-  scale = min(box.width / 2.3, (box.height - 106.0) / 2.0) * 0.66 / 500.0
-  (x, y) =
-    (box.width / 2.0 + (east - 300.0) * scale, box.height / 2.0 + 23.0 - (north - 400.0) * scale)
-  tab.color_at(css(canvas), x, y)
 }
 
 test "the figures say where the flock bursts and lands" {
@@ -116,8 +172,7 @@ test "picking out the upper layer fades the lower one's sheet, and not its own" 
   tab = open_finished_flight()
   tab.click("Side")
   wait(2s)
-  box = tab.bounding_box(css(".scene"))
-  (x, middle, half) = (box.width / 2.0, box.height / 2.0 + 23.0, (box.height - 106.0) * 0.457)
+  SideView { x, middle, half, .. } = side_view(tab)
 
   // The sheets are a third and five sixths of the way up.
   (low, high) = (middle + half / 3.0 + 10.0, middle - half * 2.0 / 3.0)
@@ -133,22 +188,15 @@ test "from the side, the flock turns at the ceiling, and its specks are on the g
   tab = open_finished_flight()
   tab.click("Side")
   wait(2s)
-  box = tab.bounding_box(css(".scene"))
-
-  // At a tilt of 5°, the two rims leave 91.4% of the room for the heights between them.
-  (x, middle, half) = (box.width / 2.0, box.height / 2.0 + 23.0, (box.height - 106.0) * 0.457)
+  SideView { x, middle, half, radius } = side_view(tab)
   expect tab.color_at(css("#flock"), x, middle - half + 2.0).a > 20
   expect tab.color_at(css("#flock"), x, middle - half - 12.0).a == 0
   expect tab.color_at(css("#winds"), x, middle - half - 12.0).a == 0
 
   // The ground's radius is 758 m, and the landing is 194 m east and 248 m north of its middle.
-  radius = half * 2.0 / 1.843
   expect tab.color_at(css("#flock"), x + radius * 0.256, middle + half - radius * 0.029).a > 200
   expect tab.color_at(css("#flock"), x, middle + half).a == 0
 }
-
-// It should land 600 m east and 800 m north, so a map that fits that has the small log's scale.
-const lost_log = "0,-500,0,0\n100,0,300,400\n150,-250,450,600"
 
 test "after a lost signal, a dashed red line leads to a mark where the real balloon should land" {
   set_time_limit(120s)
@@ -181,20 +229,11 @@ test "the ground is drawn at the launch's height, even if the log goes lower" {
   tab = open_finished_flight(log: "0,1000,0,0\n200,2000,0,0\n600,0,0,0")
   tab.click("Side")
   wait(2s)
-  box = tab.bounding_box(css(".scene"))
-  (x, middle, half) = (box.width / 2.0, box.height / 2.0 + 23.0, (box.height - 106.0) * 0.457)
+  SideView { x, middle, half, .. } = side_view(tab)
   expect tab.color_at(css("#flight"), x, middle) == blue
   expect tab.color_at(css("#ground"), x, middle).a == 255
   expect tab.color_at(css("#ground"), x, middle + half).a == 0
   expect tab.color_at(css("#flock"), x, middle + 12.0).a == 0
-}
-
-// The pixels on a short slant through a place on the map, which is given in the ground's radius.
-fn colors_near(tab: BrowserTab, canvas: Str, right: F64, down: F64) -> List<TestColor> {
-  box = tab.bounding_box(css(".scene"))
-  radius = min(box.width / 2.3, (box.height - 106.0) / 2.0)
-  (x, y) = (box.width / 2.0 + right * radius, box.height / 2.0 + 23.0 + down * radius)
-  List.filled_by(7, at => tab.color_at(css(canvas), x + F64(at - 3), y + F64(at - 3)))
 }
 
 test "the jet stream's landings, circle and track are plain on the map, on a phone too" {
@@ -257,8 +296,7 @@ test "a lower burst turns the flock there, and leaves the sheets as they were" {
   tab = open_finished_flight(log: "0,0,0,0\n200,1000,600,100\n300,1500,700,900")
   tab.click("Side")
   wait(2s)
-  box = tab.bounding_box(css(".scene"))
-  (middle, half) = (box.height / 2.0 + 23.0, (box.height - 106.0) * 0.457)
+  SideView { middle, half, .. } = side_view(tab)
   (lower, upper) = (middle + half / 3.0, middle - half * 2.0 / 3.0)
   sheets = row_of(tab, "#winds", lower) + row_of(tab, "#winds", upper)
   expect sheets.any(color => color.a > 0) and row_of(tab, "#flock", upper).any(color => color.a > 0)
@@ -270,10 +308,4 @@ test "a lower burst turns the flock there, and leaves the sheets as they were" {
   expect row_of(tab, "#flock", middle + 8.0).all(color => color.a == 0)
   expect row_of(tab, "#flock", upper).all(color => color.a == 0)
   expect row_of(tab, "#winds", lower) + row_of(tab, "#winds", upper) == sheets
-}
-
-// Pixels from across the middle of the scene, at one level.
-fn row_of(tab: BrowserTab, canvas: Str, y: F64) -> List<TestColor> {
-  center = tab.bounding_box(css(".scene")).width / 2.0
-  List.filled_by(25, at => tab.color_at(css(canvas), center + F64(at - 12) * 12.0, y))
 }
