@@ -188,13 +188,13 @@ view LogControls() {
     <label for="flight-log">"Flight log"</label>
     <div class="log-choice">
       <select id="flight-log" value={survey.sample} on.change={survey.open_sample(value)}>
-        if not survey.own_text.is_empty() { <option value="">"Your log"</option> }
+        if survey.has_own_log { <option value="">"Your log"</option> }
         <optgroup label="Made-up examples">
           for sample in Sample.all { <option value={sample.name}>{sample.title}</option> }
         </optgroup>
       </select>
       <button on.click={editor.open()}>
-        if survey.own_text.is_empty() { "Use your own" } else { "Edit your log" }
+        if survey.has_own_log { "Edit your log" } else { "Use your own" }
       </button>
     </div>
     <small id="usable">

@@ -20,21 +20,25 @@ type Verdict = accepted(FlightLog) | refused(Problem) | too_large
 
 pub var is_open = false
 
-// What was typed outlasts the dialog, so that a stray click outside it loses nothing.
+// The text in the dialog's field. It outlasts the dialog, so that a stray click outside it loses
+// nothing.
 var draft = ""
-var draft_began_as = ""
-var file_trouble = ""
 
-live is_changed = @draft != @draft_began_as
+// The draft before anyone typed in it or dropped a file on it. That text is held elsewhere too, so
+// only a draft that differs from it could be lost.
+var unedited_draft = ""
+live has_edits = @draft != @unedited_draft
+
+var file_trouble = ""
 live verdict = judge(@draft)
 
-// Having been shown another tab's log is no warning, since a file or a paste can take its place.
-live is_another_saved = not survey.saved_text.is_empty()
-  and survey.saved_text != survey.own_text
-  and survey.saved_text != @draft
+// Using the draft would save over a log that's neither this tab's own nor the draft itself.
+live would_replace_other_log = survey.is_other_log_saved and survey.saved_text != @draft
 
+// Three things keep a log from being lost. This asks before a reload, `may_replace_draft` asks
+// before edits are replaced, and the dialog warns while `would_replace_other_log` is true.
 task guard_unsaved_work {
-  run while @is_changed or survey.is_unsaved
+  run while @has_edits or survey.is_own_log_unsaved
 
   await router.ask_before_leaving("Your log isn't saved. Leave anyway?")
 }
@@ -46,24 +50,18 @@ fn judge(text: Str) -> Verdict {
 }
 
 pub fn open() {
-  if not @is_changed { begin_with(first_draft()) }
+  if not @has_edits { begin_with(survey.text_to_edit()) }
   @file_trouble = ""
   @is_open = true
 }
 
-// Until someone has a log, the sample that's open shows them what one looks like.
-fn first_draft() -> Text {
-  if not survey.own_text.is_empty() { return survey.own_text }
-  if survey.saved_text.is_empty() { survey.text } else { survey.saved_text }
-}
-
 fn begin_with(text: Text) {
   @draft = text
-  @draft_began_as = text
+  @unedited_draft = text
 }
 
 fn may_replace_draft() -> Bool {
-  not @is_changed or window.confirm("The dialog has readings that aren't saved. Replace them?")
+  not @has_edits or window.confirm("The dialog has readings that aren't saved. Replace them?")
 }
 
 pub action open_files(files: List<File>) {
@@ -80,19 +78,26 @@ pub action open_files(files: List<File>) {
   }
 }
 
-fn finish() {
-  open_files.stop()
-  @draft_began_as = @draft
-  @is_open = false
-}
-
 fn use_draft() {
   if @verdict is not :accepted(_) { return }
   survey.open_own(@draft)
-  finish()
+  @unedited_draft = @draft
+  close()
+}
+
+fn discard_edits() {
+  @draft = @unedited_draft
+  close()
+}
+
+// A file that's still being read mustn't become the draft afterward.
+fn close() {
+  open_files.stop()
+  @is_open = false
 }
 
 pub view Editor() {
+  // Escape or a click outside only hides the dialog, and keeps any edits.
   <dialog.Dialog class="editor" aria-label="Your log" on.close={@is_open = false}>
     <uploads.DropZone on.files={open_files(value)}>
       <form on.submit={use_draft()}>
@@ -116,7 +121,7 @@ pub view Editor() {
             :refused(problem) => <Refusal problem={problem}/>
             :too_large => <p class="danger">{too_large_sentence}</p>
           }
-          if @is_another_saved {
+          if @would_replace_other_log {
             <p class="warning">
               "This will replace a different log that's saved in this browser. "
               <button
@@ -133,7 +138,7 @@ pub view Editor() {
           <uploads.FileButton multiple={false} on.files={open_files(value)}>
             "Open a file"
           </uploads.FileButton>
-          <button type="button" class="end" on.click={finish()}>"Cancel"</button>
+          <button type="button" class="end" on.click={discard_edits()}>"Cancel"</button>
           <button class="primary" disabled={@verdict is not :accepted(_)}>"Use this log"</button>
         </footer>
       </form>
