@@ -52,8 +52,8 @@ view Method() {
       "up or down. A pair is set aside if its height didn't change, or if it moved "
       "slower than {words.plain(meters(slowest_mm_per_s))} m/s "
       "or faster than {words.plain(meters(fastest_mm_per_s))} m/s. "
-      "So are both pairs of a bad height, which is one that's reached at "
-      "over {fastest_climb_m_per_s} m/s and left at over {fastest_climb_m_per_s} m/s the opposite way. "
+      "So are both pairs of a bad height, which is one that's reached at over {fastest_climb_m_per_s} m/s "
+      "and left at over {fastest_climb_m_per_s} m/s the opposite way. "
       "Of readings with the same time, only the first is kept. "
       "If the tracker repeats a position while it's rising or falling, the repeats are left out."
     </p>
