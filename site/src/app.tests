@@ -15,6 +15,33 @@ test "the page opens on a flight, with ground below and clear sky beside it" {
   expect tab.color_at(css("#ground"), 5.0, 5.0).a == 0
 }
 
+// The search radius depends on the flock's luck, so it was read from the page.
+test "README.md's example shows the figures that it gives" {
+  set_time_limit(120s)
+  rows = "time (s),height (m),east (m),north (m) / 0,0,0,0 / 1200,6000,7200,0 / "
+    + "2400,12000,7200,-14400 / 3000,6000,7200,-21600"
+  tab = open_page()
+  tab.click("Use your own")
+  tab.type("Readings", as_lines(rows))
+  expect text_of(tab, "#verdict p") == "4 readings, in flight for 50 min, up to 12,000 m."
+
+  tab.click("Use this log")
+  expect text_of(tab, "tbody tr > *")
+    == "2 | 6,000 | 12,000 | 12.0 | south (180°) | 2 | 1 | 0 | 6,000 | 6.0 | east (90°) | 1"
+  expect text_of(tab, "#real-landing")
+    == "The signal seems to have been lost on the way down. "
+      + "The real balloon should land 12.3 km east, 21.6 km south"
+  expect tab.texts(css(".outcome dt")) == [
+    "A typical balloon bursts",
+    "after climbing for",
+    "It lands",
+    "after flying for",
+    "Nine in ten land within",
+  ]
+  expect outcome(tab)
+    == ["23.0 km southeast", "57 min", "16.4 km east, 29.2 km south", "1 h 26 min", "3.4 km"]
+}
+
 // The sea breeze's sky is 3,006 m deep.
 test "the sliders change the flock and the layers" {
   tab = open_page()

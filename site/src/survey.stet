@@ -37,7 +37,9 @@ pub var pointed_height: Int? = none
 
 live open_text = if @sample is some(made_up) { made_up.csv() } else { @own_text }
 
-pub live log: FlightLog = parser.parse(@open_text) catch _ { panic("it was checked when it was opened") }
+pub live log: FlightLog = parser.parse(@open_text) catch _ {
+  panic("it was checked when it was opened")
+}
 
 pub live measured = Sky(@log.pairs, @tolerance)
 
