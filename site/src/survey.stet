@@ -2,7 +2,8 @@
 //
 // A log's text is held in up to three places here, and in the dialog's draft (editor.stet):
 // - `saved_text` is in the browser's storage, which all tabs share. Only it outlasts a reload.
-// - `own_text` is the log that was last used in this tab, whether or not it could be saved.
+// - `own_text` is this tab's log. It starts as the saved one, and is then the last that was used
+//   here, whether or not that could be saved.
 // - `open_text` is the one that's shown, which is `own_text` or a sample's.
 import storage
 import ./rules/flight_log { FlightLog }

@@ -44,8 +44,8 @@ pub data Balloon {
 pub fn Balloon.burst(self) -> Point { @climb[@climb.size - 1] }
 pub fn Balloon.landing(self) -> Point { @fall[@fall.size - 1] }
 
-// The typical balloon climbs and falls at just the planned rates, on each layer's average
-// wind. The ground is the height that they all leave from, and the top is where they all burst.
+// The typical balloon climbs and falls at just the planned rates, on each layer's average wind. The
+// ground is the height that they all leave from, and the top is where they all burst.
 pub type Flock {
   pub readonly plan: Plan,
   pub readonly ground: Millimeters,
